@@ -1,0 +1,179 @@
+// Reads periods such as "March", "the second quarter" and "mid May to June 2027".
+
+import time
+import ./glibc { Glibc }
+import ./ranges { Day, Range }
+
+pub data Period { first: Day, last: Day } where first <= last
+
+pub fn Period.range(self) -> Range { Range { first: @first, last: @last } }
+
+// Says how to choose a year that was left out.
+pub type Guess =
+  | next(Day)    // the first such period that hasn't ended by this day
+  | latest(Day)  // the last one that has begun by this day
+
+// Returns none if the words aren't a period that exists. They have to be in lower case.
+pub fn read(words: [Text], guess: Guess) -> Period? {
+  kept = words.filter(word => word is not "the" | "of" | "in" | "on")
+  at = kept.find_where(word => word is "to" | "or") else return (try read_phrase(kept)).place(guess)
+  from = try read_phrase(kept[..at])
+  to = try read_phrase(kept[at + 1..])
+  if from.year is some(year) {
+    start = try from.in_year(year)
+    return join(start, try to.place(:next(start.first)))
+  }
+
+  end = try to.place(guess)
+  join(try from.place(:latest(end.last)), end)
+}
+
+// Reads one day, written as YYYY-MM-DD.
+pub fn read_day(text: Str) -> Day? {
+  phrase = try scan(text, "%Y-%m-%d")
+  (try phrase.in_year(try phrase.year)).first
+}
+
+fn join(start: Period, end: Period) -> Period? {
+  if start.first > end.last { none } else { Period { first: start.first, last: end.last } }
+}
+
+// A period as it was written, which may not have a year yet.
+data Phrase { year: time.Year?, extent: Extent }
+
+type Extent =
+  | months(first: time.Month, last: time.Month)
+  // If there's no last day, these run to the end of the month.
+  | days(month: time.Month, first: time.Day, last: time.Day?)
+
+// February 29 can be eight years away.
+const years_to_search = 8
+
+fn Phrase.place(self, guess: Guess) -> Period? {
+  if @year is some(year) { return @in_year(year) }
+
+  for distance in 0..=years_to_search {
+    match guess {
+      :next(day) => if @in_year(year_of(day) + distance) is some(found) and found.last >= day {
+        return found
+      }
+      :latest(day) => if @in_year(year_of(day) - distance) is some(found) and found.first <= day {
+        return found
+      }
+    }
+  }
+
+  none
+}
+
+fn Phrase.in_year(self, number: Int) -> Period? {
+  year = try time.Year.of(number)
+  match @extent {
+    :months(first, last) => Period { first: day_of(year, first, 1), last: month_end(year, last) }
+    :days(month, first, last) => {
+      // timegm would carry February 30 over into March.
+      end = month_end(year, month)
+      if (last else first) > end - day_of(year, month, 1) + 1 { return none }
+      Period {
+        first: day_of(year, month, first),
+        last: if last is some(day) { day_of(year, month, day) } else { end },
+      }
+    }
+  }
+}
+
+const seconds_per_day = 86_400
+
+fn day_of(year: time.Year, month: Int, day: Int) -> Day {
+  Glibc.timegm(i16(year), i16(month), i16(day)) / seconds_per_day
+}
+
+fn month_end(year: time.Year, month: time.Month) -> Day { day_of(year, month + 1, 0) }
+
+fn year_of(day: Day) -> Int { time.Date.from_day_number(day).year }
+
+table Third | first_day: time.Day | last_day: time.Day? {
+  early     | 1                   | 10
+  mid       | 11                  | 20
+  late      | 21                  | none
+}
+
+table third_named(word: Str) -> Third? {
+  "early" or "start" or "beginning" => :early
+  "mid" or "middle"                 => :mid
+  "late" or "end"                   => :late
+  else                              => none
+}
+
+fn read_phrase(words: [Text]) -> Phrase? {
+  third = third_named(try words.first()) else return read_whole(words)
+  whole = try read_whole(words[1..])
+  :months(first, last) = whole.extent else return none
+  if first == last {
+    return Phrase { ..whole, extent: :days(first, third.first_day, third.last_day) }
+  }
+
+  // Quarters, halves and years all divide into thirds of whole months.
+  length = (last - first + 1) / 3
+  start = first + Int(third) * length
+  Phrase { ..whole, extent: :months(start, start + length - 1) }
+}
+
+const formats: List<Text> = [
+  "%Y-%m-%d", "%d %B %Y", "%B %d %Y", "%d %B", "%B %d", "%Y-%m", "%B %Y", "%B", "%Y",
+]
+
+fn read_whole(words: [Text]) -> Phrase? {
+  if read_part_of_year(words) is some(phrase) { return phrase }
+
+  text = words.map(word => without_ordinal(word)).join(" ")
+  for format in formats {
+    // A space in a format can match nothing, which would make "March 42027" the 4th of March.
+    if format.count(" ") == text.count(" ") and scan(text, format) is some(phrase) { return phrase }
+  }
+
+  none
+}
+
+// Turns "3rd" into "3".
+fn without_ordinal(word: Str) -> Str {
+  for ending in ["st", "nd", "rd", "th"] {
+    if word.strip_suffix(ending) is some(digits) and digits.to_u64() is not none { return digits }
+  }
+
+  word
+}
+
+// Each field that the text left out makes the period wider.
+fn scan(text: Str, format: Str) -> Phrase? {
+  fields = try Glibc.strptime(text, format)
+
+  // %Y would take the 27 of "March 27" for a year.
+  if fields.year is some(year) and year < 1000 { return none }
+
+  month = fields.month else return Phrase { year: fields.year, extent: :months(1, 12) }
+  day = fields.day else return Phrase { year: fields.year, extent: :months(month, month) }
+  Phrase { year: fields.year, extent: :days(month, day, day) }
+}
+
+// strptime has no format for these.
+table part_of_year(name: Str) -> Extent? {
+  "q1" or "first quarter" or "1st quarter"  => :months(1, 3)
+  "q2" or "second quarter" or "2nd quarter" => :months(4, 6)
+  "q3" or "third quarter" or "3rd quarter"  => :months(7, 9)
+  "q4" or "fourth quarter" or "4th quarter" => :months(10, 12)
+  "h1" or "first half" or "1st half"        => :months(1, 6)
+  "h2" or "second half" or "2nd half"       => :months(7, 12)
+  else                                      => none
+}
+
+// The year may come before the name or after it.
+fn read_part_of_year(words: [Text]) -> Phrase? {
+  if part_of_year(words.join(" ")) is some(extent) { return Phrase { year: none, extent } }
+  if scan(try words.first(), "%Y") is some(whole_year) {
+    return Phrase { ..whole_year, extent: try part_of_year(words[1..].join(" ")) }
+  }
+
+  whole_year = try scan(try words.last(), "%Y")
+  Phrase { ..whole_year, extent: try part_of_year(words[..words.size - 1].join(" ")) }
+}
