@@ -1,0 +1,65 @@
+// Lengths of time such as "six weeks" and "2-3 months", and where they lead from a range.
+
+import time
+import ./ranges { Day, Range }
+
+pub type Unit = days | weeks | months
+
+// `most` is none if it could take any time.
+pub data Lag { least: u32, most: u32?, unit: Unit } where least <= (most else least)
+
+pub const any_time = Lag { least: 0, most: none, unit: :days }
+
+// Returns none if the words aren't a length of time. They have to be in lower case.
+pub fn read(words: [Text]) -> Lag? {
+  unit = try unit_named(try words.last())
+  amount = words[..words.size - 1].join(" ").replace(" to ", "-").replace(" or ", "-")
+  (from, to) = amount.cut('-')
+  least = try read_count(from.trim())
+  most = try read_count((to else from).trim())
+  if least > most { none } else { Lag { least, most, unit } }
+}
+
+table unit_named(word: Str) -> Unit? {
+  "day" or "days"     => :days
+  "week" or "weeks"   => :weeks
+  "month" or "months" => :months
+  else                => none
+}
+
+const number_names: List<Text> = [
+  "zero", "one", "two", "three", "four", "five", "six", "seven", "eight", "nine", "ten", "eleven",
+  "twelve",
+]
+
+fn read_count(word: Str) -> u32? {
+  if word == "a" { return 1 }
+  if number_names.find_where(name => name == word) is some(count) { return u32(count) }
+  u32.of(try word.to_u64())
+}
+
+// Returns when something happens that comes this long after `start`, or none if that's past the
+// year 9999.
+pub fn Lag.after(self, start: Range) -> Range? {
+  first = try first_day_after(start.first, @least, @unit)
+  (some(end), some(most)) = (start.last, @most) else return Range { first, last: none }
+  Range { first, last: try last_day_after(end, most, @unit) }
+}
+
+fn first_day_after(day: Day, count: u32, unit: Unit) -> Day? {
+  match unit {
+    :days => Day.of(day + count)
+    :weeks => Day.of(day + Int(count) * 7)
+    :months => time.Date.from_day_number(day).plus_months(count)?.day_number()
+  }
+}
+
+// The end of a month leads to the end of a month, so that a month after February is all of March.
+fn last_day_after(day: Day, count: u32, unit: Unit) -> Day? {
+  date = time.Date.from_day_number(day)
+  if unit is :months and date == date.year_month().last_day() {
+    return (try date.plus_months(count)).year_month().last_day().day_number()
+  }
+
+  first_day_after(day, count, unit)
+}
