@@ -15,7 +15,9 @@ pub type Guess =
 
 // Returns none if the words aren't a period that exists. They have to be in lower case.
 pub fn read(words: [Text], guess: Guess) -> Period? {
-  kept = words.filter(word => word is not "the" | "of" | "in" | "on")
+  kept = words
+    .filter(word => word is not "the" | "of" | "in" | "on")
+    .flat_map(word => split_prefix(word))
   at = kept.find_where(word => word is "to" | "or") else return (try read_phrase(kept)).place(guess)
   from = try read_phrase(kept[..at])
   to = try read_phrase(kept[at + 1..])
@@ -26,6 +28,15 @@ pub fn read(words: [Text], guess: Guess) -> Period? {
 
   end = try to.place(guess)
   join(try from.place(:latest(end.last)), end)
+}
+
+// Turns "mid-march" into "mid" and "march".
+fn split_prefix(word: Str) -> List<Text> {
+  if word.cut('-') is (prefix, some(rest)) and third_named(prefix) is not none {
+    return [prefix, rest]
+  }
+
+  [word]
 }
 
 // Reads one day, written as YYYY-MM-DD.

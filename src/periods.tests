@@ -30,7 +30,7 @@ test "quarters, halves and thirds" {
   expect reading(each("Q2", "the second quarter", "2026 Q2")) == "2026-04-01 to 2026-06-30"
   expect reading(each("H2 2027", "second half of 2027")) == "2027-07-01 to 2027-12-31"
   expect reading("early March") == "2026-03-01 to 2026-03-10"
-  expect reading("mid March") == "2026-03-11 to 2026-03-20"
+  expect reading(each("mid March", "mid-March")) == "2026-03-11 to 2026-03-20"
   expect reading("the end of February 2028") == "2028-02-21 to 2028-02-29"
   expect reading("late Q1") == "2026-03-01 to 2026-03-31"
   expect reading("mid 2027") == "2027-05-01 to 2027-08-31"

@@ -1,0 +1,151 @@
+// Reads the backer's file, which has a line such as "2026-01-10 lamp: March" for each update.
+
+import unicode
+import ./lags { Lag }
+import ./periods { Period }
+import ./ranges { Day, Range }
+
+// A reward, a milestone or a parcel. Two names with the same key are the same thing.
+pub data Name { key: Text, text: Text }
+
+pub type Statement =
+  | due(Range)
+  | done(Range)
+  | follows(milestone: Name, lag: Lag)
+  | contains(List<Name>)
+  | no_date
+
+pub data Update { published: Day, subject: Name, statement: Statement, wording: Text }
+
+pub table Problem   | message: Str {
+  bad_shape         | "expected DATE NAME: PROMISE, as in 2026-01-10 lamp: March"
+  bad_date          | "the update's date has to be a real day, written as YYYY-MM-DD"
+  bad_name          | "a name can't be empty, or have a colon or a comma in it"
+  bad_promise       | "can't read that promise. Try March, 5 May 2027, Q2, by June or 6 weeks after tooling"
+  done_in_future    | "it can't be done later than the update that says so"
+  too_late          | "that's after the year 9999"
+  control_character | "there's a control character in it"
+}
+
+pub data BadLine { number: Int, problem: Problem }
+
+// Returns the updates in the file's order. Blank lines and those that start with # are skipped.
+pub fn read_all(file: Str) -> List<Update> {
+  var updates = List<Update>()
+  for index, line in file.trim_prefix("\u{feff}").lines() {
+    if line.is_blank() or line.trim_start().starts_with("#") { continue }
+    updates.push(read_line(line) catch problem { fail BadLine { number: index + 1, problem } })
+  }
+
+  updates
+}
+
+fn read_line(line: Str) -> Update {
+  (head, some(promise)) = line.cut(':') else fail Problem.bad_shape
+  words = words_of(head)
+  if words.size < 2 { fail Problem.bad_shape }
+  published = periods.read_day(words[0]) else fail Problem.bad_date
+  subject = read_name(words[1..])
+  wording = words_of(promise).join(" ")
+  Update { published, subject, statement: read_statement(wording, published), wording }
+}
+
+// Text that's pasted from a web page may have other kinds of space in it, such as no-break ones.
+fn words_of(text: Str) -> List<Text> {
+  var spaced = ""
+  for character in text.chars {
+    if character.is_unsafe_to_print() and character != '\t' { fail Problem.control_character }
+    spaced.push_char(if character.is_space() { ' ' } else { character })
+  }
+
+  spaced.words().map(word => Text(word))
+}
+
+fn read_name(words: [Text]) -> Name {
+  has_article = words.size > 1 and words[0].lower_ascii() == "the"
+  text = words[if has_article { 1 } else { 0 }..].join(" ")
+  if text.is_empty() or text.has(':') or text.has(',') { fail Problem.bad_name }
+  Name { key: unicode.name_key(text), text }
+}
+
+fn read_statement(wording: Str, published: Day) -> Statement {
+  sentence = wording.trim_suffix(".")
+  if sentence.cut(' ') is (verb, some(items)) and verb.lower_ascii() == "contains" {
+    if items.lower_ascii() == "nothing" { return :contains([]) }
+    return :contains(items.split(',').list().map(item => read_name(words_of(item))))
+  }
+
+  written = words_of(sentence.replace(",", " "))
+  words = written.map(word => word.lower_ascii())
+  if words is ["unknown" | "tbd"] { return :no_date }
+  if words.first() is some(verb) and means_done(verb) {
+    return :done(read_done(words[1..], published))
+  }
+
+  if read_due(words, published) is some(range) { return :due(range) }
+  (lag, name_at) = read_link(words) else fail Problem.bad_promise
+  if read_period(words[name_at..], published) is some(period) {
+    return :due(lag.after(period.range()) else fail Problem.too_late)
+  }
+
+  :follows(read_name(without_done(written[name_at..])), lag)
+}
+
+fn means_done(word: Str) -> Bool {
+  word is "done" | "finished" | "complete" | "completed" | "shipped" | "delivered"
+}
+
+// Turns "tooling is finished" into "tooling".
+fn without_done(words: [Text]) -> [Text] {
+  ending = words.last_items(2).map(word => word.lower_ascii())
+  if ending is ["is" | "are", verb] and means_done(verb) { words[..words.size - 2] } else { words }
+}
+
+fn read_done(words: [Text], published: Day) -> Range {
+  if words.is_empty() { return Range.of_day(published) }
+  period = periods.read(words, :latest(published)) else fail Problem.bad_promise
+  if period.first > published { fail Problem.done_in_future }
+  Range { first: period.first, last: min(period.last, published) }
+}
+
+// Reads a promise that doesn't depend on a milestone.
+fn read_due(words: [Text], published: Day) -> Range? {
+  match words {
+    ["by", ..] => until((try read_period(words[1..], published)).last, published)
+    ["before", ..] => until((try read_period(words[1..], published)).first - 1, published)
+    ["not", "before", ..] => Range {
+      first: (try read_period(words[2..], published)).first,
+      last: none,
+    }
+    ["after", ..] => {
+      end = (try read_period(words[1..], published)).last
+      Range { first: Day.of(end + 1) else fail Problem.too_late, last: none }
+    }
+    ["in", ..] if lags.read(words[1..]) is some(lag) => counted_from(published, lag)
+    ["within", ..] => counted_from(published, Lag { ..try lags.read(words[1..]), least: 0 })
+    else => (try read_period(words, published)).range()
+  }
+}
+
+fn until(deadline: Day, published: Day) -> Range {
+  Range { first: min(published, deadline), last: deadline }
+}
+
+fn counted_from(published: Day, lag: Lag) -> Range {
+  lag.after(Range.of_day(published)) else fail Problem.too_late
+}
+
+// Reads the start of "six weeks after tooling", "within a month of tooling" or "after tooling".
+// Returns the lag, and where the milestone's name begins.
+fn read_link(words: [Text]) -> (Lag, Size)? {
+  if words is ["after", ..] { return (lags.any_time, 1) }
+  if words is ["within", ..] {
+    at = try words.find_where(word => word is "of" | "after")
+    return (Lag { ..try lags.read(words[1..at]), least: 0 }, at + 1)
+  }
+
+  at = try words.find("after")
+  (try lags.read(words[..at]), at + 1)
+}
+
+fn read_period(words: [Text], published: Day) -> Period? { periods.read(words, :next(published)) }

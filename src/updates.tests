@@ -1,0 +1,74 @@
+import ./helpers { day }
+
+fn said(promise: Str) -> Statement { read_line("2026-01-10 lamp: {promise}").statement }
+
+fn between(first: Str, last: Str) -> Range { Range { first: day(first), last: day(last) } }
+
+const tooling = Name { key: "tooling", text: "Tooling" }
+
+test "a promise can be a period, a deadline or a length of time" {
+  expect said("in March.") == :due(between("2026-03-01", "2026-03-31"))
+  expect said("March 5th, 2027") == :due(between("2027-03-05", "2027-03-05"))
+  expect said(each("by March", "by the end of Q1", "before April"))
+    == :due(between("2026-01-10", "2026-03-31"))
+  expect said("by 2025") == :due(between("2025-12-31", "2025-12-31"))
+  expect said(each("not before June", "after May"))
+    == :due(Range { first: day("2026-06-01"), last: none })
+  expect said("in 1-2 weeks") == :due(between("2026-01-17", "2026-01-24"))
+  expect said("within two weeks") == :due(between("2026-01-10", "2026-01-24"))
+  expect said("a month after February") == :due(between("2026-03-01", "2026-03-31"))
+  expect said(each("TBD", "unknown")) == :no_date
+}
+
+test "a promise can follow a milestone" {
+  expect said(each("six weeks after Tooling is finished", "6 weeks after the Tooling"))
+    == :follows(tooling, Lag { least: 6, most: 6, unit: :weeks })
+  expect said("within a month of Tooling")
+    == :follows(tooling, Lag { least: 0, most: 1, unit: :months })
+  expect said("after Tooling") == :follows(tooling, lags.any_time)
+}
+
+test "what's done was done by the day of the update" {
+  expect said("done") == :done(between("2026-01-10", "2026-01-10"))
+  expect said("finished on 20 December") == :done(between("2025-12-20", "2025-12-20"))
+  expect said("shipped in January") == :done(between("2026-01-01", "2026-01-10"))
+  expect said("done 2026-01-11") fails :done_in_future
+}
+
+test "a parcel lists its items" {
+  expect said("contains Tooling,the  Écran")
+    == :contains([tooling, Name { key: "écran", text: "Écran" }])
+  expect said("contains nothing") == :contains([])
+}
+
+test "mistakes are refused" {
+  expect said(
+    each("", "soon", "30 February", "by", "6 weeks", "some time after tooling")
+  ) fails :bad_promise
+  expect said(each("after", "contains a,,b", "contains a: b")) fails :bad_name
+  expect said(each("after 9999", "in 9999999 days", "1 day after 9999")) fails :too_late
+  expect said("after \u{1b}[2J") fails :control_character
+  expect read_line(each("2026-01-10 lamp March", "lamp: March")) fails :bad_shape
+  expect read_line(each("2026-02-30 lamp: May", "2026-02 lamp: May")) fails :bad_date
+}
+
+test "a file may have comments, blank lines and odd spaces" {
+  updates = read_all("\u{feff}# my lamp\r\n\r\n 2026-01-10\tThe Lamp :  late\u{a0}May\r\n")
+  expect updates is [only] and only.subject.key == "lamp" and only.wording == "late May"
+  expect read_all("# note\n2026-01-10 lamp: soon\n") fails BadLine {
+    number: 2,
+    problem: :bad_promise,
+  }
+}
+
+const vocabulary: List<Text> = [
+  "by", "before", "not", "after", "in", "within", "of", "to", "done", "contains", "is", "the", ",",
+  "late", "mid-", "q4", "february", "29", "1000", "9999", "0", "4294967295", "months", "weeks", "x",
+]
+
+test "any mix of the words is read or refused, without a panic" (picks: List<u8>, late: Bool) {
+  promise = picks.map(pick => vocabulary[Int(pick) % vocabulary.size]).join(" ")
+  _ = read_line("{if late { "9999-12-31" } else { "1000-01-01" }} lamp: {promise}") catch _ {
+    return
+  }
+}
