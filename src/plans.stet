@@ -1,0 +1,79 @@
+// The promises that stand, once newer updates have replaced older ones.
+
+import ./lags { Lag }
+import ./ranges { Day, Range }
+import ./updates { Name, Update }
+
+// A position in `Plan.things`.
+pub type Id = Size
+
+pub data Source { published: Day, wording: Text }
+pub data Dated { source: Source, range: Range, is_done: Bool }
+pub data Link { source: Source, milestone: Id, lag: Lag }
+
+// A reward, a milestone or a parcel.
+pub data Thing {
+  name: Text,
+
+  // Its latest promises, which were all published on one day, and those of them that have dates or
+  // follow milestones.
+  promises: List<Source> = [],
+  dates: List<Dated> = [],
+  links: List<Link> = [],
+
+  // What ships in it, and the day on which that was said.
+  items: List<Id> = [],
+  packed_on: Day? = none,
+}
+
+// The things are in the order in which they were first mentioned.
+pub type Plan { pub readonly things: List<Thing>, ids: Map<Text, Id> }
+
+pub fn Plan.new() -> Plan { Plan { things: [], ids: Map() } }
+
+// Updates have to be applied oldest first. Returns the thing that this one is about.
+pub fn Plan.apply(edit self, update: Update) -> Id {
+  id = @id_of(update.subject)
+  source = Source { published: update.published, wording: update.wording }
+  if update.statement is not :contains(_) { @things[id].add_promise(source) }
+  match update.statement {
+    :due(range) => @things[id].dates.push(Dated { source, range, is_done: false })
+    :done(range) => @things[id].dates.push(Dated { source, range, is_done: true })
+    :follows(name, lag) => {
+      milestone = @id_of(name)
+      @things[id].links.push(Link { source, milestone, lag })
+    }
+    :contains(names) => {
+      items = names.map(name => @id_of(name))
+      @things[id].pack(items, update.published)
+    }
+    :no_date => {}
+  }
+
+  id
+}
+
+fn Plan.id_of(edit self, name: Name) -> Id {
+  if @ids.get(name.key) is some(id) { return id }
+  id = @things.size
+  @ids[name.key] = id
+  @things.push(Thing { name: name.text })
+  id
+}
+
+// Promises from one day stand together, and replace those from any day before.
+fn Thing.add_promise(edit self, source: Source) {
+  if @promises.first()?.published != source.published {
+    @promises.clear()
+    @dates.clear()
+    @links.clear()
+  }
+
+  @promises.push(source)
+}
+
+fn Thing.pack(edit self, items: [Id], published: Day) {
+  if @packed_on != published { @items.clear() }
+  @packed_on = published
+  @items = Set.of(@items + items).keys()
+}
