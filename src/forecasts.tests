@@ -1,0 +1,56 @@
+import ./helpers { plan_of }
+
+// These take promises that were all published on one day, and describe the first thing.
+fn outlook_of(promises: [Str]) -> Outlook {
+  lines = promises.map(promise => "2026-01-10 {promise}")
+  outlook(plan_of(lines.map(line => line[..])).things)
+}
+
+fn expected(promises: [Str]) -> Text? { outlook_of(promises).forecasts[0].range?.text() }
+
+fn slowest_of(promises: [Str]) -> List<Id> {
+  outlook_of(["box: contains a, b"] + promises).slowest_items([1, 2])
+}
+
+test "a promise follows a chain of milestones" {
+  expect expected(["lamp: 6 weeks after tooling", "tooling: a month after cad", "cad: April"])
+    == "2026-06-12 to 2026-07-12"
+  expect expected(["lamp: 6 weeks after tooling"]) is none
+  expect expected(["lamp: 1 day after a", "lamp: 2 days after b", "a: 5 May", "b: 1 May"])
+    == "2026-05-06"
+  expect expected(["lamp: 1 day after tooling", "tooling: 9999"]) fails TooLate { name: "lamp" }
+}
+
+test "one day's promises narrow each other, and the slowest is believed if they clash" {
+  expect expected(["lamp: Q2", "lamp: May"]) == "2026-05-01 to 2026-05-31"
+  expect expected(["lamp: June", "lamp: March"]) == "2026-06-01 to 2026-06-30"
+}
+
+test "a parcel waits for its slowest item, whatever was promised for it" {
+  expect expected(["box: contains a, b", "a: Q2", "b: May", each("box: March", "box: TBD")])
+    == "2026-05-01 to 2026-06-30"
+  expect expected(["box: contains a", "a: May", "box: July"]) == "2026-07-01 to 2026-07-31"
+  expect expected(["box: contains a, b", "a: May", "box: July"]) is none
+  expect expected(["crate: contains box", "box: contains a", "a: 1 May"]) == "2026-05-01"
+}
+
+test "a parcel is only done if its items could have been ready" {
+  expect outlook_of(["box: contains a, b", "a: Q1", "box: done"]).forecasts[0].is_done
+  early = outlook_of(["box: contains a", "a: 1 May", "box: done"]).forecasts[0]
+  expect not early.is_done and early.range?.text() == "2026-05-01"
+}
+
+test "things in a circle have no date, and nor has what waits for them" {
+  found = outlook_of(["c: after b", "a: after b", "b: contains a", "b: May", "d: after d"])
+  expect found.circles == [[1, 2], [3]]
+  expect found.forecasts.all(forecast => forecast.range is none)
+}
+
+test "the slowest item has the latest deadline, and then the latest start" {
+  expect slowest_of(["a: Q2", "b: May"]) == [1]
+  expect slowest_of(["a: Q2", "b: June"]) == [2]
+  expect slowest_of(["a: June", "b: June"]) == [1, 2]
+  expect slowest_of(["a: 2030", each("b: not before May", "b: TBD")]) == [2]
+  expect slowest_of(["a: done", "b: 2025"]) == [2]
+  expect slowest_of(["a: done", "b: done"]).is_empty()
+}
