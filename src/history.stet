@@ -1,0 +1,93 @@
+// Replays the updates a day at a time, and records how each thing's range changed.
+
+import ./forecasts { Forecast, Outlook }
+import ./plans { Id, Plan, Thing }
+import ./ranges { Change, Day, Range }
+import ./updates { Update }
+
+// What the backer could know on one day. A history can't be made from anything else.
+pub type Known { pub readonly day: Day, pub readonly updates: List<Update> }
+  claim every update in @updates { update.published <= @day }
+
+pub fn Known.on(day: Day, all: [Update]) -> Known {
+  claim result.day == day
+  claim is_permutation(result.updates, all.filter(update => update.published <= day))
+
+  published = all.filter(update => update.published <= day)
+  Known { day, updates: published.sorted_by(update => update.published) }
+}
+
+// A day on which a thing was spoken of, or on which its range moved.
+pub data Entry {
+  day: Day,
+  said: List<Text>,
+  causes: List<Id>,  // the milestones and items that moved it
+  before: Range?,    // the last range that it had, so that a spell with no date can't hide a delay
+  range: Range?,
+  is_done: Bool,
+}
+
+// Returns none if there aren't two ranges to compare.
+pub fn Entry.change(self) -> Change? { ranges.compare(try @before, try @range) }
+
+pub fn Entry.is_delay(self) -> Bool {
+  claim if @before is some(before) and @range is some(now) {
+    (if now.is_within(before) { not result }) and (if now.ends_later_than(before) { result })
+  } else {
+    not result
+  }
+
+  @change() is some(change) and change.is_delay
+}
+
+// `entries` has a list for each thing, oldest first. The outlook is that of the last day.
+pub data History { things: List<Thing>, outlook: Outlook, entries: List<List<Entry>> }
+
+pub fn replay(known: Known) -> History {
+  var plan = Plan.new(), entries = List<List<Entry>>()
+  var outlook = Outlook { forecasts: [], circles: [] }
+  for batch in known.updates.chunks_by(update => update.published) {
+    var said = Map<Id, List<Text>>()
+    for update in batch {
+      said.get_or_insert(plan.apply(update), []).push(update.wording)
+    }
+
+    next = forecasts.outlook(plan.things)
+    has_moved = List.filled_by(
+      plan.things.size,
+      id => next.forecasts[id].range != outlook.forecasts.get(id)?.range,
+    )
+    entries.grow_to(plan.things.size, [])
+    for id, forecast in next.forecasts {
+      if not has_moved[id] and not said.has(id) { continue }
+      var entry = Entry {
+        day: batch[0].published,
+        said: said.get(id) else [],
+        causes: [],
+        before: entries[id].last()?.range else entries[id].last()?.before,
+        range: forecast.range,
+        is_done: forecast.is_done,
+      }
+
+      entry.causes = causes_of(entry, forecast, has_moved)
+      entries[id].push(entry)
+    }
+
+    outlook = next
+  }
+
+  History { things: plan.things, outlook, entries }
+}
+
+// A delay is only blamed on what now goes past the old deadline. Any other change needs no cause
+// if the thing had an update of its own.
+fn causes_of(entry: Entry, forecast: Forecast, has_moved: [Bool]) -> List<Id> {
+  var moved = forecast.waits.filter(wait => has_moved[wait.on])
+  if entry.is_delay() and entry.before is some(before) {
+    moved.retain(wait => wait.range is some(ready) and ready.ends_later_than(before))
+  } else if not entry.said.is_empty() {
+    return []
+  }
+
+  Set.of(moved.map(wait => wait.on)).keys()
+}
