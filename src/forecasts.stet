@@ -5,7 +5,11 @@ import ./plans { Dated, Id, Thing }
 import ./ranges { Range }
 
 // When a milestone or an item allows a thing to happen. That's none if it has no date itself.
-pub data Wait { on: Id, range: Range? }
+pub data Wait {
+  on: Id,
+  link: Size?,  // which of the thing's links it comes from, or none for an item
+  range: Range?,
+}
 
 // The range is none if the thing has no date.
 pub data Forecast { range: Range?, is_done: Bool, waits: List<Wait> }
@@ -84,14 +88,14 @@ fn waits_of(thing: Thing, found: [Forecast?]) -> List<Wait> {
     }
   }
 
-  var waits = thing.items.map(item => Wait { on: item, range: range_of(item, found) })
-  for link in thing.links {
+  var waits = thing.items.map(item => Wait { on: item, link: none, range: range_of(item, found) })
+  for at, link in thing.links {
     var range = range_of(link.milestone, found)
     if range is some(start) {
       range = link.lag.after(start) else fail TooLate { name: thing.name }
     }
 
-    waits.push(Wait { on: link.milestone, range })
+    waits.push(Wait { on: link.milestone, link: at, range })
   }
 
   waits
@@ -113,7 +117,7 @@ fn combine(dates: [Dated], take waits: List<Wait>) -> Forecast {
 }
 
 // Returns the days on which one day's promises agree. If there are none, it believes the slowest.
-pub fn promised_range(dates: [Dated]) -> Range? {
+fn promised_range(dates: [Dated]) -> Range? {
   var slowest_range = (try dates.first()).range, agreed: Range? = dates[0].range
   for dated in dates {
     slowest_range = ranges.slower(slowest_range, dated.range)
@@ -165,7 +169,7 @@ pub fn Outlook.slowest_items(self, items: [Id]) -> List<Id> {
 }
 
 // Orders ranges by their deadlines, and then by their first days.
-fn lateness(range: Range?) -> (Int, Int) {
+pub fn lateness(range: Range?) -> (Int, Int) {
   endless = Int.max_value()
   known = range else return (endless, endless)
   (if known.last is some(last) { last } else { endless }, known.first)

@@ -21,6 +21,11 @@ pub data Thing {
   dates: List<Dated> = [],
   links: List<Link> = [],
 
+  // A new date doesn't unsay that the thing comes after a milestone, or that it was done. So these
+  // are kept until it has a new link or is reported done.
+  former_links: List<Link> = [],
+  former_done: List<Dated> = [],
+
   // What ships in it, and the day on which that was said.
   items: List<Id> = [],
   packed_on: Day? = none,
@@ -38,10 +43,15 @@ pub fn Plan.apply(edit self, update: Update) -> Id {
   if update.statement is not :contains(_) { @things[id].add_promise(source) }
   match update.statement {
     :due(range) => @things[id].dates.push(Dated { source, range, is_done: false })
-    :done(range) => @things[id].dates.push(Dated { source, range, is_done: true })
+    :done(range) => {
+      @things[id].dates.push(Dated { source, range, is_done: true })
+      @things[id].former_links.clear()
+      @things[id].former_done.clear()
+    }
     :follows(name, lag) => {
       milestone = @id_of(name)
       @things[id].links.push(Link { source, milestone, lag })
+      @things[id].former_links.clear()
     }
     :contains(names) => {
       items = names.map(name => @id_of(name))
@@ -64,6 +74,12 @@ fn Plan.id_of(edit self, name: Name) -> Id {
 // Promises from one day stand together, and replace those from any day before.
 fn Thing.add_promise(edit self, source: Source) {
   if @promises.first()?.published != source.published {
+    if @dates.any(dated => dated.is_done) {
+      @former_done = @dates.filter(dated => dated.is_done)
+    } else if not @links.is_empty() {
+      @former_links = @links
+    }
+
     @promises.clear()
     @dates.clear()
     @links.clear()
