@@ -79,13 +79,13 @@ pub fn replay(known: Known) -> History {
   History { things: plan.things, outlook, entries }
 }
 
-// A delay is only blamed on what now goes past the old deadline. Any other change needs no cause
-// if the thing had an update of its own.
+// A delay is only blamed on what now goes past the old deadline. A thing's own update is reason
+// enough for an entry that isn't a move from one range to another.
 fn causes_of(entry: Entry, forecast: Forecast, has_moved: [Bool]) -> List<Id> {
   var moved = forecast.waits.filter(wait => has_moved[wait.on])
   if entry.is_delay() and entry.before is some(before) {
     moved.retain(wait => wait.range is some(ready) and ready.ends_later_than(before))
-  } else if not entry.said.is_empty() {
+  } else if not entry.said.is_empty() and entry.change() is none | some(:unchanged) {
     return []
   }
 

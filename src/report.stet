@@ -1,0 +1,188 @@
+// Words the report: what's expected now, how it got there, and what doesn't add up.
+
+import unicode
+import ./clashes { Side }
+import ./history { Entry, History, Known }
+import ./plans { Id, Source }
+import ./ranges { Day, Range, day_text }
+import ./updates { Update }
+
+pub fn on(day: Day, all: [Update]) -> Text { text_of(Known.on(day, all)) }
+
+// Two files give the same report for a day if they agree on what was published by then.
+pub proof fn later_updates_are_ignored(day: Day, a: [Update], b: [Update]) {
+  require identical(
+    a.filter(update => update.published <= day),
+    b.filter(update => update.published <= day),
+  )
+
+  claim if on(day, a) succeeds and on(day, b) succeeds { on(day, a) == on(day, b) }
+}
+
+fn text_of(known: Known) -> Text {
+  if known.updates.is_empty() {
+    return "Nothing had been promised by {day_text(known.day)}.\n"
+  }
+
+  story = history.replay(known)
+  [
+    "As of {day_text(known.day)}\n",
+    section("Deliveries", deliveries(story, known.day)),
+    section("History", histories(story)),
+    section("Contradictions", contradictions(story)),
+  ].join("\n")
+}
+
+fn section(title: Str, lines: [Text]) -> Text {
+  if lines.is_empty() { return "{title}\n  none\n" }
+  "{title}\n" + lines.map(line => "  {line}\n").join("")
+}
+
+fn aligned(rows: [List<Text>]) -> List<Text> {
+  unicode.format_table(rows, []).lines().map(line => Text(line.trim_end()))
+}
+
+fn range_text(range: Range?) -> Text { range?.text() else "no date" }
+
+fn names_of(story: History, ids: [Id]) -> Text { ids.map(id => story.things[id].name).join(", ") }
+
+fn days(count: Int) -> Text { count.with_noun("day", "days") }
+
+fn deliveries(story: History, today: Day) -> List<Text> {
+  var parcels = List.filled(story.things.size, List<Id>())
+  for id, thing in story.things {
+    for item in thing.items { parcels[item].push(id) }
+  }
+
+  aligned(List.filled_by(story.things.size, id => [
+    story.things[id].name,
+    range_text(story.outlook.forecasts[id].range),
+    notes_on(story, id, parcels[id], today).join("; "),
+  ]))
+}
+
+// `parcels` are those that the thing ships in.
+fn notes_on(story: History, id: Id, parcels: [Id], today: Day) -> List<Text> {
+  forecast = story.outlook.forecasts[id]
+  if forecast.is_done { return ["done"] }
+  sent = parcels.filter(parcel => story.outlook.forecasts[parcel].is_done)
+  if not sent.is_empty() { return ["shipped in {names_of(story, sent)}"] }
+
+  thing = story.things[id]
+  var notes = List<Text>()
+  if forecast.range?.last is some(last) and last < today {
+    notes.push("overdue by {days(today - last)}")
+  }
+
+  if thing.promises.is_empty() and thing.items.is_empty() { notes.push("nothing promised yet") }
+  for milestone in Set.of(thing.links.map(link => link.milestone)) {
+    awaited = story.outlook.forecasts[milestone]
+    if awaited.is_done { continue }
+    is_overdue = awaited.range is some(range) and range.ends_before(today)
+    remark = if is_overdue { ", which is overdue" } else { "" }
+    notes.push("waits for {story.things[milestone].name}{remark}")
+  }
+
+  if hold_up(story, id) is some(note) { notes.push(note) }
+  if not parcels.is_empty() { notes.push("ships in {names_of(story, parcels)}") }
+  notes
+}
+
+// The slowest items don't hold a parcel up if it has a later deadline for some other reason.
+fn hold_up(story: History, parcel: Id) -> Text? {
+  slowest = story.outlook.slowest_items(story.things[parcel].items)
+  ready = story.outlook.forecasts[try slowest.first()].range
+  expected = story.outlook.forecasts[parcel].range
+  has_slack = ready is some(range) and (expected?.ends_later_than(range) else true)
+  "{if has_slack { "slowest item:" } else { "held up by" }} {names_of(story, slowest)}"
+}
+
+fn histories(story: History) -> List<Text> {
+  var lines = List<Text>()
+  for id, entries in story.entries {
+    if entries.is_empty() { continue }
+    lines.push("{story.things[id].name}: {summary(entries)}")
+    rows: List<List<Text>> = entries.map(entry => [
+      day_text(entry.day),
+      range_text(entry.range),
+      verdict(entry),
+      reason(story, entry),
+    ])
+    for row in aligned(rows) { lines.push("  {row}") }
+  }
+
+  lines
+}
+
+fn summary(entries: [Entry]) -> Text {
+  count = entries.count(entry => entry.is_delay())
+  if count == 0 { return "no delays" }
+  delays = count.with_noun("delay", "delays")
+  first_deadline = entries.filter_map(entry => entry.range?.last).first()
+  if (first_deadline, entries.last()?.range?.last) is (some(promised), some(now))
+      and now > promised {
+    return "{delays}, {days(now - promised)} later than first promised"
+  }
+
+  delays
+}
+
+fn verdict(entry: Entry) -> Text {
+  moved = if (entry.before?.last, entry.range?.last) is (some(before), some(now)) {
+    " by {days((now - before).abs())}"
+  } else {
+    ", with no deadline"
+  }
+
+  change: Text = match entry.change() {
+    none if entry.range is none => "undated"
+    none => "first date"
+    some(:delayed) => "DELAYED{moved}"
+    some(:slipped) => "SLIPPED{moved}"
+    some(:narrowed) => "narrowed"
+    some(:widened) => "widened"
+    some(:earlier) => "earlier"
+    some(:unchanged) => "unchanged"
+  }
+
+  if entry.is_done { "done, {change}" } else { change }
+}
+
+fn reason(story: History, entry: Entry) -> Text {
+  var parts = entry.said.map(wording => "\"{wording}\"")
+  if not entry.causes.is_empty() {
+    parts.push(
+      "{if entry.is_delay() { "because of" } else { "follows" }} {names_of(story, entry.causes)}"
+    )
+  }
+
+  parts.join("; ")
+}
+
+fn contradictions(story: History) -> List<Text> {
+  var lines = List<Text>()
+  for id, thing in story.things {
+    for clash in clashes.find(id, thing, story.outlook) {
+      lines.push("{thing.name}: {side_text(story, clash.sooner)},")
+      lines.push("  but {side_text(story, clash.later)}")
+    }
+  }
+
+  for circle in story.outlook.circles {
+    problem = if circle.size == 1 { "it waits for itself" } else { "these wait for each other" }
+    lines.push("{names_of(story, circle)}: {problem}")
+  }
+
+  lines
+}
+
+fn side_text(story: History, side: Side) -> Text {
+  range = side.range.text()
+  match side.basis {
+    :promise(source) => "{quoted(source)} means {range}"
+    :item(id) => "its item {story.things[id].name} is expected {range}"
+    :former_link(source, id) => "{quoted(source)} puts it after {story.things[id].name}, so {range}"
+  }
+}
+
+fn quoted(source: Source) -> Text { "\"{source.wording}\" (said {day_text(source.published)})" }
