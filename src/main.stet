@@ -1,3 +1,4 @@
+// slips add FILE DATE NAME PROMISE
 // slips report FILE [--on DAY]
 //
 // Turns a crowdfunding project's delivery promises into ranges of days, and reports how they slip.
@@ -7,12 +8,17 @@ import system
 import time
 import zone
 import ./forecasts
+import ./history
+import ./ranges
 import ./report
 import ./updates
 
 // Tracks a crowdfunding project's delivery promises.
 type Command =
-  | report(file: cli.File, Report)  // print the deliveries, their history and any contradictions
+  // enter an update that was published on DATE (YYYY-MM-DD), such as: lamp "the second quarter"
+  | add(file: cli.File, date: time.Date, name: Text, promise: Text)
+  // print the deliveries, their history and any contradictions
+  | report(file: cli.File, Report)
 
 data Report {
   on: time.Date?,  // use only the updates published by this day (default: today)
@@ -20,6 +26,24 @@ data Report {
 
 Command is cli.Cli
 Report is cli.Cli { on as "--on YYYY-MM-DD" }
+
+fn add(path: Path, published: time.Date, name: Str, promise: Str) {
+  line = updates.line_for(published, name, promise)
+  update = updates.read_line(line)
+  var receipt = ""
+  io.update(path, saved => {
+    file = (saved else []).utf8() else fail io.error(path, :not_utf8)
+    extended = updates.with_line(file, line)
+    all = updates.read_all(extended)
+
+    // An update that would stop any day's report isn't saved.
+    _ = history.replay(history.Known.on(ranges.last_day, all))
+    receipt = report.receipt(update, all)
+    extended.into_bytes()
+  })
+
+  io.write_stdout(receipt)
+}
 
 fn print_report(path: Path, on: time.Date?) {
   day = (on else today()).day_number()
@@ -36,10 +60,12 @@ fn main() -> u8 {
   command = cli.read<Command>("slips") catch e { return cli.report(e) }
   {
     match command {
+      :add(file, date, name, promise) => add(file.path(), date, name, promise)
       :report(file, options) => print_report(file.path(), options.on)
     }
   } catch e {
     return match e {
+      updates.Problem(problem) => complain(1, problem.message)
       updates.BadLine(bad) => complain(1, "line {bad.number}: {bad.problem.message}")
       forecasts.TooLate(late) => complain(1, "{late.name} would come after the year 9999")
       zone.UnknownZone(_) => complain(2, "can't tell today's date in this time zone, so give --on")

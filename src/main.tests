@@ -1,5 +1,7 @@
 // These tests run the real main on a simulated machine.
-import server/scenarios { CommandResult, run_command, write_file }
+import server/scenarios {
+  CommandResult, check_all_or_nothing, check_concurrent, read_file, run_command, write_file,
+}
 
 const lamp: [u8] = embed "../examples/lamp.txt"
 const lamp_report: [u8] = embed "../examples/lamp-report.txt"
@@ -34,4 +36,71 @@ test "a report that can't be made says why" with scenarios {
     expect run_command("report far --on 2026-01-10")
       == refusal(1, "b would come after the year 9999")
   })
+}
+
+fn printed(line: Str) -> CommandResult { CommandResult { stdout: "{line}\n" } }
+
+test "each promise that's entered is saved and read back to the backer" with scenarios {
+  with_tool(() => {
+    expect run_command("add new 2026-01-10 lamp March")
+      == printed("lamp: 2026-03-01 to 2026-03-31 (first date)")
+    expect run_command("add new 2026-03-02 Lamp 'the second quarter'")
+      == printed("lamp: 2026-04-01 to 2026-06-30 (DELAYED by 91 days)")
+
+    // One that's entered late is judged as of its own day, and entering it twice changes nothing.
+    for _ in 0..2 {
+      expect run_command("add new 2026-02-01 lamp 'late March'")
+        == printed("lamp: 2026-03-21 to 2026-03-31 (narrowed)")
+    }
+
+    expect read_file("new")
+      == "2026-01-10 lamp: March\n2026-03-02 Lamp: the second quarter\n2026-02-01 lamp: late March\n"
+  })
+}
+
+test "a file that was edited by hand keeps all that it had" with scenarios {
+  with_tool(() => {
+    write_file("mine", "2026-01-10 a: May\r\n# no line end")
+    expect run_command("add mine 2026-01-11 b 'after c'") == printed("b: no date (undated)")
+    expect read_file("mine") == "2026-01-10 a: May\r\n# no line end\n2026-01-11 b: after c\n"
+  })
+}
+
+test "an update that's refused leaves the file alone" with scenarios {
+  with_tool(() => {
+    expect run_command("add lamp 2026-07-01 lamp soon")
+      == refusal(1, updates.Problem.bad_promise.message)
+    expect run_command("add lamp 2026-07-01 'a: after b' May")
+      == refusal(1, updates.Problem.bad_name.message)
+    expect run_command("add lamp 2026-07-01 a 'May\n2026-07-01 b: May'")
+      == refusal(1, updates.Problem.control_character.message)
+    expect run_command("add lamp 2026-05-12 tooling 9999")
+      == refusal(1, "lamp would come after the year 9999")
+    expect run_command("add lamp 2026-02-30 a May").exit_code == 2
+    expect read_file("lamp") == lamp.utf8()
+
+    write_file("bad", "lamp: March")
+    expect run_command("add bad 2026-01-10 a May")
+      == refusal(1, "line 1: {updates.Problem.bad_shape.message}")
+    expect read_file("bad") == "lamp: March"
+  })
+}
+
+table Concurrent | arguments: Str {
+  add_lamp       | "add lamp 2026-06-10 lamp September"
+  add_bulb       | "add lamp 2026-06-10 bulb August"
+  report         | "report lamp --on 2026-06-15"
+}
+
+test "two commands at once act as if one ran after the other" (
+  first: Concurrent,
+  second: Concurrent,
+) with scenarios {
+  with_tool(() => check_concurrent(first.arguments, second.arguments))
+}
+
+test "whatever fails, the file is the old one or the new one" with scenarios {
+  with_tool(() => check_all_or_nothing(Concurrent.add_lamp.arguments, reads: [
+    Concurrent.report.arguments,
+  ]))
 }

@@ -13,6 +13,7 @@ pub data Link { source: Source, milestone: Id, lag: Lag }
 
 // A reward, a milestone or a parcel.
 pub data Thing {
+  key: Text,
   name: Text,
 
   // Its latest promises, which were all published on one day, and those of them that have dates or
@@ -67,7 +68,7 @@ fn Plan.id_of(edit self, name: Name) -> Id {
   if @ids.get(name.key) is some(id) { return id }
   id = @things.size
   @ids[name.key] = id
-  @things.push(Thing { name: name.text })
+  @things.push(Thing { key: name.key, name: name.text })
   id
 }
 

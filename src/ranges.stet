@@ -4,6 +4,8 @@ import time
 
 pub type Day = time.DayNumber
 
+pub const last_day = time.Date { year: 9999, month: 12, day: 31 }.day_number()
+
 // Both ends are included. `last` is none if there's no deadline, as in "not before June".
 pub data Range { first: Day, last: Day? } where first <= (last else first)
 

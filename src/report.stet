@@ -19,6 +19,15 @@ pub proof fn later_updates_are_ignored(day: Day, a: [Update], b: [Update]) {
   claim if on(day, a) succeeds and on(day, b) succeeds { on(day, a) == on(day, b) }
 }
 
+// Shows how an update was understood, as of its own day. It has to be one of `all`.
+pub fn receipt(update: Update, all: [Update]) -> Text {
+  story = history.replay(Known.on(update.published, all))
+  id = story.things.find_where(thing => thing.key == update.subject.key)
+    else panic("the update is one of them")
+  entry = story.entries[id].last() else panic("each update leaves an entry")
+  "{story.things[id].name}: {range_text(entry.range)} ({verdict(entry)})\n"
+}
+
 fn text_of(known: Known) -> Text {
   if known.updates.is_empty() {
     return "Nothing had been promised by {day_text(known.day)}.\n"

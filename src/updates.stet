@@ -1,5 +1,6 @@
 // Reads the backer's file, which has a line such as "2026-01-10 lamp: March" for each update.
 
+import time
 import unicode
 import ./lags { Lag }
 import ./periods { Period }
@@ -40,7 +41,22 @@ pub fn read_all(file: Str) -> List<Update> {
   updates
 }
 
-fn read_line(line: Str) -> Update {
+// Returns the line for an update that's entered on the command line. It still has to be read.
+pub fn line_for(published: time.Date, name: Str, promise: Str) -> Text {
+  "{published} {read_name(words_of(name)).text}: {words_of(promise).join(" ")}"
+}
+
+// Returns the file with a line added, unless it has that line already. So it's safe to enter an
+// update again after a crash.
+pub fn with_line(file: Str, line: Str) -> Text {
+  claim result.starts_with(file)
+
+  if file.lines().has(line) { return file }
+  separator = if file.is_empty() or file.ends_with("\n") { "" } else { "\n" }
+  "{file}{separator}{line}\n"
+}
+
+pub fn read_line(line: Str) -> Update {
   (head, some(promise)) = line.cut(':') else fail Problem.bad_shape
   words = words_of(head)
   if words.size < 2 { fail Problem.bad_shape }

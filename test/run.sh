@@ -15,3 +15,9 @@ for zone in XXX-14 XXX+12; do
   grep -qxF -e "As of $before" -e "As of $(TZ=$zone date +%F)" out
   grep -qF 'lamp: 1 delay, 122 days later than first promised' out
 done
+
+# Updates that are entered at the same time are all kept.
+for n in 1 2 3 4 5 6 7 8; do "$PROGRAM" add together 2026-01-10 "reward $n" March > "out$n" & done
+wait
+test "$(sort -u together | wc -l)" = 8
+test "$(cat out8)" = 'reward 8: 2026-03-01 to 2026-03-31 (first date)'
