@@ -1,4 +1,5 @@
 import ./helpers { day }
+import ./model { Span, Step, Subject }
 
 fn history_of(lines: [Str], on: Str = "2030-01-01") -> History {
   replay(Known.on(day(on), updates.read_all(lines.join("\n"))))
@@ -47,4 +48,37 @@ test "updates count by when they were published, and not by when they were enter
   expect history_of(lines, on: "2026-02-10").entries[0].size == 2
   expect history_of(lines, on: "2026-02-09").entries[0].size == 1
   expect history_of(lines, on: "2026-01-09").things.is_empty()
+}
+
+fn replayed(steps: [Step], more: Str = "") -> History {
+  history_of([steps.map(model.line_of).join(""), more])
+}
+
+test "the ranges and the delays match a simple model" (steps: List<Step>) {
+  history = replayed(steps)
+  for id, thing in history.things {
+    subject = Subject.from_name(thing.name) else panic("the steps name nothing else")
+    span = history.outlook.forecasts[id].range.map(range => Span {
+      first: range.first,
+      last: if range.last is some(last) { last } else { model.endless },
+    })
+
+    expect span == model.expected(steps, subject)
+
+    delays = history.entries[id].filter(entry => entry.is_delay())
+    expect delays.map(entry => Int(entry.day)) == model.delays(steps, subject)
+  }
+}
+
+test "narrowing one promise delays nothing that depends on it" (
+  steps: List<Step>,
+  subject: Subject,
+) {
+  // Detail can show that a parcel wasn't done after all, which does delay it.
+  promises = steps.filter(step => step.act is not :done)
+  detail = each("1 April", "May", "30 June")
+  history = replayed(promises, "2026-01-20 {subject.name}: Q2\n2026-01-21 {subject.name}: {detail}")
+  for entries in history.entries {
+    expect not entries.any(entry => entry.day == day("2026-01-21") and entry.is_delay())
+  }
 }

@@ -1,4 +1,5 @@
 import ./helpers { day }
+import ./model { Published, Step }
 
 fn report_of(lines: [Str], today: Str = "2026-02-01") -> Text {
   on(day(today), updates.read_all(lines.join("\n")))
@@ -57,4 +58,13 @@ test "contradictions quote both sides, and name circles" {
         c, d: these wait for each other
 
       """)
+}
+
+test "a past day's report is the one that she'd have got then" (
+  steps: List<Step>,
+  past: Published,
+) {
+  then = steps.filter(step => step.day <= past)
+  expect report_of([steps.map(model.line_of).join("")], "2026-01-{past}")
+    == report_of([then.map(model.line_of).join("")], "2026-01-{past}")
 }

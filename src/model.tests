@@ -1,0 +1,113 @@
+// A slow, plain model of the rules, which works from the generated steps and not from their text.
+
+import time
+
+pub type Subject = lamp | shade | tooling | box
+
+pub table Dates | text: Str        | first: Str   | last: Str? {
+  january       | "January"        | "2026-01-01" | "2026-01-31"
+  march         | "March"          | "2026-03-01" | "2026-03-31"
+  q2            | "Q2"             | "2026-04-01" | "2026-06-30"
+  may           | "May"            | "2026-05-01" | "2026-05-31"
+  late_may      | "late May"       | "2026-05-21" | "2026-05-31"
+  year          | "2026"           | "2026-01-01" | "2026-12-31"
+  open          | "not before May" | "2026-05-01" | none
+}
+
+// Updates are published on these days of January 2026.
+pub type Published = Int where 10 <= it <= 14
+
+pub type Act = due(Dates) | six_weeks_after(Subject) | contains(Subject) | done | tbd
+pub data Step { day: Published, subject: Subject, act: Act }
+
+pub fn line_of(step: Step) -> Text {
+  promise: Text = match step.act {
+    :due(dates) => dates.text
+    :six_weeks_after(other) => "six weeks after {other.name}"
+    :contains(item) => "contains {item.name}"
+    :done => "done"
+    :tbd => "TBD"
+  }
+
+  "2026-01-{step.day} {step.subject.name}: {promise}\n"
+}
+
+pub const endless = 1_000_000_000
+
+pub data Span { first: Int, last: Int }
+
+fn number(date: Str) -> Int { (time.Date.parse(date) else panic("a date")).day_number() }
+
+// Returns the subject's latest list of items, and its latest promises.
+fn standing(steps: [Step], subject: Subject) -> List<Step> {
+  own = steps.filter(step => step.subject == subject)
+  own.filter(step => not own.any(newer => {
+    newer.day > step.day and (newer.act is :contains(_)) == (step.act is :contains(_))
+  }))
+}
+
+fn needs(step: Step) -> (Subject, Int)? {
+  match step.act {
+    :six_weeks_after(other) => (other, 42)
+    :contains(item) => (item, 0)
+    else => none
+  }
+}
+
+fn waits_for_itself(steps: [Step], subject: Subject) -> Bool {
+  var reached: List<Subject> = []
+  for _ in Subject.all {
+    for from in [subject] + reached {
+      for (other, _) in standing(steps, from).filter_map(needs) { reached.push_unique(other) }
+    }
+  }
+
+  reached.has(subject)
+}
+
+fn own_span(step: Step) -> Span? {
+  match step.act {
+    :due(dates) => Span { first: number(dates.first), last: dates.last.map(number) else endless }
+    :done => Span { first: number("2026-01-{step.day}"), last: number("2026-01-{step.day}") }
+    else => none
+  }
+}
+
+fn latest(spans: [Span]) -> Span? {
+  Span {
+    first: try spans.map(span => span.first).max(),
+    last: try spans.map(span => span.last).max(),
+  }
+}
+
+pub fn expected(steps: [Step], subject: Subject) -> Span? {
+  if waits_for_itself(steps, subject) { return none }
+
+  own = standing(steps, subject)
+  waits = own.filter_map(needs).map(((other, lag)) => expected(steps, other)
+    .map(span => Span { first: span.first + lag, last: min(span.last + lag, endless) }))
+  var spans = waits.filter_map(wait => wait)
+
+  dated = own.filter_map(own_span)
+  if latest(dated) is some(slowest) {
+    deadline = dated.map(span => span.last).min() else endless
+    promised = if deadline < slowest.first { slowest } else { Span { ..slowest, last: deadline } }
+    says_done = own.any(step => step.act is :done and own_span(step)?.last == promised.last)
+    if says_done and spans.all(span => span.first <= promised.last) { return promised }
+    spans.push(promised)
+  }
+
+  if waits.has(none) { none } else { latest(spans) }
+}
+
+// Returns the days on which the subject's deadline moved later.
+pub fn delays(steps: [Step], subject: Subject) -> List<Int> {
+  var found = List<Int>(), deadline = endless
+  for day in 10..=14 {
+    span = expected(steps.filter(step => step.day <= day), subject) else continue
+    if span.last > deadline { found.push(number("2026-01-{day}")) }
+    deadline = span.last
+  }
+
+  found
+}
