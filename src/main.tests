@@ -61,7 +61,8 @@ test "each promise that's entered is saved and read back to the backer" with sce
 test "a file that was edited by hand keeps all that it had" with scenarios {
   with_tool(() => {
     write_file("mine", "2026-01-10 a: May\r\n# no line end")
-    expect run_command("add mine 2026-01-11 b 'after c'") == printed("b: no date (undated)")
+    expect run_command("add mine 2026-01-11 b 'after c'")
+      == printed("b: no date (undated; waits for c)")
     expect read_file("mine") == "2026-01-10 a: May\r\n# no line end\n2026-01-11 b: after c\n"
   })
 }

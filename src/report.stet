@@ -25,7 +25,9 @@ pub fn receipt(update: Update, all: [Update]) -> Text {
   id = story.things.find_where(thing => thing.key == update.subject.key)
     else panic("the update is one of them")
   entry = story.entries[id].last() else panic("each update leaves an entry")
-  "{story.things[id].name}: {range_text(entry.range)} ({verdict(entry)})\n"
+  notes = if entry.is_done { List<Text>() } else { notes_on(story, id, [], update.published) }
+  remarks = ([verdict(entry)] + notes).join("; ")
+  "{story.things[id].name}: {range_text(entry.range)} ({remarks})\n"
 }
 
 fn text_of(known: Known) -> Text {
