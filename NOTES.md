@@ -14,3 +14,50 @@
 4. The report for a past day uses only the updates published by that day.
 5. A month stays a whole month, and a date that doesn't exist is refused.
 6. Entering a promise never loses or spoils the ones that I entered before.
+
+## Other rules
+
+### Reading a promise
+- A promise with no year means the first such period that hasn't ended on the update's day. After
+  `done`, it means the last one that has begun. So "March", said in April, is next year's.
+- `done` with no date means the update's day. A period after `done` is cut off at that day, and one
+  that hasn't begun is refused.
+- `by June` runs from the update's day to the end of June.
+- Early, mid and late in a month are days 1 to 10, 11 to 20 and the rest. In a quarter, a half or a
+  year they're thirds. `start of`, `middle of` and `end of` mean the same.
+- Months after the last day of a month end on the last day of a month, so a month after February
+  is all of March.
+- Years are written from 1000 to 9999, so "March 27" is a day. An update that leads past 9999 is
+  refused. Seasons and dates such as 3/4/2026 are refused, as they differ by country.
+- Names ignore case and a leading "the", and can't have a colon or a comma. After `after`, whatever
+  isn't a period is a milestone's name.
+- A line that can't be read stops every command, whatever its date.
+- Entering a line that the file already has changes nothing.
+
+### Which promises stand
+- Updates count by the day they were published, and not by their order in the file.
+- A thing's promises from one day stand together, and replace all of its earlier ones. A parcel's
+  list of items works the same way, separately. Listing an item in one parcel doesn't take it out
+  of another.
+- One day's dates for a thing narrow each other. If they share no day, the slowest is believed.
+  `TBD` beside another promise of that day adds nothing.
+- A thing is expected with the slowest of its own dates, its milestones and its items. It has no
+  date while any of those milestones or items has none, or while it's part of a circle.
+- A range is compared with the last one that the thing had, even across a spell with no date.
+- A thing that's reported done isn't believed while one of its items, or another promise from that
+  day, can only be later. So later detail about an item can reopen a parcel, and delay it.
+- Passing time moves no range. What's past its deadline is marked overdue, unless it's done or in a
+  parcel that is.
+- A parcel's slowest item is the unfinished one with the latest deadline, and then the latest
+  start. One with no date is slowest of all. It's said to hold the parcel up unless the parcel has
+  a later deadline for another reason.
+
+### Contradictions
+These are listed as they stand on the report's day:
+- Two promises for a thing, from one day, that share no day. Following two milestones is none,
+  since the thing waits for both.
+- A parcel that's promised, or reported done, before one of its items can be ready.
+- A date that comes before a milestone which the thing was earlier said to follow, until the thing
+  is done or is said to follow something anew.
+- A thing that was reported done, and is then promised for later.
+- Things that wait for each other in a circle.
