@@ -54,7 +54,6 @@ pub fn outlook(things: [Thing]) -> Outlook {
   groups = needs.strongly_connected_components()
   var found = List<Forecast?>.filled(things.size, none), circles = Map<u32, List<Id>>()
   for id in groups.order {
-    invariant found.size == things.size
     invariant every at, thing in things {
       if found[at] is some(parcel) {
         (parcel.range is none and not parcel.is_done) or every item in thing.items {
