@@ -25,9 +25,15 @@ pub spec fn Range.is_no_sooner_than(self, other: Range) -> Bool {
   @first >= other.first and (@last is none or (other.last is some(end) and (@last else end) >= end))
 }
 
-pub fn Range.ends_before(self, day: Day) -> Bool { @last is some(last) and last < day }
+pub fn Range.ends_before(self, day: Day) -> Bool {
+  claim result == not @has(max(day, @first))
+
+  @last is some(last) and last < day
+}
 
 pub fn Range.ends_later_than(self, other: Range) -> Bool {
+  claim result == (other.last is some(deadline) and @has(max(deadline + 1, @first)))
+
   other.last is some(deadline) and (@last is none or (@last is some(last) and last > deadline))
 }
 
