@@ -1,12 +1,5 @@
 # Notes
 
-## Open questions
-- **Which "earlier range" does a promise have to narrow?** We take it to be the range that it
-  replaces. After "Q2" and then "April", "June" is a delay, though it's inside Q2. Otherwise one
-  early "2026" would excuse every slip that year.
-- **When do promises contradict each other?** A newer promise replaces an older one, so that's a
-  slip and no contradiction. We list the statements that still stand and can't all be true.
-
 ## Rules that must always hold
 1. A promise that narrows the range I had is never called a delay.
 2. When my deadline moves later, I'm told so.
@@ -43,7 +36,8 @@
   `TBD` beside another promise of that day adds nothing.
 - A thing is expected with the slowest of its own dates, its milestones and its items. It has no
   date while any of those milestones or items has none, or while it's part of a circle.
-- A range is compared with the last one that the thing had, even across a spell with no date.
+- A promise is compared with the range that it replaces, even across a spell with no date. After
+  "Q2" and then "April", "June" is a delay, though it's inside Q2.
 - A thing that's reported done isn't believed while one of its items, or another promise from that
   day, can only be later. So later detail about an item can reopen a parcel, and delay it.
 - Passing time moves no range. What's past its deadline is marked overdue, unless it's done or in a
@@ -53,7 +47,8 @@
   a later deadline for another reason.
 
 ### Contradictions
-These are listed as they stand on the report's day:
+Only statements that still stand can contradict each other, so a promise that replaces another is no
+contradiction of it. These are listed as they stand on the report's day:
 - Two promises for a thing, from one day, that share no day. Following two milestones is none,
   since the thing waits for both.
 - A parcel that's promised, or reported done, before one of its items can be ready.
