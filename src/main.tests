@@ -58,6 +58,14 @@ test "each promise that's entered is saved and read back to the backer" with sce
   })
 }
 
+test "a parcel's delay is read back, though its items have had no promise" with scenarios {
+  with_tool(() => {
+    write_file("mine", "2026-01-10 box: contains lamp, shade\n2026-01-10 box: March\n")
+    expect run_command("add mine 2026-03-02 box June")
+      == printed("box: 2026-06-01 to 2026-06-30 (DELAYED by 91 days)")
+  })
+}
+
 test "a file that was edited by hand keeps all that it had" with scenarios {
   with_tool(() => {
     write_file("mine", "2026-01-10 a: May\r\n# no line end")
