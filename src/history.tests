@@ -1,5 +1,5 @@
 import ./helpers { day }
-import ./model { Span, Step, Subject }
+import ./model { Act, Dates, Span, Step, Subject }
 
 fn history_of(lines: [Str], on: Str = "2030-01-01") -> History {
   replay(Known.on(day(on), updates.read_all(lines.join("\n"))))
@@ -80,5 +80,39 @@ test "narrowing one promise delays nothing that depends on it" (
   history = replayed(promises, "2026-01-20 {subject.name}: Q2\n2026-01-21 {subject.name}: {detail}")
   for entries in history.entries {
     expect not entries.any(entry => entry.day == day("2026-01-21") and entry.is_delay())
+  }
+}
+
+test "waiting for something that's had no promise takes away no date, and hides no delay" (
+  steps: List<Step>,
+  subject: Subject,
+  dates: Dates,
+) {
+  said = "2026-01-20 {subject.name}:"
+  promise = "{said} {dates.text}\n{said} contains nothing"
+  wait = each("contains bulb", "after testing", "a month after testing")
+  with_wait = replayed(steps, "{promise}\n{said} {wait}")
+  for id, entries in replayed(steps, promise).entries {
+    expect with_wait.entries[id].map(entry => (entry.range, entry.change()))
+      == entries.map(entry => (entry.range, entry.change()))
+  }
+}
+
+test "a first promise that changes another thing's range is named as the cause" (
+  steps: List<Step>,
+  subject: Subject,
+  acts: List<Act>,
+) {
+  earlier = steps.filter(step => step.subject != subject and step.day < 14)
+  history = replayed(earlier + acts.map(act => Step { day: 14, subject, act }))
+  promised = history.things.find_where(thing => thing.name == subject.name) else return
+  for id, thing in history.things {
+    entry = history.entries[id].last() else continue
+    waits = thing.items.has(promised) or thing.links.any(link => link.milestone == promised)
+
+    // A delay is only blamed on what goes past the old deadline, which may be something between.
+    if waits and id != promised and entry.day == day("2026-01-14") and not entry.is_delay() {
+      expect entry.causes.has(promised)
+    }
   }
 }

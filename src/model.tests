@@ -80,15 +80,25 @@ fn latest(spans: [Span]) -> Span? {
   }
 }
 
+// Returns when each of the steps' milestones or items lets the thing happen. If the thing is dated
+// without them, those that have had no promise are passed over.
+fn waits_in(own: [Step], steps: [Step], is_dated: Bool) -> List<Span?> {
+  own.filter_map(needs)
+    .filter(((other, _)) => not is_dated or steps.any(step => step.subject == other))
+    .map(((other, lag)) => expected(steps, other)
+      .map(span => Span { first: span.first + lag, last: min(span.last + lag, endless) }))
+}
+
 pub fn expected(steps: [Step], subject: Subject) -> Span? {
   if waits_for_itself(steps, subject) { return none }
 
   own = standing(steps, subject)
-  waits = own.filter_map(needs).map(((other, lag)) => expected(steps, other)
-    .map(span => Span { first: span.first + lag, last: min(span.last + lag, endless) }))
+  dated = own.filter_map(own_span)
+  milestones = waits_in(own.filter(step => step.act is not :contains(_)), steps, dated.size > 0)
+  is_dated = dated.size + milestones.size > 0 and not milestones.has(none)
+  waits = milestones + waits_in(own.filter(step => step.act is :contains(_)), steps, is_dated)
   var spans = waits.filter_map(wait => wait)
 
-  dated = own.filter_map(own_span)
   if latest(dated) is some(slowest) {
     deadline = dated.map(span => span.last).min() else endless
     promised = if deadline < slowest.first { slowest } else { Span { ..slowest, last: deadline } }
