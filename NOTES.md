@@ -1,9 +1,16 @@
 # Notes
 
+## Open questions
+- **Is "six weeks after tooling" a date that's given beside "after testing"?** We take it that it
+  isn't, even when tooling has a date. So while testing has had no promise, the thing has no date,
+  and tooling's slips show only under tooling. The ticket keeps "what follows milestones" only
+  against an item with nothing promised.
+
 ## Rules that must always hold
 1. A promise that narrows the range I had is never called a delay.
-2. When my deadline moves later, I'm told so.
-3. A parcel is never expected before its slowest item.
+2. When the date that I was given moves later, I'm told so, even if something that it waits for has
+   had no promise yet.
+3. A parcel is never expected before any item that has a date.
 4. The report for a past day uses only the updates published by that day.
 5. A month stays a whole month, and a date that doesn't exist is refused.
 6. Entering a promise never loses or spoils the ones that I entered before.
@@ -35,7 +42,8 @@
 - One day's dates for a thing narrow each other. If they share no day, the slowest is believed.
   `TBD` beside another promise of that day adds nothing.
 - A thing is expected with the slowest of its own dates, its milestones and its items. It has no
-  date while any of those milestones or items has none, or while it's part of a circle.
+  date while it's part of a circle, or while any of those milestones or items has none, except as
+  "Nothing promised yet" says below.
 - A promise is compared with the range that it replaces, even across a spell with no date. After
   "Q2" and then "April", "June" is a delay, though it's inside Q2.
 - A thing that's reported done isn't believed while one of its items, or another promise from that
@@ -45,6 +53,16 @@
 - A parcel's slowest item is the unfinished one with the latest deadline, and then the latest
   start. One with no date is slowest of all. It's said to hold the parcel up unless the parcel has
   a later deadline for another reason.
+
+### Nothing promised yet
+This is about a thing that has no promise and no items. It shows no date itself.
+- As a milestone, it doesn't take away a date that's given beside it. The thing still "waits for" it.
+- As an item, it doesn't take away what the parcel's own promises give it, whether they're dates or
+  follow milestones. If any one of them gives a range, it isn't named as holding the parcel up or as
+  its slowest item, even while something else leaves the parcel with no date.
+- From its first promise on, even `TBD`, it counts as any other does. If that changes a range, the
+  history names it as the cause.
+- `contains nothing` puts a parcel that has had no promise back in this state.
 
 ### Contradictions
 Only statements that still stand can contradict each other, so a promise that replaces another is no

@@ -84,10 +84,14 @@ A delay is measured from the old deadline to the new one.
 - A range that lies inside the one it's compared with is never called a delay, and one with a
   later deadline always is. That each is compared with the thing's last range is only tested.
 - A parcel that's still to come is never expected before any of its items, at either end of its
-  range, and has no date while an item has none. It only counts as done if each item that has a
-  date could have been ready by then. That it's expected no later than it need be is only tested.
-- The items that are picked as a parcel's slowest aren't done, and no other that's still to come
-  has a later deadline.
+  range. It has no date while an item has none, unless the parcel has a promise of its own and that
+  item has nothing promised yet. It only counts as done if each item that has a date could have been
+  ready by then. That it's expected no later than it need be is only tested.
+- Outside a circle, a milestone or an item with nothing promised yet never leaves a thing undated
+  that has a date of its own. Nor does such an item leave a parcel undated whose milestones all have
+  dates. Finding the circles, and naming the cause of a change, are only tested.
+- Of the items that a parcel waits for, those that are picked as slowest aren't done, and no other
+  that's still to come has a later deadline. Which items it waits for is only tested.
 - Two lists of updates that agree on what was published by a day give the same report for that
   day. Reading the file into that list is only tested.
 - Two statements are only paired as a contradiction if their ranges share no day. Working out

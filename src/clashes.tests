@@ -31,6 +31,11 @@ test "waiting for two milestones is no contradiction" {
   expect clashes_of(lines + [each("10 c: May", "10 c: TBD")]).is_empty()
 }
 
+test "a milestone with nothing promised may still be the slowest" {
+  expect clashes_of(["10 a: 1 day after b", "10 a: 1 day after c", "10 a: May", "10 b: March"])
+    .is_empty()
+}
+
 test "a parcel can't be promised before an item" {
   lines = ["10 box: contains a, b", "10 a: June", "10 b: March"]
   expect clashes_of(lines + ["11 box: May"]) == ["May < a"]

@@ -9,10 +9,15 @@ pub data Wait {
   on: Id,
   link: Size?,  // which of the thing's links it comes from, or none for an item
   range: Range?,
+  is_passed_over: Bool,
 }
 
-// The range is none if the thing has no date.
-pub data Forecast { range: Range?, is_done: Bool, waits: List<Wait> }
+pub data Forecast {
+  range: Range?,  // none if the thing has no date
+  is_done: Bool,
+  has_own_range: Bool,  // whether one of its promises gives a range, whatever else it waits for
+  waits: List<Wait>,
+}
 
 pub data Outlook {
   forecasts: List<Forecast>,  // one for each thing
@@ -22,12 +27,20 @@ pub data Outlook {
 // A chain of promises leads past the year 9999.
 pub data TooLate { name: Text }
 
+pub spec fn is_blank(thing: Thing) -> Bool { thing.promises.size == 0 and thing.items.size == 0 }
+
+// Only a parcel with a promise of its own can do without a date for an item, and only if nothing
+// has been promised for that item.
+pub spec fn can_spare(parcel: Thing, item: Thing) -> Bool {
+  is_blank(item) and (parcel.dates.size > 0 or parcel.links.size > 0)
+}
+
 // A parcel that's still to come is never expected before an item, nor given a date while an item
-// has none. It only counts as done if the item could have been ready by then.
-pub spec fn allows_for(parcel: Forecast, item: Range?) -> Bool {
+// that it can't spare has none. It only counts as done if the item could have been ready by then.
+pub spec fn allows_for(parcel: Forecast, item: Range?, is_spared: Bool) -> Bool {
   match (parcel.range, item) {
     (none, _) => not parcel.is_done
-    (some(_), none) => parcel.is_done
+    (some(_), none) => parcel.is_done or is_spared
     (some(range), some(ready)) => if parcel.is_done {
       not range.ends_before(ready.first)
     } else {
@@ -40,7 +53,11 @@ pub fn outlook(things: [Thing]) -> Outlook {
   claim if succeeds {
     result.forecasts.size == things.size and every id, thing in things {
       every item in thing.items {
-        allows_for(result.forecasts[id], result.forecasts.get(item)?.range)
+        allows_for(
+          result.forecasts[id],
+          result.forecasts.get(item)?.range,
+          item < things.size and can_spare(thing, things[item]),
+        )
       }
     }
   }
@@ -57,7 +74,9 @@ pub fn outlook(things: [Thing]) -> Outlook {
     invariant every at, thing in things {
       if found[at] is some(parcel) {
         (parcel.range is none and not parcel.is_done) or every item in thing.items {
-          item < found.size and found[item] is some(its) and allows_for(parcel, its.range)
+          item < found.size
+            and found[item] is some(its)
+            and allows_for(parcel, its.range, can_spare(thing, things[item]))
         }
       }
     }
@@ -65,9 +84,10 @@ pub fn outlook(things: [Thing]) -> Outlook {
     if found[id] is not none { panic("the order has each thing once") }
     if needs.is_on_cycle(groups, id) {
       circles.get_or_insert(groups.labels[id], []).push(id)
-      found[id] = Forecast { range: none, is_done: false, waits: [] }
+      has_own_range = is_given_range(things[id], found)
+      found[id] = Forecast { range: none, is_done: false, has_own_range, waits: [] }
     } else {
-      found[id] = combine(things[id].dates, waits_of(things[id], found))
+      found[id] = forecast_of(things[id], things, found)
     }
   }
 
@@ -77,24 +97,84 @@ pub fn outlook(things: [Thing]) -> Outlook {
   }
 }
 
-fn waits_of(thing: Thing, found: [Forecast?]) -> List<Wait> {
+spec fn is_dated(id: Id, found: [Forecast?]) -> Bool {
+  id < found.size and found[id] is some(its) and its.range is not none
+}
+
+// Whether something has been promised for this milestone or item, and yet it has no date.
+spec fn is_in_doubt(id: Id, things: [Thing], found: [Forecast?]) -> Bool {
+  not is_dated(id, found) and not (id < things.size and is_blank(things[id]))
+}
+
+// `found` has the forecasts of all that the thing waits for.
+fn forecast_of(thing: Thing, things: [Thing], found: [Forecast?]) -> Forecast {
   claim if succeeds {
-    every at, item in thing.items {
-      at < result.size
-        and item < found.size
+    every item in thing.items {
+      item < found.size
+        and item < things.size
         and found[item] is some(its)
-        and result[at].range == its.range
+        and allows_for(result, its.range, can_spare(thing, things[item]))
     }
   }
 
-  var waits = thing.items.map(item => Wait { on: item, link: none, range: range_of(item, found) })
+  // What its own promises give it is never lost to something that has had no promise.
+  claim if succeeds and result.range is none {
+    (any item in thing.items { is_in_doubt(item, things, found) })
+      or if thing.dates.size > 0 {
+        any link in thing.links { is_in_doubt(link.milestone, things, found) }
+      } else {
+        thing.links.size == 0 or any link in thing.links { not is_dated(link.milestone, found) }
+      }
+  }
+
+  has_own_range = is_given_range(thing, found)
+  waits = thing.items.map(item => Wait {
+    on: item,
+    link: none,
+    range: range_of(item, found),
+    is_passed_over: is_passed_over(things[item], has_own_range),
+  }) + milestone_waits(thing, things, found)
+
+  promised = promised_range(thing.dates)
+  if promised is some(range) and is_done(thing.dates, range, waits) {
+    return Forecast { range, is_done: true, has_own_range, waits }
+  }
+
+  Forecast { range: slowest(promised, waits), is_done: false, has_own_range, waits }
+}
+
+// A milestone in the thing's own circle may not have been found yet, and will have no date.
+fn is_given_range(thing: Thing, found: [Forecast?]) -> Bool {
+  not thing.dates.is_empty() or thing.links.any(link => found[link.milestone]?.range is not none)
+}
+
+// A thing that's dated without it doesn't wait for a first promise about a milestone or an item.
+pub fn is_passed_over(awaited: Thing, is_dated_without: Bool) -> Bool {
+  is_dated_without and awaited.has_nothing_promised()
+}
+
+fn milestone_waits(thing: Thing, things: [Thing], found: [Forecast?]) -> List<Wait> {
+  claim if succeeds {
+    result.size == thing.links.size and every at, link in thing.links {
+      link.milestone < things.size
+        and (result[at].range is not none) == is_dated(link.milestone, found)
+        and result[at].is_passed_over == (thing.dates.size > 0 and is_blank(things[link.milestone]))
+    }
+  }
+
+  var waits = List<Wait>()
   for at, link in thing.links {
     var range = range_of(link.milestone, found)
     if range is some(start) {
       range = link.lag.after(start) else fail TooLate { name: thing.name }
     }
 
-    waits.push(Wait { on: link.milestone, link: at, range })
+    waits.push(Wait {
+      on: link.milestone,
+      link: at,
+      range,
+      is_passed_over: is_passed_over(things[link.milestone], not thing.dates.is_empty()),
+    })
   }
 
   waits
@@ -102,17 +182,6 @@ fn waits_of(thing: Thing, found: [Forecast?]) -> List<Wait> {
 
 fn range_of(id: Id, found: [Forecast?]) -> Range? {
   (found[id] else panic("a thing comes after what it waits for")).range
-}
-
-fn combine(dates: [Dated], take waits: List<Wait>) -> Forecast {
-  claim every wait in old waits { allows_for(result, wait.range) }
-
-  promised = promised_range(dates)
-  if promised is some(range) and is_done(dates, range, waits) {
-    return Forecast { range, is_done: true, waits }
-  }
-
-  Forecast { range: slowest(promised, waits), is_done: false, waits }
 }
 
 // Returns the days on which one day's promises agree. If there are none, it believes the slowest.
@@ -132,18 +201,23 @@ fn is_done(dates: [Dated], promised: Range, waits: [Wait]) -> Bool {
     and not waits.any(wait => wait.range is some(ready) and promised.ends_before(ready.first))
 }
 
-// Returns none if anything that's waited for has no date, or if there's nothing to go by.
+fn Wait.leaves_no_date(self) -> Bool { @range is none and not @is_passed_over }
+
+// Returns none if a wait leaves the thing with no date, or if there's nothing to go by.
 fn slowest(promised: Range?, waits: [Wait]) -> Range? {
   claim (result is none)
-    == (waits.any(wait => wait.range is none) or (promised is none and waits.is_empty()))
+    == (waits.any(wait => wait.leaves_no_date())
+      or (promised is none and waits.all(wait => wait.range is none)))
   claim if result is some(range) {
-    every wait in waits { wait.range is some(ready) and range.is_no_sooner_than(ready) }
+    every wait in waits {
+      if wait.range is some(ready) { range.is_no_sooner_than(ready) }
+    }
   }
 
   var latest = promised
   for wait in waits {
-    ready = try wait.range
-    latest = ranges.slower(latest else ready, ready)
+    if wait.leaves_no_date() { return none }
+    if wait.range is some(ready) { latest = ranges.slower(latest else ready, ready) }
   }
 
   latest

@@ -30,8 +30,25 @@ test "a parcel waits for its slowest item, whatever was promised for it" {
   expect expected(["box: contains a, b", "a: Q2", "b: May", each("box: March", "box: TBD")])
     == "2026-05-01 to 2026-06-30"
   expect expected(["box: contains a", "a: May", "box: July"]) == "2026-07-01 to 2026-07-31"
-  expect expected(["box: contains a, b", "a: May", "box: July"]) is none
+  expect expected(["box: contains a, b", "a: May", "b: TBD", "box: July"]) is none
   expect expected(["crate: contains box", "box: contains a", "a: 1 May"]) == "2026-05-01"
+}
+
+test "an item with nothing promised leaves a parcel what its own promises give it" {
+  box = ["box: contains a, b", "a: May"]
+  expect expected(box + ["box: July"]) == "2026-07-01 to 2026-07-31"
+  expect expected(box + ["box: March"]) == "2026-05-01 to 2026-05-31"
+  expect expected(box + ["box: after c", "c: June"]) == "2026-06-01 or later"
+  expect expected(box) is none
+  expect expected(box + [each("box: TBD", "box: after c")]) is none
+  expect expected(box + ["box: July", each("b: after c", "b: contains c", "b: after b")]) is none
+}
+
+test "a milestone with nothing promised leaves only a date that's given beside it" {
+  lamp = ["lamp: June", each("lamp: after a", "lamp: 6 weeks after a")]
+  expect expected(lamp) == "2026-06-01 to 2026-06-30"
+  expect expected(lamp + [each("a: TBD", "a: after b", "a: contains b")]) is none
+  expect expected(["lamp: after a", "lamp: 6 weeks after b", "b: May"]) is none
 }
 
 test "a parcel is only done if its items could have been ready" {

@@ -42,6 +42,50 @@ test "a milestone's change reaches the parcel, which blames only the late item" 
     == [(none, []), (:narrowed, [1]), (:delayed, [1])]
 }
 
+// The box is due in June, and nothing has been promised for lamp, shade or tooling. Returns the
+// causes of each entry that the box gets from these lines.
+fn box_causes(lines: [Str]) -> List<Text> {
+  start = [
+    "2026-01-10 box: contains lamp, shade\n2026-01-10 box: June\n2026-01-10 box: after tooling",
+  ]
+  history = history_of(start + lines)
+  history.entries[0][1..].map(entry => entry.causes.map(id => history.things[id].name).join(", "))
+}
+
+test "a first promise is named if it changes the range, even if it gives no date" {
+  promise = each("July", "TBD", "after testing", "contains bulb", "after box")
+  name = each("lamp", "tooling")
+  first = "2026-02-10 {name}: {promise}"
+  expect box_causes([first]) == [name]
+  expect box_causes([first, "2026-02-10 box: June", "2026-02-10 box: after tooling"]) == [name]
+}
+
+test "a first promise isn't named if it changes nothing" {
+  expect box_causes(["2026-02-10 lamp: May"]).is_empty()
+  expect box_causes(["2026-02-10 lamp: TBD", "2026-02-11 shade: TBD"]) == ["lamp"]
+  expect box_causes(["2026-02-10 lamp: TBD", each("2026-02-10 box: TBD", "2026-02-10 box: done")])
+    == [""]
+}
+
+test "a first promise is named if it lets a report of being done be believed" {
+  history = history_of([
+    "2026-01-10 box: contains lamp\n2026-01-10 box: done\n2026-01-10 box: after tooling",
+    "2026-01-10 lamp: March\n2026-01-10 lamp: after tooling",
+    "2026-01-20 tooling: TBD",
+  ])
+  expect history.entries[0][1].is_done and history.entries[0][1].causes == [1, 2]
+}
+
+test "causes are in the order of the parcel's list" {
+  expect box_causes(["2026-02-10 shade: May", "2026-02-11 shade: TBD", "2026-02-11 lamp: TBD"])
+    == ["lamp, shade"]
+}
+
+test "an item that's back to having nothing promised gives the date back" {
+  expect box_causes(["2026-02-10 lamp: contains bulb", "2026-02-11 lamp: contains nothing"])
+    == ["lamp", "lamp"]
+}
+
 test "updates count by when they were published, and not by when they were entered" {
   lines = ["2026-02-10 lamp: May", "2026-01-10 lamp: Q2"]
   expect changes_of(lines) == [none, :narrowed]

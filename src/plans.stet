@@ -32,6 +32,11 @@ pub data Thing {
   packed_on: Day? = none,
 }
 
+pub fn Thing.has_nothing_promised(self) -> Bool { @promises.is_empty() and @items.is_empty() }
+
+// Returns its items, and then the milestones that it follows.
+pub fn Thing.awaited(self) -> List<Id> { @items + @links.map(link => link.milestone) }
+
 // The things are in the order in which they were first mentioned.
 pub type Plan { pub readonly things: List<Thing>, ids: Map<Text, Id> }
 

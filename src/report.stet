@@ -2,6 +2,7 @@
 
 import unicode
 import ./clashes { Side }
+import ./forecasts
 import ./history { Entry, History, Known }
 import ./plans { Id, Source }
 import ./ranges { Day, Range, day_text }
@@ -85,7 +86,7 @@ fn notes_on(story: History, id: Id, parcels: [Id], today: Day) -> List<Text> {
     notes.push("overdue by {days(today - last)}")
   }
 
-  if thing.promises.is_empty() and thing.items.is_empty() { notes.push("nothing promised yet") }
+  if thing.has_nothing_promised() { notes.push("nothing promised yet") }
   for milestone in Set.of(thing.links.map(link => link.milestone)) {
     awaited = story.outlook.forecasts[milestone]
     if awaited.is_done { continue }
@@ -101,10 +102,13 @@ fn notes_on(story: History, id: Id, parcels: [Id], today: Day) -> List<Text> {
 
 // The slowest items don't hold a parcel up if it has a later deadline for some other reason.
 fn hold_up(story: History, parcel: Id) -> Text? {
-  slowest = story.outlook.slowest_items(story.things[parcel].items)
+  forecast = story.outlook.forecasts[parcel]
+  items = story.things[parcel].items.filter(
+    item => not forecasts.is_passed_over(story.things[item], forecast.has_own_range)
+  )
+  slowest = story.outlook.slowest_items(items)
   ready = story.outlook.forecasts[try slowest.first()].range
-  expected = story.outlook.forecasts[parcel].range
-  has_slack = ready is some(range) and (expected?.ends_later_than(range) else true)
+  has_slack = ready is some(range) and (forecast.range?.ends_later_than(range) else true)
   "{if has_slack { "slowest item:" } else { "held up by" }} {names_of(story, slowest)}"
 }
 

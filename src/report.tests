@@ -20,6 +20,16 @@ test "a parcel says which reward holds it up" {
   expect first_notes(box + ["b: March", "box: July"]) == "slowest item: a"
 }
 
+test "an item with nothing promised isn't blamed if the parcel has a range of its own" {
+  box = ["box: contains a, b"]
+  expect first_notes(box + ["box: July", "a: May"]) == "slowest item: a"
+  expect first_notes(box + ["box: March", each("a: May", "a: TBD", "a: after box")])
+    == "held up by a"
+  expect first_notes(box + ["box: January", "a: done"]) == "overdue by 1 day"
+  expect first_notes(box + ["box: July", "box: after c", "c: TBD"]) == "waits for c"
+  expect first_notes(box + ["box: after c"]) == "waits for c; held up by a, b"
+}
+
 test "what's past its deadline is overdue, until it's done or shipped" {
   expect first_notes(["a: January"]) == "overdue by 1 day"
   expect not report_of(["2026-01-10 a: 1 February"]).contains("overdue")
