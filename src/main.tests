@@ -66,6 +66,14 @@ test "a parcel's delay is read back, though its items have had no promise" with 
   })
 }
 
+test "added detail is read back as a narrowing" with scenarios {
+  with_tool(() => {
+    write_file("mine", "2026-01-10 lamp: Q2\n2026-01-10 tooling: March\n2026-02-10 lamp: May\n")
+    expect run_command("add mine 2026-02-10 lamp 'after tooling is finished'")
+      == printed("lamp: 2026-05-01 to 2026-05-31 (narrowed; waits for tooling)")
+  })
+}
+
 test "a file that was edited by hand keeps all that it had" with scenarios {
   with_tool(() => {
     write_file("mine", "2026-01-10 a: May\r\n# no line end")
