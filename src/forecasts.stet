@@ -2,7 +2,7 @@
 
 import graph { Graph }
 import ./plans { Dated, Id, Thing }
-import ./ranges { Range }
+import ./ranges { Day, Range }
 
 // When a milestone or an item allows a thing to happen. That's none if it has no date itself.
 pub data Wait {
@@ -106,6 +106,10 @@ spec fn is_in_doubt(id: Id, things: [Thing], found: [Forecast?]) -> Bool {
   not is_dated(id, found) and not (id < things.size and is_blank(things[id]))
 }
 
+spec fn is_due_before(day: Day, id: Id, found: [Forecast?]) -> Bool {
+  if id < found.size and found[id]?.range is some(range) { range.ends_before(day) }
+}
+
 // `found` has the forecasts of all that the thing waits for.
 fn forecast_of(thing: Thing, things: [Thing], found: [Forecast?]) -> Forecast {
   claim if succeeds {
@@ -125,6 +129,17 @@ fn forecast_of(thing: Thing, things: [Thing], found: [Forecast?]) -> Forecast {
       } else {
         thing.links.size == 0 or any link in thing.links { not is_dated(link.milestone, found) }
       }
+  }
+
+  // A bare "after" beside a date takes the thing past no day that its milestone doesn't reach.
+  claim if succeeds and result.range is some(range) and thing.dates.size > 0 {
+    every day: Day {
+      if (every dated in thing.dates { dated.range.ends_before(day) })
+        and (every item in thing.items { is_due_before(day, item, found) })
+        and (every link in thing.links { link.lag.most is none and is_due_before(day, link.milestone, found) }) {
+        range.ends_before(day)
+      }
+    }
   }
 
   has_own_range = is_given_range(thing, found)

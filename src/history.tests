@@ -127,6 +127,14 @@ test "narrowing one promise delays nothing that depends on it" (
   }
 }
 
+// The second history may have more things, after those of the first.
+fn expect_same_ranges(plain: History, detailed: History) {
+  for id, entries in plain.entries {
+    expect detailed.entries[id].map(entry => (entry.range, entry.change()))
+      == entries.map(entry => (entry.range, entry.change()))
+  }
+}
+
 test "waiting for something that's had no promise takes away no date, and hides no delay" (
   steps: List<Step>,
   subject: Subject,
@@ -135,11 +143,7 @@ test "waiting for something that's had no promise takes away no date, and hides 
   said = "2026-01-20 {subject.name}:"
   promise = "{said} {dates.text}\n{said} contains nothing"
   wait = each("contains bulb", "after testing", "a month after testing")
-  with_wait = replayed(steps, "{promise}\n{said} {wait}")
-  for id, entries in replayed(steps, promise).entries {
-    expect with_wait.entries[id].map(entry => (entry.range, entry.change()))
-      == entries.map(entry => (entry.range, entry.change()))
-  }
+  expect_same_ranges(replayed(steps, promise), replayed(steps, "{promise}\n{said} {wait}"))
 }
 
 test "a first promise that changes another thing's range is named as the cause" (
@@ -159,4 +163,15 @@ test "a first promise that changes another thing's range is named as the cause" 
       expect entry.causes.has(promised)
     }
   }
+}
+
+test "naming a milestone that's no later than a promise changes no history" (
+  steps: List<Step>,
+  subject: Subject,
+  dates: Dates,
+) {
+  said = "2026-01-20 {subject.name}:"
+  milestones = "2026-01-20 design: {dates.text}\n2026-01-20 testing: {each(dates.text, "2025")}"
+  promise = "{milestones}\n{said} {each(dates.text, "a week after design")}"
+  expect_same_ranges(replayed(steps, promise), replayed(steps, "{promise}\n{said} after testing"))
 }

@@ -17,12 +17,13 @@ pub table Dates | text: Str        | first: Str   | last: Str? {
 // Updates are published on these days of January 2026.
 pub type Published = Int where 10 <= it <= 14
 
-pub type Act = due(Dates) | six_weeks_after(Subject) | contains(Subject) | done | tbd
+pub type Act = due(Dates) | after(Subject) | six_weeks_after(Subject) | contains(Subject) | done | tbd
 pub data Step { day: Published, subject: Subject, act: Act }
 
 pub fn line_of(step: Step) -> Text {
   promise: Text = match step.act {
     :due(dates) => dates.text
+    :after(other) => "after {other.name}"
     :six_weeks_after(other) => "six weeks after {other.name}"
     :contains(item) => "contains {item.name}"
     :done => "done"
@@ -49,7 +50,7 @@ fn standing(steps: [Step], subject: Subject) -> List<Step> {
 fn needs(step: Step) -> (Subject, Int)? {
   match step.act {
     :six_weeks_after(other) => (other, 42)
-    :contains(item) => (item, 0)
+    :after(other) | :contains(other) => (other, 0)
     else => none
   }
 }
@@ -107,7 +108,10 @@ pub fn expected(steps: [Step], subject: Subject) -> Span? {
     spans.push(promised)
   }
 
-  if waits.has(none) { none } else { latest(spans) }
+  if waits.has(none) { return none }
+  span = try latest(spans)
+  has_time = dated.size > 0 or own.any(step => step.act is :six_weeks_after(_))
+  if own.any(step => step.act is :after(_)) and not has_time { Span { ..span, last: endless } } else { span }
 }
 
 // Returns the days on which the subject's deadline moved later.
