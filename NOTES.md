@@ -44,6 +44,10 @@
 - A thing is expected with the slowest of its own dates, its milestones and its items. It has no
   date while it's part of a circle, or while any of those milestones or items has none, except as
   "Nothing promised yet" says below.
+- Beside a date, or a length of time after a milestone, a bare "after tooling" adds no time of its
+  own. The thing is expected with the slowest of those promises and tooling's own range, and tooling
+  is only blamed for a delay if that range goes past the old deadline. With no such promise beside
+  it, "after tooling" has no deadline. Nor does it ever set one in a contradiction.
 - A promise is compared with the range that it replaces, even across a spell with no date. After
   "Q2" and then "April", "June" is a delay, though it's inside Q2.
 - A thing that's reported done isn't believed while one of its items, or another promise from that

@@ -86,10 +86,14 @@ A delay is measured from the old deadline to the new one.
 - A parcel that's still to come is never expected before any of its items, at either end of its
   range. It has no date while an item has none, unless the parcel has a promise of its own and that
   item has nothing promised yet. It only counts as done if each item that has a date could have been
-  ready by then. That it's expected no later than it need be is only tested.
+  ready by then. That it's expected no later than it need be is only tested, apart from the rule on
+  a bare "after" below.
 - Outside a circle, a milestone or an item with nothing promised yet never leaves a thing undated
   that has a date of its own. Nor does such an item leave a parcel undated whose milestones all have
   dates. Finding the circles, and naming the cause of a change, are only tested.
+- If a thing has a date and follows its milestones only by a bare "after", its range ends no later
+  than the last of its dates, milestones and items. A bare "after" beside a length of time is only
+  tested.
 - Of the items that a parcel waits for, those that are picked as slowest aren't done, and no other
   that's still to come has a later deadline. Which items it waits for is only tested.
 - Two lists of updates that agree on what was published by a day give the same report for that

@@ -33,8 +33,8 @@ fn deadlines_of(id: Id, thing: Thing, outlook: Outlook) -> List<Side> {
 
   // It waits for all of its milestones, so only the slowest sets a deadline.
   linked = forecast.waits.filter(wait => wait.link is not none)
-  slowest = linked.max_by(wait => forecasts.lateness(wait.range)) else return sides
-  if (slowest.link, slowest.range) is (some(at), some(range)) {
+  slowest = linked.max_by(wait => forecasts.lateness(wait.meaning)) else return sides
+  if (slowest.link, slowest.meaning) is (some(at), some(range)) {
     sides.push(Side { basis: :promise(thing.links[at].source), range })
   }
 
@@ -45,7 +45,7 @@ fn deadlines_of(id: Id, thing: Thing, outlook: Outlook) -> List<Side> {
 fn starts_of(id: Id, thing: Thing, outlook: Outlook) -> List<Side> {
   var sides = thing.dates.map(dated => side_of(dated))
   for wait in outlook.forecasts[id].waits {
-    range = wait.range else continue
+    range = wait.meaning else continue
     basis: Basis = if wait.link is some(at) {
       :promise(thing.links[at].source)
     } else {

@@ -31,6 +31,12 @@ test "waiting for two milestones is no contradiction" {
   expect clashes_of(lines + [each("10 c: May", "10 c: TBD")]).is_empty()
 }
 
+test "a bare \"after\" sets no deadline that a date or an item could miss" {
+  lines = ["10 a: May", "10 a: after b", "10 b: March"]
+  expect clashes_of(lines + [each("10 a: contains c", "10 a: 1 day after b"), "10 c: May"])
+    .is_empty()
+}
+
 test "a milestone with nothing promised may still be the slowest" {
   expect clashes_of(["10 a: 1 day after b", "10 a: 1 day after c", "10 a: May", "10 b: March"])
     .is_empty()

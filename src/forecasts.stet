@@ -9,6 +9,7 @@ pub data Wait {
   on: Id,
   link: Size?,  // which of the thing's links it comes from, or none for an item
   range: Range?,
+  meaning: Range?,  // the range going by this alone, which has no deadline for a bare "after"
   is_passed_over: Bool,
 }
 
@@ -135,8 +136,10 @@ fn forecast_of(thing: Thing, things: [Thing], found: [Forecast?]) -> Forecast {
   claim if succeeds and result.range is some(range) and thing.dates.size > 0 {
     every day: Day {
       if (every dated in thing.dates { dated.range.ends_before(day) })
-        and (every item in thing.items { is_due_before(day, item, found) })
-        and (every link in thing.links { link.lag.most is none and is_due_before(day, link.milestone, found) }) {
+          and (every item in thing.items { is_due_before(day, item, found) })
+          and (every link in thing.links {
+            link.lag.most is none and is_due_before(day, link.milestone, found)
+          }) {
         range.ends_before(day)
       }
     }
@@ -147,6 +150,7 @@ fn forecast_of(thing: Thing, things: [Thing], found: [Forecast?]) -> Forecast {
     on: item,
     link: none,
     range: range_of(item, found),
+    meaning: range_of(item, found),
     is_passed_over: is_passed_over(things[item], has_own_range),
   }) + milestone_waits(thing, things, found)
 
@@ -174,20 +178,26 @@ fn milestone_waits(thing: Thing, things: [Thing], found: [Forecast?]) -> List<Wa
       link.milestone < things.size
         and (result[at].range is not none) == is_dated(link.milestone, found)
         and result[at].is_passed_over == (thing.dates.size > 0 and is_blank(things[link.milestone]))
+        and if thing.dates.size > 0 and link.lag.most is none {
+          result[at].range == found[link.milestone]?.range
+        }
     }
   }
 
+  has_time = thing.has_time()
   var waits = List<Wait>()
   for at, link in thing.links {
-    var range = range_of(link.milestone, found)
-    if range is some(start) {
-      range = link.lag.after(start) else fail TooLate { name: thing.name }
+    ready = range_of(link.milestone, found)
+    var meaning: Range? = none
+    if ready is some(start) {
+      meaning = link.lag.after(start) else fail TooLate { name: thing.name }
     }
 
     waits.push(Wait {
       on: link.milestone,
       link: at,
-      range,
+      range: if has_time and link.lag.is_bare() { ready } else { meaning },
+      meaning,
       is_passed_over: is_passed_over(things[link.milestone], not thing.dates.is_empty()),
     })
   }
@@ -201,6 +211,10 @@ fn range_of(id: Id, found: [Forecast?]) -> Range? {
 
 // Returns the days on which one day's promises agree. If there are none, it believes the slowest.
 fn promised_range(dates: [Dated]) -> Range? {
+  claim if result is some(range) {
+    any dated in dates { dated.range.last == range.last }
+  }
+
   var slowest_range = (try dates.first()).range, agreed: Range? = dates[0].range
   for dated in dates {
     slowest_range = ranges.slower(slowest_range, dated.range)
@@ -227,6 +241,11 @@ fn slowest(promised: Range?, waits: [Wait]) -> Range? {
     every wait in waits {
       if wait.range is some(ready) { range.is_no_sooner_than(ready) }
     }
+  }
+
+  claim if result is some(range) {
+    (promised is some(own) and own.last == range.last)
+      or any wait in waits { wait.range is some(ready) and ready.last == range.last }
   }
 
   var latest = promised

@@ -51,6 +51,15 @@ test "a milestone with nothing promised leaves only a date that's given beside i
   expect expected(["lamp: after a", "lamp: 6 weeks after b", "b: May"]) is none
 }
 
+test "a bare \"after\" has no deadline unless a date or a length of time stands beside it" {
+  lamp = ["lamp: after a", "a: March"]
+  expect expected(lamp + [each("lamp: February", "lamp: done")]) == "2026-03-01 to 2026-03-31"
+  expect expected(lamp + ["lamp: 1 day after a"]) == "2026-03-02 to 2026-04-01"
+  expect expected(lamp + [each("lamp: TBD", "lamp: after b", "lamp: contains b"), "b: February"])
+    == "2026-03-01 or later"
+  expect expected(["lamp: May", "lamp: after a", "a: not before March"]) == "2026-05-01 or later"
+}
+
 test "a parcel is only done if its items could have been ready" {
   expect outlook_of(["box: contains a, b", "a: Q1", "box: done"]).forecasts[0].is_done
   early = outlook_of(["box: contains a", "a: 1 May", "box: done"]).forecasts[0]

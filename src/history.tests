@@ -76,6 +76,11 @@ test "a first promise is named if it lets a report of being done be believed" {
   expect history.entries[0][1].is_done and history.entries[0][1].causes == [1, 2]
 }
 
+test "a milestone that moves within the old deadline isn't blamed for a delay" {
+  expect box_causes(["2026-02-10 tooling: June", "2026-02-10 lamp: July"]) == ["lamp"]
+  expect box_causes(["2026-02-10 tooling: Q3", "2026-02-10 lamp: July"]) == ["lamp, tooling"]
+}
+
 test "causes are in the order of the parcel's list" {
   expect box_causes(["2026-02-10 shade: May", "2026-02-11 shade: TBD", "2026-02-11 lamp: TBD"])
     == ["lamp, shade"]

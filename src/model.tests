@@ -17,7 +17,14 @@ pub table Dates | text: Str        | first: Str   | last: Str? {
 // Updates are published on these days of January 2026.
 pub type Published = Int where 10 <= it <= 14
 
-pub type Act = due(Dates) | after(Subject) | six_weeks_after(Subject) | contains(Subject) | done | tbd
+pub type Act =
+  | due(Dates)
+  | after(Subject)
+  | six_weeks_after(Subject)
+  | contains(Subject)
+  | done
+  | tbd
+
 pub data Step { day: Published, subject: Subject, act: Act }
 
 pub fn line_of(step: Step) -> Text {
@@ -111,7 +118,11 @@ pub fn expected(steps: [Step], subject: Subject) -> Span? {
   if waits.has(none) { return none }
   span = try latest(spans)
   has_time = dated.size > 0 or own.any(step => step.act is :six_weeks_after(_))
-  if own.any(step => step.act is :after(_)) and not has_time { Span { ..span, last: endless } } else { span }
+  if own.any(step => step.act is :after(_)) and not has_time {
+    Span { ..span, last: endless }
+  } else {
+    span
+  }
 }
 
 // Returns the days on which the subject's deadline moved later.

@@ -34,6 +34,11 @@ pub data Thing {
 
 pub fn Thing.has_nothing_promised(self) -> Bool { @promises.is_empty() and @items.is_empty() }
 
+// Whether its promises have a date, or a length of time after a milestone.
+pub fn Thing.has_time(self) -> Bool {
+  not @dates.is_empty() or @links.any(link => not link.lag.is_bare())
+}
+
 // Returns its items, and then the milestones that it follows.
 pub fn Thing.awaited(self) -> List<Id> { @items + @links.map(link => link.milestone) }
 
