@@ -122,6 +122,18 @@ fn forecast_of(thing: Thing, things: [Thing], found: [Forecast?]) -> Forecast {
     }
   }
 
+  // It allows for its milestones in the same way, and can only spare one beside a date.
+  claim if succeeds {
+    every wait in result.waits { allows_for(result, wait.range, wait.is_passed_over) }
+  }
+
+  claim if succeeds and result.range is not none and not result.is_done {
+    every link in thing.links {
+      is_dated(link.milestone, found)
+        or (thing.dates.size > 0 and not is_in_doubt(link.milestone, things, found))
+    }
+  }
+
   // What its own promises give it is never lost to something that has had no promise.
   claim if succeeds and result.range is none {
     (any item in thing.items { is_in_doubt(item, things, found) })
