@@ -92,6 +92,7 @@ proof fn ends_lie_within(inner: Range, outer: Range) {
 
   prove inner.has(inner.first)
 
+  // If the inner range ended later, this day of it would be past the outer one's deadline.
   if outer.last is some(deadline) {
     prove inner.has(inner.last else max(inner.first, deadline + 1))
   }
