@@ -308,3 +308,37 @@ test "a bare \"after\" beside a length of time keeps the deadline" {
 
     """
 }
+
+test "a milestone with nothing promised doesn't hide another one's slip" {
+  lines: List<Str> = [
+    "2026-01-10 lamp: six weeks after tooling",
+    "2026-01-10 lamp: after testing",
+    "2026-01-10 shade: after tooling",
+    "2026-01-10 shade: two weeks after testing",
+    "2026-01-10 tooling: March",
+    "2026-03-10 tooling: June",
+  ]
+  expect report_of(lines, "2026-04-15") == """
+    As of 2026-04-15
+
+    Deliveries
+      lamp     2026-07-13 to 2026-08-11  waits for tooling; waits for testing
+      tooling  2026-06-01 to 2026-06-30
+      testing  no date                   nothing promised yet
+      shade    no date                   waits for tooling; waits for testing
+
+    History
+      lamp: 1 delay, 91 days later than first promised
+        2026-01-10  2026-04-12 to 2026-05-12  first date          "six weeks after tooling"; "after testing"
+        2026-03-10  2026-07-13 to 2026-08-11  DELAYED by 91 days  because of tooling
+      tooling: 1 delay, 91 days later than first promised
+        2026-01-10  2026-03-01 to 2026-03-31  first date          "March"
+        2026-03-10  2026-06-01 to 2026-06-30  DELAYED by 91 days  "June"
+      shade: no delays
+        2026-01-10  no date  undated  "after tooling"; "two weeks after testing"
+
+    Contradictions
+      none
+
+    """
+}
