@@ -107,6 +107,12 @@ spec fn is_in_doubt(id: Id, things: [Thing], found: [Forecast?]) -> Bool {
   not is_dated(id, found) and not (id < things.size and is_blank(things[id]))
 }
 
+// Whether it has a date, or a length of time after a milestone that has one.
+spec fn is_dated_itself(thing: Thing, found: [Forecast?]) -> Bool {
+  thing.dates.size > 0
+    or any link in thing.links { link.lag.most is not none and is_dated(link.milestone, found) }
+}
+
 spec fn is_due_before(day: Day, id: Id, found: [Forecast?]) -> Bool {
   if id < found.size and found[id]?.range is some(range) { range.ends_before(day) }
 }
@@ -122,7 +128,7 @@ fn forecast_of(thing: Thing, things: [Thing], found: [Forecast?]) -> Forecast {
     }
   }
 
-  // It allows for its milestones in the same way, and can only spare one beside a date.
+  // It allows for its milestones in the same way, and can only spare one if it's dated itself.
   claim if succeeds {
     every wait in result.waits { allows_for(result, wait.range, wait.is_passed_over) }
   }
@@ -130,14 +136,14 @@ fn forecast_of(thing: Thing, things: [Thing], found: [Forecast?]) -> Forecast {
   claim if succeeds and result.range is not none and not result.is_done {
     every link in thing.links {
       is_dated(link.milestone, found)
-        or (thing.dates.size > 0 and not is_in_doubt(link.milestone, things, found))
+        or (is_dated_itself(thing, found) and not is_in_doubt(link.milestone, things, found))
     }
   }
 
   // What its own promises give it is never lost to something that has had no promise.
   claim if succeeds and result.range is none {
     (any item in thing.items { is_in_doubt(item, things, found) })
-      or if thing.dates.size > 0 {
+      or if is_dated_itself(thing, found) {
         any link in thing.links { is_in_doubt(link.milestone, things, found) }
       } else {
         thing.links.size == 0 or any link in thing.links { not is_dated(link.milestone, found) }

@@ -146,7 +146,8 @@ test "waiting for something that's had no promise takes away no date, and hides 
   dates: Dates,
 ) {
   said = "2026-01-20 {subject.name}:"
-  promise = "{said} {dates.text}\n{said} contains nothing"
+  design = "2026-01-20 design: {dates.text}\n2026-01-21 design: 2027"
+  promise = "{design}\n{said} {each(dates.text, "a week after design")}\n{said} contains nothing"
   wait = each("contains bulb", "after testing", "a month after testing")
   expect_same_ranges(replayed(steps, promise), replayed(steps, "{promise}\n{said} {wait}"))
 }

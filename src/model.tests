@@ -97,12 +97,20 @@ fn waits_in(own: [Step], steps: [Step], is_dated: Bool) -> List<Span?> {
       .map(span => Span { first: span.first + lag, last: min(span.last + lag, endless) }))
 }
 
+fn has_own_date(steps: [Step], subject: Subject) -> Bool {
+  standing(steps, subject).any(step => {
+    own_span(step) is not none
+      or (step.act is :six_weeks_after(other) and expected(steps, other) is not none)
+  })
+}
+
 pub fn expected(steps: [Step], subject: Subject) -> Span? {
   if waits_for_itself(steps, subject) { return none }
 
   own = standing(steps, subject)
   dated = own.filter_map(own_span)
-  milestones = waits_in(own.filter(step => step.act is not :contains(_)), steps, dated.size > 0)
+  promises = own.filter(step => step.act is not :contains(_))
+  milestones = waits_in(promises, steps, has_own_date(steps, subject))
   is_dated = dated.size + milestones.size > 0 and not milestones.has(none)
   waits = milestones + waits_in(own.filter(step => step.act is :contains(_)), steps, is_dated)
   var spans = waits.filter_map(wait => wait)
