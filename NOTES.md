@@ -1,10 +1,7 @@
 # Notes
 
 ## Open questions
-- **Is "six weeks after tooling" a date that's given beside "after testing"?** We take it that it
-  isn't, even when tooling has a date. So while testing has had no promise, the thing has no date,
-  and tooling's slips show only under tooling. The ticket keeps "what follows milestones" only
-  against an item with nothing promised.
+None.
 
 ## Rules that must always hold
 1. A promise that narrows the range I had is never called a delay.
@@ -41,6 +38,8 @@
   of another.
 - One day's dates for a thing narrow each other. If they share no day, the slowest is believed.
   `TBD` beside another promise of that day adds nothing.
+- A thing has *a date of its own* if its standing promises include a date, or a length of time after
+  a milestone that shows a date. A bare "after" isn't one.
 - A thing is expected with the slowest of its own dates, its milestones and its items. It has no
   date while it's part of a circle, or while any of those milestones or items has none, except as
   "Nothing promised yet" says below.
@@ -60,7 +59,8 @@
 
 ### Nothing promised yet
 This is about a thing that has no promise and no items. It shows no date itself.
-- As a milestone, it doesn't take away a date that's given beside it. The thing still "waits for" it.
+- As a milestone, it takes nothing away from a thing that has a date of its own. The thing still
+  "waits for" it.
 - As an item, it doesn't take away what the parcel's own promises give it, whether they're dates or
   follow milestones. If any one of them gives a range, it isn't named as holding the parcel up or as
   its slowest item, even while something else leaves the parcel with no date.

@@ -109,8 +109,9 @@ spec fn is_in_doubt(id: Id, things: [Thing], found: [Forecast?]) -> Bool {
 
 // Whether it has a date, or a length of time after a milestone that has one.
 spec fn is_dated_itself(thing: Thing, found: [Forecast?]) -> Bool {
-  thing.dates.size > 0
-    or any link in thing.links { link.lag.most is not none and is_dated(link.milestone, found) }
+  thing.dates.size > 0 or any link in thing.links {
+    link.lag.most is not none and is_dated(link.milestone, found)
+  }
 }
 
 spec fn is_due_before(day: Day, id: Id, found: [Forecast?]) -> Bool {
@@ -185,6 +186,11 @@ fn is_given_range(thing: Thing, found: [Forecast?]) -> Bool {
   not thing.dates.is_empty() or thing.links.any(link => found[link.milestone]?.range is not none)
 }
 
+fn has_own_date(thing: Thing, found: [Forecast?]) -> Bool {
+  not thing.dates.is_empty()
+    or thing.links.any(link => not link.lag.is_bare() and found[link.milestone]?.range is not none)
+}
+
 // A thing that's dated without it doesn't wait for a first promise about a milestone or an item.
 pub fn is_passed_over(awaited: Thing, is_dated_without: Bool) -> Bool {
   is_dated_without and awaited.has_nothing_promised()
@@ -195,7 +201,8 @@ fn milestone_waits(thing: Thing, things: [Thing], found: [Forecast?]) -> List<Wa
     result.size == thing.links.size and every at, link in thing.links {
       link.milestone < things.size
         and (result[at].range is not none) == is_dated(link.milestone, found)
-        and result[at].is_passed_over == (thing.dates.size > 0 and is_blank(things[link.milestone]))
+        and result[at].is_passed_over
+          == (is_dated_itself(thing, found) and is_blank(things[link.milestone]))
         and if thing.dates.size > 0 and link.lag.most is none {
           result[at].range == found[link.milestone]?.range
         }
@@ -203,6 +210,7 @@ fn milestone_waits(thing: Thing, things: [Thing], found: [Forecast?]) -> List<Wa
   }
 
   has_time = thing.has_time()
+  has_date = has_own_date(thing, found)
   var waits = List<Wait>()
   for at, link in thing.links {
     ready = range_of(link.milestone, found)
@@ -216,7 +224,7 @@ fn milestone_waits(thing: Thing, things: [Thing], found: [Forecast?]) -> List<Wa
       link: at,
       range: if has_time and link.lag.is_bare() { ready } else { meaning },
       meaning,
-      is_passed_over: is_passed_over(things[link.milestone], not thing.dates.is_empty()),
+      is_passed_over: is_passed_over(things[link.milestone], has_date),
     })
   }
 

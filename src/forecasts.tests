@@ -44,11 +44,13 @@ test "an item with nothing promised leaves a parcel what its own promises give i
   expect expected(box + ["box: July", each("b: after c", "b: contains c", "b: after b")]) is none
 }
 
-test "a milestone with nothing promised leaves only a date that's given beside it" {
+test "a milestone with nothing promised leaves only a date of the thing's own" {
   lamp = ["lamp: June", each("lamp: after a", "lamp: 6 weeks after a")]
   expect expected(lamp) == "2026-06-01 to 2026-06-30"
   expect expected(lamp + [each("a: TBD", "a: after b", "a: contains b")]) is none
-  expect expected(["lamp: after a", "lamp: 6 weeks after b", "b: May"]) is none
+  expect expected(["lamp: after a", "lamp: 6 weeks after b", "b: May"])
+    == "2026-06-12 to 2026-07-12"
+  expect expected([each("lamp: after a", "lamp: 1 day after a"), "lamp: after b", "b: May"]) is none
 }
 
 test "a bare \"after\" has no deadline unless a date or a length of time stands beside it" {
