@@ -66,6 +66,17 @@ test "a parcel's delay is read back, though its items have had no promise" with 
   })
 }
 
+test "a parcel's delay is read back, though an item leaves it with no date" with scenarios {
+  with_tool(() => {
+    write_file(
+      "mine",
+      "2026-01-10 box: contains lamp, shade\n2026-01-10 box: March\n2026-01-10 shade: TBD\n",
+    )
+    expect run_command("add mine 2026-03-02 box June")
+      == printed("box: no date (DELAYED by 91 days; held up by shade)")
+  })
+}
+
 test "added detail is read back as a narrowing" with scenarios {
   with_tool(() => {
     write_file("mine", "2026-01-10 lamp: Q2\n2026-01-10 tooling: March\n2026-02-10 lamp: May\n")
