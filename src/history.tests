@@ -1,5 +1,5 @@
 import ./helpers { day }
-import ./model { Act, Dates, Span, Step, Subject }
+import ./model { Act, Dates, Published, Span, Step, Subject }
 
 fn history_of(lines: [Str], on: Str = "2030-01-01") -> History {
   replay(Known.on(day(on), updates.read_all(lines.join("\n"))))
@@ -103,7 +103,7 @@ fn replayed(steps: [Step], more: Str = "") -> History {
   history_of([steps.map(model.line_of).join(""), more])
 }
 
-test "the ranges and the delays match a simple model" (steps: List<Step>) {
+fn expect_as_in_model(steps: [Step]) {
   history = replayed(steps)
   for id, thing in history.things {
     subject = Subject.from_name(thing.name) else panic("the steps name nothing else")
@@ -119,6 +119,18 @@ test "the ranges and the delays match a simple model" (steps: List<Step>) {
   }
 }
 
+test "the ranges and the delays match a simple model" (steps: List<Step>) {
+  expect_as_in_model(steps)
+}
+
+test "they match it for a parcel with an undated item" (
+  steps: List<Step>,
+  dates: Dates,
+  undated_on: Published,
+) {
+  expect_as_in_model(model.with_undated_lamp(steps, dates, undated_on))
+}
+
 test "narrowing one promise delays nothing that depends on it" (
   steps: List<Step>,
   subject: Subject,
@@ -130,6 +142,46 @@ test "narrowing one promise delays nothing that depends on it" (
   for entries in history.entries {
     expect not entries.any(entry => entry.day == day("2026-01-21") and entry.is_delay())
   }
+}
+
+test "narrowing a promise during a spell with no date delays nothing" (
+  steps: List<Step>,
+  subject: Subject,
+  dates: Dates,
+) {
+  // An item's new date can show that a parcel wasn't done after all, which does delay it.
+  promises = steps.filter(step => step.act is not :done)
+  history = replayed(promises, """
+    2026-01-20 {subject.name}: Q2
+    2026-01-20 {subject.name}: contains bulb
+    2026-01-20 bulb: {dates.text}
+    2026-01-21 bulb: TBD
+    2026-01-22 {subject.name}: May
+    2026-01-23 bulb: {dates.text}
+    """)
+  for entries in history.entries {
+    expect not entries.any(entry => entry.day > day("2026-01-20") and entry.is_delay())
+  }
+}
+
+// Returns the day and the kind of each delay to the first thing, and the range that it had before.
+fn delays_in(lines: [Str]) -> List<(Day, Change?, Range?)> {
+  delays = history_of(lines).entries[0].filter(entry => entry.is_delay())
+  delays.map(entry => (entry.day, entry.change(), entry.before))
+}
+
+test "waiting for something with no date hides no delay, and adds none" (promises: [Dates; 3]) {
+  wait = each("contains bulb", "after bulb", "a month after bulb")
+  undated = "2026-01-10 bulb: {each("TBD", "after testing", "contains wire", "after bulb")}"
+  follows_design = each(false, true)
+  var plain = "", waits = ""
+  for at, dates in promises {
+    promise: Str = if follows_design { "a week after design" } else { dates.text }
+    plain.add("2026-01-1{at} box: {promise}\n2026-01-1{at} design: {dates.text}\n")
+    waits.add("2026-01-1{at} box: {wait}\n")
+  }
+
+  expect delays_in([plain, waits, undated]) == delays_in([plain])
 }
 
 // The second history may have more things, after those of the first.

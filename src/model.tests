@@ -88,13 +88,23 @@ fn latest(spans: [Span]) -> Span? {
   }
 }
 
+// Dates narrow each other, and the slowest is believed if they share no day.
+fn believed(dated: [Span]) -> Span? {
+  slowest = try latest(dated)
+  deadline = try dated.map(span => span.last).min()
+  if deadline < slowest.first { slowest } else { Span { ..slowest, last: deadline } }
+}
+
+fn Span.plus(self, lag: Int) -> Span {
+  Span { first: @first + lag, last: min(@last + lag, endless) }
+}
+
 // Returns when each of the steps' milestones or items lets the thing happen. If the thing is dated
 // without them, those that have had no promise are passed over.
 fn waits_in(own: [Step], steps: [Step], is_dated: Bool) -> List<Span?> {
   own.filter_map(needs)
     .filter(((other, _)) => not is_dated or steps.any(step => step.subject == other))
-    .map(((other, lag)) => expected(steps, other)
-      .map(span => Span { first: span.first + lag, last: min(span.last + lag, endless) }))
+    .map(((other, lag)) => expected(steps, other)?.plus(lag))
 }
 
 fn has_own_date(steps: [Step], subject: Subject) -> Bool {
@@ -115,9 +125,7 @@ pub fn expected(steps: [Step], subject: Subject) -> Span? {
   waits = milestones + waits_in(own.filter(step => step.act is :contains(_)), steps, is_dated)
   var spans = waits.filter_map(wait => wait)
 
-  if latest(dated) is some(slowest) {
-    deadline = dated.map(span => span.last).min() else endless
-    promised = if deadline < slowest.first { slowest } else { Span { ..slowest, last: deadline } }
+  if believed(dated) is some(promised) {
     says_done = own.any(step => step.act is :done and own_span(step)?.last == promised.last)
     if says_done and spans.all(span => span.first <= promised.last) { return promised }
     spans.push(promised)
@@ -133,14 +141,57 @@ pub fn expected(steps: [Step], subject: Subject) -> Span? {
   }
 }
 
+fn known_on(day: Int, steps: [Step]) -> List<Step> { steps.filter(step => step.day <= day) }
+
+fn last_shown(steps: [Step], subject: Subject) -> Span? {
+  var span: Span? = none
+  for day in 10..=14 { span = expected(known_on(day, steps), subject) else span }
+  span
+}
+
+// Returns the span that the subject's history goes by, which is the shown or the working one.
+fn compared(steps: [Step], subject: Subject) -> Span? {
+  if expected(steps, subject) is some(shown) { return shown }
+  if waits_for_itself(steps, subject) or not has_own_date(steps, subject) { return none }
+
+  own = standing(steps, subject)
+  var spans =
+    own.filter_map(needs).filter_map(((other, lag)) => last_shown(steps, other)?.plus(lag))
+  if believed(own.filter_map(own_span)) is some(promised) { spans.push(promised) }
+  latest(spans)
+}
+
 // Returns the days on which the subject's deadline moved later.
 pub fn delays(steps: [Step], subject: Subject) -> List<Int> {
   var found = List<Int>(), deadline = endless
   for day in 10..=14 {
-    span = expected(steps.filter(step => step.day <= day), subject) else continue
+    span = compared(known_on(day, steps), subject) else continue
     if span.last > deadline { found.push(number("2026-01-{day}")) }
     deadline = span.last
   }
 
   found
+}
+
+// Returns how much later the subject's deadline is than its first, or none if it has no later one.
+pub fn days_lost(steps: [Step], subject: Subject) -> Int? {
+  now = (try compared(steps, subject)).last
+  for day in 10..=14 {
+    first = compared(known_on(day, steps), subject)?.last else endless
+    if first < endless {
+      return if first < now < endless { now - first } else { none }
+    }
+  }
+
+  none
+}
+
+// Returns the steps with a start that random ones seldom have: a dated box that waits for a lamp,
+// and a day on which the lamp is TBD. Nothing waits for the box, so it's in no circle.
+pub fn with_undated_lamp(steps: [Step], dates: Dates, day: Published) -> List<Step> {
+  steps.filter(step => needs(step) is not some((:box, _))) + [
+    Step { day: 10, subject: :box, act: :due(dates) },
+    Step { day: 10, subject: :box, act: :contains(:lamp) },
+    Step { day, subject: :lamp, act: :tbd },
+  ]
 }

@@ -1,5 +1,5 @@
 import ./helpers { day }
-import ./model { Published, Step }
+import ./model { Dates, Published, Step }
 
 fn report_of(lines: [Str], today: Str = "2026-02-01") -> Text {
   on(day(today), updates.read_all(lines.join("\n")))
@@ -573,4 +573,19 @@ test "a working range that passes the year 9999 has no deadline, and stops no re
   milestone = [each("10 a: 9999", "10 a: 9999-12-31"), "11 a: TBD"]
   expect box_heading(milestone + ["11 box: May", "12 box: May", "12 box: 1 day after a"])
     == "1 delay"
+}
+
+test "the heading of a parcel with an undated item matches the model" (
+  more: List<Step>,
+  dates: Dates,
+  undated_on: Published,
+) {
+  steps = model.with_undated_lamp(more, dates, undated_on)
+  count = model.delays(steps, :box).size
+  var heading: Text = if count == 0 { "no delays" } else { count.with_noun("delay", "delays") }
+  if count > 0 and model.days_lost(steps, :box) is some(lost) {
+    heading.add(", {lost.with_noun("day", "days")} later than first promised")
+  }
+
+  expect report_of([steps.map(model.line_of).join("")]).contains("\n  box: {heading}\n")
 }
