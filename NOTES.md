@@ -1,12 +1,16 @@
 # Notes
 
 ## Open questions
-None.
+- **Does a bundle that `contains nothing` has emptied still count with the last range that it
+  showed?** We take it that it doesn't, if it's back to having nothing promised. The ticket counts
+  "each undated item". But a box that had come back to March would then be DELAYED to the bundle's
+  old June by "late March" and another item's TBD, which breaks rule 1.
 
 ## Rules that must always hold
-1. A promise that narrows the range I had is never called a delay.
+1. A promise that narrows the range I had is never called a delay, also across a spell with no date.
 2. When the date that I was given moves later, I'm told so, even if something that it waits for has
-   had no promise yet.
+   had no promise yet. An item or milestone with no date never hides a delay to a thing that has a
+   date of its own.
 3. A parcel is never expected before any item that has a date.
 4. The report for a past day uses only the updates published by that day.
 5. A month stays a whole month, and a date that doesn't exist is refused.
@@ -67,6 +71,20 @@ This is about a thing that has no promise and no items. It shows no date itself.
 - From its first promise on, even `TBD`, it counts as any other does. If that changes a range, the
   history names it as the cause.
 - `contains nothing` puts a parcel that has had no promise back in this state.
+
+### Working ranges
+README.md says what a thing's working range is.
+- It's compared with the thing's last range, working or shown, and becomes what the next is compared
+  with, even on a day that has no line. So it can be the first range or the present one for "later
+  than first promised".
+- A delay to it has a line whether or not the thing was spoken of. Only items and milestones that
+  show dates, and that moved on that day, are named as its causes. Any other change to it adds no
+  line, and a line that's there anyway says "undated".
+- Deliveries, contradictions and the things that wait for it never go by it.
+- An undated item or milestone counts with its last range even if it showed that before the thing
+  waited for it.
+- If a length of time after an undated milestone's last range would pass the year 9999, the working
+  range has no deadline, and nothing is refused.
 
 ### Contradictions
 Only statements that still stand can contradict each other, so a promise that replaces another is no

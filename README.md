@@ -79,10 +79,34 @@ that it can't use. Delays and contradictions aren't errors.
 
 A delay is measured from the old deadline to the new one.
 
+A thing can have a date of its own, such as "June", or "six weeks after tooling" once tooling has a
+date, and still show no date because an item or a milestone has none. Unless it's part of a circle,
+its history then goes by its *working range*. That's the range it would have if each undated item or
+milestone counted with the last range that it showed, or not at all if it never showed one. A working
+range is never printed, but its delays are, and the heading counts them:
+
+    box: 1 delay, 91 days later than first promised
+      2026-01-10  no date                   undated             "contains lamp, shade"; "March"
+      2026-03-02  no date                   DELAYED by 91 days  "June"
+      2026-04-01  2026-06-01 to 2026-06-30  unchanged           follows shade
+
+There are two limits:
+
+- An undated thing with no date of its own has no working range. It keeps its last range for
+  comparing, so a delay to it only shows once it has a range again.
+- "June or later" is still a range, so "July or later" narrows it and is no delay, even where the
+  open end comes from an item.
+
 ## What's proved
 
-- A range that lies inside the one it's compared with is never called a delay, and one with a
-  later deadline always is. That each is compared with the thing's last range is only tested.
+- When a day is added to a thing's history, its range, shown or working, is compared with the last
+  one and takes its place. One that lies inside it is never counted as a delay, and one with a later
+  deadline always is, once. A day with neither kind of range leaves the last one in place. That each
+  day is added, with the right range, is only tested.
+- Outside a circle, a thing is marked as having a working range exactly if it shows no date and has
+  one of its own. That range is no sooner than the last one that's remembered for any of its items.
+  Remembering those, the part that milestones play, and that it's no later than it need be are only
+  tested.
 - A parcel that's still to come is never expected before any of its items, at either end of its
   range. It has no date while an item has none, unless the parcel has a promise of its own and that
   item has nothing promised yet. It only counts as done if each item that has a date could have been

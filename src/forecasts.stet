@@ -17,6 +17,7 @@ pub data Forecast {
   range: Range?,  // none if the thing has no date
   is_done: Bool,
   has_own_range: Bool,  // whether one of its promises gives a range, whatever else it waits for
+  has_working_range: Bool = false,  // it shows no date, but has one of its own and is in no circle
   waits: List<Wait>,
 }
 
@@ -164,6 +165,11 @@ fn forecast_of(thing: Thing, things: [Thing], found: [Forecast?]) -> Forecast {
     }
   }
 
+  // Whatever it waits for, a date of its own leaves its history a range to go by.
+  claim if succeeds {
+    result.has_working_range == (result.range is none and is_dated_itself(thing, found))
+  }
+
   has_own_range = is_given_range(thing, found)
   waits = thing.items.map(item => Wait {
     on: item,
@@ -178,7 +184,42 @@ fn forecast_of(thing: Thing, things: [Thing], found: [Forecast?]) -> Forecast {
     return Forecast { range, is_done: true, has_own_range, waits }
   }
 
-  Forecast { range: slowest(promised, waits), is_done: false, has_own_range, waits }
+  range = slowest(promised, waits)
+  has_working_range = range is none and has_own_date(thing, found)
+  Forecast { range, is_done: false, has_own_range, has_working_range, waits }
+}
+
+// Returns the range that a thing's history goes by while it shows no date, though it has one of its
+// own. `last_shown` has each thing's range, or if it has none now, the last that it showed.
+pub fn Forecast.working_range(self, thing: Thing, last_shown: [Range?]) -> Range? {
+  claim if not @has_working_range { result is none }
+  claim if @has_working_range and promised_range(thing.dates) is some(promised) {
+    result is some(range) and range.is_no_sooner_than(promised)
+  }
+
+  claim every item in thing.items {
+    if @has_working_range and last_shown[item] is some(ready) {
+      result is some(range) and range.is_no_sooner_than(ready)
+    }
+  }
+
+  claim every link in thing.links {
+    if @has_working_range and last_shown[link.milestone] is not none { result is not none }
+  }
+
+  if not @has_working_range { return none }
+  var latest = promised_range(thing.dates)
+  for link in thing.links {
+    start = last_shown[link.milestone] else continue
+    ready = if link.lag.is_bare() { start } else { link.lag.after_or_open(start) }
+    latest = ranges.slower(latest else ready, ready)
+  }
+
+  for item in thing.items {
+    if last_shown[item] is some(ready) { latest = ranges.slower(latest else ready, ready) }
+  }
+
+  latest
 }
 
 // A milestone in the thing's own circle may not have been found yet, and will have no date.

@@ -17,21 +17,28 @@ pub fn Known.on(day: Day, all: [Update]) -> Known {
   Known { day, updates: published.sorted_by(update => update.published) }
 }
 
-// A day on which a thing was spoken of, or on which its range moved.
+// A day on which a thing was spoken of, its range moved, or its working range was delayed.
 pub data Entry {
   day: Day,
   said: List<Text>,
-  causes: List<Id>,  // the milestones and items that moved it
-  before: Range?,    // the last range that it had, so that a spell with no date can't hide a delay
+  causes: List<Id> = [],  // the milestones and items that moved it
+  before: Range? = none,  // its last range, shown or working, however long ago that was
   range: Range?,
+  working_range: Range?,
   is_done: Bool,
 }
 
-// Returns none if there aren't two ranges to compare.
-pub fn Entry.change(self) -> Change? { ranges.compare(try @before, try @range) }
+// Returns the range that the history goes by.
+pub fn Entry.now(self) -> Range? { @range else @working_range }
+
+// Returns none if there aren't two ranges to compare. A working range only tells of delays.
+pub fn Entry.change(self) -> Change? {
+  change = ranges.compare(try @before, try @now())
+  if @range is none and not change.is_delay { none } else { change }
+}
 
 pub fn Entry.is_delay(self) -> Bool {
-  claim if @before is some(before) and @range is some(now) {
+  claim if @before is some(before) and @now() is some(now) {
     (if now.is_within(before) { not result }) and (if now.ends_later_than(before) { result })
   } else {
     not result
@@ -40,8 +47,40 @@ pub fn Entry.is_delay(self) -> Bool {
   @change() is some(change) and change.is_delay
 }
 
-// `entries` has a list for each thing, oldest first. The outlook is that of the last day.
-pub data History { things: List<Thing>, outlook: Outlook, entries: List<List<Entry>> }
+// One thing's entries, oldest first. Its working range can move without an entry, so the ranges
+// that it went by, shown or working, are kept beside them.
+pub data Timeline {
+  entries: List<Entry> = [],
+  first_deadline: Day? = none,
+  present_deadline: Day? = none,
+  last_range: Range? = none,
+}
+
+// Adds the day's entry if it's a delay, or if the thing was spoken of or has shifted.
+fn Timeline.add_day(edit self, take today: Entry, shift: Shift, causes: fn(Entry) -> List<Id>) {
+  claim @last_range == ((old today).now() else old @last_range)
+
+  // A later deadline is always counted as a delay, once, and a narrower range never is.
+  claim if old @last_range is some(before) and (old today).now() is some(now) {
+    (if now.ends_later_than(before) { @delay_count() == (old self).delay_count() + 1 })
+      and (if now.is_within(before) { @delay_count() == (old self).delay_count() })
+  } else {
+    @delay_count() == (old self).delay_count()
+  }
+
+  today.before = @last_range
+  @last_range = today.now() else @last_range
+  @present_deadline = today.now()?.last
+  @first_deadline = @first_deadline else @present_deadline
+  if shift is :still and today.said.is_empty() and not today.is_delay() { return }
+  today.causes = causes(today)
+  @entries.push(today)
+}
+
+pub fn Timeline.delay_count(self) -> Int { @entries.count(entry => entry.is_delay()) }
+
+// There's a timeline for each thing. The outlook is that of the last day.
+pub data History { things: List<Thing>, outlook: Outlook, timelines: List<Timeline> }
 
 // What one day's updates did to a thing, as seen by those that wait for it.
 type Shift =
@@ -50,7 +89,7 @@ type Shift =
   | first_undated  // it had its first promise, which gives it no date
 
 pub fn replay(known: Known) -> History {
-  var plan = Plan.new(), entries = List<List<Entry>>()
+  var plan = Plan.new(), timelines = List<Timeline>(), last_shown = List<Range?>()
   var outlook = Outlook { forecasts: [], circles: [] }
   for batch in known.updates.chunks_by(update => update.published) {
     had_nothing = plan.things.map(thing => thing.has_nothing_promised())
@@ -68,26 +107,39 @@ pub fn replay(known: Known) -> History {
         plan.things[id].has_nothing_promised(),
       ),
     )
-    entries.grow_to(plan.things.size, [])
+    remember_shown(edit last_shown, plan.things, next)
+    timelines.grow_to(plan.things.size, Timeline {})
     for id, forecast in next.forecasts {
-      if shifts[id] is :still and not said.has(id) { continue }
-      var entry = Entry {
+      thing = plan.things[id]
+      today = Entry {
         day: batch[0].published,
         said: said.get(id) else [],
-        causes: [],
-        before: entries[id].last()?.range else entries[id].last()?.before,
         range: forecast.range,
+        working_range: forecast.working_range(thing, last_shown),
         is_done: forecast.is_done,
       }
 
-      entry.causes = causes_of(entry, id, plan.things[id], forecast, shifts)
-      entries[id].push(entry)
+      timelines[id].add_day(
+        today,
+        shifts[id],
+        entry => causes_of(entry, id, thing, forecast, shifts),
+      )
     }
 
     outlook = next
   }
 
-  History { things: plan.things, outlook, entries }
+  History { things: plan.things, outlook, timelines }
+}
+
+// A parcel that's back to having nothing promised starts afresh. What waits for it has stopped
+// going by its old range, so bringing that back would make up a delay.
+fn remember_shown(edit last_shown: List<Range?>, things: [Thing], outlook: Outlook) {
+  last_shown.grow_to(things.size, none)
+  for id, thing in things {
+    range = outlook.forecasts[id].range else last_shown[id]
+    last_shown[id] = if thing.has_nothing_promised() { none } else { range }
+  }
 }
 
 // `had_nothing` is none for a thing that hadn't been mentioned before.

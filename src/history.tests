@@ -6,7 +6,7 @@ fn history_of(lines: [Str], on: Str = "2030-01-01") -> History {
 }
 
 fn changes_of(lines: [Str]) -> List<Change?> {
-  history_of(lines).entries[0].map(entry => entry.change())
+  history_of(lines).timelines[0].entries.map(entry => entry.change())
 }
 
 test "added detail is told from a delay" {
@@ -38,7 +38,7 @@ test "a milestone's change reaches the parcel, which blames only the late item" 
     "2026-03-10 tooling: July",
     "2026-03-10 shade: April",
   ])
-  expect history.entries[0].map(entry => (entry.change(), entry.causes))
+  expect history.timelines[0].entries.map(entry => (entry.change(), entry.causes))
     == [(none, []), (:narrowed, [1]), (:delayed, [1])]
 }
 
@@ -49,7 +49,9 @@ fn box_causes(lines: [Str]) -> List<Text> {
     "2026-01-10 box: contains lamp, shade\n2026-01-10 box: June\n2026-01-10 box: after tooling",
   ]
   history = history_of(start + lines)
-  history.entries[0][1..].map(entry => entry.causes.map(id => history.things[id].name).join(", "))
+  history.timelines[0].entries[1..].map(
+    entry => entry.causes.map(id => history.things[id].name).join(", ")
+  )
 }
 
 test "a first promise is named if it changes the range, even if it gives no date" {
@@ -73,7 +75,8 @@ test "a first promise is named if it lets a report of being done be believed" {
     "2026-01-10 lamp: March\n2026-01-10 lamp: after tooling",
     "2026-01-20 tooling: TBD",
   ])
-  expect history.entries[0][1].is_done and history.entries[0][1].causes == [1, 2]
+  expect history.timelines[0].entries[1].is_done
+    and history.timelines[0].entries[1].causes == [1, 2]
 }
 
 test "a milestone that moves within the old deadline isn't blamed for a delay" {
@@ -94,8 +97,8 @@ test "an item that's back to having nothing promised gives the date back" {
 test "updates count by when they were published, and not by when they were entered" {
   lines = ["2026-02-10 lamp: May", "2026-01-10 lamp: Q2"]
   expect changes_of(lines) == [none, :narrowed]
-  expect history_of(lines, on: "2026-02-10").entries[0].size == 2
-  expect history_of(lines, on: "2026-02-09").entries[0].size == 1
+  expect history_of(lines, on: "2026-02-10").timelines[0].entries.size == 2
+  expect history_of(lines, on: "2026-02-09").timelines[0].entries.size == 1
   expect history_of(lines, on: "2026-01-09").things.is_empty()
 }
 
@@ -114,7 +117,7 @@ fn expect_as_in_model(steps: [Step]) {
 
     expect span == model.expected(steps, subject)
 
-    delays = history.entries[id].filter(entry => entry.is_delay())
+    delays = history.timelines[id].entries.filter(entry => entry.is_delay())
     expect delays.map(entry => Int(entry.day)) == model.delays(steps, subject)
   }
 }
@@ -139,8 +142,8 @@ test "narrowing one promise delays nothing that depends on it" (
   promises = steps.filter(step => step.act is not :done)
   detail = each("1 April", "May", "30 June")
   history = replayed(promises, "2026-01-20 {subject.name}: Q2\n2026-01-21 {subject.name}: {detail}")
-  for entries in history.entries {
-    expect not entries.any(entry => entry.day == day("2026-01-21") and entry.is_delay())
+  for timeline in history.timelines {
+    expect not timeline.entries.any(entry => entry.day == day("2026-01-21") and entry.is_delay())
   }
 }
 
@@ -159,21 +162,23 @@ test "narrowing a promise during a spell with no date delays nothing" (
     2026-01-22 {subject.name}: May
     2026-01-23 bulb: {dates.text}
     """)
-  for entries in history.entries {
-    expect not entries.any(entry => entry.day > day("2026-01-20") and entry.is_delay())
+  for timeline in history.timelines {
+    expect not timeline.entries.any(entry => entry.day > day("2026-01-20") and entry.is_delay())
   }
 }
 
 // Returns the day and the kind of each delay to the first thing, and the range that it had before.
 fn delays_in(lines: [Str]) -> List<(Day, Change?, Range?)> {
-  delays = history_of(lines).entries[0].filter(entry => entry.is_delay())
+  delays = history_of(lines).timelines[0].entries.filter(entry => entry.is_delay())
   delays.map(entry => (entry.day, entry.change(), entry.before))
 }
 
-test "waiting for something with no date hides no delay, and adds none" (promises: [Dates; 3]) {
+test "waiting for something with no date hides no delay, and adds none" (
+  promises: [Dates; 3],
+  follows_design: Bool,
+) {
   wait = each("contains bulb", "after bulb", "a month after bulb")
   undated = "2026-01-10 bulb: {each("TBD", "after testing", "contains wire", "after bulb")}"
-  follows_design = each(false, true)
   var plain = "", waits = ""
   for at, dates in promises {
     promise: Str = if follows_design { "a week after design" } else { dates.text }
@@ -186,9 +191,9 @@ test "waiting for something with no date hides no delay, and adds none" (promise
 
 // The second history may have more things, after those of the first.
 fn expect_same_ranges(plain: History, detailed: History) {
-  for id, entries in plain.entries {
-    expect detailed.entries[id].map(entry => (entry.range, entry.change()))
-      == entries.map(entry => (entry.range, entry.change()))
+  for id, timeline in plain.timelines {
+    expect detailed.timelines[id].entries.map(entry => (entry.range, entry.change()))
+      == timeline.entries.map(entry => (entry.range, entry.change()))
   }
 }
 
@@ -213,7 +218,7 @@ test "a first promise that changes another thing's range is named as the cause" 
   history = replayed(earlier + acts.map(act => Step { day: 14, subject, act }))
   promised = history.things.find_where(thing => thing.name == subject.name) else return
   for id, thing in history.things {
-    entry = history.entries[id].last() else continue
+    entry = history.timelines[id].entries.last() else continue
     waits = thing.items.has(promised) or thing.links.any(link => link.milestone == promised)
 
     // A delay is only blamed on what goes past the old deadline, which may be something between.

@@ -49,6 +49,13 @@ pub fn Lag.after(self, start: Range) -> Range? {
   Range { first, last: try last_day_after(end, most, @unit) }
 }
 
+// Like `after`, but what would pass the year 9999 has no deadline. This is for a start that's no
+// longer promised, which is no reason to refuse an update.
+pub fn Lag.after_or_open(self, start: Range) -> Range {
+  if @after(start) is some(range) { return range }
+  Range { first: first_day_after(start.first, @least, @unit) else ranges.last_day, last: none }
+}
+
 fn first_day_after(day: Day, count: u32, unit: Unit) -> Day? {
   match unit {
     :days => Day.of(day + count)

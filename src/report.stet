@@ -3,7 +3,7 @@
 import unicode
 import ./clashes { Side }
 import ./forecasts
-import ./history { Entry, History, Known }
+import ./history { Entry, History, Known, Timeline }
 import ./plans { Id, Source }
 import ./ranges { Day, Range, day_text }
 import ./updates { Update }
@@ -25,7 +25,7 @@ pub fn receipt(update: Update, all: [Update]) -> Text {
   story = history.replay(Known.on(update.published, all))
   id = story.things.find_where(thing => thing.key == update.subject.key)
     else panic("the update is one of them")
-  entry = story.entries[id].last() else panic("each update leaves an entry")
+  entry = story.timelines[id].entries.last() else panic("each update leaves an entry")
   notes = if entry.is_done { List<Text>() } else { notes_on(story, id, [], update.published) }
   remarks = ([verdict(entry)] + notes).join("; ")
   "{story.things[id].name}: {range_text(entry.range)} ({remarks})\n"
@@ -114,10 +114,10 @@ fn hold_up(story: History, parcel: Id) -> Text? {
 
 fn histories(story: History) -> List<Text> {
   var lines = List<Text>()
-  for id, entries in story.entries {
-    if entries.is_empty() { continue }
-    lines.push("{story.things[id].name}: {summary(entries)}")
-    rows: List<List<Text>> = entries.map(entry => [
+  for id, timeline in story.timelines {
+    if timeline.entries.is_empty() { continue }
+    lines.push("{story.things[id].name}: {summary(timeline)}")
+    rows: List<List<Text>> = timeline.entries.map(entry => [
       day_text(entry.day),
       range_text(entry.range),
       verdict(entry),
@@ -129,12 +129,11 @@ fn histories(story: History) -> List<Text> {
   lines
 }
 
-fn summary(entries: [Entry]) -> Text {
-  count = entries.count(entry => entry.is_delay())
+fn summary(timeline: Timeline) -> Text {
+  count = timeline.delay_count()
   if count == 0 { return "no delays" }
   delays = count.with_noun("delay", "delays")
-  first_deadline = entries.filter_map(entry => entry.range?.last).first()
-  if (first_deadline, entries.last()?.range?.last) is (some(promised), some(now))
+  if (timeline.first_deadline, timeline.present_deadline) is (some(promised), some(now))
       and now > promised {
     return "{delays}, {days(now - promised)} later than first promised"
   }
@@ -143,7 +142,7 @@ fn summary(entries: [Entry]) -> Text {
 }
 
 fn verdict(entry: Entry) -> Text {
-  moved = if (entry.before?.last, entry.range?.last) is (some(before), some(now)) {
+  moved = if (entry.before?.last, entry.now()?.last) is (some(before), some(now)) {
     " by {days((now - before).abs())}"
   } else {
     ", with no deadline"
