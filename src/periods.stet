@@ -15,9 +15,7 @@ pub type Guess =
 
 // Returns none if the words aren't a period that exists. They have to be in lower case.
 pub fn read(words: [Text], guess: Guess) -> Period? {
-  kept = words
-    .filter(word => word is not "the" | "of" | "in" | "on")
-    .flat_map(word => split_prefix(word))
+  kept = meaningful(words)
   at = kept.find_where(word => word is "to" | "or") else return (try read_phrase(kept)).place(guess)
   from = try read_phrase(kept[..at])
   to = try read_phrase(kept[at + 1..])
@@ -28,6 +26,35 @@ pub fn read(words: [Text], guess: Guess) -> Period? {
 
   end = try to.place(guess)
   join(try from.place(:latest(end.last)), end)
+}
+
+// Whether the words are written as a period is, even if it doesn't exist, like "30 February".
+pub fn looks_like_one(words: [Text]) -> Bool {
+  meaningful(words)
+    .split_where(word => word is "to" | "or")
+    .all(side => read_phrase(side) is not none or looks_like_day(side))
+}
+
+// A number by itself could be a name, so there has to be a month, or a year in digits that are
+// joined as in 2027-02-30.
+fn looks_like_day(words: [Text]) -> Bool {
+  words.all(word => is_month(word) or numbers_in(word) is not none) and words.any(word => {
+    is_month(word)
+      or (numbers_in(word) is some(numbers) and numbers.size > 1 and numbers.any(n => n >= 1000))
+  })
+}
+
+fn is_month(word: Str) -> Bool { scan(word, "%B") is not none }
+
+// Returns the numbers in a word such as "3rd", "2027-02" or "3/4/2026", or none for any other word.
+fn numbers_in(word: Str) -> List<u64>? {
+  var numbers = List<u64>()
+  for part in without_ordinal(word).replace("/", "-").split('-') { numbers.push(try part.to_u64()) }
+  numbers
+}
+
+fn meaningful(words: [Text]) -> List<Text> {
+  words.filter(word => word is not "the" | "of" | "in" | "on").flat_map(word => split_prefix(word))
 }
 
 // Turns "mid-march" into "mid" and "march".

@@ -104,6 +104,7 @@ fn read_statement(wording: Str, published: Day) -> Statement {
     return :due(lag.after(period.range()) else fail Problem.too_late)
   }
 
+  if periods.looks_like_one(words[name_at..]) { fail Problem.bad_promise }
   :follows(read_name(without_done(written[name_at..])), lag)
 }
 

@@ -52,6 +52,71 @@ test "mistakes are refused" {
   expect read_line(each("2026-02-30 lamp: May", "2026-02 lamp: May")) fails :bad_date
 }
 
+// Each form of promise that can hold a date, which goes in place of the @.
+const forms: List<Text> = [
+  "@",
+  "on @",
+  "by @",
+  "before @",
+  "not before @",
+  "after @",
+  "six weeks after @",
+  "1-2 months after the @",
+  "within a month of @",
+  "within 2 days after @",
+  "done @",
+  "shipped on @.",
+  "@ to 9000",
+  "1000 or @",
+  "by Q1 1000 to @",
+  "after @ or late 9000",
+]
+
+// It's said so late that any date can be one on which something was done.
+fn said_in(form: Str, date: Str) -> Statement {
+  read_line("9999-12-31 lamp: {form.replace("@", date)}").statement
+}
+
+test "a date that doesn't exist is refused in each form of promise" {
+  date = each(
+    "30 February",
+    "April 31st",
+    "29 Feb 2027",
+    "February 29, 2100",
+    "2027-02-29",
+    "32 May",
+    "0 May 2027",
+    "2027-13-01",
+    "2027-13",
+    "2027-05-00",
+    "March 42027",
+    "31/4/2027",
+  )
+
+  for form in forms { expect said_in(form, date) fails :bad_promise }
+}
+
+test "each form takes a month's last day, and refuses the next" (month: time.YearMonth) {
+  year = month.year.clamp(1001, 8999)
+  last = time.YearMonth { ..month, year }.last_day().day
+  name = time.month_names[month.month - 1]
+  spelling = each("# {name} {year}", "{name} #th, {year}", "{year}-{month.month}-#")
+  for form in forms {
+    expect said_in(form, spelling.replace("#", "{last}")) is :due(_) | :done(_)
+    expect said_in(form, spelling.replace("#", "{last + 1}")) fails :bad_promise
+  }
+}
+
+test "a span that ends before it starts is no milestone" {
+  expect said("after May 2027 to May 2026") fails :bad_promise
+}
+
+test "a milestone's name may have a number or a month in it" {
+  name = each("batch 2", "45", "2-3", "1.2", "H4", "May fair", "30 February run", "May to ship")
+  expect said("{each("after", "a week after")} {name}") is :follows(milestone, _)
+    and milestone.text == name
+}
+
 test "a file may have comments, blank lines and odd spaces" {
   updates = read_all("\u{feff}# my lamp\r\n\r\n 2026-01-10\tThe Lamp :  late\u{a0}May\r\n")
   expect updates is [only] and only.subject.key == "lamp" and only.wording == "late May"
