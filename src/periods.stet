@@ -21,12 +21,19 @@ pub fn read(words: [Text], guess: Guess) -> Period? {
   to = try read_phrase(kept[at + 1..])
   if from.year is some(year) {
     start = try from.in_year(year)
-    return join(start, try to.place(:next(start.first)))
+    end = try to.place(:next(start.first))
+    if to.year is none and skips_a_year(start.first, end.first) { return none }
+    return join(start, end)
   }
 
   end = try to.place(guess)
-  join(try from.place(:latest(end.last)), end)
+  start = try from.place(:latest(end.last))
+  if skips_a_year(start.last, end.last) { none } else { join(start, end) }
 }
+
+// One end of a span takes its year from the other. If that's a February 29 which the year doesn't
+// have, the search goes on to a leap year, and finds a day that nobody meant.
+fn skips_a_year(from: Day, to: Day) -> Bool { to - from > 365 }
 
 // Whether the words are written as a period is, even if it doesn't exist, like "30 February".
 pub fn looks_like_one(words: [Text]) -> Bool {

@@ -55,6 +55,16 @@ test "two periods make one, and share a year that's given" {
     == "2027-11-01 to 2028-01-31"
 }
 
+test "February 29 doesn't move one end of a span to another year" {
+  expect reading(each("29 February to March 2027", "29 February to March")) is none
+  expect reading(each("1 February 2027 to 29 February", "28 February 2027 to 29 February")) is none
+  expect reading("29 February to March 2028") == "2028-02-29 to 2028-03-31"
+  expect reading("29 February to January 2029") == "2028-02-29 to 2029-01-31"
+  expect reading("March 2027 to 29 February") == "2027-03-01 to 2028-02-29"
+  expect reading("2 March 2027 to 1 March") == "2027-03-02 to 2028-03-01"
+  expect reading("2 March to 1 March 2028") == "2027-03-02 to 2028-03-01"
+}
+
 test "what isn't a period is refused" {
   expect reading(each("", "soon", "early", "Q5", "27", "March 42027", "3/4/2026")) is none
   expect reading(each("30 February", "2027-02-29", "31 April 2026", "9999-12-32")) is none
