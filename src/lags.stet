@@ -44,6 +44,10 @@ fn read_count(word: Str) -> u32? {
 // Returns when something happens that comes this long after `start`, or none if that's past the
 // year 9999.
 pub fn Lag.after(self, start: Range) -> Range? {
+  claim if result is some(range) {
+    range.is_no_sooner_than(start) and (range.last is none) == (start.last is none or @most is none)
+  }
+
   first = try first_day_after(start.first, @least, @unit)
   (some(end), some(most)) = (start.last, @most) else return Range { first, last: none }
   Range { first, last: try last_day_after(end, most, @unit) }
@@ -56,7 +60,62 @@ pub fn Lag.after_or_open(self, start: Range) -> Range {
   Range { first: first_day_after(start.first, @least, @unit) else ranges.last_day, last: none }
 }
 
+// Detail about a milestone is only detail for what follows it.
+pub proof fn narrowing_carries_over(lag: Lag, before: Range, now: Range) {
+  require now.is_within(before)
+
+  claim if lag.after(before) is some(outer) and lag.after(now) is some(inner) {
+    inner.is_within(outer)
+  }
+
+  ranges.ends_lie_within(now, before)
+  keeps_order(before.first, now.first, lag.least, lag.unit)
+  if (now.last, before.last, lag.most) is (some(sooner), some(later), some(most)) {
+    keeps_order(sooner, later, most, lag.unit)
+  }
+}
+
+proof fn keeps_order(sooner: Day, later: Day, count: u32, unit: Unit) {
+  require sooner <= later
+
+  claim if first_day_after(later, count, unit) is some(end) {
+    first_day_after(sooner, count, unit) is some(start) and start <= end
+  }
+
+  claim if last_day_after(later, count, unit) is some(end) {
+    last_day_after(sooner, count, unit) is some(start) and start <= end
+  }
+
+  time.date_round_trip_from_day(sooner)
+  time.date_round_trip_from_day(later)
+  a = time.Date.from_day_number(sooner)
+  b = time.Date.from_day_number(later)
+  time.epoch_day_is_monotonic(b, a)
+  if (a.plus_months(count), b.plus_months(count)) is (some(x), some(y)) {
+    time.epoch_day_is_monotonic(y, x)
+    time.epoch_day_is_monotonic(y.year_month().last_day(), x)
+    time.epoch_day_is_monotonic(y.year_month().last_day(), x.year_month().last_day())
+  }
+}
+
+spec fn is_all_of(range: Range, month: time.YearMonth) -> Bool {
+  range.first == month.first_day().day_number() and range.last == month.last_day().day_number()
+}
+
+// Some months after a whole month is the whole of the month that they lead to.
+pub proof fn months_stay_whole(start: Range, from: time.YearMonth, count: u32, to: time.YearMonth) {
+  require is_all_of(start, from), to.year * 12 + to.month == from.year * 12 + from.month + count
+
+  claim Lag { least: count, most: count, unit: :months }.after(start) is some(range)
+    and is_all_of(range, to)
+
+  time.epoch_day_round_trip(from.first_day())
+  time.epoch_day_round_trip(from.last_day())
+}
+
 fn first_day_after(day: Day, count: u32, unit: Unit) -> Day? {
+  claim if result is some(end) { end >= day }
+
   match unit {
     :days => Day.of(day + count)
     :weeks => Day.of(day + Int(count) * 7)

@@ -85,7 +85,7 @@ pub fn compare(before: Range, now: Range) -> Change {
   if now.last == before.last { :widened } else { :earlier }
 }
 
-proof fn ends_lie_within(inner: Range, outer: Range) {
+pub proof fn ends_lie_within(inner: Range, outer: Range) {
   claim if inner.is_within(outer) {
     inner.first >= outer.first and not inner.ends_later_than(outer)
   }
