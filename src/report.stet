@@ -10,14 +10,16 @@ import ./updates { Update }
 
 pub fn on(day: Day, all: [Update]) -> Text { text_of(Known.on(day, all)) }
 
-// Two files give the same report for a day if they agree on what was published by then.
+// Two files give the same report for a day if they agree on what was published by then. If one has
+// no report for that day, the other fails in the same way.
 pub proof fn later_updates_are_ignored(day: Day, a: [Update], b: [Update]) {
   require identical(
     a.filter(update => update.published <= day),
     b.filter(update => update.published <= day),
   )
 
-  claim if on(day, a) succeeds and on(day, b) succeeds { on(day, a) == on(day, b) }
+  claim if on(day, a) returns text { on(day, b) returns same and same == text }
+  claim if on(day, a) fails problem { on(day, b) fails same and same == problem }
 }
 
 // Shows how an update was understood, as of its own day. It has to be one of `all`.

@@ -79,6 +79,13 @@ test "a past day's report is the one that she'd have got then" (
     == report_of([then.map(model.line_of).join("")], "2026-01-{past}")
 }
 
+test "a later update that leads past the year 9999 doesn't stop a past day's report" {
+  then = "2026-01-10 a: May\n2026-01-10 b: 1 day after a"
+  lines = [then, "2026-01-11 a: 9999"]
+  expect report_of(lines, "2026-01-10") == report_of([then], "2026-01-10")
+  expect report_of(lines, "2026-01-11") fails forecasts.TooLate { name: "b" }
+}
+
 test "a parcel that's dated as a whole is seen to slip" {
   lines: List<Str> = [
     "2026-01-10 box: contains lamp, shade",
