@@ -27,11 +27,24 @@ data Report {
 Command is cli.Cli
 Report is cli.Cli { on as "--on YYYY-MM-DD" }
 
+// Only `add` writes, and what it saves is claimed there.
+claim never uses files except [files.read, add]
+
 fn add(path: Path, published: time.Date, name: Str, promise: Str) {
+  claim never uses files except [io.update]
+  claim io.update.calls.size <= 1
+
+  // A promise isn't read back to the backer until it has been saved.
+  claim before io.write_stdout(_) { io.update returned _ }
+
   line = updates.line_for(published, name, promise)
-  update = updates.read_line(line)
+  update = updates.read_line(line.text)
   var receipt = ""
   io.update(path, saved => {
+    claim if succeeds {
+      (saved else []).utf8() is some(file) and updates.is_entered(file, line, result)
+    }
+
     file = (saved else []).utf8() else fail io.error(path, :not_utf8)
     extended = updates.with_line(file, line)
     all = updates.read_all(extended)

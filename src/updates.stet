@@ -41,19 +41,71 @@ pub fn read_all(file: Str) -> List<Update> {
   updates
 }
 
+pub spec fn is_one_line(text: [u8]) -> Bool {
+  every byte in text { byte != '\n' and byte != '\r' }
+}
+
+pub type Line { pub readonly text: Text }
+  // What's entered can't bring a second line in with it.
+  claim is_one_line(@text)
+
+// Whether the new text has each line of the old one as it was, and then one more. A CR at the very
+// end of the old text may become part of its last line's ending.
+pub spec fn adds_line(was: [u8], line: [u8], now: [u8]) -> Bool {
+  kept = was.line_list()
+  last = kept.size - 1
+  now.line_list() == kept + [line]
+    or (was.ends_with("\r")
+      and last >= 0
+      and kept[last].size > 0
+      and now.line_list() == kept[..last] + [kept[last][..kept[last].size - 1], line])
+}
+
+pub spec fn is_entered(was: Str, line: Line, now: [u8]) -> Bool {
+  if was.lines().has(line.text) { now == was } else { adds_line(was, line.text, now) }
+}
+
 // Returns the line for an update that's entered on the command line. It still has to be read.
-pub fn line_for(published: time.Date, name: Str, promise: Str) -> Text {
-  "{published} {read_name(words_of(name)).text}: {words_of(promise).join(" ")}"
+pub fn line_for(published: time.Date, name: Str, promise: Str) -> Line {
+  Line { text: "{published} {read_name(words_of(name)).text}: {words_of(promise).join(" ")}" }
 }
 
 // Returns the file with a line added, unless it has that line already. So it's safe to enter an
 // update again after a crash.
-pub fn with_line(file: Str, line: Str) -> Text {
+pub fn with_line(file: Str, line: Line) -> Text {
   claim result.starts_with(file)
+  claim is_entered(file, line, result)
 
-  if file.lines().has(line) { return file }
+  if file.lines().has(line.text) { return file }
   separator = if file.is_empty() or file.ends_with("\n") { "" } else { "\n" }
-  "{file}{separator}{line}\n"
+  proof appending_adds_line(file, line.text)
+  "{file}{separator}{line.text}\n"
+}
+
+proof fn appending_adds_line(file: [u8], line: [u8]) {
+  require is_one_line(line)
+  decreases file.size
+
+  claim if file.size == 0 or file[file.size - 1] == '\n' {
+    (file + line + "\n").line_list() == file.line_list() + [line]
+  } else {
+    adds_line(file, line, file + "\n" + line + "\n")
+  }
+
+  skip_to_is(line + "\n", 0, '\n', line.size)
+  prove (line + "\n").line_list() == [line]
+  if file.size == 0 { return }
+  end = file.find_or_end('\n')
+  skip_to_is(file + "\n" + line + "\n", 0, '\n', end)
+  if end == file.size {
+    prove (file + "\n" + line + "\n")[end + 1..] == line + "\n"
+  } else {
+    rest = file[end + 1..]
+    appending_adds_line(rest, line)
+    skip_to_is(file + line + "\n", 0, '\n', end)
+    prove (file + line + "\n")[end + 1..] == rest + line + "\n"
+    prove (file + "\n" + line + "\n")[end + 1..] == rest + "\n" + line + "\n"
+  }
 }
 
 pub fn read_line(line: Str) -> Update {
@@ -68,6 +120,10 @@ pub fn read_line(line: Str) -> Update {
 
 // Text that's pasted from a web page may have other kinds of space in it, such as no-break ones.
 fn words_of(text: Str) -> List<Text> {
+  claim if succeeds {
+    every word in result { is_one_line(word) }
+  }
+
   var spaced = ""
   for character in text.chars {
     if character.is_unsafe_to_print() and character != '\t' { fail Problem.control_character }

@@ -126,6 +126,27 @@ test "a file may have comments, blank lines and odd spaces" {
   }
 }
 
+table Piece | text: Str {
+  update    | "2026-01-10 lamp: after May"
+  entered   | "2026-01-11 box: June"
+  longer    | "2026-01-11 box: June 2027"
+  comment   | "# 2026-01-11 box: June"
+  space     | " "
+  mark      | "\u{feff}"
+  lf        | "\n"
+  cr_lf     | "\r\n"
+  cr        | "\r"
+}
+
+test "entering a line keeps each update that a file had, however it ends" (pieces: List<Piece>) {
+  file = pieces.map(piece => piece.text).join(each("", "\n"))
+  line = line_for(time.Date { year: 2026, month: 1, day: 11 }, " the box", "June ")
+  before = read_all(file) catch _ { return }
+  update = read_line(Piece.entered.text)
+  after = read_all(with_line(file, line))
+  expect after == before + [update] or (after == before and before.has(update))
+}
+
 const vocabulary: List<Text> = [
   "by", "before", "not", "after", "in", "within", "of", "to", "done", "contains", "is", "the", ",",
   "late", "mid-", "q4", "february", "29", "1000", "9999", "0", "4294967295", "months", "weeks", "x",
