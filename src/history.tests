@@ -126,6 +126,8 @@ test "the ranges and the delays match a simple model" (steps: List<Step>) {
   expect_as_in_model(steps)
 }
 
+test "they match it on a busy story" (seed: u64) { expect_as_in_model(model.story(seed)) }
+
 test "they match it for a parcel with an undated item" (
   steps: List<Step>,
   dates: Dates,
@@ -139,7 +141,7 @@ test "narrowing one promise delays nothing that depends on it" (
   subject: Subject,
 ) {
   // Detail can show that a parcel wasn't done after all, which does delay it.
-  promises = steps.filter(step => step.act is not :done)
+  promises = steps.filter(step => step.act is not :done(_))
   detail = each("1 April", "May", "30 June")
   history = replayed(promises, "2026-01-20 {subject.name}: Q2\n2026-01-21 {subject.name}: {detail}")
   for timeline in history.timelines {
@@ -153,7 +155,7 @@ test "narrowing a promise during a spell with no date delays nothing" (
   dates: Dates,
 ) {
   // An item's new date can show that a parcel wasn't done after all, which does delay it.
-  promises = steps.filter(step => step.act is not :done)
+  promises = steps.filter(step => step.act is not :done(_))
   history = replayed(promises, """
     2026-01-20 {subject.name}: Q2
     2026-01-20 {subject.name}: contains bulb

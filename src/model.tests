@@ -1,43 +1,72 @@
 // A slow, plain model of the rules, which works from the generated steps and not from their text.
 
+import random
 import time
 
 pub type Subject = lamp | shade | tooling | box
 
 pub table Dates | text: Str        | first: Str   | last: Str? {
   january       | "January"        | "2026-01-01" | "2026-01-31"
+  mid_january   | "mid Jan 2026"   | "2026-01-11" | "2026-01-20"
+  february      | "February"       | "2026-02-01" | "2026-02-28"
   march         | "March"          | "2026-03-01" | "2026-03-31"
   q2            | "Q2"             | "2026-04-01" | "2026-06-30"
   may           | "May"            | "2026-05-01" | "2026-05-31"
   late_may      | "late May"       | "2026-05-21" | "2026-05-31"
+  may_31        | "31 May"         | "2026-05-31" | "2026-05-31"
   year          | "2026"           | "2026-01-01" | "2026-12-31"
   open          | "not before May" | "2026-05-01" | none
 }
+
+// When something was done. With no first or last day, that end is the update's day.
+pub table Finish | text: Str          | first: Str?  | last: Str? {
+  today          | "done"             | none         | none
+  january        | "done in January"  | "2026-01-01" | none
+  january_5      | "done 5 January"   | "2026-01-05" | "2026-01-05"
+  december       | "done in December" | "2025-12-01" | "2025-12-31"
+}
+
+pub table Length | text: Str    | least: Int | most: Int | is_in_months: Bool {
+  a_day          | "a day"      | 1          | 1         | false
+  six_weeks      | "six weeks"  | 42         | 42        | false
+  some_weeks     | "2-4 weeks"  | 14         | 28        | false
+  a_month        | "a month"    | 1          | 1         | true
+  some_months    | "1-3 months" | 1          | 3         | true
+}
+
+pub data Lag { length: Length, is_within: Bool }
 
 // Updates are published on these days of January 2026.
 pub type Published = Int where 10 <= it <= 14
 
 pub type Act =
   | due(Dates)
+  | due_in(Lag)
   | after(Subject)
-  | six_weeks_after(Subject)
+  | some_time_after(Lag, Subject)
   | contains(Subject)
-  | done
+  | contains_nothing
+  | done(Finish)
   | tbd
 
 pub data Step { day: Published, subject: Subject, act: Act }
 
-pub fn line_of(step: Step) -> Text {
-  promise: Text = match step.act {
+pub fn wording(act: Act) -> Text {
+  match act {
     :due(dates) => dates.text
+    :due_in(lag) => "{if lag.is_within { "within" } else { "in" }} {lag.length.text}"
     :after(other) => "after {other.name}"
-    :six_weeks_after(other) => "six weeks after {other.name}"
+    :some_time_after(lag, other) if lag.is_within => "within {lag.length.text} of {other.name}"
+    :some_time_after(lag, other) => "{lag.length.text} after {other.name}"
     :contains(item) => "contains {item.name}"
-    :done => "done"
+    :contains_nothing => "contains nothing"
+    :done(finish) => finish.text
     :tbd => "TBD"
   }
+}
 
-  "2026-01-{step.day} {step.subject.name}: {promise}\n"
+pub fn line_of(step: Step) -> Text {
+  "2026-01-{step.day} {step.subject.name}: {wording(step.act)}\n"
 }
 
 pub const endless = 1_000_000_000
@@ -46,28 +75,33 @@ pub data Span { first: Int, last: Int }
 
 fn number(date: Str) -> Int { (time.Date.parse(date) else panic("a date")).day_number() }
 
+fn published(step: Step) -> Int { number("2026-01-{step.day}") }
+
+fn is_list(step: Step) -> Bool { step.act is :contains(_) | :contains_nothing }
+
 // Returns the subject's latest list of items, and its latest promises.
 fn standing(steps: [Step], subject: Subject) -> List<Step> {
   own = steps.filter(step => step.subject == subject)
-  own.filter(step => not own.any(newer => {
-    newer.day > step.day and (newer.act is :contains(_)) == (step.act is :contains(_))
-  }))
+  own.filter(step => not own.any(newer => newer.day > step.day and is_list(newer) == is_list(step)))
 }
 
-fn needs(step: Step) -> (Subject, Int)? {
+fn has_nothing_promised(steps: [Step], subject: Subject) -> Bool {
+  standing(steps, subject).all(step => step.act is :contains_nothing)
+}
+
+fn needs(step: Step) -> Subject? {
   match step.act {
-    :six_weeks_after(other) => (other, 42)
-    :after(other) | :contains(other) => (other, 0)
+    :some_time_after(_, other) | :after(other) | :contains(other) => other
     else => none
   }
 }
 
 fn waits_for_itself(steps: [Step], subject: Subject) -> Bool {
-  var reached: List<Subject> = []
-  for _ in Subject.all {
-    for from in [subject] + reached {
-      for (other, _) in standing(steps, from).filter_map(needs) { reached.push_unique(other) }
-    }
+  var reached: List<Subject> = [], at = 0
+  for other in standing(steps, subject).filter_map(needs) { reached.push_unique(other) }
+  while at < reached.size {
+    for other in standing(steps, reached[at]).filter_map(needs) { reached.push_unique(other) }
+    at += 1
   }
 
   reached.has(subject)
@@ -76,7 +110,11 @@ fn waits_for_itself(steps: [Step], subject: Subject) -> Bool {
 fn own_span(step: Step) -> Span? {
   match step.act {
     :due(dates) => Span { first: number(dates.first), last: dates.last.map(number) else endless }
-    :done => Span { first: number("2026-01-{step.day}"), last: number("2026-01-{step.day}") }
+    :due_in(lag) => Span { first: published(step), last: published(step) }.plus(lag)
+    :done(finish) => Span {
+      first: finish.first.map(number) else published(step),
+      last: finish.last.map(number) else published(step),
+    }
     else => none
   }
 }
@@ -95,22 +133,50 @@ fn believed(dated: [Span]) -> Span? {
   if deadline < slowest.first { slowest } else { Span { ..slowest, last: deadline } }
 }
 
-fn Span.plus(self, lag: Int) -> Span {
-  Span { first: @first + lag, last: min(@last + lag, endless) }
+// A day keeps its number if the new month has it. As a deadline, a month's last day stays the last.
+fn months_after(day: Int, count: Int, is_deadline: Bool) -> Int {
+  date = time.Date.from_day_number(day)
+  months = date.year * 12 + date.month - 1 + count
+  end = time.YearMonth { year: months / 12, month: months % 12 + 1 }.last_day()
+  if is_deadline and time.Date.from_day_number(day + 1).day == 1 { return end.day_number() }
+  end.day_number() - max(end.day - date.day, 0)
+}
+
+fn Span.plus(self, lag: Lag) -> Span {
+  least = if lag.is_within { 0 } else { lag.length.least }
+  most = lag.length.most
+  if not lag.length.is_in_months {
+    return Span { first: @first + least, last: min(@last + most, endless) }
+  }
+
+  Span {
+    first: months_after(@first, least, false),
+    last: if @last == endless { endless } else { months_after(@last, most, true) },
+  }
+}
+
+// Returns when a step lets its subject happen, given when the thing that it needs does.
+fn ready(step: Step, needed: Span?) -> Span? {
+  if step.act is :some_time_after(lag, _) { needed?.plus(lag) } else { needed }
 }
 
 // Returns when each of the steps' milestones or items lets the thing happen. If the thing is dated
 // without them, those that have had no promise are passed over.
 fn waits_in(own: [Step], steps: [Step], is_dated: Bool) -> List<Span?> {
-  own.filter_map(needs)
-    .filter(((other, _)) => not is_dated or steps.any(step => step.subject == other))
-    .map(((other, lag)) => expected(steps, other)?.plus(lag))
+  var waits = List<Span?>()
+  for step in own {
+    other = needs(step) else continue
+    if is_dated and has_nothing_promised(steps, other) { continue }
+    waits.push(ready(step, expected(steps, other)))
+  }
+
+  waits
 }
 
 fn has_own_date(steps: [Step], subject: Subject) -> Bool {
   standing(steps, subject).any(step => {
     own_span(step) is not none
-      or (step.act is :six_weeks_after(other) and expected(steps, other) is not none)
+      or (step.act is :some_time_after(_, other) and expected(steps, other) is not none)
   })
 }
 
@@ -119,21 +185,21 @@ pub fn expected(steps: [Step], subject: Subject) -> Span? {
 
   own = standing(steps, subject)
   dated = own.filter_map(own_span)
-  promises = own.filter(step => step.act is not :contains(_))
+  promises = own.filter(step => not is_list(step))
   milestones = waits_in(promises, steps, has_own_date(steps, subject))
   is_dated = dated.size + milestones.size > 0 and not milestones.has(none)
-  waits = milestones + waits_in(own.filter(step => step.act is :contains(_)), steps, is_dated)
+  waits = milestones + waits_in(own.filter(is_list), steps, is_dated)
   var spans = waits.filter_map(wait => wait)
 
   if believed(dated) is some(promised) {
-    says_done = own.any(step => step.act is :done and own_span(step)?.last == promised.last)
+    says_done = own.any(step => step.act is :done(_) and own_span(step)?.last == promised.last)
     if says_done and spans.all(span => span.first <= promised.last) { return promised }
     spans.push(promised)
   }
 
   if waits.has(none) { return none }
   span = try latest(spans)
-  has_time = dated.size > 0 or own.any(step => step.act is :six_weeks_after(_))
+  has_time = dated.size > 0 or own.any(step => step.act is :some_time_after(_, _))
   if own.any(step => step.act is :after(_)) and not has_time {
     Span { ..span, last: endless }
   } else {
@@ -145,7 +211,15 @@ fn known_on(day: Int, steps: [Step]) -> List<Step> { steps.filter(step => step.d
 
 fn last_shown(steps: [Step], subject: Subject) -> Span? {
   var span: Span? = none
-  for day in 10..=14 { span = expected(known_on(day, steps), subject) else span }
+  for day in 10..=14 {
+    known = known_on(day, steps)
+    span = if has_nothing_promised(known, subject) {
+      none
+    } else {
+      expected(known, subject) else span
+    }
+  }
+
   span
 }
 
@@ -155,8 +229,7 @@ fn compared(steps: [Step], subject: Subject) -> Span? {
   if waits_for_itself(steps, subject) or not has_own_date(steps, subject) { return none }
 
   own = standing(steps, subject)
-  var spans =
-    own.filter_map(needs).filter_map(((other, lag)) => last_shown(steps, other)?.plus(lag))
+  var spans = own.filter_map(step => ready(step, last_shown(steps, try needs(step))))
   if believed(own.filter_map(own_span)) is some(promised) { spans.push(promised) }
   latest(spans)
 }
@@ -189,9 +262,45 @@ pub fn days_lost(steps: [Step], subject: Subject) -> Int? {
 // Returns the steps with a start that random ones seldom have: a dated box that waits for a lamp,
 // and a day on which the lamp is TBD. Nothing waits for the box, so it's in no circle.
 pub fn with_undated_lamp(steps: [Step], dates: Dates, day: Published) -> List<Step> {
-  steps.filter(step => needs(step) is not some((:box, _))) + [
+  steps.filter(step => needs(step) != :box) + [
     Step { day: 10, subject: :box, act: :due(dates) },
     Step { day: 10, subject: :box, act: :contains(:lamp) },
     Step { day, subject: :lamp, act: :tbd },
   ]
+}
+
+// Generated lists are mostly short, or full of circles. In a story, each thing has a few updates on
+// a day, and seldom waits for one that comes after it in this order.
+const order: List<Subject> = [:tooling, :shade, :lamp, :box]
+
+pub fn story(seed: u64) -> List<Step> {
+  var rng = random.new(seed), steps = List<Step>()
+  for day in 10..=14 {
+    for rank, subject in order {
+      if rng.chance(0.5) { continue }
+      for _ in 0..rng.between(1, 2 + rank / 2) {
+        others = if rng.chance(0.04) { order[..] } else { order[..rank] }
+        steps.push(Step { day, subject, act: draw_act(edit rng, others) })
+      }
+    }
+  }
+
+  rng.shuffle(edit steps)
+  steps
+}
+
+fn draw<T: Copy>(edit rng: random.Rng, choices: [T]) -> T { choices[rng.below(choices.size)] }
+
+fn draw_act(edit rng: random.Rng, others: [Subject]) -> Act {
+  lag = Lag { length: draw(edit rng, Length.all), is_within: rng.chance(0.3) }
+  match (rng.below(16), rng.choice(others)) {
+    (0..=3, some(other)) => :contains(other)
+    (4..=5, some(other)) => :some_time_after(lag, other)
+    (6, some(other)) => :after(other)
+    (7, _) => :contains_nothing
+    (8, _) => :due_in(lag)
+    (9..=10, _) => :done(draw(edit rng, Finish.all))
+    (11, _) => :tbd
+    else => :due(draw(edit rng, Dates.all))
+  }
 }
