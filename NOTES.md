@@ -43,8 +43,9 @@
 - A thing's promises from one day stand together, and replace all of its earlier ones. A parcel's
   list of items works the same way, separately. Listing an item in one parcel doesn't take it out
   of another.
-- One day's dates for a thing narrow each other. If they share no day, the slowest is believed.
-  `TBD` beside another promise of that day adds nothing.
+- One day's dates for a thing narrow each other. If two share no day, the slower is believed, and
+  the rest still narrow it. So "April", "June" and "2026" together mean June. `TBD` beside another
+  promise of that day adds nothing.
 - A thing has *a date of its own* if its standing promises include a date, or a length of time after
   a milestone that shows a date. A bare "after" isn't one.
 - A thing is expected with the slowest of its own dates, its milestones and its items. It has no

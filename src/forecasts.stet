@@ -276,19 +276,25 @@ fn range_of(id: Id, found: [Forecast?]) -> Range? {
   (found[id] else panic("a thing comes after what it waits for")).range
 }
 
-// Returns the days on which one day's promises agree. If there are none, it believes the slowest.
+// Returns the days on which one day's promises agree. One that ends before another starts isn't
+// believed, but the rest still narrow each other.
 fn promised_range(dates: [Dated]) -> Range? {
+  claim (result is none) == dates.is_empty()
   claim if result is some(range) {
-    any dated in dates { dated.range.last == range.last }
+    (any dated in dates { dated.range.first == range.first })
+      and any dated in dates { dated.range.last == range.last }
   }
 
-  var slowest_range = (try dates.first()).range, agreed: Range? = dates[0].range
-  for dated in dates {
-    slowest_range = ranges.slower(slowest_range, dated.range)
-    if agreed is some(range) { agreed = ranges.overlap(range, dated.range) }
+  claim if result is some(range) {
+    every dated in dates {
+      dated.range.first <= range.first
+        and (dated.range.ends_before(range.first) or not range.ends_later_than(dated.range))
+    }
   }
 
-  agreed else slowest_range
+  var agreed = (try dates.max_by(dated => dated.range.first)).range
+  for dated in dates { agreed = ranges.overlap(agreed, dated.range) else agreed }
+  agreed
 }
 
 // A report that it's done isn't believed while something else that stands rules it out.

@@ -149,6 +149,81 @@ test "narrowing one promise delays nothing that depends on it" (
   }
 }
 
+// Each of these promises exactly the days from FIRST to LAST, as the thing's design is due on
+// FIRST.
+const narrowings: List<Text> = [
+  "FIRST to LAST",
+  "by LAST\n@ not before FIRST",
+  "0-LENGTH days after design",
+  "within LENGTH days of design",
+]
+
+// None of these asks for more time. Those that are dates are only put beside a date.
+table Beside   | text: Str               | is_date: Bool {
+  tbd          | "TBD"                   | false
+  bare_after   | "after design"          | false
+  unpromised   | "a month after testing" | false
+  undated      | "after approval"        | false
+  vague        | "2000 to 2100"          | true
+  endless      | "not before 2000"       | true
+  contradicted | "2000"                  | true
+}
+
+test "any promise inside the last range narrows it, whatever stands beside it" (
+  seed: u64,
+  subject: Subject,
+  skipped: u8,
+  length: u8,
+  beside: List<Beside>,
+) {
+  steps = model.story(seed)
+  before = replayed(steps)
+  id = before.things.find_where(thing => thing.name == subject.name) else return
+  was = before.outlook.forecasts[id]
+  had = before.timelines[id].last_range else return
+
+  // Its items are only known to fit the last range if that was worked out from them as they are.
+  has_range = was.range is not none or was.has_working_range
+  if not before.things[id].items.is_empty() and (was.is_done or not has_range) { return }
+
+  end = had.last else had.first + 300
+  first = had.first + Int(skipped) % (end - had.first + 1)
+  last = min(first + length, end)
+  form = each(narrowings)
+  said = "2026-01-20 {subject.name}:"
+  var lines = "2026-01-20 design: FIRST\n2026-01-20 approval: TBD\n@ {form}\n"
+  for other in beside {
+    if not other.is_date or not form.contains("design") { lines.add("@ {other.text}\n") }
+  }
+
+  after = replayed(
+    steps,
+    lines
+      .replace("@", said)
+      .replace("FIRST", ranges.day_text(first))
+      .replace("LAST", ranges.day_text(last))
+      .replace("LENGTH", "{last - first}"),
+  )
+  now = after.timelines[id].entries.last()?.now() else panic("it has a date of its own")
+  expect now.first >= first and (had.last is none or (now.last is some(day) and day <= end))
+  expect after.timelines[id].delay_count() == before.timelines[id].delay_count()
+
+  // Nor is anything else delayed, unless this gives it a date or shows that it wasn't done.
+  if was.range is none or before.outlook.forecasts.any(forecast => forecast.is_done) { return }
+  for other, timeline in before.timelines {
+    expect after.timelines[other].delay_count() == timeline.delay_count()
+  }
+}
+
+test "a promise that clashes with another doesn't bring back a vaguer one's deadline" {
+  expect changes_of([
+    "2026-01-10 lamp: Q2",
+    "2026-02-10 lamp: {each("2026", "not before April")}",
+    "2026-02-10 lamp: June",
+    "2026-02-10 lamp: April",
+  ]) == [none, :narrowed]
+}
+
 test "narrowing a promise during a spell with no date delays nothing" (
   steps: List<Step>,
   subject: Subject,

@@ -126,11 +126,10 @@ fn latest(spans: [Span]) -> Span? {
   }
 }
 
-// Dates narrow each other, and the slowest is believed if they share no day.
+// Dates narrow each other, apart from any that ends before another starts.
 fn believed(dated: [Span]) -> Span? {
-  slowest = try latest(dated)
-  deadline = try dated.map(span => span.last).min()
-  if deadline < slowest.first { slowest } else { Span { ..slowest, last: deadline } }
+  kept = dated.filter(span => dated.all(other => other.first <= span.last))
+  Span { ..try latest(kept), last: try kept.map(span => span.last).min() }
 }
 
 // A day keeps its number if the new month has it. As a deadline, a month's last day stays the last.
