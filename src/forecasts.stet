@@ -1,7 +1,7 @@
 // Works out when each thing is expected, by following milestones and combining parcels.
 
 import graph { Graph }
-import ./plans { Dated, Id, Thing }
+import ./plans { Dated, Id, Link, Thing }
 import ./ranges { Day, Range }
 
 // When a milestone or an item allows a thing to happen. That's none if it has no date itself.
@@ -51,7 +51,51 @@ pub spec fn allows_for(parcel: Forecast, item: Range?, is_spared: Bool) -> Bool 
   }
 }
 
+// When a link allows its thing to happen. Beside a date or a length of time, a bare "after" adds no
+// time of its own.
+pub spec fn linked_range(thing: Thing, link: Link, milestone: Range?) -> Range? {
+  start = try milestone
+  is_timed = thing.dates.size > 0 or any other in thing.links { other.lag.most is not none }
+  if link.lag.most is none and is_timed { start } else { link.lag.after_or_open(start) }
+}
+
+pub spec fn range_in(ready: [Range?], id: Id) -> Range? {
+  if id < ready.size { ready[id] } else { none }
+}
+
+// When a thing's dates, each of its milestones and each of its items allow it to happen, if `ready`
+// has the range of every thing.
+pub spec fn parts(thing: Thing, ready: [Range?]) -> [Range?] {
+  [promised_range(thing.dates)]
+    + thing.links.map(link => linked_range(thing, link, range_in(ready, link.milestone)))
+    + thing.items.map(item => range_in(ready, item))
+}
+
+// Whether each end of the range is the latest that any of the parts has. Only one range is.
+pub spec fn is_slowest_of(range: Range?, all: [Range?]) -> Bool {
+  slowest = range else return every part in all { part is none }
+  (every part in all { slowest.is_no_sooner_than(part else slowest) })
+    and (any part in all { part is some(ready) and ready.first == slowest.first })
+    and any part in all { part is some(ready) and ready.last == slowest.last }
+}
+
+// A thing that shows a date has the one that it was done on, or else the slowest of its parts.
+pub spec fn is_expected(forecast: Forecast, thing: Thing, ready: [Range?]) -> Bool {
+  forecast.range is none
+    or if forecast.is_done {
+      forecast.range == promised_range(thing.dates)
+    } else {
+      is_slowest_of(forecast.range, parts(thing, ready))
+    }
+}
+
 pub fn outlook(things: [Thing]) -> Outlook {
+  claim if succeeds {
+    result.forecasts.size == things.size and every id, thing in things {
+      is_expected(result.forecasts[id], thing, result.forecasts.map(forecast => forecast.range))
+    }
+  }
+
   claim if succeeds {
     result.forecasts.size == things.size and every id, thing in things {
       every item in thing.items {
@@ -60,6 +104,14 @@ pub fn outlook(things: [Thing]) -> Outlook {
           result.forecasts.get(item)?.range,
           item < things.size and can_spare(thing, things[item]),
         )
+      }
+    }
+  }
+
+  claim if succeeds {
+    result.forecasts.size == things.size and every id, thing in things {
+      if result.forecasts[id].has_working_range {
+        result.forecasts[id].range is none and thing.has_time()
       }
     }
   }
@@ -83,7 +135,13 @@ pub fn outlook(things: [Thing]) -> Outlook {
       }
     }
 
+    invariant every at, thing in things { is_settled(found[at], thing, found) }
+    invariant every at, thing in things {
+      if found[at] is some(its) and its.has_working_range { its.range is none and thing.has_time() }
+    }
+
     if found[id] is not none { panic("the order has each thing once") }
+    spec before = found
     if needs.is_on_cycle(groups, id) {
       circles.get_or_insert(groups.labels[id], []).push(id)
       has_own_range = is_given_range(things[id], found)
@@ -91,11 +149,38 @@ pub fn outlook(things: [Thing]) -> Outlook {
     } else {
       found[id] = forecast_of(things[id], things, found)
     }
+
+    prove every at, thing in things { is_settled(found[at], thing, found) } by {
+      stays_settled(found[at], thing, before, found)
+    }
   }
 
-  Outlook {
-    forecasts: found.map(forecast => forecast else panic("the order has every thing")),
-    circles: circles.values().map(members => members.sorted()).sorted(),
+  forecasts = found.map(forecast => forecast else panic("the order has every thing"))
+  prove forecasts.map(forecast => forecast.range) == ranges_found(found)
+  Outlook { forecasts, circles: circles.values().map(members => members.sorted()).sorted() }
+}
+
+spec fn ranges_found(found: [Forecast?]) -> [Range?] { found.map(forecast => forecast?.range) }
+
+// A date is right for the forecasts found so far, and those include all that it depends on.
+spec fn is_settled(forecast: Forecast?, thing: Thing, found: [Forecast?]) -> Bool {
+  if forecast is some(its) and its.range is not none {
+    is_expected(its, thing, ranges_found(found))
+      and (every item in thing.items { item < found.size and found[item] is not none })
+      and every link in thing.links {
+        link.milestone < found.size and found[link.milestone] is not none
+      }
+  }
+}
+
+proof fn stays_settled(forecast: Forecast?, thing: Thing, before: [Forecast?], now: [Forecast?]) {
+  require is_settled(forecast, thing, before), before.size == now.size
+  require every id, known in before { known is none or identical(known, now[id]) }
+
+  claim is_settled(forecast, thing, now)
+
+  prove if forecast?.range is not none {
+    parts(thing, ranges_found(before)) == parts(thing, ranges_found(now))
   }
 }
 
@@ -129,6 +214,8 @@ fn forecast_of(thing: Thing, things: [Thing], found: [Forecast?]) -> Forecast {
         and allows_for(result, its.range, can_spare(thing, things[item]))
     }
   }
+
+  claim if succeeds { is_settled(result, thing, found) }
 
   // It allows for its milestones in the same way, and can only spare one if it's dated itself.
   claim if succeeds {
@@ -207,15 +294,29 @@ pub fn Forecast.working_range(self, thing: Thing, last_shown: [Range?]) -> Range
     if @has_working_range and last_shown[link.milestone] is not none { result is not none }
   }
 
+  // It's no later than it need be. `outlook` only gives one to a thing that has a time.
+  claim if @has_working_range and thing.has_time() {
+    is_slowest_of(result, parts(thing, last_shown))
+  }
+
   if not @has_working_range { return none }
   var latest = promised_range(thing.dates)
-  for link in thing.links {
+  spec all = parts(thing, last_shown)
+  for at, link in thing.links {
+    invariant if thing.has_time() { is_slowest_of(latest, all[..1 + at]) }
+    invariant every done in thing.links[..at] {
+      done.milestone < last_shown.size
+        and (last_shown[done.milestone] is none or latest is not none)
+    }
+
     start = last_shown[link.milestone] else continue
     ready = if link.lag.is_bare() { start } else { link.lag.after_or_open(start) }
     latest = ranges.slower(latest else ready, ready)
   }
 
-  for item in thing.items {
+  for at, item in thing.items {
+    invariant if thing.has_time() { is_slowest_of(latest, all[..1 + thing.links.size + at]) }
+
     if last_shown[item] is some(ready) { latest = ranges.slower(latest else ready, ready) }
   }
 
@@ -247,6 +348,14 @@ fn milestone_waits(thing: Thing, things: [Thing], found: [Forecast?]) -> List<Wa
         and if thing.dates.size > 0 and link.lag.most is none {
           result[at].range == found[link.milestone]?.range
         }
+    }
+  }
+
+  claim if succeeds {
+    result.size == thing.links.size and every at, link in thing.links {
+      link.milestone < found.size
+        and found[link.milestone] is some(its)
+        and result[at].range == linked_range(thing, link, its.range)
     }
   }
 
@@ -319,6 +428,10 @@ fn slowest(promised: Range?, waits: [Wait]) -> Range? {
   claim if result is some(range) {
     (promised is some(own) and own.last == range.last)
       or any wait in waits { wait.range is some(ready) and ready.last == range.last }
+  }
+
+  claim if result is not none {
+    is_slowest_of(result, [promised] + waits.map(wait => wait.range))
   }
 
   var latest = promised
