@@ -1,5 +1,7 @@
 // Works out when each thing is expected, by following milestones and combining parcels.
 
+part narrowing
+
 import graph { Graph }
 import ./plans { Dated, Id, Link, Thing }
 import ./ranges { Day, Range }
