@@ -8,6 +8,7 @@ import ./updates { Update }
 // What the backer could know on one day. A history can't be made from anything else.
 pub type Known { pub readonly day: Day, pub readonly updates: List<Update> }
   claim every update in @updates { update.published <= @day }
+  claim every at in 1..@updates.size { @updates[at - 1].published <= @updates[at].published }
 
 pub fn Known.on(day: Day, all: [Update]) -> Known {
   claim result.day == day
@@ -56,6 +57,26 @@ pub data Timeline {
   last_range: Range? = none,
 }
 
+// Whether a timeline has taken in a day on which its thing went by this range. It keeps its
+// entries, and has a delay for that day exactly if the deadline is later than the last one.
+pub spec fn is_extended(was: Timeline, now: Timeline, day: Day, range: Range?) -> Bool {
+  is_later =
+    was.last_range is some(before) and range is some(known) and known.ends_later_than(before)
+  has_right_entries = if now.entries.size == was.entries.size + 1 {
+    entry = now.entries[was.entries.size]
+    now.entries[..was.entries.size] == was.entries
+      and (entry.day, entry.before, entry.now()) == (day, was.last_range, range)
+      and entry.is_delay() == is_later
+  } else {
+    now.entries == was.entries and not is_later
+  }
+
+  has_right_entries
+    and now.last_range == (range else was.last_range)
+    and now.present_deadline == range?.last
+    and now.first_deadline == (was.first_deadline else range?.last)
+}
+
 // Adds the day's entry if it's a delay, or if the thing was spoken of or has shifted.
 fn Timeline.add_day(edit self, take today: Entry, shift: Shift, causes: fn(Entry) -> List<Id>) {
   claim @last_range == ((old today).now() else old @last_range)
@@ -67,6 +88,8 @@ fn Timeline.add_day(edit self, take today: Entry, shift: Shift, causes: fn(Entry
   } else {
     @delay_count() == (old self).delay_count()
   }
+
+  claim is_extended(old self, self, (old today).day, (old today).now())
 
   today.before = @last_range
   @last_range = today.now() else @last_range
@@ -88,53 +111,164 @@ type Shift =
   | moved          // its range changed, or it's back to having nothing promised
   | first_undated  // it had its first promise, which gives it no date
 
+// What's carried from one day to the next. Each list has an item for each thing.
+pub data Progress {
+  plan: Plan,
+  outlook: Outlook = Outlook { forecasts: [], circles: [] },
+  last_shown: List<Range?> = [],
+  timelines: List<Timeline> = [],
+}
+
+pub spec fn is_start(state: Progress) -> Bool {
+  state.plan.things.size == 0 and state.last_shown.size == 0 and state.timelines.size == 0
+}
+
+// Whether one day's updates lead from the first state to the second. They're applied to the plan,
+// the outlook is that plan's, and each timeline takes in the range that its thing now goes by.
+pub spec fn is_next(was: Progress, batch: [Update], now: Progress) -> Bool {
+  things = now.plan.things
+  batch.size > 0
+    and was.plan.after(batch) returns _
+    and identical(was.plan.after(batch), now.plan)
+    and forecasts.outlook(things) returns outlook
+    and outlook == now.outlook
+    and now.outlook.forecasts.size == things.size
+    and now.last_shown.size == things.size
+    and now.timelines.size == things.size
+    and every id, thing in things {
+      forecast = now.outlook.forecasts[id]
+      now.last_shown[id] == remembered(thing, forecast, forecasts.range_in(was.last_shown, id))
+        and any range: Range? {
+          is_gone_by(range, thing, forecast, now.last_shown)
+            and is_extended(
+              was.timelines.get(id) else Timeline {},
+              now.timelines[id],
+              batch[0].published,
+              range,
+            )
+        }
+    }
+}
+
+// The range that a thing counts with in the working ranges of others.
+pub spec fn remembered(thing: Thing, forecast: Forecast, before: Range?) -> Range? {
+  if forecasts.is_blank(thing) { none } else { forecast.range else before }
+}
+
+// Whether this is the thing's working range, or if it has none, the one that it shows.
+pub spec fn is_gone_by(
+  range: Range?,
+  thing: Thing,
+  forecast: Forecast,
+  last_shown: [Range?],
+) -> Bool {
+  if forecast.has_working_range {
+    forecasts.is_slowest_of(range, forecasts.parts(thing, last_shown))
+  } else {
+    range == forecast.range
+  }
+}
+
+// The state before each day, and after the last.
+pub spec data Run { states: List<Progress> }
+
+pub spec fn Run.leads_to(self, days: [[Update]], history: History) -> Bool {
+  @states.size == days.size + 1
+    and is_start(@states[0])
+    and (every at, batch in days { is_next(@states[at], batch, @states[at + 1]) })
+    and history.things == @states[days.size].plan.things
+    and history.outlook == @states[days.size].outlook
+    and history.timelines == @states[days.size].timelines
+}
+
 pub fn replay(known: Known) -> History {
-  var plan = Plan.new(), timelines = List<Timeline>(), last_shown = List<Range?>()
-  var outlook = Outlook { forecasts: [], circles: [] }
-  for batch in known.updates.chunks_by(update => update.published) {
-    had_nothing = plan.things.map(thing => thing.has_nothing_promised())
-    var said = Map<Id, List<Text>>()
-    for update in batch {
-      said.get_or_insert(plan.apply(update), []).push(update.wording)
+  // Every day with updates is taken in, once and in order, by every thing's timeline.
+  claim if succeeds {
+    any run: Run {
+      run.leads_to(known.updates.chunks_by(update => update.published), result)
     }
-
-    next = forecasts.outlook(plan.things)
-    shifts = List.filled_by(
-      plan.things.size,
-      id => shift_of(
-        next.forecasts[id].range != outlook.forecasts.get(id)?.range,
-        had_nothing.get(id),
-        plan.things[id].has_nothing_promised(),
-      ),
-    )
-    remember_shown(edit last_shown, plan.things, next)
-    timelines.grow_to(plan.things.size, Timeline {})
-    for id, forecast in next.forecasts {
-      thing = plan.things[id]
-      today = Entry {
-        day: batch[0].published,
-        said: said.get(id) else [],
-        range: forecast.range,
-        working_range: forecast.working_range(thing, last_shown),
-        is_done: forecast.is_done,
-      }
-
-      timelines[id].add_day(
-        today,
-        shifts[id],
-        entry => causes_of(entry, id, thing, forecast, shifts),
-      )
-    }
-
-    outlook = next
   }
 
-  History { things: plan.things, outlook, timelines }
+  var state = Progress { plan: Plan.new() }
+  spec var states: List<Progress> = [state]
+  days = known.updates.chunks_by(update => update.published)
+  for at, batch in days {
+    invariant states.size == at + 1 and is_start(states[0]) and identical(states[at], state)
+    invariant every done in 0..at { is_next(states[done], days[done], states[done + 1]) }
+    invariant state.last_shown.size == state.plan.things.size
+      and state.timelines.size == state.plan.things.size
+
+    state.add_day(batch)
+    spec states += [state]
+  }
+
+  history = History {
+    things: state.plan.things,
+    outlook: state.outlook,
+    timelines: state.timelines,
+  }
+
+  prove Run { states }.leads_to(days, history)
+  history
+}
+
+fn Progress.add_day(edit self, batch: [Update]) {
+  proved require batch.size > 0
+  proved require @last_shown.size == @plan.things.size and @timelines.size == @plan.things.size
+  claim if succeeds { is_next(old self, batch, self) }
+
+  had_nothing = @plan.things.map(thing => thing.has_nothing_promised())
+  said = @plan.apply_all(batch)
+  next = forecasts.outlook(@plan.things)
+  shifts = List.filled_by(
+    @plan.things.size,
+    id => shift_of(
+      next.forecasts[id].range != @outlook.forecasts.get(id)?.range,
+      had_nothing.get(id),
+      @plan.things[id].has_nothing_promised(),
+    ),
+  )
+  remember_shown(edit @last_shown, @plan.things, next)
+  @timelines.grow_to(@plan.things.size, Timeline {})
+  spec before = @timelines
+  for id, forecast in next.forecasts {
+    invariant @timelines.size == before.size
+      and every later in id..before.size { @timelines[later] == before[later] }
+    invariant every done in 0..id {
+      any range: Range? {
+        is_gone_by(range, @plan.things[done], next.forecasts[done], @last_shown)
+          and is_extended(before[done], @timelines[done], batch[0].published, range)
+      }
+    }
+
+    thing = @plan.things[id]
+    today = Entry {
+      day: batch[0].published,
+      said: said.get(id) else [],
+      range: forecast.range,
+      working_range: forecast.working_range(thing, @last_shown),
+      is_done: forecast.is_done,
+    }
+
+    @timelines[id].add_day(
+      today,
+      shifts[id],
+      entry => causes_of(entry, id, thing, forecast, shifts),
+    )
+  }
+
+  @outlook = next
 }
 
 // A parcel that's back to having nothing promised starts afresh. What waits for it has stopped
 // going by its old range, so bringing that back would make up a delay.
 fn remember_shown(edit last_shown: List<Range?>, things: [Thing], outlook: Outlook) {
+  proved require last_shown.size <= things.size
+  claim last_shown.size == things.size and every id, thing in things {
+    last_shown[id]
+      == remembered(thing, outlook.forecasts[id], forecasts.range_in(old last_shown, id))
+  }
+
   last_shown.grow_to(things.size, none)
   for id, thing in things {
     range = outlook.forecasts[id].range else last_shown[id]

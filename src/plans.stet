@@ -47,6 +47,22 @@ pub type Plan { pub readonly things: List<Thing>, ids: Map<Text, Id> }
 
 pub fn Plan.new() -> Plan { Plan { things: [], ids: Map() } }
 
+// Returns the wording of each update, under the thing that it's about.
+pub fn Plan.apply_all(edit self, batch: [Update]) -> Map<Id, List<Text>> {
+  claim @things.size >= (old @things).size
+
+  var said = Map<Id, List<Text>>()
+  for update in batch { said.get_or_insert(@apply(update), []).push(update.wording) }
+  said
+}
+
+// This is for claims, which can't edit a plan.
+pub fn Plan.after(self, batch: [Update]) -> Plan {
+  var plan = copy self
+  _ = plan.apply_all(batch)
+  plan
+}
+
 // Updates have to be applied oldest first. Returns the thing that this one is about.
 pub fn Plan.apply(edit self, update: Update) -> Id {
   id = @id_of(update.subject)
