@@ -91,6 +91,13 @@ pub spec fn is_expected(forecast: Forecast, thing: Thing, ready: [Range?]) -> Bo
     }
 }
 
+// Whether it has a date, or a length of time after a milestone that has one.
+pub spec fn has_date_in(thing: Thing, ready: [Range?]) -> Bool {
+  thing.dates.size > 0 or any link in thing.links {
+    link.lag.most is not none and range_in(ready, link.milestone) is not none
+  }
+}
+
 pub fn outlook(things: [Thing]) -> Outlook {
   claim if succeeds {
     result.forecasts.size == things.size and every id, thing in things {
@@ -118,6 +125,17 @@ pub fn outlook(things: [Thing]) -> Outlook {
     }
   }
 
+  // Outside a circle, a thing that has been given a date always has a range for its history.
+  claim if succeeds {
+    result.forecasts.size == things.size and every id, thing in things {
+      if has_date_in(thing, result.forecasts.map(forecast => forecast.range)) {
+        result.forecasts[id].range is not none
+          or result.forecasts[id].has_working_range
+          or any circle in result.circles { circle.has(id) }
+      }
+    }
+  }
+
   needs = Graph.of(things, (edit edges, thing) => {
     for link in thing.links { edges.add(link.milestone) }
     for item in thing.items { edges.add(item) }
@@ -140,6 +158,19 @@ pub fn outlook(things: [Thing]) -> Outlook {
     invariant every at, thing in things { is_settled(found[at], thing, found) }
     invariant every at, thing in things {
       if found[at] is some(its) and its.has_working_range { its.range is none and thing.has_time() }
+    }
+
+    invariant every at, thing in things {
+      if found[at] is some(its) and its.range is none and not its.has_working_range {
+        (groups.labels.size == things.size
+            and circles.get(groups.labels[at]) is some(members)
+            and members.has(at))
+          or (thing.dates.size == 0 and every link in thing.links {
+            link.milestone < found.size
+              and found[link.milestone] is some(other)
+              and (link.lag.most is none or other.range is none)
+          })
+      }
     }
 
     if found[id] is not none { panic("the order has each thing once") }
@@ -195,11 +226,8 @@ spec fn is_in_doubt(id: Id, things: [Thing], found: [Forecast?]) -> Bool {
   not is_dated(id, found) and not (id < things.size and is_blank(things[id]))
 }
 
-// Whether it has a date, or a length of time after a milestone that has one.
 spec fn is_dated_itself(thing: Thing, found: [Forecast?]) -> Bool {
-  thing.dates.size > 0 or any link in thing.links {
-    link.lag.most is not none and is_dated(link.milestone, found)
-  }
+  has_date_in(thing, ranges_found(found))
 }
 
 spec fn is_due_before(day: Day, id: Id, found: [Forecast?]) -> Bool {
@@ -218,6 +246,11 @@ fn forecast_of(thing: Thing, things: [Thing], found: [Forecast?]) -> Forecast {
   }
 
   claim if succeeds { is_settled(result, thing, found) }
+  claim if succeeds {
+    every link in thing.links {
+      link.milestone < found.size and found[link.milestone] is not none
+    }
+  }
 
   // It allows for its milestones in the same way, and can only spare one if it's dated itself.
   claim if succeeds {

@@ -44,6 +44,8 @@ pub fn Thing.awaited(self) -> List<Id> { @items + @links.map(link => link.milest
 
 // The things are in the order in which they were first mentioned.
 pub type Plan { pub readonly things: List<Thing>, ids: Map<Text, Id> }
+  claim every key, id in @ids { id < @things.size and @things[id].key == key }
+  claim every id, thing in @things { @ids.get(thing.key) == id }
 
 pub fn Plan.new() -> Plan { Plan { things: [], ids: Map() } }
 
@@ -65,6 +67,31 @@ pub fn Plan.after(self, batch: [Update]) -> Plan {
 
 // Updates have to be applied oldest first. Returns the thing that this one is about.
 pub fn Plan.apply(edit self, update: Update) -> Id {
+  claim result < @things.size and @things[result].key == update.subject.key
+
+  // It changes nothing that was said about any other thing.
+  claim @things.size >= (old @things).size
+    and every id, thing in old @things { id == result or @things[id] == thing }
+
+  // A date joins the promises of its own day, and replaces those of any other.
+  claim if update.statement is :due(range) | :done(range) {
+    kept = if (old @things).get(result) is some(thing)
+        and thing.promises.first()?.published == update.published {
+      thing.dates
+    } else {
+      []
+    }
+
+    @things[result].dates
+      == kept + [
+        Dated {
+          source: Source { published: update.published, wording: update.wording },
+          range,
+          is_done: update.statement is :done(_),
+        },
+      ]
+  }
+
   id = @id_of(update.subject)
   source = Source { published: update.published, wording: update.wording }
   if update.statement is not :contains(_) { @things[id].add_promise(source) }
