@@ -94,9 +94,11 @@ README.md says what a thing's working range is.
 Only statements that still stand can contradict each other, so a promise that replaces another is no
 contradiction of it. These are listed as they stand on the report's day:
 - Two promises for a thing, from one day, that share no day. Following two milestones is none,
-  since the thing waits for both.
+  since the thing waits for both, so only the slowest of them sets a deadline. None does for a thing
+  that's done.
 - A parcel that's promised, or reported done, before one of its items can be ready.
 - A date that comes before a milestone which the thing was earlier said to follow, until the thing
   is done or is said to follow something anew.
-- A thing that was reported done, and is then promised for later.
-- Things that wait for each other in a circle.
+- A thing that was reported done, and is then promised for later, or waits for something later.
+- Things that wait for each other in a circle. Their dates aren't also set against the items and
+  milestones that they wait for.

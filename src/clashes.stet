@@ -13,11 +13,38 @@ pub type Clash { pub readonly sooner: Side, pub readonly later: Side }
   // Two statements that some day would satisfy are never called a contradiction.
   claim @sooner.range.last is some(deadline) and deadline < @later.range.first
 
+pub spec fn is_listed_if_clash(sooner: Range, later: Range, clashes: [Clash]) -> Bool {
+  if sooner.ends_before(later.first) {
+    any clash in clashes { clash.sooner.range == sooner and clash.later.range == later }
+  }
+}
+
 pub fn find(id: Id, thing: Thing, outlook: Outlook) -> List<Clash> {
+  // No date is missed that ends before another starts, or before something it waits for allows.
+  claim every dated in thing.former_done + thing.dates {
+    (every other in thing.dates { is_listed_if_clash(dated.range, other.range, result) })
+      and every wait in outlook.forecasts[id].waits {
+        if wait.meaning is some(ready) { is_listed_if_clash(dated.range, ready, result) }
+      }
+  }
+
   starts = starts_of(id, thing, outlook)
   var clashes = List<Clash>()
-  for sooner in deadlines_of(id, thing, outlook) {
-    for later in starts {
+  deadlines = deadlines_of(id, thing, outlook)
+  for at, sooner in deadlines {
+    invariant every done in deadlines[..at] {
+      every start in starts { is_listed_if_clash(done.range, start.range, clashes) }
+    }
+
+    for next, later in starts {
+      invariant every done in deadlines[..at] {
+        every start in starts { is_listed_if_clash(done.range, start.range, clashes) }
+      }
+
+      invariant every start in starts[..next] {
+        is_listed_if_clash(sooner.range, start.range, clashes)
+      }
+
       if sooner.range.ends_before(later.range.first) { clashes.push(Clash { sooner, later }) }
     }
   }
@@ -27,6 +54,10 @@ pub fn find(id: Id, thing: Thing, outlook: Outlook) -> List<Clash> {
 
 // Returns the statements that say by when the thing happens.
 fn deadlines_of(id: Id, thing: Thing, outlook: Outlook) -> List<Side> {
+  claim every dated in thing.former_done + thing.dates {
+    any side in result { side.range == dated.range }
+  }
+
   var sides = (thing.former_done + thing.dates).map(dated => side_of(dated))
   forecast = outlook.forecasts[id]
   if forecast.is_done { return sides }
@@ -43,6 +74,14 @@ fn deadlines_of(id: Id, thing: Thing, outlook: Outlook) -> List<Side> {
 
 // Returns the statements that say how soon the thing can happen.
 fn starts_of(id: Id, thing: Thing, outlook: Outlook) -> List<Side> {
+  claim every dated in thing.dates {
+    any side in result { side.range == dated.range }
+  }
+
+  claim every wait in outlook.forecasts[id].waits {
+    wait.meaning is none or any side in result { side.range == wait.meaning }
+  }
+
   var sides = thing.dates.map(dated => side_of(dated))
   for wait in outlook.forecasts[id].waits {
     range = wait.meaning else continue

@@ -77,26 +77,27 @@ fn number(date: Str) -> Int { (time.Date.parse(date) else panic("a date")).day_n
 
 fn published(step: Step) -> Int { number("2026-01-{step.day}") }
 
-fn is_list(step: Step) -> Bool { step.act is :contains(_) | :contains_nothing }
+pub fn is_list(step: Step) -> Bool { step.act is :contains(_) | :contains_nothing }
 
 // Returns the subject's latest list of items, and its latest promises.
-fn standing(steps: [Step], subject: Subject) -> List<Step> {
+pub fn standing(steps: [Step], subject: Subject) -> List<Step> {
   own = steps.filter(step => step.subject == subject)
   own.filter(step => not own.any(newer => newer.day > step.day and is_list(newer) == is_list(step)))
 }
 
-fn has_nothing_promised(steps: [Step], subject: Subject) -> Bool {
+pub fn has_nothing_promised(steps: [Step], subject: Subject) -> Bool {
   standing(steps, subject).all(step => step.act is :contains_nothing)
 }
 
-fn needs(step: Step) -> Subject? {
+pub fn needs(step: Step) -> Subject? {
   match step.act {
     :some_time_after(_, other) | :after(other) | :contains(other) => other
     else => none
   }
 }
 
-fn waits_for_itself(steps: [Step], subject: Subject) -> Bool {
+// Returns all that the subject waits for, directly or not.
+pub fn reach(steps: [Step], subject: Subject) -> List<Subject> {
   var reached: List<Subject> = [], at = 0
   for other in standing(steps, subject).filter_map(needs) { reached.push_unique(other) }
   while at < reached.size {
@@ -104,10 +105,14 @@ fn waits_for_itself(steps: [Step], subject: Subject) -> Bool {
     at += 1
   }
 
-  reached.has(subject)
+  reached
 }
 
-fn own_span(step: Step) -> Span? {
+pub fn waits_for_itself(steps: [Step], subject: Subject) -> Bool {
+  reach(steps, subject).has(subject)
+}
+
+pub fn own_span(step: Step) -> Span? {
   match step.act {
     :due(dates) => Span { first: number(dates.first), last: dates.last.map(number) else endless }
     :due_in(lag) => Span { first: published(step), last: published(step) }.plus(lag)
@@ -155,7 +160,7 @@ fn Span.plus(self, lag: Lag) -> Span {
 }
 
 // Returns when a step lets its subject happen, given when the thing that it needs does.
-fn ready(step: Step, needed: Span?) -> Span? {
+pub fn ready(step: Step, needed: Span?) -> Span? {
   if step.act is :some_time_after(lag, _) { needed?.plus(lag) } else { needed }
 }
 
@@ -179,7 +184,12 @@ fn has_own_date(steps: [Step], subject: Subject) -> Bool {
   })
 }
 
-pub fn expected(steps: [Step], subject: Subject) -> Span? {
+pub fn expected(steps: [Step], subject: Subject) -> Span? { outcome(steps, subject)?.0 }
+
+pub fn is_done(steps: [Step], subject: Subject) -> Bool { outcome(steps, subject)?.1 else false }
+
+// Returns the span that the subject shows, and whether it's done.
+fn outcome(steps: [Step], subject: Subject) -> (Span, Bool)? {
   if waits_for_itself(steps, subject) { return none }
 
   own = standing(steps, subject)
@@ -192,7 +202,7 @@ pub fn expected(steps: [Step], subject: Subject) -> Span? {
 
   if believed(dated) is some(promised) {
     says_done = own.any(step => step.act is :done(_) and own_span(step)?.last == promised.last)
-    if says_done and spans.all(span => span.first <= promised.last) { return promised }
+    if says_done and spans.all(span => span.first <= promised.last) { return (promised, true) }
     spans.push(promised)
   }
 
@@ -200,9 +210,9 @@ pub fn expected(steps: [Step], subject: Subject) -> Span? {
   span = try latest(spans)
   has_time = dated.size > 0 or own.any(step => step.act is :some_time_after(_, _))
   if own.any(step => step.act is :after(_)) and not has_time {
-    Span { ..span, last: endless }
+    (Span { ..span, last: endless }, false)
   } else {
-    span
+    (span, false)
   }
 }
 

@@ -1,5 +1,6 @@
 import ./helpers { day }
 import ./model { Dates, Published, Step }
+import ./model_report
 
 fn report_of(lines: [Str], today: Str = "2026-02-01") -> Text {
   on(day(today), updates.read_all(lines.join("\n")))
@@ -595,4 +596,22 @@ test "the heading of a parcel with an undated item matches the model" (
   }
 
   expect report_of([steps.map(model.line_of).join("")]).contains("\n  box: {heading}\n")
+}
+
+// Returns the lines under one of the report's headings, with one space between their columns.
+fn section_of(steps: [Step], title: Str) -> List<Text> {
+  report = report_of([steps.map(model.line_of).join("")])
+  rest = report.cut_text("\n{title}\n").1 else panic("the report has each section")
+  rest.cut_text("\n\n").0.lines().map(line => line.words().list().join(" "))
+}
+
+// A failing list is shrunk to a small example, and a story reaches more of the rules.
+fn samples(steps: [Step], seed: u64) -> List<List<Step>> {
+  [copy steps, model.story(seed)].filter(sample => not sample.is_empty())
+}
+
+test "the contradictions match the model" (steps: List<Step>, seed: u64) {
+  for sample in samples(steps, seed) {
+    expect section_of(sample, "Contradictions") == model_report.contradictions(sample)
+  }
 }
