@@ -34,6 +34,58 @@ fn span_text(span: Span?) -> Text {
 // The later of two spans has the greater rank, and no date at all has the greatest.
 fn rank(span: Span?) -> (Int, Int) { (span?.last else endless + 1, span?.first else 0) }
 
+fn hold_up(steps: [Step], parcel: Subject) -> Text? {
+  has_own_range = standing(steps, parcel).any(
+    step => model.own_span(step) is not none
+      or (is_link(step) and link_meaning(steps, step) is not none)
+  )
+  pending = items_of(steps, parcel).filter(
+    item => not is_done(steps, item)
+      and not (has_own_range and model.has_nothing_promised(steps, item))
+  )
+  slowest = pending.filter(
+    item => pending.all(other => rank(expected(steps, other)) <= rank(expected(steps, item)))
+  )
+
+  // An item holds its parcel up if it has no date, or if its deadline is the parcel's.
+  deadline = expected(steps, try slowest.first())?.last
+  is_holding = deadline is none or deadline == expected(steps, parcel)?.last
+  "{if is_holding { "held up by" } else { "slowest item:" }} {names(slowest)}"
+}
+
+fn notes(steps: [Step], subject: Subject, today: Int) -> List<Text> {
+  if is_done(steps, subject) { return ["done"] }
+  parcels = mentioned(steps).filter(parcel => items_of(steps, parcel).has(subject))
+  sent = parcels.filter(parcel => is_done(steps, parcel))
+  if not sent.is_empty() { return ["shipped in {names(sent)}"] }
+
+  var found = List<Text>()
+  late = today - (expected(steps, subject)?.last else endless)
+  if late > 0 { found.push("overdue by {late.with_noun("day", "days")}") }
+  if model.has_nothing_promised(steps, subject) { found.push("nothing promised yet") }
+  for milestone in standing(steps, subject).filter(is_link).filter_map(needs) {
+    if is_done(steps, milestone) { continue }
+    is_overdue = today > (expected(steps, milestone)?.last else endless)
+    found.push_unique(
+      "waits for {milestone.name}{if is_overdue { ", which is overdue" } else { "" }}"
+    )
+  }
+
+  if hold_up(steps, subject) is some(note) { found.push(note) }
+  if not parcels.is_empty() { found.push("ships in {names(parcels)}") }
+  found
+}
+
+fn row(cells: [Text]) -> Text { cells.filter(cell => not cell.is_empty()).join(" ") }
+
+pub fn deliveries(steps: [Step], today: Int) -> List<Text> {
+  mentioned(steps).map(subject => row([
+    subject.name,
+    span_text(expected(steps, subject)),
+    notes(steps, subject, today).join("; "),
+  ]))
+}
+
 // What one statement says about when a thing happens.
 data Statement { text: Text, span: Span }
 

@@ -599,8 +599,8 @@ test "the heading of a parcel with an undated item matches the model" (
 }
 
 // Returns the lines under one of the report's headings, with one space between their columns.
-fn section_of(steps: [Step], title: Str) -> List<Text> {
-  report = report_of([steps.map(model.line_of).join("")])
+fn section_of(steps: [Step], title: Str, today: Str = "2026-02-01") -> List<Text> {
+  report = report_of([steps.map(model.line_of).join("")], today)
   rest = report.cut_text("\n{title}\n").1 else panic("the report has each section")
   rest.cut_text("\n\n").0.lines().map(line => line.words().list().join(" "))
 }
@@ -613,5 +613,16 @@ fn samples(steps: [Step], seed: u64) -> List<List<Step>> {
 test "the contradictions match the model" (steps: List<Step>, seed: u64) {
   for sample in samples(steps, seed) {
     expect section_of(sample, "Contradictions") == model_report.contradictions(sample)
+  }
+}
+
+test "the deliveries, and what holds them up, match the model" (
+  steps: List<Step>,
+  seed: u64,
+  is_deadline: Bool,
+) {
+  today = if is_deadline { "2026-01-31" } else { "2026-02-01" }
+  for sample in samples(steps, seed) {
+    expect section_of(sample, "Deliveries", today) == model_report.deliveries(sample, day(today))
   }
 }
