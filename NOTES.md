@@ -65,6 +65,12 @@
   start. One with no date is slowest of all. It's said to hold the parcel up unless the parcel has
   a later deadline for another reason.
 
+### Causes in the history
+- A delay is "because of" the items and milestones that moved on that day and now go past the old
+  deadline.
+- Any other change "follows" those that moved on that day. They aren't named for a thing that's now
+  in a circle, nor beside its own update unless that line goes from one range to another.
+
 ### Nothing promised yet
 This is about a thing that has no promise and no items. It shows no date itself.
 - As a milestone, it takes nothing away from a thing that has a date of its own. The thing still

@@ -288,6 +288,14 @@ table shift_of(has_new_range: Bool, had_nothing: Bool?, has_nothing: Bool) -> Sh
 // enough for an entry that isn't a move from one range to another, unless that update gave it a
 // range which something's first promise took away.
 fn causes_of(entry: Entry, id: Id, thing: Thing, forecast: Forecast, shifts: [Shift]) -> List<Id> {
+  claim if entry.is_delay() and entry.before is some(before) {
+    every other: Id {
+      result.has(other) == any wait in forecast.waits {
+        wait.on == other and shifts[other] is :moved and forecasts.goes_past(wait.range, before)
+      }
+    }
+  }
+
   var waits = forecast.waits.filter(wait => shifts[wait.on] is :moved)
   if entry.is_delay() and entry.before is some(before) {
     waits.retain(wait => wait.range is some(ready) and ready.ends_later_than(before))

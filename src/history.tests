@@ -305,6 +305,24 @@ test "a first promise that changes another thing's range is named as the cause" 
   }
 }
 
+test "a delay that nobody announced names its causes" (seed: u64) {
+  history = replayed(model.story(seed))
+  for id, timeline in history.timelines {
+    for at, entry in timeline.entries {
+      // After a spell with no date, what caused a delay may have moved on some earlier day.
+      if at == 0 or timeline.entries[at - 1].range is none or entry.range is none { continue }
+      if not entry.is_delay() or not entry.said.is_empty() { continue }
+      expect not entry.causes.is_empty()
+      for cause in entry.causes {
+        expect cause != id
+          and history.timelines[cause].entries.any(
+            its => its.day == entry.day and its.range is not none
+          )
+      }
+    }
+  }
+}
+
 test "naming a milestone that's no later than a promise changes no history" (
   steps: List<Step>,
   subject: Subject,

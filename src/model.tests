@@ -216,7 +216,7 @@ fn outcome(steps: [Step], subject: Subject) -> (Span, Bool)? {
   }
 }
 
-fn known_on(day: Int, steps: [Step]) -> List<Step> { steps.filter(step => step.day <= day) }
+pub fn known_on(day: Int, steps: [Step]) -> List<Step> { steps.filter(step => step.day <= day) }
 
 fn last_shown(steps: [Step], subject: Subject) -> Span? {
   var span: Span? = none
@@ -233,7 +233,7 @@ fn last_shown(steps: [Step], subject: Subject) -> Span? {
 }
 
 // Returns the span that the subject's history goes by, which is the shown or the working one.
-fn compared(steps: [Step], subject: Subject) -> Span? {
+pub fn compared(steps: [Step], subject: Subject) -> Span? {
   if expected(steps, subject) is some(shown) { return shown }
   if waits_for_itself(steps, subject) or not has_own_date(steps, subject) { return none }
 

@@ -34,14 +34,22 @@ fn span_text(span: Span?) -> Text {
 // The later of two spans has the greater rank, and no date at all has the greatest.
 fn rank(span: Span?) -> (Int, Int) { (span?.last else endless + 1, span?.first else 0) }
 
-fn hold_up(steps: [Step], parcel: Subject) -> Text? {
-  has_own_range = standing(steps, parcel).any(
-    step => model.own_span(step) is not none
-      or (is_link(step) and link_meaning(steps, step) is not none)
+// Returns when a link or an item lets a thing happen, going by that step alone.
+fn meaning(steps: [Step], step: Step) -> Span? {
+  span = try model.ready(step, expected(steps, try needs(step)))
+  if step.act is :after(_) { Span { ..span, last: endless } } else { span }
+}
+
+fn has_own_range(steps: [Step], subject: Subject) -> Bool {
+  standing(steps, subject).any(
+    step => model.own_span(step) is not none or (is_link(step) and meaning(steps, step) is not none)
   )
+}
+
+fn hold_up(steps: [Step], parcel: Subject) -> Text? {
+  is_dated = has_own_range(steps, parcel)
   pending = items_of(steps, parcel).filter(
-    item => not is_done(steps, item)
-      and not (has_own_range and model.has_nothing_promised(steps, item))
+    item => not is_done(steps, item) and not (is_dated and model.has_nothing_promised(steps, item))
   )
   slowest = pending.filter(
     item => pending.all(other => rank(expected(steps, other)) <= rank(expected(steps, item)))
@@ -86,6 +94,107 @@ pub fn deliveries(steps: [Step], today: Int) -> List<Text> {
   ]))
 }
 
+fn change(before: Span, now: Span) -> Text {
+  if now == before { return "unchanged" }
+  if now.last <= before.last and now.first >= before.first { return "narrowed" }
+  if now.last < before.last { return "earlier" }
+  if now.last == before.last { return "widened" }
+  word = if now.first > before.last { "DELAYED" } else { "SLIPPED" }
+  if now.last == endless { return "{word}, with no deadline" }
+  "{word} by {(now.last - before.last).with_noun("day", "days")}"
+}
+
+// What was known on the day before, and on the day.
+data Turn { was: List<Step>, now: List<Step> }
+
+fn Turn.has_moved(self, subject: Subject) -> Bool {
+  expected(@was, subject) != expected(@now, subject)
+    or (model.has_nothing_promised(@now, subject) and not model.has_nothing_promised(@was, subject))
+}
+
+fn Turn.is_first_undated(self, subject: Subject) -> Bool {
+  mentioned(@was).has(subject)
+    and model.has_nothing_promised(@was, subject)
+    and not model.has_nothing_promised(@now, subject)
+    and expected(@now, subject) is none
+}
+
+// Returns the subject's items, and then its links.
+fn Turn.waits(self, subject: Subject) -> List<Step> {
+  own = standing(@now, subject)
+  own.filter(step => step.act is :contains(_)) + own.filter(is_link)
+}
+
+// Returns what moved on this day, and now takes the subject past its old deadline.
+fn Turn.blamed(self, subject: Subject, deadline: Int) -> List<Subject> {
+  has_time = standing(@now, subject)
+    .any(step => model.own_span(step) is not none or step.act is :some_time_after(_, _))
+  @waits(subject).filter_map(step => {
+    other = try needs(step)
+    ready = if has_time { model.ready(step, expected(@now, other)) } else { meaning(@now, step) }
+    if @has_moved(other) and (try ready).last > deadline { other } else { none }
+  })
+}
+
+// Returns what's named for a change that's no delay.
+fn Turn.followed(self, subject: Subject, is_spoken_of: Bool, has_new_span: Bool) -> List<Subject> {
+  names_moves = (has_new_span or not is_spoken_of) and not model.waits_for_itself(@now, subject)
+  has_lost_date = expected(@was, subject) is not none and expected(@now, subject) is none
+  names_firsts = not is_spoken_of or (has_lost_date and has_own_range(@now, subject))
+  @waits(subject)
+    .filter_map(needs)
+    .filter(
+      other => (names_moves and @has_moved(other)) or (names_firsts and @is_first_undated(other))
+    )
+}
+
+// `before` is the last span that the subject went by. Returns none if the day has no line.
+fn history_line(steps: [Step], subject: Subject, day: Int, before: Span?) -> Text? {
+  turn = Turn { was: model.known_on(day - 1, steps), now: model.known_on(day, steps) }
+  said = steps.filter(step => step.day == day and step.subject == subject)
+  shown = expected(turn.now, subject)
+  var verdict = "", blame = "follows", causes = List<Subject>()
+  if (before, model.compared(turn.now, subject)) is (some(last), some(now))
+      and now.last > last.last {
+    (verdict, blame, causes) = (change(last, now), "because of", turn.blamed(subject, last.last))
+  } else {
+    if said.is_empty() and not turn.has_moved(subject) { return none }
+    verdict = match (before, shown) {
+      (_, none) => "undated"
+      (none, _) => "first date"
+      (some(last), some(now)) => change(last, now)
+    }
+
+    has_new_span = before is not none and shown is not none and shown != before
+    causes = turn.followed(subject, not said.is_empty(), has_new_span)
+  }
+
+  var reasons = said.map(step => "\"{model.wording(step.act)}\"")
+  if not causes.is_empty() { reasons.push("{blame} {names(Set.of(causes).keys())}") }
+  done = if is_done(turn.now, subject) { "done, " } else { "" }
+  row(["2026-01-{day}", span_text(shown), "{done}{verdict}", reasons.join("; ")])
+}
+
+pub fn heading(steps: [Step], subject: Subject) -> Text {
+  count = model.delays(steps, subject).size
+  if count == 0 { return "{subject.name}: no delays" }
+  delays = "{subject.name}: {count.with_noun("delay", "delays")}"
+  lost = model.days_lost(steps, subject) else return delays
+  "{delays}, {lost.with_noun("day", "days")} later than first promised"
+}
+
+pub fn histories(steps: [Step]) -> List<Text> {
+  mentioned(steps).flat_map(subject => {
+    var lines = List<Text>(), before: Span? = none
+    for day in 10..=14 {
+      if history_line(steps, subject, day, before) is some(line) { lines.push(line) }
+      before = model.compared(model.known_on(day, steps), subject) else before
+    }
+
+    if lines.is_empty() { lines } else { [heading(steps, subject)] + lines }
+  })
+}
+
 // What one statement says about when a thing happens.
 data Statement { text: Text, span: Span }
 
@@ -93,11 +202,6 @@ fn quoted(step: Step) -> Text { "\"{model.wording(step.act)}\" (said 2026-01-{st
 
 fn meant_by(step: Step, span: Span?) -> Statement? {
   Statement { text: "{quoted(step)} means {span_text(span)}", span: try span }
-}
-
-fn link_meaning(steps: [Step], link: Step) -> Span? {
-  span = try model.ready(link, expected(steps, try needs(link)))
-  if link.act is :after(_) { Span { ..span, last: endless } } else { span }
 }
 
 // Returns those of the steps that are from the last day on which there's any.
@@ -123,10 +227,10 @@ fn clashes(steps: [Step], subject: Subject) -> List<Text> {
     }
 
     links = promises.filter(is_link)
-    starts.extend(links.filter_map(link => meant_by(link, link_meaning(steps, link))))
+    starts.extend(links.filter_map(link => meant_by(link, meaning(steps, link))))
     if not is_done(steps, subject)
-        and links.max_by(link => rank(link_meaning(steps, link))) is some(slowest)
-        and meant_by(slowest, link_meaning(steps, slowest)) is some(deadline) {
+        and links.max_by(link => rank(meaning(steps, link))) is some(slowest)
+        and meant_by(slowest, meaning(steps, slowest)) is some(deadline) {
       deadlines.push(deadline)
     }
   }

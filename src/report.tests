@@ -589,13 +589,8 @@ test "the heading of a parcel with an undated item matches the model" (
   undated_on: Published,
 ) {
   steps = model.with_undated_lamp(more, dates, undated_on)
-  count = model.delays(steps, :box).size
-  var heading: Text = if count == 0 { "no delays" } else { count.with_noun("delay", "delays") }
-  if count > 0 and model.days_lost(steps, :box) is some(lost) {
-    heading.add(", {lost.with_noun("day", "days")} later than first promised")
-  }
-
-  expect report_of([steps.map(model.line_of).join("")]).contains("\n  box: {heading}\n")
+  heading = model_report.heading(steps, :box)
+  expect report_of([steps.map(model.line_of).join("")]).contains("\n  {heading}\n")
 }
 
 // Returns the lines under one of the report's headings, with one space between their columns.
@@ -624,5 +619,11 @@ test "the deliveries, and what holds them up, match the model" (
   today = if is_deadline { "2026-01-31" } else { "2026-02-01" }
   for sample in samples(steps, seed) {
     expect section_of(sample, "Deliveries", today) == model_report.deliveries(sample, day(today))
+  }
+}
+
+test "the history, and the causes that it names, match the model" (steps: List<Step>, seed: u64) {
+  for sample in samples(steps, seed) {
+    expect section_of(sample, "History") == model_report.histories(sample)
   }
 }
