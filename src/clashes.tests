@@ -37,6 +37,15 @@ test "a bare \"after\" sets no deadline that a date or an item could miss" {
     .is_empty()
 }
 
+test "a bare \"after\" may still be the slowest, though its milestone is soon" {
+  lines = ["10 a: May", "10 a: 1 day after b", "10 a: after c", "10 b: March", "10 c: February"]
+  expect clashes_of(lines).is_empty()
+}
+
+test "being done later than a milestone implied is no contradiction" {
+  expect clashes_of(["10 a: done", "10 a: 1 day after b", "10 b: done in December"]).is_empty()
+}
+
 test "a milestone with nothing promised may still be the slowest" {
   expect clashes_of(["10 a: 1 day after b", "10 a: 1 day after c", "10 a: May", "10 b: March"])
     .is_empty()

@@ -68,6 +68,12 @@ test "a parcel is only done if its items could have been ready" {
   expect not early.is_done and early.range?.text() == "2026-05-01"
 }
 
+test "a date beside a report of being done narrows it, unless it can only be later" {
+  narrowed = outlook_of(["a: done in January", "a: 7 January 2026"]).forecasts[0]
+  expect narrowed.is_done and narrowed.range?.text() == "2026-01-07"
+  expect not outlook_of(["a: done in January", "a: 11 January"]).forecasts[0].is_done
+}
+
 test "things in a circle have no date, and nor has what waits for them" {
   found = outlook_of(["c: after b", "a: after b", "b: contains a", "b: May", "d: after d"])
   expect found.circles == [[1, 2], [3]]

@@ -7,6 +7,7 @@ pub type Subject = lamp | shade | tooling | box
 
 pub table Dates | text: Str        | first: Str   | last: Str? {
   january       | "January"        | "2026-01-01" | "2026-01-31"
+  january_7     | "7 Jan 2026"     | "2026-01-07" | "2026-01-07"
   mid_january   | "mid Jan 2026"   | "2026-01-11" | "2026-01-20"
   february      | "February"       | "2026-02-01" | "2026-02-28"
   march         | "March"          | "2026-03-01" | "2026-03-31"
@@ -201,7 +202,9 @@ fn outcome(steps: [Step], subject: Subject) -> (Span, Bool)? {
   var spans = waits.filter_map(wait => wait)
 
   if believed(dated) is some(promised) {
-    says_done = own.any(step => step.act is :done(_) and own_span(step)?.last == promised.last)
+    says_done = own.any(
+      step => step.act is :done(_) and own_span(step) is some(span) and span.last >= promised.first
+    )
     if says_done and spans.all(span => span.first <= promised.last) { return (promised, true) }
     spans.push(promised)
   }
