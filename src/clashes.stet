@@ -32,10 +32,6 @@ pub fn find(id: Id, thing: Thing, outlook: Outlook) -> List<Clash> {
   var clashes = List<Clash>()
   deadlines = deadlines_of(id, thing, outlook)
   for at, sooner in deadlines {
-    invariant every done in deadlines[..at] {
-      every start in starts { is_listed_if_clash(done.range, start.range, clashes) }
-    }
-
     for next, later in starts {
       invariant every done in deadlines[..at] {
         every start in starts { is_listed_if_clash(done.range, start.range, clashes) }

@@ -68,6 +68,7 @@ pub proof fn narrowing_carries_over(lag: Lag, before: Range, now: Range) {
     inner.is_within(outer)
   }
 
+  // Each end of the range is moved by a function that keeps days in order.
   ranges.ends_lie_within(now, before)
   keeps_order(before.first, now.first, lag.least, lag.unit)
   if (now.last, before.last, lag.most) is (some(sooner), some(later), some(most)) {
@@ -93,7 +94,6 @@ proof fn keeps_order(sooner: Day, later: Day, count: u32, unit: Unit) {
   time.epoch_day_is_monotonic(b, a)
   if (a.plus_months(count), b.plus_months(count)) is (some(x), some(y)) {
     time.epoch_day_is_monotonic(y, x)
-    time.epoch_day_is_monotonic(y.year_month().last_day(), x)
     time.epoch_day_is_monotonic(y.year_month().last_day(), x.year_month().last_day())
   }
 }
@@ -108,9 +108,6 @@ pub proof fn months_stay_whole(start: Range, from: time.YearMonth, count: u32, t
 
   claim Lag { least: count, most: count, unit: :months }.after(start) is some(range)
     and is_all_of(range, to)
-
-  time.epoch_day_round_trip(from.first_day())
-  time.epoch_day_round_trip(from.last_day())
 }
 
 fn first_day_after(day: Day, count: u32, unit: Unit) -> Day? {

@@ -74,12 +74,6 @@ pub proof fn old_waits_allow_it(before: Thing, thing: Thing, ready: [Range?], la
   require thing.dates.size > 0, every dated in thing.dates { dated.range.is_within(last) }
 
   claim narrows(thing, ready, last)
-
-  prove every dated in thing.dates { not goes_past(dated.range, last) } by {
-    ranges.ends_lie_within(dated.range, last)
-  }
-
-  prove holds_inside(thing.dates[0].range, thing.dates, last)
 }
 
 proof fn stays_inside(thing: Thing, ready: [Range?], last: Range) {
