@@ -5,6 +5,14 @@
   showed?** We take it that it doesn't, if it's back to having nothing promised. The ticket counts
   "each undated item". But a box that had come back to March would then be DELAYED to the bundle's
   old June by "late March" and another item's TBD, which breaks rule 1.
+- **Is it a delay when a narrower report of being done can't be believed?** Say that a box was "done
+  in January", and its lamp is due "late January to March". Then "done 5 January" lies inside the
+  box's range, but reopens it, and is called SLIPPED. Rules 1 and 3 disagree here, and we keep rule 3.
+  The contradiction is listed too.
+- **Where should a slip be told that happened while its parcel had no range?** Say that a box is
+  expected in May with no date of its own, its shade becomes TBD, and its lamp then slips to July.
+  The delay shows when the box next has a range, even on the line of a promise such as "mid May", and
+  the lamp isn't named. Rules 1 and 2 disagree here, and we keep rule 2, since the delay is real.
 
 ## Rules that must always hold
 1. A promise that narrows the range I had is never called a delay, also across a spell with no date.

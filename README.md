@@ -99,35 +99,69 @@ There are two limits:
 
 ## What's proved
 
-- When a day is added to a thing's history, its range, shown or working, is compared with the last
-  one and takes its place. One that lies inside it is never counted as a delay, and one with a later
-  deadline always is, once. A day with neither kind of range leaves the last one in place. That each
-  day is added, with the right range, is only tested.
-- Outside a circle, a thing is marked as having a working range exactly if it shows no date and has
-  one of its own. That range is no sooner than the last one that's remembered for any of its items.
-  Remembering those, the part that milestones play, and that it's no later than it need be are only
-  tested.
+Apart from saving, the proofs start from updates that have been read, and stop before the report is
+worded. Most are about calls that succeed. That a file is only refused for a good reason is tested.
+
+**Narrowing**
+- If one of a thing's dates lies inside its last range, so does its new range, shown or working. So
+  it does if it has no written date, and a promise that follows a milestone lies inside. Anything may
+  stand beside that promise, except something that goes past the old deadline and is a milestone, an
+  item or a date that contradicts it.
+- The milestones and items that a thing was already waiting for, if it wasn't done and they haven't
+  moved, are never such an exception.
+- A range that lies inside the last one is never counted as a delay.
+- A narrower milestone gives a narrower or equal range after any length of time. That detail delays
+  nothing further down a chain is only tested.
+
+**Delays**
+- Each day that has updates reaches each thing's history, once and in order, with the range that the
+  thing has on that day, shown or working. The history gains one delay exactly if that has a later
+  deadline than the last range, and loses no line. Which other days get a line is only tested.
+- Outside a circle, a thing with a date of its own always has a range to go by. It has a working
+  range exactly if it shows no date. Finding the circles is only tested.
+- A date that's entered joins its thing's dates from that day, replaces older ones, and changes no
+  other thing's promises. The same for milestones, items and TBD is only tested.
+- A delay is blamed on exactly those milestones and items that are marked as having moved, and that
+  go past the old deadline. Marking them, and the causes of any other change, are only tested.
+
+**Ranges**
+- A range that's shown for something still to come is exactly the slowest of the thing's dates, its
+  milestones and its items, at both ends. So is a working range, going by the ranges that those last
+  showed. One day's dates give the days shared by all those that don't end before another starts.
+- A length of time never leads to a sooner range, and months after a whole month are a whole month.
+  The exact days that it leads to otherwise are only tested.
 - A parcel that's still to come is never expected before any of its items, at either end of its
   range. It has no date while an item has none, unless the parcel has a promise of its own and that
   item has nothing promised yet. It only counts as done if each item that has a date could have been
-  ready by then. That it's expected no later than it need be is only tested, apart from the rule on
-  a bare "after" below.
+  ready by then. The rest of deciding what's done is only tested.
 - Outside a circle, a milestone or an item with nothing promised yet never leaves a thing undated
   that has a date of its own. Nor does such an item leave a parcel undated whose milestones all have
-  dates. Finding the circles, and naming the cause of a change, are only tested.
-- If a thing has a date and follows its milestones only by a bare "after", its range ends no later
-  than the last of its dates, milestones and items. A bare "after" beside a length of time is only
-  tested.
+  dates.
 - Of the items that a parcel waits for, those that are picked as slowest aren't done, and no other
-  that's still to come has a later deadline. Which items it waits for is only tested.
-- Two lists of updates that agree on what was published by a day give the same report for that
-  day. Reading the file into that list is only tested.
-- Two statements are only paired as a contradiction if their ranges share no day. Working out
-  those ranges, and finding every pair and circle, is only tested.
-- Adding a line to the file's text keeps all that was there.
+  that's still to come has a later deadline. Which items it waits for, and whether they're said to
+  hold it up, are only tested.
+
+**Contradictions**
+- Two statements are only paired if their ranges share no day. No date is missed that ends before
+  another of the thing's dates starts, or before the range worked out for one of its items or
+  milestones. Working out those ranges, the other kinds of pair and the circles are only tested.
+
+**Past days**
+- Two lists of updates that agree on what was published by a day give the same report for that day,
+  or fail in the same way. Reading the file into that list is only tested, and a line that can't be
+  read stops every report, whatever its date.
+
+**Saving**
+- What `add` saves is the old text, with each of its lines as it was, and then the new line, which is
+  a single one. If the file has that line already, it's unchanged. The one exception is that a stray
+  CR at the very end becomes part of a line ending. That the line says what was entered is only
+  tested.
+- Nothing else writes to a file, and the promise isn't read back until it has been saved.
+
+## What's only tested
 
 Nothing is proved about the C code, though what it returns is checked for range on every call.
-Reading dates, adding lags and wording the report are tested. So is saving, against crashes, power
-cuts and runs at the same time. Ranges and delays are compared with a plain model on generated
-updates. A report on 100,000 updates takes about three seconds. The time grows with the number of
-things times the number of days that have updates.
+Reading dates is tested, with those that don't exist in each form of promise. So is saving, against
+crashes, power cuts and runs at the same time. All three sections of the report are compared with a
+plain model on generated updates. A report on 100,000 updates takes about three seconds. The time
+grows with the number of things times the number of days that have updates.
