@@ -7,8 +7,8 @@
   old June by "late March" and another item's TBD, which breaks rule 1.
 - **Is it a delay when a narrower report of being done can't be believed?** Say that a box was "done
   in January", and its lamp is due "late January to March". Then "done 5 January" lies inside the
-  box's range, but reopens it, and is called SLIPPED. Rules 1 and 3 disagree here, and we keep rule 3.
-  The contradiction is listed too.
+  box's range, but reopens it, and is called SLIPPED. Rules 1 and 3 disagree here, and we keep
+  rule 3. The contradiction is listed too.
 - **Where should a slip be told that happened while its parcel had no range?** Say that a box is
   expected in May with no date of its own, its shade becomes TBD, and its lamp then slips to July.
   The delay shows when the box next has a range, even on the line of a promise such as "mid May", and

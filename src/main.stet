@@ -33,6 +33,7 @@ claim never uses files except [files.read, add]
 fn add(path: Path, published: time.Date, name: Str, promise: Str) {
   claim never uses files except [io.update]
   claim io.update.calls.size <= 1
+  claim if succeeds { io.update returned _ }
 
   // A promise isn't read back to the backer until it has been saved.
   claim before io.write_stdout(_) { io.update returned _ }

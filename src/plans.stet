@@ -53,6 +53,10 @@ pub fn Plan.new() -> Plan { Plan { things: [], ids: Map() } }
 pub fn Plan.apply_all(edit self, batch: [Update]) -> Map<Id, List<Text>> {
   claim @things.size >= (old @things).size
 
+  // Each update is applied, once and in order.
+  claim Plan.apply.calls.size == batch.size
+  claim before Plan.apply(_, update) { batch.get(Plan.apply.calls.size) == update }
+
   var said = Map<Id, List<Text>>()
   for update in batch { said.get_or_insert(@apply(update), []).push(update.wording) }
   said
