@@ -19,6 +19,12 @@ test "added detail is told from a delay" {
   ]) == [none, :delayed, :narrowed, :unchanged, :delayed]
 }
 
+test "a date inside a period narrows a promise that only names its start or its end" {
+  vague = each("before the end of 2026", "after the start of November")
+  expect changes_of(["2026-01-10 lamp: {vague}", "2026-02-10 lamp: 5 November"])
+    == [none, :narrowed]
+}
+
 test "a spell with no date doesn't hide a delay" {
   expect changes_of([
     "2026-01-10 lamp: March",
