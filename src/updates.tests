@@ -107,6 +107,52 @@ test "each form takes a month's last day, and refuses the next" (month: time.Yea
   }
 }
 
+// A period of whole months, as it's written and as the calendar has it.
+data Whole { text: Text, first: Day, last: Day }
+type WrittenYear = Int where 1001 <= it <= 9998
+
+// Returns the month, and the quarter, the half and the year that it's in.
+fn wholes_around(year: WrittenYear, month: time.Month) -> List<Whole> {
+  names: List<(Int, Text)> = [
+    (1, Text(time.month_names[month - 1])),
+    (3, "Q{(month + 2) / 3}"),
+    (6, "H{(month + 5) / 6}"),
+    (12, ""),
+  ]
+
+  names.map(((length, name)) => {
+    start = (month - 1) / length * length + 1
+    Whole {
+      text: "{name} {year}",
+      first: time.YearMonth { year, month: start }.first_day().day_number(),
+      last: time.YearMonth { year, month: start + length - 1 }.last_day().day_number(),
+    }
+  })
+}
+
+test "a promise with one end reaches the edge that it names" (
+  year: WrittenYear,
+  month: time.Month,
+) {
+  for whole in wholes_around(year, month) {
+    for form in ["by @", "by the end of @", "before the end of @", "before end @"] {
+      expect said_in(form, whole.text) is :due(range) and range.last == whole.last
+    }
+
+    for form in ["before @", "before the start of @", "before early @"] {
+      expect said_in(form, whole.text) is :due(range) and range.last == whole.first - 1
+    }
+
+    for form in ["not before @", "after the start of @", "after the beginning of @"] {
+      expect said_in(form, whole.text) == :due(Range { first: whole.first, last: none })
+    }
+
+    for form in ["after @", "after the end of @", "after late @"] {
+      expect said_in(form, whole.text) == :due(Range { first: whole.last + 1, last: none })
+    }
+  }
+}
+
 test "a span that ends before it starts is no milestone" {
   expect said("after May 2027 to May 2026") fails :bad_promise
 }
