@@ -33,9 +33,11 @@
   2027" is refused.
 - `done` with no date means the update's day. A period after `done` is cut off at that day, and one
   that hasn't begun is refused.
-- `by June` runs from the update's day to the end of June.
+- `by June` and `before the end of June` run from the update's day to June's last. `after the start
+  of June` runs from its first.
 - Early, mid and late in a month are days 1 to 10, 11 to 20 and the rest. In a quarter, a half or a
-  year they're thirds. `start of`, `middle of` and `end of` mean the same.
+  year they're thirds. `start of`, `middle of` and `end of` otherwise mean the same, so `before the
+  middle of June` ends on the 10th.
 - Months after the last day of a month end on the last day of a month, so a month after February
   is all of March.
 - Years are written from 1000 to 9999, so "March 27" is a day. An update that leads past 9999 is

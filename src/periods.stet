@@ -35,6 +35,18 @@ pub fn read(words: [Text], guess: Guess) -> Period? {
 // have, the search goes on to a leap year, and finds a day that nobody meant.
 fn skips_a_year(from: Day, to: Day) -> Bool { to - from > 365 }
 
+// Turns "the start of June" into "June". Returns none if the words don't name a start.
+pub fn whose_start(words: [Text]) -> List<Text>? {
+  kept = meaningful(words)
+  if kept is ["start" | "beginning", ..] { copy kept[1..] } else { none }
+}
+
+// Turns "the end of June" into "June". Returns none if the words don't name an end.
+pub fn whose_end(words: [Text]) -> List<Text>? {
+  kept = meaningful(words)
+  if kept is ["end", ..] { copy kept[1..] } else { none }
+}
+
 // Whether the words are written as a period is, even if it doesn't exist, like "30 February".
 pub fn looks_like_one(words: [Text]) -> Bool {
   meaningful(words)

@@ -185,14 +185,17 @@ fn read_done(words: [Text], published: Day) -> Range {
 fn read_due(words: [Text], published: Day) -> Range? {
   match words {
     ["by", ..] => until((try read_period(words[1..], published)).last, published)
+    ["before", ..] if periods.whose_end(words[1..]) is some(whole) => {
+      until((try read_period(whole, published)).last, published)
+    }
     ["before", ..] => until((try read_period(words[1..], published)).first - 1, published)
-    ["not", "before", ..] => Range {
-      first: (try read_period(words[2..], published)).first,
-      last: none,
+    ["not", "before", ..] => onward((try read_period(words[2..], published)).first)
+    ["after", ..] if periods.whose_start(words[1..]) is some(whole) => {
+      onward((try read_period(whole, published)).first)
     }
     ["after", ..] => {
       end = (try read_period(words[1..], published)).last
-      Range { first: Day.of(end + 1) else fail Problem.too_late, last: none }
+      onward(Day.of(end + 1) else fail Problem.too_late)
     }
     ["in", ..] if lags.read(words[1..]) is some(lag) => counted_from(published, lag)
     ["within", ..] => counted_from(published, Lag { ..try lags.read(words[1..]), least: 0 })
@@ -203,6 +206,8 @@ fn read_due(words: [Text], published: Day) -> Range? {
 fn until(deadline: Day, published: Day) -> Range {
   Range { first: min(published, deadline), last: deadline }
 }
+
+fn onward(first: Day) -> Range { Range { first, last: none } }
 
 fn counted_from(published: Day, lag: Lag) -> Range {
   lag.after(Range.of_day(published)) else fail Problem.too_late
