@@ -25,6 +25,16 @@ test "a date inside a period narrows a promise that only names its start or its 
     == [none, :narrowed]
 }
 
+test "a promise that counts from a day just gone stays in this year" {
+  detail = each("two weeks after 10 March", "within three weeks of 10 March")
+  expect changes_of(["2026-01-10 lamp: March", "2026-03-15 lamp: {detail}"]) == [none, :narrowed]
+}
+
+test "a span that's done and still under way stays in this year" {
+  expect changes_of(["2026-01-10 lamp: February", "2026-03-15 lamp: shipped March to April"])
+    == [none, :delayed]
+}
+
 test "a spell with no date doesn't hide a delay" {
   expect changes_of([
     "2026-01-10 lamp: March",
