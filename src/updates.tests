@@ -153,6 +153,49 @@ test "a promise with one end reaches the edge that it names" (
   }
 }
 
+// Two days that are this near the update's can't be taken for those of another year.
+type DaysAway = Int where 0 <= it <= 150
+
+fn day_in_words(day: Day, has_year: Bool) -> Text {
+  date = time.Date.from_day_number(day)
+  short = "{date.day} {time.month_names[date.month - 1]}"
+  if has_year { "{short} {date.year}" } else { short }
+}
+
+// The form has PAST and SOON in place of its days.
+fn said_between(form: Str, past: Day, today: Day, soon: Day, has_year: Bool) -> Statement {
+  promise =
+    form.replace("PAST", day_in_words(past, has_year)).replace("SOON", day_in_words(soon, has_year))
+  read_line("{ranges.day_text(today)} lamp: {promise}").statement
+}
+
+test "a promise that's under way means the same without its year" (
+  year: WrittenYear,
+  month: time.Month,
+  back: DaysAway,
+  ahead: DaysAway,
+) {
+  today = time.YearMonth { year, month }.last_day().day_number()
+  under_way: List<Text> = [
+    "SOON",
+    "by SOON",
+    "PAST to SOON",
+    "PAST or SOON",
+    "done PAST",
+    "done PAST to SOON",
+    "done PAST or SOON",
+    "{back + ahead} days after PAST",
+    "within {back + ahead} days of PAST",
+    "{back} weeks after SOON",
+    "a day after PAST to SOON",
+  ]
+
+  for form in under_way {
+    expect said_between(form, today - back, today, today + ahead, has_year: false)
+      == said_between(form, today - back, today, today + ahead, has_year: true)
+  }
+}
+
 test "a span that ends before it starts is no milestone" {
   expect said("after May 2027 to May 2026") fails :bad_promise
 }
