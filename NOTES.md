@@ -29,6 +29,8 @@
 ### Reading a promise
 - A promise with no year means the first such period that hasn't ended on the update's day. After
   `done`, it means the last one that has begun. So "March", said in April, is next year's.
+- A length of time counts from the last such period instead, if that's nearer than the next and the
+  time hasn't run out. So "two weeks after 10 March", said on 15 March, is this year's.
 - An end of a span that has no year takes the nearest one to the other end, so "29 February to March
   2027" is refused.
 - `done` with no date means the update's day. A period after `done` is cut off at that day, and one

@@ -19,8 +19,8 @@ pub fn read(words: [Text], guess: Guess) -> Period? {
   at = kept.find_where(word => word is "to" | "or") else return (try read_phrase(kept)).place(guess)
   from = try read_phrase(kept[..at])
   to = try read_phrase(kept[at + 1..])
-  if from.year is some(year) {
-    start = try from.in_year(year)
+  if from.year is not none or has_begun_again(from, to, guess) {
+    start = try from.place(guess)
     end = try to.place(:next(start.first))
     if to.year is none and skips_a_year(start.first, end.first) { return none }
     return join(start, end)
@@ -29,6 +29,15 @@ pub fn read(words: [Text], guess: Guess) -> Period? {
   end = try to.place(guess)
   start = try from.place(:latest(end.last))
   if skips_a_year(start.last, end.last) { none } else { join(start, end) }
+}
+
+// Whether a span with no year has begun since its end last came round, as "March to April" has in
+// March. That one is then the latest.
+fn has_begun_again(from: Phrase, to: Phrase, guess: Guess) -> Bool {
+  guess is :latest(_)
+    and to.year is none
+    and (from.place(guess), to.place(guess)) is (some(start), some(end))
+    and start.first > end.last
 }
 
 // One end of a span takes its year from the other. If that's a February 29 which the year doesn't

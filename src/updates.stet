@@ -156,7 +156,7 @@ fn read_statement(wording: Str, published: Day) -> Statement {
 
   if read_due(words, published) is some(range) { return :due(range) }
   (lag, name_at) = read_link(words) else fail Problem.bad_promise
-  if read_period(words[name_at..], published) is some(period) {
+  if read_start(words[name_at..], lag, published) is some(period) {
     return :due(lag.after(period.range()) else fail Problem.too_late)
   }
 
@@ -224,6 +224,16 @@ fn read_link(words: [Text]) -> (Lag, Size)? {
 
   at = try words.find("after")
   (try lags.read(words[..at]), at + 1)
+}
+
+// Reads the period that a length of time counts from. With no year, that may be one that has ended,
+// if it's nearer than the next and the time hasn't run out.
+fn read_start(words: [Text], lag: Lag, published: Day) -> Period? {
+  next = try read_period(words, published)
+  latest = periods.read(words, :latest(published)) else return next
+  is_nearer = published - latest.last < next.first - published
+  is_running = lag.after(latest.range()) is some(range) and not range.ends_before(published)
+  if is_nearer and is_running { latest } else { next }
 }
 
 fn read_period(words: [Text], published: Day) -> Period? { periods.read(words, :next(published)) }

@@ -162,11 +162,12 @@ fn day_in_words(day: Day, has_year: Bool) -> Text {
   if has_year { "{short} {date.year}" } else { short }
 }
 
-// The form has PAST and SOON in place of its days.
-fn said_between(form: Str, past: Day, today: Day, soon: Day, has_year: Bool) -> Statement {
+// The form has PAST and SOON in place of its days. Returns none if it leads past the year 9999.
+fn said_between(form: Str, past: Day, today: Day, soon: Day, has_year: Bool) -> Statement? {
   promise =
     form.replace("PAST", day_in_words(past, has_year)).replace("SOON", day_in_words(soon, has_year))
-  read_line("{ranges.day_text(today)} lamp: {promise}").statement
+  update = read_line("{ranges.day_text(today)} lamp: {promise}") catch :too_late { return none }
+  update.statement
 }
 
 test "a promise that's under way means the same without its year" (
