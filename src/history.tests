@@ -35,6 +35,11 @@ test "a span that's done and still under way stays in this year" {
     == [none, :delayed]
 }
 
+test "settling on one of two periods is no delay" {
+  choice = each("June or May", "Q2 or May", "June or May 2026")
+  expect changes_of(["2026-01-10 lamp: {choice}", "2026-02-10 lamp: June"]) == [none, :narrowed]
+}
+
 test "a spell with no date doesn't hide a delay" {
   expect changes_of([
     "2026-01-10 lamp: March",
