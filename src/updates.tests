@@ -112,7 +112,7 @@ data Whole { text: Text, first: Day, last: Day }
 type WrittenYear = Int where 1001 <= it <= 9998
 
 // Returns the month, and the quarter, the half and the year that it's in.
-fn wholes_around(year: WrittenYear, month: time.Month) -> List<Whole> {
+fn wholes_around(year: time.Year, month: time.Month) -> List<Whole> {
   names: List<(Int, Text)> = [
     (1, Text(time.month_names[month - 1])),
     (3, "Q{(month + 2) / 3}"),
@@ -123,7 +123,7 @@ fn wholes_around(year: WrittenYear, month: time.Month) -> List<Whole> {
   names.map(((length, name)) => {
     start = (month - 1) / length * length + 1
     Whole {
-      text: "{name} {year}",
+      text: "{name} {year}".trim(),
       first: time.YearMonth { year, month: start }.first_day().day_number(),
       last: time.YearMonth { year, month: start + length - 1 }.last_day().day_number(),
     }
@@ -149,6 +149,31 @@ test "a promise with one end reaches the edge that it names" (
 
     for form in ["after @", "after the end of @", "after late @"] {
       expect said_in(form, whole.text) == :due(Range { first: whole.last + 1, last: none })
+    }
+  }
+}
+
+type MonthsApart = Int where 0 <= it <= 2
+type WholeKind = Int where 0 <= it <= 3
+
+test "a choice covers both of its periods and no more, in either order" (
+  year: WrittenYear,
+  month: time.Month,
+  apart: MonthsApart,
+  kinds: [WholeKind; 2],
+) {
+  now = time.YearMonth { year, month }
+  soon = now.plus_months(apart) else panic("it's in the calendar")
+  a = wholes_around(year, month)[kinds[0]]
+  b = wholes_around(soon.year, soon.month)[kinds[1]]
+  both = Range { first: min(a.first, b.first), last: max(a.last, b.last) }
+  for one in [a.text, a.text.replace(" {year}", "")] {
+    for other in [b.text, b.text.replace(" {soon.year}", "")] {
+      // A year that's only written once is shared, so it can't say that there are two.
+      if soon.year != year and (one == a.text) != (other == b.text) { continue }
+      for choice in ["{one} or {other}", "{other} or {one}"] {
+        expect read_line("{now.first_day()} lamp: {choice}").statement == :due(both)
+      }
     }
   }
 }
