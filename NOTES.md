@@ -33,6 +33,9 @@
   time hasn't run out. So "two weeks after 10 March", said on 15 March, is this year's.
 - An end of a span that has no year takes the nearest one to the other end, so "29 February to March
   2027" is refused.
+- `or` covers both of its periods, and the days between. It's read as a span, or with each period by
+  itself, sharing any year that's written, whichever leaves them nearer. So "June or May" is two
+  months, and so is "December or January".
 - `done` with no date means the update's day. A period after `done` is cut off at that day, and one
   that hasn't begun is refused.
 - `by June` and `before the end of June` run from the update's day to June's last. `after the start

@@ -59,7 +59,7 @@ that it can't use. Delays and contradictions aren't errors.
 | Kind | Examples |
 |-|-|
 | A period | `5 May 2027`, `2027-05-05`, `March`, `Q2`, `the second half of 2027`, `2027` |
-| Part of one, or two | `early March`, `mid-2027`, `end of Q1`, `March to April` |
+| Part of one, or two | `early March`, `mid-2027`, `end of Q1`, `March to April`, `June or May` |
 | One end | `by June`, `before June`, `not before June`, `after May` |
 | From the update's day | `in 4-6 weeks`, `within two months` |
 | From a milestone | `six weeks after tooling is finished`, `within a month of tooling`, `after tooling` |

@@ -19,16 +19,42 @@ pub fn read(words: [Text], guess: Guess) -> Period? {
   at = kept.find_where(word => word is "to" | "or") else return (try read_phrase(kept)).place(guess)
   from = try read_phrase(kept[..at])
   to = try read_phrase(kept[at + 1..])
+  (start, end) = try place_in_order(from, to, guess)
+  if kept[at] == "to" { return join(start, end) }
+
+  // A choice may have the later period first, as "June or May" does.
+  if place_apart(from, to, guess) is some((a, b)) and gap(a, b) <= gap(start, end) {
+    return covering(a, b)
+  }
+
+  covering(start, end)
+}
+
+// Places two periods so that the second follows the first, unless both have years.
+fn place_in_order(from: Phrase, to: Phrase, guess: Guess) -> (Period, Period)? {
   if from.year is not none or has_begun_again(from, to, guess) {
     start = try from.place(guess)
     end = try to.place(:next(start.first))
     if to.year is none and skips_a_year(start.first, end.first) { return none }
-    return join(start, end)
+    return (start, end)
   }
 
   end = try to.place(guess)
   start = try from.place(:latest(end.last))
-  if skips_a_year(start.last, end.last) { none } else { join(start, end) }
+  if skips_a_year(start.last, end.last) { none } else { (start, end) }
+}
+
+// Places each period by itself, though they share a year that only one of them has.
+fn place_apart(a: Phrase, b: Phrase, guess: Guess) -> (Period, Period)? {
+  one = try Phrase { ..a, year: a.year else b.year }.place(guess)
+  other = try Phrase { ..b, year: b.year else a.year }.place(guess)
+  (one, other)
+}
+
+fn gap(a: Period, b: Period) -> Int { max(a.first, b.first) - min(a.last, b.last) }
+
+fn covering(a: Period, b: Period) -> Period {
+  Period { first: min(a.first, b.first), last: max(a.last, b.last) }
 }
 
 // Whether a span with no year has begun since its end last came round, as "March to April" has in

@@ -55,6 +55,13 @@ test "two periods make one, and share a year that's given" {
     == "2027-11-01 to 2028-01-31"
 }
 
+test "a choice is read in the order that leaves its periods nearest" {
+  expect reading(each("September or June", "June or September")) == "2026-06-01 to 2026-09-30"
+  expect reading("March or November") == "2026-03-01 to 2026-11-30"
+  expect reading("December or January") == "2025-12-01 to 2026-01-31"
+  expect reading("December or January 2028") == "2027-12-01 to 2028-01-31"
+}
+
 test "February 29 doesn't move one end of a span to another year" {
   expect reading(each("29 February to March 2027", "29 February to March")) is none
   expect reading(each("1 February 2027 to 29 February", "28 February 2027 to 29 February")) is none
