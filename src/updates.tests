@@ -91,6 +91,12 @@ test "a date that doesn't exist is refused in each form of promise" {
     "2027-05-00",
     "March 42027",
     "31/4/2027",
+    "31/4/27",
+    "31.4.2027",
+    "31 Sept",
+    "Feb. 30",
+    "30-Feb-2027",
+    "28 to 30 February",
   )
 
   for form in forms { expect said_in(form, date) fails :bad_promise }
