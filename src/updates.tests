@@ -230,6 +230,46 @@ test "a promise that's under way means the same without its year" (
   }
 }
 
+table Joint | text: Str {
+  space     | " "
+  dash      | "-"
+  long_dash | "–"
+  slash     | "/"
+  dot       | "."
+  dot_space | ". "
+  comma     | ", "
+}
+
+test "a date is never a milestone, however it's spelled" (
+  year: WrittenYear,
+  month: time.Month,
+  number: time.Day,
+  joint: Joint,
+) {
+  full = time.month_names[month - 1]
+  name = each(full[..], full.first_bytes(3), "Sept")
+  spellings: List<Text> = [
+    name,
+    "{name}!",
+    "{number}{name}",
+    "{number}_{name}",
+    "{name}_{number}th_{year}",
+    "{number}_{month}_{year}",
+    "{year}_{month}_{number}",
+    "{month}/{number}/{year % 100}",
+    "{name}_December",
+    "1 to {number}_{name}",
+    "early to mid_{name}",
+    "Q{(month + 2) / 3}_{year}",
+    "Q1_Q2",
+  ]
+
+  for spelling in spellings {
+    promise = "a week after {spelling.replace("_", joint.text)}"
+    expect (said(promise) catch :bad_promise { continue }) is :due(_)
+  }
+}
+
 test "a span that ends before it starts is no milestone" {
   expect said("after May 2027 to May 2026") fails :bad_promise
 }
