@@ -82,29 +82,34 @@ pub fn whose_end(words: [Text]) -> List<Text>? {
   if kept is ["end", ..] { copy kept[1..] } else { none }
 }
 
-// Whether the words are written as a period is, even if it doesn't exist, like "30 February".
+// Whether the words are written as a period is, even if it doesn't exist, like "30 February", or
+// isn't spelled in a way that can be read, like "5 Sept".
 pub fn looks_like_one(words: [Text]) -> Bool {
-  meaningful(words)
-    .split_where(word => word is "to" | "or")
-    .all(side => read_phrase(side) is not none or looks_like_day(side))
+  sides = meaningful(words).split_where(word => word is "to" | "or")
+  sides.all(side => read_phrase(side) is not none) or looks_like_date(words.join(" "))
 }
 
-// A number by itself could be a name, so there has to be a month, or a year in digits that are
-// joined as in 2027-02-30.
-fn looks_like_day(words: [Text]) -> Bool {
-  words.all(word => is_month(word) or numbers_in(word) is not none) and words.any(word => {
-    is_month(word)
-      or (numbers_in(word) is some(numbers) and numbers.size > 1 and numbers.any(n => n >= 1000))
-  })
+const separators = ascii_set(" -/.!?()")
+
+// Numbers by themselves could be a name, so they need a month, a year or two slashes beside them.
+fn looks_like_date(text: Str) -> Bool {
+  parts = text.replace("–", "-").split_in(separators).map(part => Text(part))
+  pieces = meaningful(parts.filter(part => not part.is_empty()))
+  has_year = pieces.size > 1 and pieces.any(piece => piece.to_u64() is some(year) and year >= 1000)
+  pieces.all(piece => names_months(piece) or goes_in_date(piece))
+    and (pieces.any(piece => names_months(piece)) or has_year or text.count("/") == 2)
 }
 
-fn is_month(word: Str) -> Bool { scan(word, "%B") is not none }
+const numerals = ascii_set("0123456789")
 
-// Returns the numbers in a word such as "3rd", "2027-02" or "3/4/2026", or none for any other word.
-fn numbers_in(word: Str) -> List<u64>? {
-  var numbers = List<u64>()
-  for part in without_ordinal(word).replace("/", "-").split('-') { numbers.push(try part.to_u64()) }
-  numbers
+// Whether it's a quarter, a half or a month, which may have a day joined to it.
+fn names_months(word: Str) -> Bool {
+  name = word.trim_chars(numerals)
+  name == "sept" or scan(name, "%B") is not none or part_of_year(word) is not none
+}
+
+fn goes_in_date(word: Str) -> Bool {
+  word is "to" | "or" or third_named(word) is not none or without_ordinal(word).to_u64() is not none
 }
 
 fn meaningful(words: [Text]) -> List<Text> {
