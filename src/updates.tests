@@ -280,6 +280,44 @@ test "a milestone's name may have a number or a month in it" {
     and milestone.text == name
 }
 
+table NamePiece | text: Str {
+  word          | "lamp"
+  capital       | "Écran"
+  article       | "The "
+  space         | " "
+  dot           | "."
+  comma         | ","
+  colon         | ":"
+}
+
+// Returns the key of the one item or milestone that a promise names, or none if it's refused.
+fn key_in(promise: Str) -> Text? {
+  match said(promise) catch :bad_name { return none } {
+    :contains([name]) | :follows(name, _) => name.key
+    else => panic("it names one thing")
+  }
+}
+
+test "a name is the same thing wherever it's written, or is refused everywhere" (
+  start: List<NamePiece>,
+  middle: List<NamePiece>,
+  end: List<NamePiece>,
+) {
+  // A comma at either end of a name would belong to the sentence around it.
+  parts = [start.filter(piece => piece != :comma), middle, end.filter(piece => piece != :comma)]
+  name = parts.map(part => part.first_items(3).map(piece => piece.text).join("")).join("x")
+  date = time.Date { year: 2026, month: 1, day: 10 }
+  key: Text? = some(read_line(line_for(date, name, "May").text).subject.key) catch :bad_name {
+    none
+  }
+
+  for form in ["after @", "a week after the @.", "after @ is finished"] {
+    expect key_in(form.replace("@", name)) == key
+  }
+
+  if not name.has(',') { expect key_in("contains {name}{each("", ".")}") == key }
+}
+
 test "a file may have comments, blank lines and odd spaces" {
   updates = read_all("\u{feff}# my lamp\r\n\r\n 2026-01-10\tThe Lamp :  late\u{a0}May\r\n")
   expect updates is [only] and only.subject.key == "lamp" and only.wording == "late May"
