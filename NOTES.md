@@ -47,10 +47,11 @@
   is all of March.
 - Years are written from 1000 to 9999, so "March 27" is a day. An update that leads past 9999 is
   refused. Seasons and dates such as 3/4/2026 are refused, as they differ by country.
-- Names ignore case and a leading "the", and can't have a colon or a comma. After `after`, whatever
-  isn't a period is a milestone's name, unless it's written as a date is. So "after 30 February",
-  "after Sept" and "after 3.4.2026" are refused, while "after batch 2" and "after spring" name
-  milestones. So does anything that's followed by "is finished", as in "after H1 is finished".
+- Names ignore case, a leading "the" and a final full stop, and can't have a colon or a comma. So two
+  milestones take two promises.
+- After `after`, whatever isn't a period is a milestone's name, unless it's written as a date is. So
+  "after 30 February", "after Sept" and "after 3.4.2026" are refused, while "after batch 2" and
+  "after spring" name milestones. So does anything before "is finished", even "H1".
 - A line that can't be read stops every command, whatever its date.
 - Entering a line that the file already has changes nothing.
 

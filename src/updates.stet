@@ -134,10 +134,15 @@ fn words_of(text: Str) -> List<Text> {
 }
 
 fn read_name(words: [Text]) -> Name {
-  has_article = words.size > 1 and words[0].lower_ascii() == "the"
-  text = words[if has_article { 1 } else { 0 }..].join(" ")
+  var start = 0
+  while start + 1 < words.size and words[start].lower_ascii() == "the" { start += 1 }
+  text = words[start..].join(" ")
   if text.is_empty() or text.has(':') or text.has(',') { fail Problem.bad_name }
-  Name { key: unicode.name_key(text), text }
+
+  // At the end of a promise, a name's own full stop can't be told from the sentence's.
+  var key = unicode.name_key(text)
+  while key.ends_with(".") or key.ends_with(" ") { _ = key.pop() }
+  Name { key, text }
 }
 
 fn read_statement(wording: Str, published: Day) -> Statement {
@@ -161,7 +166,11 @@ fn read_statement(wording: Str, published: Day) -> Statement {
   }
 
   if periods.looks_like_one(words[name_at..]) { fail Problem.bad_promise }
-  :follows(read_name(without_done(written[name_at..])), lag)
+  milestone = read_name(without_done(written[name_at..]))
+
+  // Its words have lost their commas, so a name that had one isn't in the sentence.
+  if not sentence.contains(milestone.text) { fail Problem.bad_name }
+  :follows(milestone, lag)
 }
 
 fn means_done(word: Str) -> Bool {
