@@ -38,6 +38,17 @@ test "a report that can't be made says why" with scenarios {
   })
 }
 
+test "a later update that can't be read doesn't stop a past day's report" with scenarios {
+  with_tool(() => {
+    write_file("lamp", "{lamp.utf8_lossy()}2026-06-16 lamp: soon\n")
+    expect run_command("report lamp --on 2026-06-15")
+      == CommandResult { stdout: lamp_report.utf8_lossy() }
+    for command in ["report lamp --on 2026-06-16", "add lamp 2026-06-15 lamp August"] {
+      expect run_command(command) == refusal(1, "line 12: {updates.Problem.bad_promise.message}")
+    }
+  })
+}
+
 fn printed(line: Str) -> CommandResult { CommandResult { stdout: "{line}\n" } }
 
 test "each promise that's entered is saved and read back to the backer" with scenarios {
