@@ -2,6 +2,7 @@
 import server/scenarios {
   CommandResult, check_all_or_nothing, check_concurrent, read_file, run_command, write_file,
 }
+import ./helpers
 
 const lamp: [u8] = embed "../examples/lamp.txt"
 const lamp_report: [u8] = embed "../examples/lamp-report.txt"
@@ -46,6 +47,36 @@ test "a later update that can't be read doesn't stop a past day's report" with s
     for command in ["report lamp --on 2026-06-16", "add lamp 2026-06-15 lamp August"] {
       expect run_command(command) == refusal(1, "line 12: {updates.Problem.bad_promise.message}")
     }
+  })
+}
+
+// What may follow a line's date. Between them, they have each kind of mistake that it can have.
+table Ending | text: Str {
+  promise    | " lamp: 2027"
+  no_promise | " lamp"
+  no_name    | ": May"
+  bad_name   | "\ta, b: May"
+  vague      | "\u{a0}lamp: soon"
+  not_done   | " lamp: done 2030"
+  too_late   | " lamp: after 9999"
+  leads_late | " tooling: 9999"
+  control    | " lamp: \u{1b}"
+}
+
+data Later { line: u8, days: u8, is_indented: Bool, ending: Ending }
+
+test "no line with a later date changes a past day's report" (later: List<Later>) with scenarios {
+  var lines = lamp.utf8_lossy().lines().map(line => Text(line))
+  for added in later {
+    date = ranges.day_text(helpers.day("2026-06-16") + added.days)
+    indent = if added.is_indented { "\u{a0} " } else { "" }
+    lines.insert(Int(added.line) % lines.size, "{indent}{date}{added.ending.text}")
+  }
+
+  with_tool(() => {
+    write_file("lamp", lines.join("\n"))
+    expect run_command("report lamp --on 2026-06-15")
+      == CommandResult { stdout: lamp_report.utf8_lossy() }
   })
 }
 
