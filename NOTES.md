@@ -52,7 +52,8 @@
 - After `after`, whatever isn't a period is a milestone's name, unless it's written as a date is. So
   "after 30 February", "after Sept" and "after 3.4.2026" are refused, while "after batch 2" and
   "after spring" name milestones. So does anything before "is finished", even "H1".
-- A line that can't be read stops every command, whatever its date.
+- A line that can't be read stops `add`, and every report except for days before its own date. A file
+  that isn't UTF-8 stops them all.
 - Entering a line that the file already has changes nothing.
 
 ### Which promises stand

@@ -148,8 +148,8 @@ worded. Most are about calls that succeed. That a file is only refused for a goo
 
 **Past days**
 - Two lists of updates that agree on what was published by a day give the same report for that day,
-  or fail in the same way. Reading the file into that list is only tested, and a line that can't be
-  read stops every report, whatever its date.
+  or fail in the same way. Reading the file into that list is only tested, with later lines that
+  can't be read.
 
 **Saving**
 - What `add` saves is the old text, with each of its lines as it was, and then the new line, which is

@@ -61,7 +61,7 @@ fn add(path: Path, published: time.Date, name: Str, promise: Str) {
 
 fn print_report(path: Path, on: time.Date?) {
   day = (on else today()).day_number()
-  io.write_stdout(report.on(day, updates.read_all(io.read_text(path))))
+  io.write_stdout(report.on(day, updates.read_all(io.read_text(path), needed_until: day)))
 }
 
 fn today() -> time.Date { zone.local(system.time_zone()).to_local(Clock.now()).date }

@@ -31,14 +31,28 @@ pub table Problem   | message: Str {
 pub data BadLine { number: Int, problem: Problem }
 
 // Returns the updates in the file's order. Blank lines and those that start with # are skipped.
-pub fn read_all(file: Str) -> List<Update> {
+// So is one that can't be read, if it's dated after `needed_until`.
+pub fn read_all(file: Str, needed_until: Day = ranges.last_day) -> List<Update> {
   var updates = List<Update>()
   for index, line in file.trim_prefix("\u{feff}").lines() {
     if line.is_blank() or line.trim_start().starts_with("#") { continue }
-    updates.push(read_line(line) catch problem { fail BadLine { number: index + 1, problem } })
+    update = read_line(line) catch problem {
+      if date_of(line) is some(published) and published > needed_until { continue }
+      fail BadLine { number: index + 1, problem }
+    }
+
+    updates.push(update)
   }
 
   updates
+}
+
+const date_characters = ascii_set("0123456789-")
+
+// Returns the date that a line starts with, whatever follows it.
+fn date_of(line: Str) -> Day? {
+  text = unicode.trim(line)
+  periods.read_day(text.first_bytes(text.bytes.skip(0, date_characters)))
 }
 
 pub spec fn is_one_line(text: [u8]) -> Bool {
