@@ -38,6 +38,21 @@ test "what's past its deadline is overdue, until it's done or shipped" {
   expect first_notes(["a: January", "box: contains a", "box: done"]) == "shipped in box"
 }
 
+test "nothing that has left in a parcel is overdue" {
+  lines: List<Str> = [
+    "2026-01-10 box: contains extras",
+    "2026-01-10 extras: contains bulb",
+    "2026-01-10 bulb: March",
+    "2026-01-10 manual: after extras",
+    "2026-03-20 box: shipped",
+    "2026-08-01 extras: March 2026",
+  ]
+  expect not report_of(lines, "2026-08-01").contains("overdue")
+
+  all = updates.read_all(lines.join("\n"))
+  expect receipt(all[5], all) == "extras: 2026-03-01 to 2026-03-31 (unchanged; shipped in box)\n"
+}
+
 test "each kind of change has its own words" {
   promises = ["March", "Q1", "February", "Q1", "Q1", "TBD", "not before May"]
   lines = List.filled_by(promises.size, at => "2026-01-1{at} a: {promises[at]}")
