@@ -61,10 +61,22 @@ fn hold_up(steps: [Step], parcel: Subject) -> Text? {
   "{if is_holding { "held up by" } else { "slowest item:" }} {names(slowest)}"
 }
 
+// Returns the things that are done, and all that's inside them at any depth.
+fn finished(steps: [Step]) -> List<Subject> {
+  var found = Subject.all.filter(subject => is_done(steps, subject)), at = 0
+  while at < found.size {
+    for item in items_of(steps, found[at]) { found.push_unique(item) }
+    at += 1
+  }
+
+  found
+}
+
 fn notes(steps: [Step], subject: Subject, today: Int) -> List<Text> {
   if is_done(steps, subject) { return ["done"] }
   parcels = mentioned(steps).filter(parcel => items_of(steps, parcel).has(subject))
-  sent = parcels.filter(parcel => is_done(steps, parcel))
+  over = finished(steps)
+  sent = parcels.filter(parcel => over.has(parcel))
   if not sent.is_empty() { return ["shipped in {names(sent)}"] }
 
   var found = List<Text>()
@@ -73,7 +85,7 @@ fn notes(steps: [Step], subject: Subject, today: Int) -> List<Text> {
   if model.has_nothing_promised(steps, subject) { found.push("nothing promised yet") }
   for milestone in standing(steps, subject).filter(is_link).filter_map(needs) {
     if is_done(steps, milestone) { continue }
-    is_overdue = today > (expected(steps, milestone)?.last else endless)
+    is_overdue = not over.has(milestone) and today > (expected(steps, milestone)?.last else endless)
     found.push_unique(
       "waits for {milestone.name}{if is_overdue { ", which is overdue" } else { "" }}"
     )

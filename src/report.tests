@@ -637,6 +637,15 @@ test "the deliveries, and what holds them up, match the model" (
   }
 }
 
+test "the deliveries match it once the box has shipped" (seed: u64) {
+  // Dates in January are those that let the report of it be believed.
+  steps = model.story(seed).filter(step => step.day < 14).map(step => {
+    if step.act is :due(_) | :due_in(_) { Step { ..step, act: :due(:january) } } else { step }
+  }) + [Step { day: 14, subject: :box, act: :done(:today) }]
+
+  expect section_of(steps, "Deliveries") == model_report.deliveries(steps, day("2026-02-01"))
+}
+
 test "the history, and the causes that it names, match the model" (steps: List<Step>, seed: u64) {
   for sample in samples(steps, seed) {
     expect section_of(sample, "History") == model_report.histories(sample)
