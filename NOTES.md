@@ -78,7 +78,7 @@
 - A thing that's reported done isn't believed while one of its items, or another promise from that
   day, can only be later. So later detail about an item can reopen a parcel, and delay it.
 - Passing time moves no range. What's past its deadline is marked overdue, unless it's done or in a
-  parcel that is.
+  parcel that is, at any depth.
 - A parcel's slowest item is the unfinished one with the latest deadline, and then the latest
   start. One with no date is slowest of all. It's said to hold the parcel up unless the parcel has
   a later deadline for another reason.

@@ -1,5 +1,6 @@
 // Words the report: what's expected now, how it got there, and what doesn't add up.
 
+import graph { Graph }
 import unicode
 import ./clashes { Side }
 import ./forecasts
@@ -28,7 +29,8 @@ pub fn receipt(update: Update, all: [Update]) -> Text {
   id = story.things.find_where(thing => thing.key == update.subject.key)
     else panic("the update is one of them")
   entry = story.timelines[id].entries.last() else panic("each update leaves an entry")
-  notes = if entry.is_done { List<Text>() } else { notes_on(story, id, [], update.published) }
+  packing = Packing.of(story)
+  notes = if entry.is_done { List<Text>() } else { notes_on(story, packing, id, update.published) }
   remarks = ([verdict(entry)] + notes).join("; ")
   "{story.things[id].name}: {range_text(entry.range)} ({remarks})\n"
 }
@@ -62,44 +64,62 @@ fn names_of(story: History, ids: [Id]) -> Text { ids.map(id => story.things[id].
 
 fn days(count: Int) -> Text { count.with_noun("day", "days") }
 
-fn deliveries(story: History, today: Day) -> List<Text> {
+// Each list has an item for each thing.
+data Packing {
+  parcels: List<List<Id>>,  // those that it ships in
+  has_left: List<Bool>,     // it's done, or is inside a parcel that is, at any depth
+}
+
+fn Packing.of(story: History) -> Packing {
   var parcels = List.filled(story.things.size, List<Id>())
   for id, thing in story.things {
     for item in thing.items { parcels[item].push(id) }
   }
 
-  aligned(List.filled_by(story.things.size, id => [
-    story.things[id].name,
-    range_text(story.outlook.forecasts[id].range),
-    notes_on(story, id, parcels[id], today).join("; "),
-  ]))
+  contents = Graph.of(story.things, (edit edges, thing) => {
+    for item in thing.items { edges.add(item) }
+  })
+
+  is_done = story.outlook.forecasts.map(forecast => forecast.is_done)
+  Packing { parcels, has_left: contents.descendants(is_done) }
 }
 
-// `parcels` are those that the thing ships in.
-fn notes_on(story: History, id: Id, parcels: [Id], today: Day) -> List<Text> {
-  forecast = story.outlook.forecasts[id]
-  if forecast.is_done { return ["done"] }
-  sent = parcels.filter(parcel => story.outlook.forecasts[parcel].is_done)
+fn deliveries(story: History, today: Day) -> List<Text> {
+  packing = Packing.of(story)
+  aligned(List.filled_by(story.things.size, id => {
+    var notes = notes_on(story, packing, id, today)
+    if not packing.has_left[id] and not packing.parcels[id].is_empty() {
+      notes.push("ships in {names_of(story, packing.parcels[id])}")
+    }
+
+    [story.things[id].name, range_text(story.outlook.forecasts[id].range), notes.join("; ")]
+  }))
+}
+
+fn notes_on(story: History, packing: Packing, id: Id, today: Day) -> List<Text> {
+  if story.outlook.forecasts[id].is_done { return ["done"] }
+  sent = packing.parcels[id].filter(parcel => packing.has_left[parcel])
   if not sent.is_empty() { return ["shipped in {names_of(story, sent)}"] }
 
   thing = story.things[id]
   var notes = List<Text>()
-  if forecast.range?.last is some(last) and last < today {
-    notes.push("overdue by {days(today - last)}")
-  }
-
+  if days_overdue(story, packing, id, today) is some(late) { notes.push("overdue by {days(late)}") }
   if thing.has_nothing_promised() { notes.push("nothing promised yet") }
   for milestone in Set.of(thing.links.map(link => link.milestone)) {
-    awaited = story.outlook.forecasts[milestone]
-    if awaited.is_done { continue }
-    is_overdue = awaited.range is some(range) and range.ends_before(today)
+    if story.outlook.forecasts[milestone].is_done { continue }
+    is_overdue = days_overdue(story, packing, milestone, today) is not none
     remark = if is_overdue { ", which is overdue" } else { "" }
     notes.push("waits for {story.things[milestone].name}{remark}")
   }
 
   if hold_up(story, id) is some(note) { notes.push(note) }
-  if not parcels.is_empty() { notes.push("ships in {names_of(story, parcels)}") }
   notes
+}
+
+// Returns none unless the thing is past its deadline, and still to come.
+fn days_overdue(story: History, packing: Packing, id: Id, today: Day) -> Int? {
+  deadline = try story.outlook.forecasts[id].range?.last
+  if deadline < today and not packing.has_left[id] { today - deadline } else { none }
 }
 
 // The slowest items don't hold a parcel up if it has a later deadline for some other reason.
