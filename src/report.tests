@@ -86,6 +86,18 @@ test "contradictions quote both sides, and name circles" {
       """)
 }
 
+test "a circle hides no other contradiction, and no cause" {
+  report = report_of([
+    "2026-01-10 box: contains lamp, shade",
+    "2026-01-10 box: March",
+    "2026-01-10 lamp: July",
+    "2026-01-10 shade: March",
+    "2026-01-20 shade: after box",
+  ])
+  expect report.contains("but its item lamp is expected 2026-07-01 to 2026-07-31\n")
+  expect report.contains("undated     follows shade\n")
+}
+
 test "a past day's report is the one that she'd have got then" (
   steps: List<Step>,
   past: Published,
