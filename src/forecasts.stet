@@ -98,6 +98,23 @@ pub spec fn has_date_in(thing: Thing, ready: [Range?]) -> Bool {
   }
 }
 
+// Whether there's a wait for each item and then for each link, which says when that allows the
+// thing to happen. Contradictions and causes go by the waits, so one that's left out would hide
+// them.
+pub spec fn has_each_wait(waits: [Wait], thing: Thing, ready: [Range?]) -> Bool {
+  waits.size == thing.items.size + thing.links.size
+    and (every at, item in thing.items {
+      waits[at].on == item and waits[at].meaning == range_in(ready, item)
+    })
+    and every at, link in thing.links {
+      wait = waits[thing.items.size + at]
+      wait.on == link.milestone
+        and wait.meaning == meaning_of(link, range_in(ready, link.milestone))
+    }
+}
+
+pub spec fn meaning_of(link: Link, milestone: Range?) -> Range? { link.lag.after(try milestone) }
+
 pub fn outlook(things: [Thing]) -> Outlook {
   claim if succeeds {
     result.forecasts.size == things.size and every id, thing in things {
@@ -133,6 +150,16 @@ pub fn outlook(things: [Thing]) -> Outlook {
           or result.forecasts[id].has_working_range
           or any circle in result.circles { circle.has(id) }
       }
+    }
+  }
+
+  claim if succeeds {
+    result.forecasts.size == things.size and every id, thing in things {
+      has_each_wait(
+        result.forecasts[id].waits,
+        thing,
+        result.forecasts.map(forecast => forecast.range),
+      )
     }
   }
 

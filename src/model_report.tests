@@ -150,7 +150,7 @@ fn Turn.blamed(self, subject: Subject, deadline: Int) -> List<Subject> {
 
 // Returns what's named for a change that's no delay.
 fn Turn.followed(self, subject: Subject, is_spoken_of: Bool, has_new_span: Bool) -> List<Subject> {
-  names_moves = (has_new_span or not is_spoken_of) and not model.waits_for_itself(@now, subject)
+  names_moves = has_new_span or not is_spoken_of
   has_lost_date = expected(@was, subject) is not none and expected(@now, subject) is none
   names_firsts = not is_spoken_of or (has_lost_date and has_own_range(@now, subject))
   @waits(subject)
@@ -232,19 +232,17 @@ fn clashes(steps: [Step], subject: Subject) -> List<Text> {
     + dates
   var starts = copy dates
 
-  if not model.waits_for_itself(steps, subject) {
-    for item in items_of(steps, subject) {
-      span = expected(steps, item) else continue
-      starts.push(Statement { text: "its item {item.name} is expected {span_text(span)}", span })
-    }
+  for item in items_of(steps, subject) {
+    span = expected(steps, item) else continue
+    starts.push(Statement { text: "its item {item.name} is expected {span_text(span)}", span })
+  }
 
-    links = promises.filter(is_link)
-    starts.extend(links.filter_map(link => meant_by(link, meaning(steps, link))))
-    if not is_done(steps, subject)
-        and links.max_by(link => rank(meaning(steps, link))) is some(slowest)
-        and meant_by(slowest, meaning(steps, slowest)) is some(deadline) {
-      deadlines.push(deadline)
-    }
+  links = promises.filter(is_link)
+  starts.extend(links.filter_map(link => meant_by(link, meaning(steps, link))))
+  if not is_done(steps, subject)
+      and links.max_by(link => rank(meaning(steps, link))) is some(slowest)
+      and meant_by(slowest, meaning(steps, slowest)) is some(deadline) {
+    deadlines.push(deadline)
   }
 
   for link in last_days(said.filter(is_link)) {
