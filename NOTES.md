@@ -86,8 +86,8 @@
 ### Causes in the history
 - A delay is "because of" the items and milestones that moved on that day and now go past the old
   deadline.
-- Any other change "follows" those that moved on that day. They aren't named for a thing that's now
-  in a circle, nor beside its own update unless that line goes from one range to another.
+- Any other change "follows" those that moved on that day. They aren't named beside a thing's own
+  update, unless that line goes from one range to another.
 
 ### Nothing promised yet
 This is about a thing that has no promise and no items. It shows no date itself.
@@ -124,5 +124,4 @@ contradiction of it. These are listed as they stand on the report's day:
 - A date that comes before a milestone which the thing was earlier said to follow, until the thing
   is done or is said to follow something anew.
 - A thing that was reported done, and is then promised for later, or waits for something later.
-- Things that wait for each other in a circle. Their dates aren't also set against the items and
-  milestones that they wait for.
+- Things that wait for each other in a circle.

@@ -200,6 +200,12 @@ pub fn outlook(things: [Thing]) -> Outlook {
       }
     }
 
+    invariant every at, thing in things {
+      if found[at] is some(its) and not needs.is_on_cycle(groups, at) {
+        has_settled_waits(its.waits, thing, found)
+      }
+    }
+
     if found[id] is not none { panic("the order has each thing once") }
     spec before = found
     if needs.is_on_cycle(groups, id) {
@@ -215,7 +221,22 @@ pub fn outlook(things: [Thing]) -> Outlook {
     }
   }
 
-  forecasts = found.map(forecast => forecast else panic("the order has every thing"))
+  // A circle's members wait for each other, so their waits are only known once all have been found.
+  var forecasts = List<Forecast>()
+  for id, thing in things {
+    invariant forecasts.size == id and every at, its in forecasts {
+      found[at] is some(was) and its == Forecast { ..was, waits: its.waits }
+    }
+
+    invariant every at, its in forecasts {
+      has_each_wait(its.waits, things[at], ranges_found(found))
+    }
+
+    var forecast = found[id] else panic("the order has every thing")
+    if needs.is_on_cycle(groups, id) { forecast.waits = waits_of(thing, things, found) }
+    forecasts.push(forecast)
+  }
+
   prove forecasts.map(forecast => forecast.range) == ranges_found(found)
   Outlook { forecasts, circles: circles.values().map(members => members.sorted()).sorted() }
 }
@@ -225,11 +246,7 @@ spec fn ranges_found(found: [Forecast?]) -> [Range?] { found.map(forecast => for
 // A date is right for the forecasts found so far, and those include all that it depends on.
 spec fn is_settled(forecast: Forecast?, thing: Thing, found: [Forecast?]) -> Bool {
   if forecast is some(its) and its.range is not none {
-    is_expected(its, thing, ranges_found(found))
-      and (every item in thing.items { item < found.size and found[item] is not none })
-      and every link in thing.links {
-        link.milestone < found.size and found[link.milestone] is not none
-      }
+    is_expected(its, thing, ranges_found(found)) and has_all_found(thing, found)
   }
 }
 
@@ -242,6 +259,18 @@ proof fn stays_settled(forecast: Forecast?, thing: Thing, before: [Forecast?], n
   prove if forecast?.range is not none {
     parts(thing, ranges_found(before)) == parts(thing, ranges_found(now))
   }
+}
+
+// The same goes for its waits, whether or not it has a date.
+spec fn has_settled_waits(waits: [Wait], thing: Thing, found: [Forecast?]) -> Bool {
+  has_each_wait(waits, thing, ranges_found(found)) and has_all_found(thing, found)
+}
+
+spec fn has_all_found(thing: Thing, found: [Forecast?]) -> Bool {
+  (every item in thing.items { item < found.size and found[item] is not none })
+    and every link in thing.links {
+      link.milestone < found.size and found[link.milestone] is not none
+    }
 }
 
 spec fn is_dated(id: Id, found: [Forecast?]) -> Bool {
@@ -273,11 +302,7 @@ fn forecast_of(thing: Thing, things: [Thing], found: [Forecast?]) -> Forecast {
   }
 
   claim if succeeds { is_settled(result, thing, found) }
-  claim if succeeds {
-    every link in thing.links {
-      link.milestone < found.size and found[link.milestone] is not none
-    }
-  }
+  claim if succeeds { has_settled_waits(result.waits, thing, found) }
 
   // It allows for its milestones in the same way, and can only spare one if it's dated itself.
   claim if succeeds {
@@ -320,14 +345,7 @@ fn forecast_of(thing: Thing, things: [Thing], found: [Forecast?]) -> Forecast {
   }
 
   has_own_range = is_given_range(thing, found)
-  waits = thing.items.map(item => Wait {
-    on: item,
-    link: none,
-    range: range_of(item, found),
-    meaning: range_of(item, found),
-    is_passed_over: is_passed_over(things[item], has_own_range),
-  }) + milestone_waits(thing, things, found)
-
+  waits = waits_of(thing, things, found)
   promised = promised_range(thing.dates)
   if promised is some(range) and is_done(thing.dates, range, waits) {
     return Forecast { range, is_done: true, has_own_range, waits }
@@ -400,6 +418,19 @@ pub fn is_passed_over(awaited: Thing, is_dated_without: Bool) -> Bool {
   is_dated_without and awaited.has_nothing_promised()
 }
 
+fn waits_of(thing: Thing, things: [Thing], found: [Forecast?]) -> List<Wait> {
+  claim if succeeds { has_settled_waits(result, thing, found) }
+
+  has_own_range = is_given_range(thing, found)
+  thing.items.map(item => Wait {
+    on: item,
+    link: none,
+    range: range_of(item, found),
+    meaning: range_of(item, found),
+    is_passed_over: is_passed_over(things[item], has_own_range),
+  }) + milestone_waits(thing, things, found)
+}
+
 fn milestone_waits(thing: Thing, things: [Thing], found: [Forecast?]) -> List<Wait> {
   claim if succeeds {
     result.size == thing.links.size and every at, link in thing.links {
@@ -417,7 +448,9 @@ fn milestone_waits(thing: Thing, things: [Thing], found: [Forecast?]) -> List<Wa
     result.size == thing.links.size and every at, link in thing.links {
       link.milestone < found.size
         and found[link.milestone] is some(its)
+        and result[at].on == link.milestone
         and result[at].range == linked_range(thing, link, its.range)
+        and result[at].meaning == meaning_of(link, its.range)
     }
   }
 

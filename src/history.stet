@@ -250,11 +250,7 @@ fn Progress.add_day(edit self, batch: [Update]) {
       is_done: forecast.is_done,
     }
 
-    @timelines[id].add_day(
-      today,
-      shifts[id],
-      entry => causes_of(entry, id, thing, forecast, shifts),
-    )
+    @timelines[id].add_day(today, shifts[id], entry => causes_of(entry, id, forecast, shifts))
   }
 
   @outlook = next
@@ -287,7 +283,7 @@ table shift_of(has_new_range: Bool, had_nothing: Bool?, has_nothing: Bool) -> Sh
 // A delay is only blamed on what now goes past the old deadline. A thing's own update is reason
 // enough for an entry that isn't a move from one range to another, unless that update gave it a
 // range which something's first promise took away.
-fn causes_of(entry: Entry, id: Id, thing: Thing, forecast: Forecast, shifts: [Shift]) -> List<Id> {
+fn causes_of(entry: Entry, id: Id, forecast: Forecast, shifts: [Shift]) -> List<Id> {
   claim if entry.is_delay() and entry.before is some(before) {
     every other: Id {
       result.has(other) == any wait in forecast.waits {
@@ -308,7 +304,6 @@ fn causes_of(entry: Entry, id: Id, thing: Thing, forecast: Forecast, shifts: [Sh
   needs_cause = entry.said.is_empty() or (has_lost_date and forecast.has_own_range)
   if entry.is_delay() or not needs_cause { return moved.keys() }
 
-  // This doesn't go by the waits, since a first promise may have closed a circle, which has none.
-  Set.of(thing.awaited().filter(other => moved.has(other) or shifts[other] is :first_undated))
-    .keys()
+  awaited = forecast.waits.map(wait => wait.on)
+  Set.of(awaited.filter(other => moved.has(other) or shifts[other] is :first_undated)).keys()
 }

@@ -39,9 +39,6 @@ pub fn Thing.has_time(self) -> Bool {
   not @dates.is_empty() or @links.any(link => not link.lag.is_bare())
 }
 
-// Returns its items, and then the milestones that it follows.
-pub fn Thing.awaited(self) -> List<Id> { @items + @links.map(link => link.milestone) }
-
 // The things are in the order in which they were first mentioned.
 pub type Plan { pub readonly things: List<Thing>, ids: Map<Text, Id> }
   claim every key, id in @ids { id < @things.size and @things[id].key == key }
