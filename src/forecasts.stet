@@ -81,11 +81,18 @@ pub spec fn is_slowest_of(range: Range?, all: [Range?]) -> Bool {
     and any part in all { part is some(ready) and ready.last == slowest.last }
 }
 
+// Being done lets a parcel off its items' deadlines, so somebody has to have said that it is.
+pub spec fn is_reported_done(thing: Thing, shown: Range?) -> Bool {
+  any dated in thing.dates {
+    dated.is_done and shown is some(range) and not range.ends_later_than(dated.range)
+  }
+}
+
 // A thing that shows a date has the one that it was done on, or else the slowest of its parts.
 pub spec fn is_expected(forecast: Forecast, thing: Thing, ready: [Range?]) -> Bool {
   forecast.range is none
     or if forecast.is_done {
-      forecast.range == promised_range(thing.dates)
+      forecast.range == promised_range(thing.dates) and is_reported_done(thing, forecast.range)
     } else {
       is_slowest_of(forecast.range, parts(thing, ready))
     }

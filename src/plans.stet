@@ -93,6 +93,31 @@ pub fn Plan.apply(edit self, update: Update) -> Id {
       ]
   }
 
+  // Each item that's listed is in the parcel. Only a list from another day takes one out.
+  claim if update.statement is :contains(names) {
+    every name in names {
+      any item in @things[result].items { @things.get(item)?.key == name.key }
+    }
+  }
+
+  claim if (old @things).get(result) is some(thing) {
+    if update.statement is :contains(_) {
+      thing.packed_on != update.published
+        or every item in thing.items { @things[result].items.has(item) }
+    } else {
+      @things[result].items == thing.items and @things[result].packed_on == thing.packed_on
+    }
+  }
+
+  claim if update.statement is :contains(_) { @things[result].packed_on == update.published }
+
+  // A link joins the promises too, with its length of time.
+  claim if update.statement is :follows(name, lag) {
+    @things[result].links.last() is some(link)
+      and link.lag == lag
+      and @things.get(link.milestone)?.key == name.key
+  }
+
   id = @id_of(update.subject)
   source = Source { published: update.published, wording: update.wording }
   if update.statement is not :contains(_) { @things[id].add_promise(source) }
@@ -109,13 +134,25 @@ pub fn Plan.apply(edit self, update: Update) -> Id {
       @things[id].former_links.clear()
     }
     :contains(names) => {
-      items = names.map(name => @id_of(name))
+      items = @ids_of(names)
       @things[id].pack(items, update.published)
     }
     :no_date => {}
   }
 
   id
+}
+
+fn Plan.ids_of(edit self, names: [Name]) -> List<Id> {
+  var found = List<Id>()
+  for at, name in names {
+    invariant found.size == at
+      and every done, id in found { @things.get(id)?.key == names[done].key }
+
+    found.push(@id_of(name))
+  }
+
+  found
 }
 
 fn Plan.id_of(edit self, name: Name) -> Id {
