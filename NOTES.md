@@ -8,11 +8,24 @@
 - **Is it a delay when a narrower report of being done can't be believed?** Say that a box was "done
   in January", and its lamp is due "late January to March". Then "done 5 January" lies inside the
   box's range, but reopens it, and is called SLIPPED. Rules 1 and 3 disagree here, and we keep
-  rule 3. The contradiction is listed too.
+  rule 3. The contradiction is listed too. Likewise, a report that the lamp's "March" ruled out is
+  believed once the lamp is TBD, so "mid March" then delays the box. The alternative is to believe
+  every report of being done, and only list the contradiction.
 - **Where should a slip be told that happened while its parcel had no range?** Say that a box is
   expected in May with no date of its own, its shade becomes TBD, and its lamp then slips to July.
   The delay shows when the box next has a range, even on the line of a promise such as "mid May", and
   the lamp isn't named. Rules 1 and 2 disagree here, and we keep rule 2, since the delay is real.
+  The alternative is to name whatever has moved past the deadline since the box last had a range.
+- **Should a reward inside an undated bundle rule out a parcel's being done?** Say that a box is
+  "done" in February, and its extras are a lamp that's due in July and a bulb with no date. We believe
+  the report and list no contradiction, since the box's own item has no date. The alternative is to
+  apply rule 3 at any depth.
+- **Which year is "not before March", said in April?** We take next year's, as for "March". So a
+  promise that's only repeated moves by a year, and is called narrowed. The alternative is the nearest
+  March, for "not before" and "after".
+- **Should a name that looks like a slip of the pen be refused?** "contains lamp and shade", "after
+  tooling finishes" and "after two weeks" each name one new thing with nothing promised. So a box with
+  a date doesn't wait for the real lamp. The alternative is to refuse them, and so "salt and pepper".
 
 ## Rules that must always hold
 1. A promise that narrows the range I had is never called a delay, also across a spell with no date.
@@ -54,6 +67,7 @@
   "after spring" name milestones. So does anything before "is finished", even "H1".
 - A line that can't be read stops `add`, and every report except for days before its own date. A file
   that isn't UTF-8 stops them all.
+- Lines end with LF or CR LF. A CR by itself doesn't end one, even in a comment.
 - Entering a line that the file already has changes nothing.
 
 ### Which promises stand

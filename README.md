@@ -120,7 +120,9 @@ worded. Most are about calls that succeed. That a file is only refused for a goo
 - Outside a circle, a thing with a date of its own always has a range to go by. It has a working
   range exactly if it shows no date. Finding the circles is only tested.
 - A date that's entered joins its thing's dates from that day, replaces older ones, and changes no
-  other thing's promises. The same for milestones, items and TBD is only tested.
+  other thing's promises. A milestone that's entered joins them too. Each item that's listed is in its
+  parcel until a list from another day. That old milestones and items are dropped, and what TBD does,
+  are only tested.
 - A delay is blamed on exactly those milestones and items that are marked as having moved, and that
   go past the old deadline. Marking them, and the causes of any other change, are only tested.
 
@@ -132,8 +134,8 @@ worded. Most are about calls that succeed. That a file is only refused for a goo
   The exact days that it leads to otherwise are only tested.
 - A parcel that's still to come is never expected before any of its items, at either end of its
   range. It has no date while an item has none, unless the parcel has a promise of its own and that
-  item has nothing promised yet. It only counts as done if each item that has a date could have been
-  ready by then. The rest of deciding what's done is only tested.
+  item has nothing promised yet. It only counts as done if it was reported done, and each of its own
+  items that has a date could have been ready by then. That such a report is believed is only tested.
 - Outside a circle, a milestone or an item with nothing promised yet never leaves a thing undated
   that has a date of its own. Nor does such an item leave a parcel undated whose milestones all have
   dates.
@@ -143,8 +145,8 @@ worded. Most are about calls that succeed. That a file is only refused for a goo
 
 **Contradictions**
 - Two statements are only paired if their ranges share no day. No date is missed that ends before
-  another of the thing's dates starts, or before the range worked out for one of its items or
-  milestones. Working out those ranges, the other kinds of pair and the circles are only tested.
+  another of the thing's dates starts, or before one of its items or milestones allows, even in a
+  circle. The other kinds of pair, and finding the circles, are only tested.
 
 **Past days**
 - Two lists of updates that agree on what was published by a day give the same report for that day,
@@ -161,7 +163,10 @@ worded. Most are about calls that succeed. That a file is only refused for a goo
 ## What's only tested
 
 Nothing is proved about the C code, though what it returns is checked for range on every call.
-Reading dates is tested, with those that don't exist in each form of promise. So is saving, against
-crashes, power cuts and runs at the same time. All three sections of the report are compared with a
-plain model on generated updates. A report on 100,000 updates takes about three seconds. The time
-grows with the number of things times the number of days that have updates.
+Reading promises is tested, with dates that don't exist, years that are left out and oddly written
+names. So is saving, against crashes, power cuts and runs at the same time. All three sections of the
+report, including what's overdue, are compared with a plain model on generated updates.
+
+A report on 100,000 updates to 200 rewards takes about three seconds. The time grows with the number
+of things times the number of days that have updates, and with the square of the number of updates
+that one thing has on one day.
