@@ -68,8 +68,9 @@ pub proof fn narrowing_carries_over(lag: Lag, before: Range, now: Range) {
     inner.is_within(outer)
   }
 
-  // Each end of the range is moved by a function that keeps days in order.
   ranges.ends_lie_within(now, before)
+
+  // Each end of the range is moved by a function that keeps days in order.
   keeps_order(before.first, now.first, lag.least, lag.unit)
   if (now.last, before.last, lag.most) is (some(sooner), some(later), some(most)) {
     keeps_order(sooner, later, most, lag.unit)
