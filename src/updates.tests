@@ -70,6 +70,7 @@ const forms: List<Text> = [
   "1000 or @",
   "by Q1 1000 to @",
   "after @ or late 9000",
+  "after the first half of 1000 to @",
 ]
 
 // It's said so late that any date can be one on which something was done.
