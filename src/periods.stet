@@ -85,19 +85,24 @@ pub fn whose_end(words: [Text]) -> List<Text>? {
 // Whether the words are written as a period is, even if it doesn't exist, like "30 February", or
 // isn't spelled in a way that can be read, like "5 Sept".
 pub fn looks_like_one(words: [Text]) -> Bool {
-  sides = meaningful(words).split_where(word => word is "to" | "or")
-  sides.all(side => read_phrase(side) is not none) or looks_like_date(words.join(" "))
+  var has_period = false, pieces = List<Text>()
+  for side in meaningful(words).split_where(word => word is "to" | "or") {
+    if read_phrase(side) is none { pieces.append(pieces_of(side)) } else { has_period = true }
+  }
+
+  if not pieces.all(piece => names_months(piece) or goes_in_date(piece)) { return false }
+
+  // Numbers by themselves could be a name.
+  has_year = pieces.size > 1 and pieces.any(piece => piece.to_u64() is some(year) and year >= 1000)
+  has_slashes = words.any(word => word.count("/") == 2)
+  has_period or has_year or has_slashes or pieces.any(piece => names_months(piece))
 }
 
 const separators = ascii_set(" -/.!?()")
 
-// Numbers by themselves could be a name, so they need a month, a year or two slashes beside them.
-fn looks_like_date(text: Str) -> Bool {
-  parts = text.replace("–", "-").split_in(separators).map(part => Text(part))
-  pieces = meaningful(parts.filter(part => not part.is_empty()))
-  has_year = pieces.size > 1 and pieces.any(piece => piece.to_u64() is some(year) and year >= 1000)
-  pieces.all(piece => names_months(piece) or goes_in_date(piece))
-    and (pieces.any(piece => names_months(piece)) or has_year or text.count("/") == 2)
+fn pieces_of(words: [Text]) -> List<Text> {
+  parts = words.join(" ").replace("–", "-").split_in(separators).map(part => Text(part))
+  meaningful(parts.filter(part => not part.is_empty()))
 }
 
 const numerals = ascii_set("0123456789")
