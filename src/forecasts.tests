@@ -34,6 +34,11 @@ test "a parcel waits for its slowest item, whatever was promised for it" {
   expect expected(["crate: contains box", "box: contains a", "a: 1 May"]) == "2026-05-01"
 }
 
+test "a parcel waits for items that are joined by the word and" {
+  expect expected(["box: contains lamp and shade", "box: March", "lamp: July"])
+    == "2026-07-01 to 2026-07-31"
+}
+
 test "a parcel waits for an item whose name ends with a full stop" {
   expect expected(["box: contains shade, Lamp Jr.", "box: March", "Lamp Jr.: July"])
     == "2026-07-01 to 2026-07-31"

@@ -39,6 +39,14 @@ test "a report that can't be made says why" with scenarios {
   })
 }
 
+test "a line whose name has the word and is reported by its number" with scenarios {
+  with_tool(() => {
+    write_file("mine", "2026-01-10 lamp: March\n2026-01-10 salt and pepper: July\n")
+    expect run_command("report mine --on 2026-03-01")
+      == refusal(1, "line 2: {updates.Problem.bad_name.message}")
+  })
+}
+
 test "a later update that can't be read doesn't stop a past day's report" with scenarios {
   with_tool(() => {
     write_file("lamp", "{lamp.utf8_lossy()}2026-06-16 lamp: soon\n")
