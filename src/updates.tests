@@ -319,6 +319,54 @@ test "a name is the same thing wherever it's written, or is refused everywhere" 
   if not name.has(',') { expect key_in("contains {name}{each("", ".")}") == key }
 }
 
+table Parting | text: Str {
+  comma       | ", "
+  tight_comma | ","
+  word        | " and "
+  capitals    | "\u{a0}AND\t"
+  both        | ", and "
+  tight_both  | " ,And "
+}
+
+table Reward | text: Str {
+  plain      | "lamp"
+  article    | "the Shade"
+  ampersand  | "salt & pepper"
+  ends_so    | "stand"
+  starts_so  | "Andy Jr."
+  hyphens    | "rock-and-roll mug"
+}
+
+test "a list has each item that's written in it, whatever parts them" (
+  first: Reward,
+  rest: List<(Parting, Reward)>,
+) {
+  list = first.text + rest.map(((parting, reward)) => parting.text + reward.text).join("")
+  rewards = [first] + rest.map(((_, reward)) => reward)
+  expect said("contains {list}.")
+    == :contains(rewards.map(reward => read_line("2026-01-10 {reward.text}: May").subject))
+}
+
+test "what parts two items is in no name, and needs an item on each side" (
+  one: Reward,
+  parting: Parting,
+  other: Reward,
+) {
+  name = "{one.text}{parting.text}{other.text}"
+  expect read_line("2026-01-10 {name}: May") fails :bad_name
+  for form in [
+    "after @",
+    "a week after @ is finished",
+    "within a month of the @",
+    "contains {parting.text}@",
+    "contains @{parting.text}",
+    "contains @{parting.text}.",
+    "contains @ and {parting.text}@",
+  ] {
+    expect said(form.replace("@", name)) fails :bad_name
+  }
+}
+
 test "a file may have comments, blank lines and odd spaces" {
   updates = read_all("\u{feff}# my lamp\r\n\r\n 2026-01-10\tThe Lamp :  late\u{a0}May\r\n")
   expect updates is [only] and only.subject.key == "lamp" and only.wording == "late May"
