@@ -23,9 +23,8 @@
 - **Which year is "not before March", said in April?** We take next year's, as for "March". So a
   promise that's only repeated moves by a year, and is called narrowed. The alternative is the nearest
   March, for "not before" and "after".
-- **Should a name that looks like a slip of the pen be refused?** "contains lamp and shade", "after
-  tooling finishes" and "after two weeks" each name one new thing with nothing promised. So a box with
-  a date doesn't wait for the real lamp. The alternative is to refuse them, and so "salt and pepper".
+- **Should a name that looks like a slip of the pen be refused?** "after tooling finishes" and
+  "after two weeks" each name one new thing with nothing promised.
 
 ## Rules that must always hold
 1. A promise that narrows the range I had is never called a delay, also across a spell with no date.
@@ -36,6 +35,7 @@
 4. The report for a past day uses only the updates published by that day.
 5. A month stays a whole month, and a date that doesn't exist is refused.
 6. Entering a promise never loses or spoils the ones that I entered before.
+7. A parcel waits for the same items, whether I list them with commas or with "and".
 
 ## Other rules
 
@@ -60,8 +60,10 @@
   is all of March.
 - Years are written from 1000 to 9999, so "March 27" is a day. An update that leads past 9999 is
   refused. Seasons and dates such as 3/4/2026 are refused, as they differ by country.
-- Names ignore case, a leading "the" and a final full stop, and can't have a colon or a comma. So two
-  milestones take two promises.
+- Names ignore case, a leading "the" and a final full stop, and can't have a colon, a comma or the
+  word "and". So two milestones take two promises. "salt & pepper" and "rock-and-roll" are names.
+- In a list of items, "and" parts two of them as a comma does, and ", and" is one parting. Each
+  parting needs an item on both sides.
 - After `after`, whatever isn't a period is a milestone's name, unless it's written as a date is. So
   "after 30 February", "after Sept" and "after 3.4.2026" are refused, while "after batch 2" and
   "after spring" name milestones. So does anything before "is finished", even "H1".

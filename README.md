@@ -65,7 +65,7 @@ that it can't use. Delays and contradictions aren't errors.
 | From a milestone | `six weeks after tooling is finished`, `within a month of tooling`, `after tooling` |
 | What has happened | `done`, `done 28 May`, `shipped in May` |
 | No date any more | `TBD`, `unknown` |
-| A parcel | `contains lamp, shade`, `contains nothing` |
+| A parcel | `contains lamp, shade and bulb`, `contains nothing` |
 
 ## What the history says
 

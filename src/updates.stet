@@ -21,7 +21,7 @@ pub data Update { published: Day, subject: Name, statement: Statement, wording: 
 pub table Problem   | message: Str {
   bad_shape         | "expected DATE NAME: PROMISE, as in 2026-01-10 lamp: March"
   bad_date          | "the update's date has to be a real day, written as YYYY-MM-DD"
-  bad_name          | "a name can't be empty, or have a colon or a comma in it"
+  bad_name          | "a name can't be empty, or have a colon, a comma or the word 'and' in it"
   bad_promise       | "can't read that promise. Try March, 5 May 2027, Q2, by June or 6 weeks after tooling"
   done_in_future    | "it can't be done later than the update that says so"
   too_late          | "that's after the year 9999"
@@ -156,14 +156,28 @@ fn read_name(words: [Text]) -> Name {
   // At the end of a promise, a name's own full stop can't be told from the sentence's.
   var key = unicode.name_key(text)
   while key.ends_with(".") or key.ends_with(" ") { _ = key.pop() }
+  if key.words().has("and") { fail Problem.bad_name }
   Name { key, text }
+}
+
+// Items are parted by a comma, by "and", or by the two together.
+fn read_items(list: Str) -> List<Name> {
+  var items = List<Name>()
+  for at, part in list.split(',').list() {
+    words = words_of(part)
+    names = words.split_where(word => word.lower_ascii() == "and")
+    has_both = at > 0 and names is [[], _, ..]
+    for name in names[if has_both { 1 } else { 0 }..] { items.push(read_name(name)) }
+  }
+
+  items
 }
 
 fn read_statement(wording: Str, published: Day) -> Statement {
   sentence = wording.trim_suffix(".")
   if sentence.cut(' ') is (verb, some(items)) and verb.lower_ascii() == "contains" {
     if items.lower_ascii() == "nothing" { return :contains([]) }
-    return :contains(items.split(',').list().map(item => read_name(words_of(item))))
+    return :contains(read_items(items))
   }
 
   written = words_of(sentence.replace(",", " "))
