@@ -1,7 +1,7 @@
 // Replays the updates a day at a time, and records how each thing's range changed.
 
 import ./forecasts { Forecast, Outlook }
-import ./plans { Id, Plan, Thing }
+import ./plans { Id, Link, Plan, Thing }
 import ./ranges { Change, Day, Range }
 import ./updates { Update }
 
@@ -124,7 +124,8 @@ pub spec fn is_start(state: Progress) -> Bool {
 }
 
 // Whether one day's updates lead from the first state to the second. They're applied to the plan,
-// the outlook is that plan's, and each timeline takes in the range that its thing now goes by.
+// the outlook is that plan's, and each timeline takes in the range that its thing now goes by,
+// with the causes of any delay.
 pub spec fn is_next(was: Progress, batch: [Update], now: Progress) -> Bool {
   things = now.plan.things
   batch.size > 0
@@ -148,6 +149,69 @@ pub spec fn is_next(was: Progress, batch: [Update], now: Progress) -> Bool {
             )
         }
     }
+    and every id, thing in things {
+      names_causes(was.timelines.get(id) else Timeline {}, now.timelines[id], Scene {
+        thing,
+        stays_done: stays_done(id, was.outlook, now.outlook),
+        ready: counted_with(now.outlook.forecasts[id], now.outlook, now.last_shown),
+        moved: have_moved(was, things, now.outlook),
+      })
+    }
+}
+
+// What the causes of a delay to one thing go by. Each list has an item for each thing.
+pub spec data Scene { thing: Thing, stays_done: Bool, ready: List<Range?>, moved: List<Bool> }
+
+// If the timeline has gained a delay, whether that names just those who are to blame for it.
+pub spec fn names_causes(was: Timeline, now: Timeline, scene: Scene) -> Bool {
+  if now.entries.get(was.entries.size) is some(entry) { scene.is_named_by(entry) }
+}
+
+pub spec fn Scene.is_named_by(self, entry: Entry) -> Bool {
+  if entry.is_delay() and entry.before is some(before) {
+    every other: Id {
+      entry.causes.has(other)
+        == ((@thing.items.has(other) and @blames_item(other, before)) or any link in @thing.links {
+          link.milestone == other and @blames_link(link, before, entry.day)
+        })
+    }
+  }
+}
+
+pub spec fn Scene.blames_item(self, item: Id, before: Range) -> Bool {
+  @takes_past(item, forecasts.range_in(@ready, item), before)
+}
+
+pub spec fn Scene.blames_link(self, link: Link, before: Range, day: Day) -> Bool {
+  range = forecasts.linked_range(@thing, link, forecasts.range_in(@ready, link.milestone))
+  @takes_past(link.milestone, range, before)
+    and (link.source.published != day or @moved.get(link.milestone) == true)
+}
+
+pub spec fn Scene.takes_past(self, other: Id, range: Range?, before: Range) -> Bool {
+  forecasts.goes_past(range, before)
+    and if @stays_done and @moved.get(other) != true {
+      range is some(known) and before.ends_before(known.first)
+    }
+}
+
+pub spec fn stays_done(id: Id, was: Outlook, now: Outlook) -> Bool {
+  was.forecasts.get(id)?.is_done == true and now.forecasts.get(id)?.is_done == true
+}
+
+// The range of each thing, as it counts for the one that has this forecast.
+pub spec fn counted_with(forecast: Forecast, outlook: Outlook, last_shown: [Range?]) -> [Range?] {
+  if forecast.has_working_range { last_shown } else { outlook.forecasts.map(its => its.range) }
+}
+
+// For each thing, whether its range changed, or it's back to having nothing promised.
+pub spec fn have_moved(was: Progress, things: [Thing], now: Outlook) -> [Bool] {
+  range_list(0, things.size).map(id => {
+    now.forecasts.get(id)?.range != was.outlook.forecasts.get(id)?.range
+      or (id < was.plan.things.size
+        and not forecasts.is_blank(was.plan.things[id])
+        and forecasts.is_blank(things[id]))
+  })
 }
 
 // The range that a thing counts with in the working ranges of others.

@@ -105,6 +105,23 @@ test "a milestone that moves within the old deadline isn't blamed for a delay" {
   expect box_causes(["2026-02-10 tooling: Q3", "2026-02-10 lamp: July"]) == ["lamp, tooling"]
 }
 
+test "a milestone is blamed beside a new promise to follow it only if it moved that day" {
+  start = ["2026-02-10 tooling: May"]
+  promise = "2026-03-10 box: ten weeks after tooling"
+  expect box_causes(start + [promise]) == [""]
+  expect box_causes(start + [promise, "2026-03-10 tooling: late May"]) == ["tooling"]
+  expect box_causes(start + ["2026-03-09 tooling: TBD", promise, "2026-03-11 tooling: May"])
+    == ["tooling", "", "tooling"]
+}
+
+test "correcting the day that a parcel was done is only blamed on what took it later" {
+  done: List<Str> = ["2026-01-10 lamp: Q2", "2026-01-10 bulb: 15 May", "2026-05-10 box: done"]
+  corrected = done + ["2026-06-10 box: done 20 May"]
+  expect box_causes(corrected).last() == ""
+  expect box_causes(corrected + ["2026-06-10 lamp: done in May"]).last() == "lamp"
+  expect box_causes(corrected + ["2026-06-10 box: contains lamp, bulb"]).last() == "bulb"
+}
+
 test "causes are in the order of the parcel's list" {
   expect box_causes(["2026-02-10 shade: May", "2026-02-11 shade: TBD", "2026-02-11 lamp: TBD"])
     == ["lamp, shade"]
@@ -327,13 +344,19 @@ test "a first promise that changes another thing's range is named as the cause" 
 }
 
 test "a delay that nobody announced names its causes" (seed: u64) {
-  history = replayed(model.story(seed))
+  steps = model.story(seed)
+  history = replayed(steps)
   for id, timeline in history.timelines {
+    subject = Subject.from_name(history.things[id].name) else panic("the steps name nothing else")
     for at, entry in timeline.entries {
-      // After a spell with no date, what caused a delay may have moved on some earlier day.
-      if at == 0 or timeline.entries[at - 1].range is none or entry.range is none { continue }
       if not entry.is_delay() or not entry.said.is_empty() { continue }
-      expect not entry.causes.is_empty()
+
+      // Leaving a circle can bring out a delay that the thing's own promise made earlier.
+      day_before = model.known_on(entry.day - day("2026-01-01"), steps)
+      expect not entry.causes.is_empty() or model.waits_for_itself(day_before, subject)
+
+      // After a spell with no date, what caused a delay may have moved on some earlier day.
+      if timeline.entries[at - 1].range is none or entry.range is none { continue }
       for cause in entry.causes {
         expect cause != id
           and history.timelines[cause].entries.any(

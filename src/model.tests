@@ -221,7 +221,7 @@ fn outcome(steps: [Step], subject: Subject) -> (Span, Bool)? {
 
 pub fn known_on(day: Int, steps: [Step]) -> List<Step> { steps.filter(step => step.day <= day) }
 
-fn last_shown(steps: [Step], subject: Subject) -> Span? {
+pub fn last_shown(steps: [Step], subject: Subject) -> Span? {
   var span: Span? = none
   for day in 10..=14 {
     known = known_on(day, steps)

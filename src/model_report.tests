@@ -137,14 +137,20 @@ fn Turn.waits(self, subject: Subject) -> List<Step> {
   own.filter(step => step.act is :contains(_)) + own.filter(is_link)
 }
 
-// Returns what moved on this day, and now takes the subject past its old deadline.
+// Returns what takes the subject past its old deadline.
 fn Turn.blamed(self, subject: Subject, deadline: Int) -> List<Subject> {
   has_time = standing(@now, subject)
     .any(step => model.own_span(step) is not none or step.act is :some_time_after(_, _))
+  stays_done = is_done(@was, subject) and is_done(@now, subject)
+  is_working = expected(@now, subject) is none
   @waits(subject).filter_map(step => {
     other = try needs(step)
-    ready = if has_time { model.ready(step, expected(@now, other)) } else { meaning(@now, step) }
-    if @has_moved(other) and (try ready).last > deadline { other } else { none }
+    span = if is_working { model.last_shown(@now, other) } else { expected(@now, other) }
+    ready = if has_time { model.ready(step, span) } else { meaning(@now, step) }
+    if (try ready).last <= deadline { return none }
+    if @has_moved(other) { return other }
+    if is_link(step) and not @was.has(step) { return none }
+    if stays_done and (try ready).first <= deadline { none } else { other }
   })
 }
 
