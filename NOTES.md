@@ -11,11 +11,10 @@
   rule 3. The contradiction is listed too. Likewise, a report that the lamp's "March" ruled out is
   believed once the lamp is TBD, so "mid March" then delays the box. The alternative is to believe
   every report of being done, and only list the contradiction.
-- **Where should a slip be told that happened while its parcel had no range?** Say that a box is
-  expected in May with no date of its own, its shade becomes TBD, and its lamp then slips to July.
-  The delay shows when the box next has a range, even on the line of a promise such as "mid May", and
-  the lamp isn't named. Rules 1 and 2 disagree here, and we keep rule 2, since the delay is real.
-  The alternative is to name whatever has moved past the deadline since the box last had a range.
+- **Does a parcel that's already done still count its items, when its date is corrected?** Say that a
+  box was done on 10 May, its lamp still says "Q2", and "done 20 May" corrects the box. The lamp goes
+  past 10 May, but it isn't what takes the box there, so by rule 8 we don't name it. The alternative
+  is to name every item whose range goes past the old date.
 - **Should a reward inside an undated bundle rule out a parcel's being done?** Say that a box is
   "done" in February, and its extras are a lamp that's due in July and a bulb with no date. We believe
   the report and list no contradiction, since the box's own item has no date. The alternative is to
@@ -36,6 +35,7 @@
 5. A month stays a whole month, and a date that doesn't exist is refused.
 6. Entering a promise never loses or spoils the ones that I entered before.
 7. A parcel waits for the same items, whether I list them with commas or with "and".
+8. A parcel's delay names every item that takes it past its old deadline, and no other item.
 
 ## Other rules
 
@@ -100,8 +100,12 @@
   a later deadline for another reason.
 
 ### Causes in the history
-- A delay is "because of" the items and milestones that moved on that day and now go past the old
-  deadline.
+- A delay is "because of" every item and milestone that the thing counts and that goes past the old
+  deadline, on whatever day it moved. Items come first, in the order of their list.
+- A milestone that didn't move that day isn't named if the promise to follow it is from that day.
+  Gaining or losing a date is a move.
+- For a thing that was done and still is, what didn't move that day is only named if it can't have
+  been ready by the old deadline.
 - Any other change "follows" those that moved on that day. They aren't named beside a thing's own
   update, unless that line goes from one range to another.
 
@@ -121,9 +125,9 @@ README.md says what a thing's working range is.
 - It's compared with the thing's last range, working or shown, and becomes what the next is compared
   with, even on a day that has no line. So it can be the first range or the present one for "later
   than first promised".
-- A delay to it has a line whether or not the thing was spoken of. Only items and milestones that
-  show dates, and that moved on that day, are named as its causes. Any other change to it adds no
-  line, and a line that's there anyway says "undated".
+- A delay to it has a line whether or not the thing was spoken of. Its causes include an undated
+  item or milestone that counts with its last range. Any other change to it adds no line, and a line
+  that's there anyway says "undated".
 - Deliveries, contradictions and the things that wait for it never go by it.
 - An undated item or milestone counts with its last range even if it showed that before the thing
   waited for it.

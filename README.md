@@ -123,8 +123,11 @@ worded. Most are about calls that succeed. That a file is only refused for a goo
   other thing's promises. A milestone that's entered joins them too. Each item that's listed is in its
   parcel until a list from another day. That old milestones and items are dropped, and what TBD does,
   are only tested.
-- A delay is blamed on exactly those milestones and items that are marked as having moved, and that
-  go past the old deadline. Marking them, and the causes of any other change, are only tested.
+- A delay is blamed on exactly those items and milestones that go past the old deadline, on whatever
+  day they moved. In a working range, they count with the ranges that they last showed. One that
+  didn't move that day is let off in two cases: the promise to follow it is from that day, or the
+  thing was done and still is, and it could have been ready by the old deadline. The order of the
+  names, and the causes of any other change, are only tested.
 
 **Ranges**
 - A range that's shown for something still to come is exactly the slowest of the thing's dates, its

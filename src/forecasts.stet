@@ -111,11 +111,15 @@ pub spec fn has_date_in(thing: Thing, ready: [Range?]) -> Bool {
 pub spec fn has_each_wait(waits: [Wait], thing: Thing, ready: [Range?]) -> Bool {
   waits.size == thing.items.size + thing.links.size
     and (every at, item in thing.items {
-      waits[at].on == item and waits[at].meaning == range_in(ready, item)
+      (waits[at].on, waits[at].link) == (item, none)
+        and waits[at].range == range_in(ready, item)
+        and waits[at].meaning == range_in(ready, item)
     })
     and every at, link in thing.links {
       wait = waits[thing.items.size + at]
       wait.on == link.milestone
+        and wait.link == at
+        and wait.range == linked_range(thing, link, range_in(ready, link.milestone))
         and wait.meaning == meaning_of(link, range_in(ready, link.milestone))
     }
 }
@@ -396,8 +400,7 @@ pub fn Forecast.working_range(self, thing: Thing, last_shown: [Range?]) -> Range
         and (last_shown[done.milestone] is none or latest is not none)
     }
 
-    start = last_shown[link.milestone] else continue
-    ready = if link.lag.is_bare() { start } else { link.lag.after_or_open(start) }
+    ready = after_last_shown(link, last_shown) else continue
     latest = ranges.slower(latest else ready, ready)
   }
 
@@ -408,6 +411,19 @@ pub fn Forecast.working_range(self, thing: Thing, last_shown: [Range?]) -> Range
   }
 
   latest
+}
+
+// Returns the range that one of its waits counts with, in the range that its history goes by.
+pub fn Forecast.counted_range(self, wait: Wait, thing: Thing, last_shown: [Range?]) -> Range? {
+  if not @has_working_range { return wait.range }
+  at = wait.link else return last_shown[wait.on]
+  after_last_shown(thing.links[at], last_shown)
+}
+
+// A thing that has a working range has a date of its own, so a bare "after" adds no time.
+fn after_last_shown(link: Link, last_shown: [Range?]) -> Range? {
+  start = try last_shown[link.milestone]
+  if link.lag.is_bare() { start } else { link.lag.after_or_open(start) }
 }
 
 // A milestone in the thing's own circle may not have been found yet, and will have no date.
@@ -456,6 +472,7 @@ fn milestone_waits(thing: Thing, things: [Thing], found: [Forecast?]) -> List<Wa
       link.milestone < found.size
         and found[link.milestone] is some(its)
         and result[at].on == link.milestone
+        and result[at].link == at
         and result[at].range == linked_range(thing, link, its.range)
         and result[at].meaning == meaning_of(link, its.range)
     }

@@ -78,7 +78,7 @@ pub spec fn is_extended(was: Timeline, now: Timeline, day: Day, range: Range?) -
 }
 
 // Adds the day's entry if it's a delay, or if the thing was spoken of or has shifted.
-fn Timeline.add_day(edit self, take today: Entry, shift: Shift, causes: fn(Entry) -> List<Id>) {
+fn Timeline.add_day(edit self, take today: Entry, shift: Shift) {
   claim @last_range == ((old today).now() else old @last_range)
 
   // A later deadline is always counted as a delay, once, and a narrower range never is.
@@ -96,7 +96,6 @@ fn Timeline.add_day(edit self, take today: Entry, shift: Shift, causes: fn(Entry
   @present_deadline = today.now()?.last
   @first_deadline = @first_deadline else @present_deadline
   if shift is :still and today.said.is_empty() and not today.is_delay() { return }
-  today.causes = causes(today)
   @entries.push(today)
 }
 
@@ -295,6 +294,8 @@ fn Progress.add_day(edit self, batch: [Update]) {
   remember_shown(edit @last_shown, @plan.things, next)
   @timelines.grow_to(@plan.things.size, Timeline {})
   spec before = @timelines
+  spec moved = shifts.map(shift => shift is :moved)
+  prove moved == have_moved(old self, @plan.things, next)
   for id, forecast in next.forecasts {
     invariant @timelines.size == before.size
       and every later in id..before.size { @timelines[later] == before[later] }
@@ -303,6 +304,15 @@ fn Progress.add_day(edit self, batch: [Update]) {
         is_gone_by(range, @plan.things[done], next.forecasts[done], @last_shown)
           and is_extended(before[done], @timelines[done], batch[0].published, range)
       }
+    }
+
+    invariant every done in 0..id {
+      names_causes(before[done], @timelines[done], Scene {
+        thing: @plan.things[done],
+        stays_done: stays_done(done, @outlook, next),
+        ready: counted_with(next.forecasts[done], next, @last_shown),
+        moved,
+      })
     }
 
     thing = @plan.things[id]
@@ -314,7 +324,15 @@ fn Progress.add_day(edit self, batch: [Update]) {
       is_done: forecast.is_done,
     }
 
-    @timelines[id].add_day(today, shifts[id], entry => causes_of(entry, id, forecast, shifts))
+    count = @timelines[id].entries.size
+    @timelines[id].add_day(today, shifts[id])
+    edit added = @timelines[id].entries.get(count) else continue
+    added.causes = if added.is_delay() {
+      was_done = @outlook.forecasts.get(id)?.is_done else false
+      blamed(added, id, thing, was_done, next, @last_shown, shifts)
+    } else {
+      followed(added, id, forecast, shifts)
+    }
   }
 
   @outlook = next
@@ -344,29 +362,67 @@ table shift_of(has_new_range: Bool, had_nothing: Bool?, has_nothing: Bool) -> Sh
   _     | _           | _     => :still
 }
 
-// A delay is only blamed on what now goes past the old deadline. A thing's own update is reason
-// enough for an entry that isn't a move from one range to another, unless that update gave it a
-// range which something's first promise took away.
-fn causes_of(entry: Entry, id: Id, forecast: Forecast, shifts: [Shift]) -> List<Id> {
-  claim if entry.is_delay() and entry.before is some(before) {
-    every other: Id {
-      result.has(other) == any wait in forecast.waits {
-        wait.on == other and shifts[other] is :moved and forecasts.goes_past(wait.range, before)
-      }
-    }
+// A delay is blamed on all that takes the thing past its old deadline, on whatever day that moved.
+fn blamed(
+  delay: Entry,
+  id: Id,
+  thing: Thing,
+  was_done: Bool,
+  outlook: Outlook,
+  last_shown: [Range?],
+  shifts: [Shift],
+) -> List<Id> {
+  proved require id < outlook.forecasts.size
+  proved require forecasts.has_each_wait(
+    outlook.forecasts[id].waits,
+    thing,
+    outlook.forecasts.map(its => its.range),
+  )
+  proved require if outlook.forecasts[id].has_working_range { thing.has_time() }
+  spec scene = Scene {
+    thing,
+    stays_done: was_done and outlook.forecasts[id].is_done,
+    ready: counted_with(outlook.forecasts[id], outlook, last_shown),
+    moved: shifts.map(shift => shift is :moved),
   }
 
-  var waits = forecast.waits.filter(wait => shifts[wait.on] is :moved)
-  if entry.is_delay() and entry.before is some(before) {
-    waits.retain(wait => wait.range is some(ready) and ready.ends_later_than(before))
-  } else if not entry.said.is_empty() and entry.change() is none | some(:unchanged) {
-    waits.clear()
+  claim scene.is_named_by(Entry { ..delay, causes: result })
+
+  forecast = outlook.forecasts[id]
+  before = delay.before else panic("a delay has a range before it")
+  at_fault = forecast.waits.filter(wait => {
+    range = forecast.counted_range(wait, thing, last_shown) else return false
+
+    // What hasn't moved isn't at fault for a new promise to follow it. Nor is it for correcting the
+    // day on which the thing was done, if it could have been ready by the old one.
+    is_excused = (wait.link is some(at) and thing.links[at].source.published == delay.day)
+      or (was_done and forecast.is_done and not before.ends_before(range.first))
+    range.ends_later_than(before) and (shifts[wait.on] is :moved or not is_excused)
+  })
+
+  prove every at, item in thing.items {
+    at_fault.has(forecast.waits[at]) == scene.blames_item(item, before)
   }
+
+  prove every at, link in thing.links {
+    at_fault.has(forecast.waits[thing.items.size + at])
+      == scene.blames_link(link, before, delay.day)
+  }
+
+  Set.of(at_fault.map(wait => wait.on)).keys()
+}
+
+// Returns the causes of an entry that's no delay. A thing's own update is reason enough for one
+// that isn't a move from one range to another, unless that update gave it a range which something's
+// first promise took away.
+fn followed(entry: Entry, id: Id, forecast: Forecast, shifts: [Shift]) -> List<Id> {
+  var waits = forecast.waits.filter(wait => shifts[wait.on] is :moved)
+  if not entry.said.is_empty() and entry.change() is none | some(:unchanged) { waits.clear() }
 
   moved = Set.of(waits.map(wait => wait.on))
   has_lost_date = shifts[id] is :moved and entry.range is none
   needs_cause = entry.said.is_empty() or (has_lost_date and forecast.has_own_range)
-  if entry.is_delay() or not needs_cause { return moved.keys() }
+  if not needs_cause { return moved.keys() }
 
   awaited = forecast.waits.map(wait => wait.on)
   Set.of(awaited.filter(other => moved.has(other) or shifts[other] is :first_undated)).keys()
