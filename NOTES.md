@@ -106,6 +106,7 @@
   Gaining or losing a date is a move.
 - For a thing that was done and still is, what didn't move that day is only named if it can't have
   been ready by the old deadline.
+- `add` names a delay's causes right after its verdict. It doesn't say what another change follows.
 - Any other change "follows" those that moved on that day. They aren't named beside a thing's own
   update, unless that line goes from one range to another.
 

@@ -127,6 +127,30 @@ test "a parcel's delay is read back, though an item leaves it with no date" with
   })
 }
 
+test "a delay's causes are read back after its verdict, and no other change's" with scenarios {
+  with_tool(() => {
+    write_file(
+      "mine",
+      """
+        2026-01-10 box: contains lamp, shade
+        2026-01-10 lamp: May
+        2026-01-10 shade: May
+        2026-02-01 shade: TBD
+        2026-02-10 lamp: July
+        2026-04-01 shade: July
+        2026-04-01 lamp: mid July
+        2026-08-10 lamp: done
+        """,
+    )
+    expect run_command("add mine 2026-03-01 box 'mid May'")
+      == printed("box: no date (DELAYED by 61 days; because of lamp; held up by shade)")
+    expect run_command("add mine 2026-04-01 box 'late July'")
+      == printed("box: 2026-07-21 to 2026-07-31 (narrowed; held up by shade)")
+    expect run_command("add mine 2026-08-10 box done")
+      == printed("box: 2026-08-10 (done, DELAYED by 10 days; because of lamp)")
+  })
+}
+
 test "added detail is read back as a narrowing" with scenarios {
   with_tool(() => {
     write_file("mine", "2026-01-10 lamp: Q2\n2026-01-10 tooling: March\n2026-02-10 lamp: May\n")

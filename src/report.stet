@@ -31,8 +31,10 @@ pub fn receipt(update: Update, all: [Update]) -> Text {
   entry = story.timelines[id].entries.last() else panic("each update leaves an entry")
   packing = Packing.of(story)
   notes = if entry.is_done { List<Text>() } else { notes_on(story, packing, id, update.published) }
-  remarks = ([verdict(entry)] + notes).join("; ")
-  "{story.things[id].name}: {range_text(entry.range)} ({remarks})\n"
+  var remarks: List<Text> = [verdict(entry)]
+  if entry.is_delay() and causes_text(story, entry) is some(causes) { remarks.push(causes) }
+  remarks.extend(notes)
+  "{story.things[id].name}: {range_text(entry.range)} ({remarks.join("; ")})\n"
 }
 
 fn text_of(known: Known) -> Text {
@@ -186,13 +188,13 @@ fn verdict(entry: Entry) -> Text {
 
 fn reason(story: History, entry: Entry) -> Text {
   var parts = entry.said.map(wording => "\"{wording}\"")
-  if not entry.causes.is_empty() {
-    parts.push(
-      "{if entry.is_delay() { "because of" } else { "follows" }} {names_of(story, entry.causes)}"
-    )
-  }
-
+  if causes_text(story, entry) is some(causes) { parts.push(causes) }
   parts.join("; ")
+}
+
+fn causes_text(story: History, entry: Entry) -> Text? {
+  if entry.causes.is_empty() { return none }
+  "{if entry.is_delay() { "because of" } else { "follows" }} {names_of(story, entry.causes)}"
 }
 
 fn contradictions(story: History) -> List<Text> {
