@@ -21,6 +21,11 @@ test "a promise follows a chain of milestones" {
   expect expected(["lamp: 1 day after tooling", "tooling: 9999"]) fails TooLate { name: "lamp" }
 }
 
+test "a promise follows the milestone that finishes" {
+  expect expected(["lamp: six weeks after tooling finishes", "tooling: March"])
+    == "2026-04-12 to 2026-05-12"
+}
+
 test "one day's promises narrow each other, and the slowest is believed if they clash" {
   expect expected(["lamp: Q2", "lamp: May"]) == "2026-05-01 to 2026-05-31"
   expect expected(["lamp: June", "lamp: March"]) == "2026-06-01 to 2026-06-30"

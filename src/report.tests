@@ -688,6 +688,46 @@ test "a delay is because of the lamp, and not of the promise that brings it out"
   ]).contains("DELAYED by 61 days  \"mid May\"; because of lamp\n")
 }
 
+test "a parcel waits for each item in its list, and they for their milestones" {
+  lines: List<Str> = [
+    "2026-01-10 box: contains lamp and shade, and salt & pepper",
+    "2026-01-10 box: March",
+    "2026-01-10 lamp: six weeks after tooling finishes",
+    "2026-01-10 shade: two weeks after the tooling has been completed",
+    "2026-01-10 salt & pepper: a month after the lamp ships",
+    "2026-01-10 tooling: March",
+  ]
+  expect report_of(lines, "2026-02-15") == """
+    As of 2026-02-15
+
+    Deliveries
+      box            2026-05-12 to 2026-06-12  held up by salt & pepper
+      lamp           2026-04-12 to 2026-05-12  waits for tooling; ships in box
+      shade          2026-03-15 to 2026-04-14  waits for tooling; ships in box
+      salt & pepper  2026-05-12 to 2026-06-12  waits for lamp; ships in box
+      tooling        2026-03-01 to 2026-03-31
+
+    History
+      box: no delays
+        2026-01-10  2026-05-12 to 2026-06-12  first date  "contains lamp and shade, and salt & pepper"; "March"
+      lamp: no delays
+        2026-01-10  2026-04-12 to 2026-05-12  first date  "six weeks after tooling finishes"
+      shade: no delays
+        2026-01-10  2026-03-15 to 2026-04-14  first date  "two weeks after the tooling has been completed"
+      salt & pepper: no delays
+        2026-01-10  2026-05-12 to 2026-06-12  first date  "a month after the lamp ships"
+      tooling: no delays
+        2026-01-10  2026-03-01 to 2026-03-31  first date  "March"
+
+    Contradictions
+      box: "March" (said 2026-01-10) means 2026-03-01 to 2026-03-31,
+        but its item lamp is expected 2026-04-12 to 2026-05-12
+      box: "March" (said 2026-01-10) means 2026-03-01 to 2026-03-31,
+        but its item salt & pepper is expected 2026-05-12 to 2026-06-12
+
+    """
+}
+
 // Each line starts with a day of January 2026. Returns the heading of the box's history.
 fn box_heading(lines: [Str]) -> Text? {
   report = report_of([lines.map(line => "2026-01-{line}").join("\n")])
