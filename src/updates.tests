@@ -281,6 +281,31 @@ test "a milestone's name may have a number or a month in it" {
     and milestone.text == name
 }
 
+type DoneWord = done | finished | complete | completed | shipped | delivered
+
+fn endings_with(word: DoneWord) -> List<Text> {
+  verbs: List<Text> = ["is", "are", "has", "have", "has been", "have been"]
+  verbs.map(verb => "{verb} {word.name}") + ["finishes", "completes", "ships"]
+}
+
+test "any one ending leaves the name that comes before it" (word: DoneWord, is_loud: Bool) {
+  // Some of these would be dates, or lose an ending, if they stood alone.
+  names = ["Tooling", "H1", "has", "been", "ships", "cargo ships"].map(name => Text(name))
+    + endings_with(word).map(ending => "Tooling {ending}")
+  form = each("after @", "six weeks after the @.", "within a month of @")
+  for name in names {
+    for ending in endings_with(word) {
+      written = "{name} {if is_loud { ending.upper_ascii() } else { ending }}"
+      expect said(form.replace("@", written)) is :follows(milestone, _) and milestone.text == name
+    }
+  }
+}
+
+test "a name keeps what's only like an ending" {
+  name = each("ships", "finishes", "tooling has", "tooling been done", "tooling has been", "x done")
+  expect said("after {each("", "the ")}{name}") is :follows(milestone, _) and milestone.text == name
+}
+
 table NamePiece | text: Str {
   word          | "lamp"
   capital       | "Écran"
