@@ -22,8 +22,8 @@
 - **Which year is "not before March", said in April?** We take next year's, as for "March". So a
   promise that's only repeated moves by a year, and is called narrowed. The alternative is the nearest
   March, for "not before" and "after".
-- **Should a name that looks like a slip of the pen be refused?** "after tooling finishes" and
-  "after two weeks" each name one new thing with nothing promised.
+- **Should a name that looks like a slip of the pen be refused?** "after two weeks" names one new
+  thing with nothing promised.
 
 ## Rules that must always hold
 1. A promise that narrows the range I had is never called a delay, also across a spell with no date.
@@ -66,7 +66,10 @@
   parting needs an item on both sides.
 - After `after`, whatever isn't a period is a milestone's name, unless it's written as a date is. So
   "after 30 February", "after Sept" and "after 3.4.2026" are refused, while "after batch 2" and
-  "after spring" name milestones. So does anything before "is finished", even "H1".
+  "after spring" name milestones. So does anything before an ending, even "H1".
+- One ending is dropped from a milestone's name: "finishes", "completes", "ships", or a word for done
+  after "is", "are", "has", "have", "has been" or "have been". So "after cargo ships" follows
+  "cargo", and "after cargo ships are done" follows "cargo ships". "after the ships" follows "ships".
 - A line that can't be read stops `add`, and every report except for days before its own date. A file
   that isn't UTF-8 stops them all.
 - Lines end with LF or CR LF. A CR by itself doesn't end one, even in a comment.

@@ -62,7 +62,7 @@ that it can't use. Delays and contradictions aren't errors.
 | Part of one, or two | `early March`, `mid-2027`, `end of Q1`, `March to April`, `June or May` |
 | One end | `by June`, `before June`, `not before June`, `after May` |
 | From the update's day | `in 4-6 weeks`, `within two months` |
-| From a milestone | `six weeks after tooling is finished`, `within a month of tooling`, `after tooling` |
+| From a milestone | `six weeks after tooling is finished`, `within a month of tooling`, `after tooling ships` |
 | What has happened | `done`, `done 28 May`, `shipped in May` |
 | No date any more | `TBD`, `unknown` |
 | A parcel | `contains lamp, shade and bulb`, `contains nothing` |

@@ -205,10 +205,16 @@ fn means_done(word: Str) -> Bool {
   word is "done" | "finished" | "complete" | "completed" | "shipped" | "delivered"
 }
 
-// Turns "tooling is finished" into "tooling".
+// Turns "tooling is finished" or "tooling ships" into "tooling". "the ships" is a name by itself.
 fn without_done(words: [Text]) -> [Text] {
-  ending = words.last_items(2).map(word => word.lower_ascii())
-  if ending is ["is" | "are", verb] and means_done(verb) { words[..words.size - 2] } else { words }
+  ending_size = match words.last_items(3).map(word => word.lower_ascii()) {
+    ["has" | "have", "been", verb] if means_done(verb) => 3
+    [.., "is" | "are" | "has" | "have", verb] if means_done(verb) => 2
+    [.., word, "finishes" | "completes" | "ships"] if word != "the" => 1
+    else => 0
+  }
+
+  words[..words.size - ending_size]
 }
 
 fn read_done(words: [Text], published: Day) -> Range {
