@@ -172,6 +172,8 @@ test "an update that's refused leaves the file alone" with scenarios {
   with_tool(() => {
     expect run_command("add lamp 2026-07-01 lamp soon")
       == refusal(1, updates.Problem.bad_promise.message)
+    expect run_command("add lamp 2026-07-01 lamp 'after two weeks'")
+      == refusal(1, updates.Problem.bad_promise.message)
     expect run_command("add lamp 2026-07-01 'a: after b' May")
       == refusal(1, updates.Problem.bad_name.message)
     expect run_command("add lamp 2026-07-01 a 'May\n2026-07-01 b: May'")
