@@ -271,6 +271,44 @@ test "a date is never a milestone, however it's spelled" (
   }
 }
 
+table TimeUnit | text: Str {
+  day          | "day"
+  weeks        | "Weeks"
+  months       | "months"
+  years        | "years"
+}
+
+test "a length of time is never a milestone, even one that can't be read" (
+  from: u64,
+  to: u8,
+  joint: Joint,
+  unit: TimeUnit,
+) {
+  amounts: List<Text> = [
+    "{from}",
+    "{from}{joint.text}{to}",
+    "{from} to {to}",
+    "the {to}",
+    "a",
+    "Two or three",
+    "twenty-one",
+    "a few",
+    "a couple of",
+    "half a",
+  ]
+
+  form = each("after @", "a week after @.", "within a month of @!")
+  for amount in amounts {
+    expect said(form.replace("@", "{amount} {unit.text}")) fails :bad_promise
+  }
+}
+
+test "a milestone's name may have a length of time in it" {
+  name = each("launch day", "week 2", "May day", "day", "2 weeks of testing", "batch 2 week")
+  expect said("after {name}") is :follows(milestone, _) and milestone.text == name
+  expect said("after 7 Days ships") is :follows(game, _) and game.text == "7 Days"
+}
+
 test "a span that ends before it starts is no milestone" {
   expect said("after May 2027 to May 2026") fails :bad_promise
 }
