@@ -22,8 +22,9 @@
 - **Which year is "not before March", said in April?** We take next year's, as for "March". So a
   promise that's only repeated moves by a year, and is called narrowed. The alternative is the nearest
   March, for "not before" and "after".
-- **Should a name that looks like a slip of the pen be refused?** "after two weeks" names one new
-  thing with nothing promised.
+- **Is "after two weeks are complete" refused?** We take it that it isn't. A length of time is refused
+  just where a bad date is, and before an ending either is a name, so "after 7 Days ships" can follow a
+  game of that name. The alternative is to refuse both there too.
 
 ## Rules that must always hold
 1. A promise that narrows the range I had is never called a delay, also across a spell with no date.
@@ -64,9 +65,10 @@
   word "and". So two milestones take two promises. "salt & pepper" and "rock-and-roll" are names.
 - In a list of items, "and" parts two of them as a comma does, and ", and" is one parting. Each
   parting needs an item on both sides.
-- After `after`, whatever isn't a period is a milestone's name, unless it's written as a date is. So
-  "after 30 February", "after Sept" and "after 3.4.2026" are refused, while "after batch 2" and
-  "after spring" name milestones. So does anything before an ending, even "H1".
+- After `after`, whatever isn't a period is a milestone's name, unless it's written as a date or a
+  length of time is. So "after 30 February", "after Sept", "after 3.4.2026", "after two weeks" and
+  "after a few years" are refused, while "after batch 2", "after launch day" and "after spring" name
+  milestones. So does anything before an ending, even "H1".
 - One ending is dropped from a milestone's name: "finishes", "completes", "ships", or a word for done
   after "is", "are", "has", "have", "has been" or "have been". So "after cargo ships" follows
   "cargo", and "after cargo ships are done" follows "cargo ships". "after the ships" follows "ships".

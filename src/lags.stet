@@ -23,6 +23,26 @@ pub fn read(words: [Text]) -> Lag? {
   if least > most { none } else { Lag { least, most, unit } }
 }
 
+// Whether the words are written as a length of time is, even one that can't be read, like "a few
+// years". They have to be in lower case, and have no punctuation.
+pub fn looks_like_one(words: [Text]) -> Bool {
+  unit = words.last() else return false
+  amount = words[..words.size - 1]
+  (unit_named(unit) is not none or unit is "year" | "years")
+    and not amount.is_empty()
+    and amount.all(word => {
+      read_count(word) is not none
+        or word.bytes.all(byte => byte.is_digit())
+        or other_amounts.has(word)
+    })
+}
+
+const other_amounts: List<Text> = [
+  "to", "or", "half", "few", "couple", "several", "thirteen", "fourteen", "fifteen", "sixteen",
+  "seventeen", "eighteen", "nineteen", "twenty", "thirty", "forty", "fifty", "sixty", "seventy",
+  "eighty", "ninety", "hundred",
+]
+
 table unit_named(word: Str) -> Unit? {
   "day" or "days"     => :days
   "week" or "weeks"   => :weeks

@@ -100,7 +100,8 @@ pub fn looks_like_one(words: [Text]) -> Bool {
 
 const separators = ascii_set(" -/.!?()")
 
-fn pieces_of(words: [Text]) -> List<Text> {
+// Splits the words at any punctuation, and leaves out those such as "the".
+pub fn pieces_of(words: [Text]) -> List<Text> {
   parts = words.join(" ").replace("–", "-").split_in(separators).map(part => Text(part))
   meaningful(parts.filter(part => not part.is_empty()))
 }

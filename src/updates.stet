@@ -193,7 +193,11 @@ fn read_statement(wording: Str, published: Day) -> Statement {
     return :due(lag.after(period.range()) else fail Problem.too_late)
   }
 
-  if periods.looks_like_one(words[name_at..]) { fail Problem.bad_promise }
+  awaited = words[name_at..]
+  if periods.looks_like_one(awaited) or lags.looks_like_one(periods.pieces_of(awaited)) {
+    fail Problem.bad_promise
+  }
+
   milestone = read_name(without_done(written[name_at..]))
 
   // Its words have lost their commas, so a name that had one isn't in the sentence.
