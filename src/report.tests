@@ -728,6 +728,47 @@ test "a parcel waits for each item in its list, and they for their milestones" {
     """
 }
 
+test "done again is unchanged, unless the first report wasn't believed" {
+  lines: List<Str> = [
+    "2026-01-10 lamp: two weeks after tooling",
+    "2026-01-10 tooling: May",
+    "2026-01-10 box: contains shade",
+    "2026-01-10 shade: June",
+    "2026-05-10 tooling: done",
+    "2026-05-10 box: done",
+    "2026-06-10 tooling: finished",
+    "2026-06-10 box: done",
+  ]
+  expect report_of(lines, "2026-06-15") == """
+    As of 2026-06-15
+
+    Deliveries
+      lamp     2026-05-24                overdue by 22 days
+      tooling  2026-05-10                done
+      box      2026-06-10                done
+      shade    2026-06-01 to 2026-06-30  shipped in box
+
+    History
+      lamp: no delays
+        2026-01-10  2026-05-15 to 2026-06-14  first date  "two weeks after tooling"
+        2026-05-10  2026-05-24                narrowed    follows tooling
+      tooling: no delays
+        2026-01-10  2026-05-01 to 2026-05-31  first date       "May"
+        2026-05-10  2026-05-10                done, narrowed   "done"
+        2026-06-10  2026-05-10                done, unchanged  "finished"
+      box: no delays
+        2026-01-10  2026-06-01 to 2026-06-30  first date      "contains shade"
+        2026-05-10  2026-06-01 to 2026-06-30  unchanged       "done"
+        2026-06-10  2026-06-10                done, narrowed  "done"
+      shade: no delays
+        2026-01-10  2026-06-01 to 2026-06-30  first date  "June"
+
+    Contradictions
+      none
+
+    """
+}
+
 // Each line starts with a day of January 2026. Returns the heading of the box's history.
 fn box_heading(lines: [Str]) -> Text? {
   report = report_of([lines.map(line => "2026-01-{line}").join("\n")])
