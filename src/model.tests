@@ -19,7 +19,8 @@ pub table Dates | text: Str        | first: Str   | last: Str? {
   open          | "not before May" | "2026-05-01" | none
 }
 
-// When something was done. With no first or last day, that end is the update's day.
+// When something was done. With no first or last day, that end is the update's day, unless a bare
+// "done" is said again.
 pub table Finish | text: Str          | first: Str?  | last: Str? {
   today          | "done"             | none         | none
   january        | "done in January"  | "2026-01-01" | none
@@ -113,8 +114,11 @@ pub fn waits_for_itself(steps: [Step], subject: Subject) -> Bool {
   reach(steps, subject).has(subject)
 }
 
-pub fn own_span(step: Step) -> Span? {
+pub fn own_span(steps: [Step], step: Step) -> Span? {
   match step.act {
+    :done(:today) if is_done(known_on(step.day - 1, steps), step.subject) => {
+      expected(known_on(step.day - 1, steps), step.subject)
+    }
     :due(dates) => Span { first: number(dates.first), last: dates.last.map(number) else endless }
     :due_in(lag) => Span { first: published(step), last: published(step) }.plus(lag)
     :done(finish) => Span {
@@ -180,7 +184,7 @@ fn waits_in(own: [Step], steps: [Step], is_dated: Bool) -> List<Span?> {
 
 fn has_own_date(steps: [Step], subject: Subject) -> Bool {
   standing(steps, subject).any(step => {
-    own_span(step) is not none
+    own_span(steps, step) is not none
       or (step.act is :some_time_after(_, other) and expected(steps, other) is not none)
   })
 }
@@ -194,7 +198,7 @@ fn outcome(steps: [Step], subject: Subject) -> (Span, Bool)? {
   if waits_for_itself(steps, subject) { return none }
 
   own = standing(steps, subject)
-  dated = own.filter_map(own_span)
+  dated = own.filter_map(step => own_span(steps, step))
   promises = own.filter(step => not is_list(step))
   milestones = waits_in(promises, steps, has_own_date(steps, subject))
   is_dated = dated.size + milestones.size > 0 and not milestones.has(none)
@@ -203,7 +207,9 @@ fn outcome(steps: [Step], subject: Subject) -> (Span, Bool)? {
 
   if believed(dated) is some(promised) {
     says_done = own.any(
-      step => step.act is :done(_) and own_span(step) is some(span) and span.last >= promised.first
+      step => step.act is :done(_)
+        and own_span(steps, step) is some(span)
+        and span.last >= promised.first
     )
     if says_done and spans.all(span => span.first <= promised.last) { return (promised, true) }
     spans.push(promised)
@@ -242,7 +248,10 @@ pub fn compared(steps: [Step], subject: Subject) -> Span? {
 
   own = standing(steps, subject)
   var spans = own.filter_map(step => ready(step, last_shown(steps, try needs(step))))
-  if believed(own.filter_map(own_span)) is some(promised) { spans.push(promised) }
+  if believed(own.filter_map(step => own_span(steps, step))) is some(promised) {
+    spans.push(promised)
+  }
+
   latest(spans)
 }
 

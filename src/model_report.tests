@@ -42,7 +42,8 @@ fn meaning(steps: [Step], step: Step) -> Span? {
 
 fn has_own_range(steps: [Step], subject: Subject) -> Bool {
   standing(steps, subject).any(
-    step => model.own_span(step) is not none or (is_link(step) and meaning(steps, step) is not none)
+    step => model.own_span(steps, step) is not none
+      or (is_link(step) and meaning(steps, step) is not none)
   )
 }
 
@@ -140,7 +141,7 @@ fn Turn.waits(self, subject: Subject) -> List<Step> {
 // Returns what takes the subject past its old deadline.
 fn Turn.blamed(self, subject: Subject, deadline: Int) -> List<Subject> {
   has_time = standing(@now, subject)
-    .any(step => model.own_span(step) is not none or step.act is :some_time_after(_, _))
+    .any(step => model.own_span(@now, step) is not none or step.act is :some_time_after(_, _))
   stays_done = is_done(@was, subject) and is_done(@now, subject)
   is_working = expected(@now, subject) is none
   @waits(subject).filter_map(step => {
@@ -230,11 +231,11 @@ fn last_days(steps: [Step]) -> List<Step> {
 fn clashes(steps: [Step], subject: Subject) -> List<Text> {
   said = steps.filter(step => step.subject == subject and not model.is_list(step))
   promises = last_days(said)
-  dates = promises.filter_map(step => meant_by(step, model.own_span(step)))
+  dates = promises.filter_map(step => meant_by(step, model.own_span(steps, step)))
   reports = last_days(said.filter(step => step.act is :done(_)))
   var deadlines = reports
       .filter(step => not promises.has(step))
-      .filter_map(step => meant_by(step, model.own_span(step)))
+      .filter_map(step => meant_by(step, model.own_span(steps, step)))
     + dates
   var starts = copy dates
 

@@ -866,6 +866,16 @@ test "the deliveries match it once the box has shipped" (seed: u64) {
   expect section_of(steps, "Deliveries") == model_report.deliveries(steps, day("2026-02-01"))
 }
 
+test "the report matches it when a thing is said to be done two days running" (
+  seed: u64,
+  subject: model.Subject,
+) {
+  again = Step { day: 14, subject, act: :done(:today) }
+  steps = model.story(seed) + [Step { ..again, day: 13 }, again]
+  expect section_of(steps, "History") == model_report.histories(steps)
+  expect section_of(steps, "Contradictions") == model_report.contradictions(steps)
+}
+
 test "the history, and the causes that it names, match the model" (steps: List<Step>, seed: u64) {
   for sample in samples(steps, seed) {
     expect section_of(sample, "History") == model_report.histories(sample)
