@@ -37,6 +37,7 @@
 6. Entering a promise never loses or spoils the ones that I entered before.
 7. A parcel waits for the same items, whether I list them with commas or with "and".
 8. A parcel's delay names every item that takes it past its old deadline, and no other item.
+9. Saying "done" again, with no date, never moves a thing that's done, or what follows it.
 
 ## Other rules
 
@@ -50,8 +51,10 @@
 - `or` covers both of its periods, and the days between. It's read as a span, or with each period by
   itself, sharing any year that's written, whichever leaves them nearer. So "June or May" is two
   months, and so is "December or January".
-- `done` with no date means the update's day. A period after `done` is cut off at that day, and one
-  that hasn't begun is refused.
+- A word for done with no date, for a thing that showed as done on the day before, means the range
+  that it showed then. Otherwise it means the update's day, also after a report that wasn't believed,
+  and for an item that had only shipped in its parcel.
+- A period after `done` is cut off at the update's day, and one that hasn't begun is refused.
 - `by June` and `before the end of June` run from the update's day to June's last. `after the start
   of June` runs from its first.
 - Early, mid and late in a month are days 1 to 10, 11 to 20 and the rest. In a quarter, a half or a

@@ -28,6 +28,15 @@ pub data Outlook {
   circles: List<List<Id>>,    // groups of things that wait for each other
 }
 
+// Returns the range of each thing that's done, and none for the others.
+pub fn Outlook.done_on(self) -> List<Range?> {
+  claim result.size == @forecasts.size and every id, forecast in @forecasts {
+    if forecast.is_done { result[id] == forecast.range } else { result[id] is none }
+  }
+
+  @forecasts.map(forecast => if forecast.is_done { forecast.range } else { none })
+}
+
 // A chain of promises leads past the year 9999.
 pub data TooLate { name: Text }
 

@@ -128,8 +128,8 @@ pub spec fn is_start(state: Progress) -> Bool {
 pub spec fn is_next(was: Progress, batch: [Update], now: Progress) -> Bool {
   things = now.plan.things
   batch.size > 0
-    and was.plan.after(batch) returns _
-    and identical(was.plan.after(batch), now.plan)
+    and was.plan.after(batch, was.outlook.done_on()) returns _
+    and identical(was.plan.after(batch, was.outlook.done_on()), now.plan)
     and forecasts.outlook(things) returns outlook
     and outlook == now.outlook
     and now.outlook.forecasts.size == things.size
@@ -281,7 +281,7 @@ fn Progress.add_day(edit self, batch: [Update]) {
   claim if succeeds { is_next(old self, batch, self) }
 
   had_nothing = @plan.things.map(thing => thing.has_nothing_promised())
-  said = @plan.apply_all(batch)
+  said = @plan.apply_all(batch, @outlook.done_on())
   next = forecasts.outlook(@plan.things)
   shifts = List.filled_by(
     @plan.things.size,

@@ -47,27 +47,42 @@ pub type Plan { pub readonly things: List<Thing>, ids: Map<Text, Id> }
 pub fn Plan.new() -> Plan { Plan { things: [], ids: Map() } }
 
 // Returns the wording of each update, under the thing that it's about.
-pub fn Plan.apply_all(edit self, batch: [Update]) -> Map<Id, List<Text>> {
+pub fn Plan.apply_all(edit self, batch: [Update], done_on: [Range?]) -> Map<Id, List<Text>> {
   claim @things.size >= (old @things).size
 
   // Each update is applied, once and in order.
   claim Plan.apply.calls.size == batch.size
-  claim before Plan.apply(_, update) { batch.get(Plan.apply.calls.size) == update }
+  claim before Plan.apply(_, update, given) {
+    batch.get(Plan.apply.calls.size) == update and given == done_on
+  }
 
   var said = Map<Id, List<Text>>()
-  for update in batch { said.get_or_insert(@apply(update), []).push(update.wording) }
+  for update in batch {
+    said.get_or_insert(@apply(update, done_on), []).push(update.wording)
+  }
+
   said
 }
 
 // This is for claims, which can't edit a plan.
-pub fn Plan.after(self, batch: [Update]) -> Plan {
+pub fn Plan.after(self, batch: [Update], done_on: [Range?]) -> Plan {
   var plan = copy self
-  _ = plan.apply_all(batch)
+  _ = plan.apply_all(batch, done_on)
   plan
 }
 
-// Updates have to be applied oldest first. Returns the thing that this one is about.
-pub fn Plan.apply(edit self, update: Update) -> Id {
+// Returns none unless the update gives its thing a date.
+pub spec fn date_given(update: Update, done_on: Range?) -> Range? {
+  match update.statement {
+    :due(range) | :done(some(range)) => range
+    :done(none) => done_on else Range.of_day(update.published)
+    else => none
+  }
+}
+
+// Updates have to be applied oldest first. `done_on` has the range of each thing that showed as
+// done on the day before. Returns the thing that this update is about.
+pub fn Plan.apply(edit self, update: Update, done_on: [Range?]) -> Id {
   claim result < @things.size and @things[result].key == update.subject.key
 
   // It changes nothing that was said about any other thing.
@@ -75,7 +90,8 @@ pub fn Plan.apply(edit self, update: Update) -> Id {
     and every id, thing in old @things { id == result or @things[id] == thing }
 
   // A date joins the promises of its own day, and replaces those of any other.
-  claim if update.statement is :due(range) | :done(range) {
+  claim if date_given(update, if result < done_on.size { done_on[result] } else { none })
+      is some(range) {
     kept = if (old @things).get(result) is some(thing)
         and thing.promises.first()?.published == update.published {
       thing.dates
@@ -123,7 +139,9 @@ pub fn Plan.apply(edit self, update: Update) -> Id {
   if update.statement is not :contains(_) { @things[id].add_promise(source) }
   match update.statement {
     :due(range) => @things[id].dates.push(Dated { source, range, is_done: false })
-    :done(range) => {
+    :done(written) => {
+      was_done = if id < done_on.size { done_on[id] } else { none }
+      range = written else was_done else Range.of_day(update.published)
       @things[id].dates.push(Dated { source, range, is_done: true })
       @things[id].former_links.clear()
       @things[id].former_done.clear()

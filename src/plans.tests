@@ -12,6 +12,11 @@ test "a newer promise replaces older ones, and one day's promises stand together
   expect lamp.links.map(link => link.milestone) == [1]
 }
 
+test "done with no date means the update's day, for a thing that wasn't done" {
+  plan = plan_of(["2026-01-10 lamp: done"])
+  expect plan.things[0].dates is [report] and report.range.text() == "2026-01-10"
+}
+
 test "a promise can be taken back" {
   plan = plan_of(["2026-01-10 lamp: March", "2026-01-10 lamp: after x", "2026-02-10 lamp: TBD"])
   expect plan.things[0].dates.is_empty() and plan.things[0].links.is_empty()

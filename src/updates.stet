@@ -11,7 +11,7 @@ pub data Name { key: Text, text: Text }
 
 pub type Statement =
   | due(Range)
-  | done(Range)
+  | done(Range?)  // none if no date is given
   | follows(milestone: Name, lag: Lag)
   | contains(List<Name>)
   | no_date
@@ -221,8 +221,8 @@ fn without_done(words: [Text]) -> [Text] {
   words[..words.size - ending_size]
 }
 
-fn read_done(words: [Text], published: Day) -> Range {
-  if words.is_empty() { return Range.of_day(published) }
+fn read_done(words: [Text], published: Day) -> Range? {
+  if words.is_empty() { return none }
   period = periods.read(words, :latest(published)) else fail Problem.bad_promise
   if period.first > published { fail Problem.done_in_future }
   Range { first: period.first, last: min(period.last, published) }

@@ -29,7 +29,7 @@ test "a promise can follow a milestone" {
 }
 
 test "what's done was done by the day of the update" {
-  expect said("done") == :done(between("2026-01-10", "2026-01-10"))
+  expect said("done") == :done(none)
   expect said("finished on 20 December") == :done(between("2025-12-20", "2025-12-20"))
   expect said("shipped in January") == :done(between("2026-01-01", "2026-01-10"))
   expect said("done 2026-01-11") fails :done_in_future
