@@ -1,33 +1,21 @@
 # Notes
 
 ## Open questions
-- **Does a bundle that `contains nothing` has emptied still count with the last range that it
-  showed?** We take it that it doesn't, if it's back to having nothing promised. The ticket counts
-  "each undated item". But a box that had come back to March would then be DELAYED to the bundle's
-  old June by "late March" and another item's TBD, which breaks rule 1.
-- **Is it a delay when a narrower report of being done can't be believed?** Say that a box was "done
-  in January", and its lamp is due "late January to March". Then "done 5 January" lies inside the
-  box's range, but reopens it, and is called SLIPPED. Rules 1 and 3 disagree here, and we keep
-  rule 3. The contradiction is listed too. Likewise, a report that the lamp's "March" ruled out is
-  believed once the lamp is TBD, so "mid March" then delays the box. The alternative is to believe
-  every report of being done, and only list the contradiction.
 - **Does a parcel that's already done still count its items, when its date is corrected?** Say that a
   box was done on 10 May, its lamp still says "Q2", and "done 20 May" corrects the box. The lamp goes
   past 10 May, but it isn't what takes the box there, so by rule 8 we don't name it. The alternative
   is to name every item whose range goes past the old date.
-- **Should a reward inside an undated bundle rule out a parcel's being done?** Say that a box is
-  "done" in February, and its extras are a lamp that's due in July and a bulb with no date. We believe
-  the report and list no contradiction, since the box's own item has no date. The alternative is to
-  apply rule 3 at any depth.
-- **Which year is "not before March", said in April?** We take next year's, as for "March". So a
-  promise that's only repeated moves by a year, and is called narrowed. The alternative is the nearest
-  March, for "not before" and "after".
+- **Should a bare "done" give way to a dated one from the same day?** Say that one update has "done 28
+  May" and "done". The bare one means the update's day, or the range that the thing was done on before.
+  As with any two dates, we believe the slower and list the contradiction, so "done" can outweigh the
+  date beside it. The alternative is that it adds nothing there, as `TBD` doesn't.
 - **Is "after two weeks are complete" refused?** We take it that it isn't. A length of time is refused
   just where a bad date is, and before an ending either is a name, so "after 7 Days ships" can follow a
   game of that name. The alternative is to refuse both there too.
 
 ## Rules that must always hold
 1. A promise that narrows the range I had is never called a delay, also across a spell with no date.
+   Rule 3 outranks this, where detail shows that a parcel can't have been done.
 2. When the date that I was given moves later, I'm told so, even if something that it waits for has
    had no promise yet. An item or milestone with no date never hides a delay to a thing that has a
    date of its own.
@@ -43,7 +31,8 @@
 
 ### Reading a promise
 - A promise with no year means the first such period that hasn't ended on the update's day. After
-  `done`, it means the last one that has begun. So "March", said in April, is next year's.
+  `done`, it means the last one that has begun. So "March" and "not before March", said in April, are
+  next year's.
 - A length of time counts from the last such period instead, if that's nearer than the next and the
   time hasn't run out. So "two weeks after 10 March", said on 15 March, is this year's.
 - An end of a span that has no year takes the nearest one to the other end, so "29 February to March
@@ -100,7 +89,10 @@
 - A promise is compared with the range that it replaces, even across a spell with no date. After
   "Q2" and then "April", "June" is a delay, though it's inside Q2.
 - A thing that's reported done isn't believed while one of its items, or another promise from that
-  day, can only be later. So later detail about an item can reopen a parcel, and delay it.
+  day, can only be later. So later detail about an item, or a narrower report, can reopen a parcel
+  and delay it. The delay names the item. A report that an item ruled out is believed once that item
+  has no date.
+- Only a parcel's own dated items can rule out its being done. A reward inside an undated bundle can't.
 - Passing time moves no range. What's past its deadline is marked overdue, unless it's done or in a
   parcel that is, at any depth.
 - A parcel's slowest item is the unfinished one with the latest deadline, and then the latest
@@ -127,7 +119,8 @@ This is about a thing that has no promise and no items. It shows no date itself.
   its slowest item, even while something else leaves the parcel with no date.
 - From its first promise on, even `TBD`, it counts as any other does. If that changes a range, the
   history names it as the cause.
-- `contains nothing` puts a parcel that has had no promise back in this state.
+- `contains nothing` puts a parcel that has had no promise back in this state. It then forgets its
+  last range, which no longer counts in any working range.
 
 ### Working ranges
 README.md says what a thing's working range is.

@@ -67,6 +67,17 @@ that it can't use. Delays and contradictions aren't errors.
 | No date any more | `TBD`, `unknown` |
 | A parcel | `contains lamp, shade and bulb`, `contains nothing` |
 
+Two things are easy to get wrong:
+
+- **A period that has ended needs its year.** Said in April, `March` and `not before March` both mean
+  next year's. Write `not before March 2026` for the one that has just gone.
+- **Any other wording after `after` names a milestone.** Unless it's a date or a length of time, it's
+  taken as a name, less one ending such as `is finished`, `has been completed` or `ships`. So `after
+  tooling wraps up` waits for a new thing called "tooling wraps up". Check what `add` says it waits for.
+
+No name can have a comma or the word "and", so write `salt & pepper`. Saying `done` again on a later
+day keeps the date that the thing was done on, and `done 10 June` corrects it.
+
 ## What the history says
 
 | Word | The new range, against the last one |
@@ -77,7 +88,8 @@ that it can't use. Delays and contradictions aren't errors.
 | earlier | starts sooner and ends sooner |
 | widened | starts sooner, with the same deadline |
 
-A delay is measured from the old deadline to the new one.
+A delay is measured from the old deadline to the new one. It's "because of" the items and milestones
+that take the thing past the old deadline, even if they slipped on an earlier day. `add` names them too.
 
 A thing can have a date of its own, such as "June", or "six weeks after tooling" once tooling has a
 date, and still show no date because an item or a milestone has none. Unless it's part of a circle,
@@ -123,6 +135,8 @@ worded. Most are about calls that succeed. That a file is only refused for a goo
   other thing's promises. A milestone that's entered joins them too. Each item that's listed is in its
   parcel until a list from another day. That old milestones and items are dropped, and what TBD does,
   are only tested.
+- A `done` with no date is entered with the range that its thing showed as done on the day before, or
+  else with the update's day. That saying it again then moves nothing is only tested.
 - A delay is blamed on exactly those items and milestones that go past the old deadline, on whatever
   day they moved. In a working range, they count with the ranges that they last showed. One that
   didn't move that day is let off in two cases: the promise to follow it is from that day, or the
@@ -166,9 +180,10 @@ worded. Most are about calls that succeed. That a file is only refused for a goo
 ## What's only tested
 
 Nothing is proved about the C code, though what it returns is checked for range on every call.
-Reading promises is tested, with dates that don't exist, years that are left out and oddly written
-names. So is saving, against crashes, power cuts and runs at the same time. All three sections of the
-report, including what's overdue, are compared with a plain model on generated updates.
+Reading promises is tested, with dates that don't exist, years that are left out, oddly written names,
+lists with commas and "and", and endings or lengths of time where a milestone goes. So is saving,
+against crashes, power cuts and runs at the same time. All three sections of the report, including
+what's overdue, are compared with a plain model on generated updates.
 
 A report on 100,000 updates to 200 rewards takes about three seconds. The time grows with the number
 of things times the number of days that have updates, and with the square of the number of updates
