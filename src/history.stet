@@ -181,12 +181,14 @@ pub spec fn Scene.blames_item(self, item: Id, before: Range) -> Bool {
   @takes_past(item, forecasts.range_in(@ready, item), before)
 }
 
+// A promise from the delay's own day isn't its milestone's fault, unless that moved too.
 pub spec fn Scene.blames_link(self, link: Link, before: Range, day: Day) -> Bool {
   range = forecasts.linked_range(@thing, link, forecasts.range_in(@ready, link.milestone))
   @takes_past(link.milestone, range, before)
     and (link.source.published != day or @moved.get(link.milestone) == true)
 }
 
+// A thing that stays done is let off the deadlines of what hasn't moved, but not their first days.
 pub spec fn Scene.takes_past(self, other: Id, range: Range?, before: Range) -> Bool {
   forecasts.goes_past(range, before)
     and if @stays_done and @moved.get(other) != true {
