@@ -1,17 +1,10 @@
 # Notes
 
 ## Open questions
-- **Does a parcel that's already done still count its items, when its date is corrected?** Say that a
-  box was done on 10 May, its lamp still says "Q2", and "done 20 May" corrects the box. The lamp goes
-  past 10 May, but it isn't what takes the box there, so by rule 8 we don't name it. The alternative
-  is to name every item whose range goes past the old date.
-- **Should a bare "done" give way to a dated one from the same day?** Say that one update has "done 28
-  May" and "done". The bare one means the update's day, or the range that the thing was done on before.
-  As with any two dates, we believe the slower and list the contradiction, so "done" can outweigh the
-  date beside it. The alternative is that it adds nothing there, as `TBD` doesn't.
-- **Is "after two weeks are complete" refused?** We take it that it isn't. A length of time is refused
-  just where a bad date is, and before an ending either is a name, so "after 7 Days ships" can follow a
-  game of that name. The alternative is to refuse both there too.
+- **Does an undated thing's soonest day count a milestone that the report passes over?** Say that a box
+  has "June" and "six weeks after artwork", artwork has nothing promised, and a TBD item leaves the box
+  undated. The outlook counts the same ones as the report, so we leave artwork out, as we would once
+  the item had a date. The alternative is that the box isn't before six weeks from the outlook's day.
 
 ## Rules that must always hold
 1. A promise that narrows the range I had is never called a delay, also across a spell with no date.
@@ -19,13 +12,15 @@
 2. When the date that I was given moves later, I'm told so, even if something that it waits for has
    had no promise yet. An item or milestone with no date never hides a delay to a thing that has a
    date of its own.
-3. A parcel is never expected before any item that has a date.
-4. The report for a past day uses only the updates published by that day.
+3. A parcel is never expected before any item that has a date, in the report or in the outlook.
+4. The report or the outlook for a past day uses only the updates published by that day.
 5. A month stays a whole month, and a date that doesn't exist is refused.
 6. Entering a promise never loses or spoils the ones that I entered before.
 7. A parcel waits for the same items, whether I list them with commas or with "and".
 8. A parcel's delay names every item that takes it past its old deadline, and no other item.
 9. Saying "done" again, with no date, never moves a thing that's done, or what follows it.
+10. The outlook never expects anything that's still to come before its day, or sooner at either end
+    than the report does.
 
 ## Other rules
 
@@ -60,7 +55,8 @@
 - After `after`, whatever isn't a period is a milestone's name, unless it's written as a date or a
   length of time is. So "after 30 February", "after Sept", "after 3.4.2026", "after two weeks" and
   "after a few years" are refused, while "after batch 2", "after launch day" and "after spring" name
-  milestones. So does anything before an ending, even "H1".
+  milestones. So does anything before an ending, as in "after H1 ships" or "after two weeks are
+  complete".
 - One ending is dropped from a milestone's name: "finishes", "completes", "ships", or a word for done
   after "is", "are", "has", "have", "has been" or "have been". So "after cargo ships" follows
   "cargo", and "after cargo ships are done" follows "cargo ships". "after the ships" follows "ships".
@@ -77,6 +73,8 @@
 - One day's dates for a thing narrow each other. If two share no day, the slower is believed, and
   the rest still narrow it. So "April", "June" and "2026" together mean June. `TBD` beside another
   promise of that day adds nothing.
+- Nor does a "done" with no date, beside a "done" with one from the same day, in either order. The
+  history still quotes it. Beside any other promise, it counts as a date.
 - A thing has *a date of its own* if its standing promises include a date, or a length of time after
   a milestone that shows a date. A bare "after" isn't one.
 - A thing is expected with the slowest of its own dates, its milestones and its items. It has no
@@ -105,7 +103,8 @@
 - A milestone that didn't move that day isn't named if the promise to follow it is from that day.
   Gaining or losing a date is a move.
 - For a thing that was done and still is, what didn't move that day is only named if it can't have
-  been ready by the old deadline.
+  been ready by the old deadline. So if a box was done on 10 May, and "done 20 May" corrects that, a
+  lamp that still says "Q2" isn't named.
 - `add` names a delay's causes right after its verdict. It doesn't say what another change follows.
 - Any other change "follows" those that moved on that day. They aren't named beside a thing's own
   update, unless that line goes from one range to another.
@@ -147,3 +146,25 @@ contradiction of it. These are listed as they stand on the report's day:
   is done or is said to follow something anew.
 - A thing that was reported done, and is then promised for later, or waits for something later.
 - Things that wait for each other in a circle.
+
+### The outlook
+- It fails wherever the report for its day does. It's also refused if one of its ranges or soonest
+  days would pass the year 9999. An undated thing has no deadline, so only its soonest day can.
+- What the report shows as done or "shipped in" is left out, keeps its range for whatever waits for
+  it, and holds nothing up.
+- A thing that the report dates is expected, at both ends, with the slowest of the outlook's day, its
+  own dates, and its items and milestones. It counts the same ones as in the report, in the same way,
+  but with their outlook ranges.
+- An undated thing stays undated. Its *soonest day* is the first day that the same rule gives, where an
+  undated item or milestone starts on its own soonest day, or is left out if it has shipped. Working
+  ranges and last ranges play no part.
+- A circle's member has the outlook's day as its soonest, whatever its own dates and its items say.
+  Its only note is "in a circle", so nothing holds it up.
+- A thing whose deadline is later than the report's is LATE if it starts after the report's deadline,
+  and otherwise AT RISK, by the days from one deadline to the other.
+- It's "held up by" all that it counts and that take it past the report's deadline. With no deadline
+  or no date, it's held up by all that it counts and that are LATE, AT RISK, undated or held up. Each
+  is named once, in the order of a delay's causes.
+- "Chase" has each thing that's LATE or undated and is held up by nothing, with all that it holds up at
+  any depth, in the report's order. One with nothing promised is left out unless it holds something
+  up. Whatever holds up the most comes first, and ties keep the report's order.
