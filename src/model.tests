@@ -114,8 +114,17 @@ pub fn waits_for_itself(steps: [Step], subject: Subject) -> Bool {
   reach(steps, subject).has(subject)
 }
 
+fn is_beside_dated_done(steps: [Step], step: Step) -> Bool {
+  steps.any(other => {
+    (other.day, other.subject) == (step.day, step.subject)
+      and other.act is :done(finish)
+      and finish != :today
+  })
+}
+
 pub fn own_span(steps: [Step], step: Step) -> Span? {
   match step.act {
+    :done(:today) if is_beside_dated_done(steps, step) => none
     :done(:today) if is_done(known_on(step.day - 1, steps), step.subject) => {
       expected(known_on(step.day - 1, steps), step.subject)
     }

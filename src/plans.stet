@@ -8,7 +8,14 @@ import ./updates { Name, Update }
 pub type Id = Size
 
 pub data Source { published: Day, wording: Text }
-pub data Dated { source: Source, range: Range, is_done: Bool }
+
+pub data Dated {
+  source: Source,
+  range: Range,
+  is_done: Bool,
+  is_bare: Bool = false,  // it's a "done" that gives no date
+}
+
 pub data Link { source: Source, milestone: Id, lag: Lag }
 
 // A reward, a milestone or a parcel.
@@ -89,7 +96,8 @@ pub fn Plan.apply(edit self, update: Update, done_on: [Range?]) -> Id {
   claim @things.size >= (old @things).size
     and every id, thing in old @things { id == result or @things[id] == thing }
 
-  // A date joins the promises of its own day, and replaces those of any other.
+  // A date joins the promises of its own day, and replaces those of any other. Only a bare "done"
+  // gives way, to a dated one from that day, whichever of them comes first.
   claim if date_given(update, if result < done_on.size { done_on[result] } else { none })
       is some(range) {
     kept = if (old @things).get(result) is some(thing)
@@ -99,14 +107,18 @@ pub fn Plan.apply(edit self, update: Update, done_on: [Range?]) -> Id {
       []
     }
 
-    @things[result].dates
-      == kept + [
-        Dated {
-          source: Source { published: update.published, wording: update.wording },
-          range,
-          is_done: update.statement is :done(_),
-        },
-      ]
+    added = Dated {
+      source: Source { published: update.published, wording: update.wording },
+      range,
+      is_done: update.statement is :done(_),
+      is_bare: update.statement is :done(none),
+    }
+
+    @things[result].dates == match update.statement {
+      :done(some(_)) => kept.filter(dated => not dated.is_bare) + [added]
+      :done(none) if kept.any(dated => dated.is_done and not dated.is_bare) => kept
+      else => kept + [added]
+    }
   }
 
   // Each item that's listed is in the parcel. Only a list from another day takes one out.
@@ -142,7 +154,7 @@ pub fn Plan.apply(edit self, update: Update, done_on: [Range?]) -> Id {
     :done(written) => {
       was_done = if id < done_on.size { done_on[id] } else { none }
       range = written else was_done else Range.of_day(update.published)
-      @things[id].dates.push(Dated { source, range, is_done: true })
+      @things[id].add_done(Dated { source, range, is_done: true, is_bare: written is none })
       @things[id].former_links.clear()
       @things[id].former_done.clear()
     }
@@ -196,6 +208,17 @@ fn Thing.add_promise(edit self, source: Source) {
   }
 
   @promises.push(source)
+}
+
+// A bare "done" adds nothing beside a dated one from the same day, whichever comes first.
+fn Thing.add_done(edit self, report: Dated) {
+  if not report.is_bare {
+    @dates.retain(dated => not dated.is_bare)
+  } else if @dates.any(dated => dated.is_done and not dated.is_bare) {
+    return
+  }
+
+  @dates.push(report)
 }
 
 fn Thing.pack(edit self, items: [Id], published: Day) {

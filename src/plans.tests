@@ -17,6 +17,13 @@ test "done with no date means the update's day, for a thing that wasn't done" {
   expect plan.things[0].dates is [report] and report.range.text() == "2026-01-10"
 }
 
+test "a bare done only gives way to a dated one" {
+  other = each("January", "shipped", "TBD")
+  lines = ["2026-01-10 lamp: done", "2026-01-10 lamp: {other}"]
+  plan = plan_of(each([lines[0][..], lines[1][..]], [lines[1][..], lines[0][..]]))
+  expect plan.things[0].dates.any(dated => dated.source.wording == "done")
+}
+
 test "a promise can be taken back" {
   plan = plan_of(["2026-01-10 lamp: March", "2026-01-10 lamp: after x", "2026-02-10 lamp: TBD"])
   expect plan.things[0].dates.is_empty() and plan.things[0].links.is_empty()

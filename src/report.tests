@@ -769,6 +769,51 @@ test "done again is unchanged, unless the first report wasn't believed" {
     """
 }
 
+test "a bare done adds nothing beside a dated one from the same day, in either order" {
+  lines: List<Str> = [
+    "2026-01-10 lamp: May",
+    "2026-01-10 shade: May",
+    "2026-06-01 lamp: done 28 May",
+    "2026-06-01 lamp: done",
+    "2026-06-01 shade: shipped",
+    "2026-06-01 shade: shipped 20 May",
+  ]
+  expect report_of(lines, "2026-06-15") == """
+    As of 2026-06-15
+
+    Deliveries
+      lamp   2026-05-28  done
+      shade  2026-05-20  done
+
+    History
+      lamp: no delays
+        2026-01-10  2026-05-01 to 2026-05-31  first date      "May"
+        2026-06-01  2026-05-28                done, narrowed  "done 28 May"; "done"
+      shade: no delays
+        2026-01-10  2026-05-01 to 2026-05-31  first date      "May"
+        2026-06-01  2026-05-20                done, narrowed  "shipped"; "shipped 20 May"
+
+    Contradictions
+      none
+
+    """
+}
+
+test "beside a dated done, a bare one gives the report that TBD would" (
+  seed: u64,
+  subject: model.Subject,
+  published: Published,
+  is_first: Bool,
+) {
+  // The word that's tried is one that the story doesn't have.
+  story = model.story(seed).map(model.line_of).join("")
+  said = "2026-01-{published} {subject.name}:"
+  dated = "{said} done 5 January\n"
+  lines = story + if is_first { "{said} WORD\n{dated}" } else { "{dated}{said} WORD\n" }
+  expect report_of([lines.replace("WORD", "shipped")]).replace("\"shipped\"", "\"unknown\"")
+    == report_of([lines.replace("WORD", "unknown")])
+}
+
 // Each line starts with a day of January 2026. Returns the heading of the box's history.
 fn box_heading(lines: [Str]) -> Text? {
   report = report_of([lines.map(line => "2026-01-{line}").join("\n")])
