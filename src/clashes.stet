@@ -1,6 +1,6 @@
 // Finds the pairs of statements about a thing that can't both be true.
 
-import ./forecasts { Outlook }
+import ./forecasts { Schedule }
 import ./plans { Id, Source, Thing }
 import ./ranges { Range }
 
@@ -19,18 +19,18 @@ pub spec fn is_listed_if_clash(sooner: Range, later: Range, clashes: [Clash]) ->
   }
 }
 
-pub fn find(id: Id, thing: Thing, outlook: Outlook) -> List<Clash> {
+pub fn find(id: Id, thing: Thing, schedule: Schedule) -> List<Clash> {
   // No date is missed that ends before another starts, or before something it waits for allows.
   claim every dated in thing.former_done + thing.dates {
     (every other in thing.dates { is_listed_if_clash(dated.range, other.range, result) })
-      and every wait in outlook.forecasts[id].waits {
+      and every wait in schedule.forecasts[id].waits {
         if wait.meaning is some(ready) { is_listed_if_clash(dated.range, ready, result) }
       }
   }
 
-  starts = starts_of(id, thing, outlook)
+  starts = starts_of(id, thing, schedule)
   var clashes = List<Clash>()
-  deadlines = deadlines_of(id, thing, outlook)
+  deadlines = deadlines_of(id, thing, schedule)
   for at, sooner in deadlines {
     for next, later in starts {
       invariant every done in deadlines[..at] {
@@ -49,13 +49,13 @@ pub fn find(id: Id, thing: Thing, outlook: Outlook) -> List<Clash> {
 }
 
 // Returns the statements that say by when the thing happens.
-fn deadlines_of(id: Id, thing: Thing, outlook: Outlook) -> List<Side> {
+fn deadlines_of(id: Id, thing: Thing, schedule: Schedule) -> List<Side> {
   claim every dated in thing.former_done + thing.dates {
     any side in result { side.range == dated.range }
   }
 
   var sides = (thing.former_done + thing.dates).map(dated => side_of(dated))
-  forecast = outlook.forecasts[id]
+  forecast = schedule.forecasts[id]
   if forecast.is_done { return sides }
 
   // It waits for all of its milestones, so only the slowest sets a deadline.
@@ -69,17 +69,17 @@ fn deadlines_of(id: Id, thing: Thing, outlook: Outlook) -> List<Side> {
 }
 
 // Returns the statements that say how soon the thing can happen.
-fn starts_of(id: Id, thing: Thing, outlook: Outlook) -> List<Side> {
+fn starts_of(id: Id, thing: Thing, schedule: Schedule) -> List<Side> {
   claim every dated in thing.dates {
     any side in result { side.range == dated.range }
   }
 
-  claim every wait in outlook.forecasts[id].waits {
+  claim every wait in schedule.forecasts[id].waits {
     wait.meaning is none or any side in result { side.range == wait.meaning }
   }
 
   var sides = thing.dates.map(dated => side_of(dated))
-  for wait in outlook.forecasts[id].waits {
+  for wait in schedule.forecasts[id].waits {
     range = wait.meaning else continue
     basis: Basis = if wait.link is some(at) {
       :promise(thing.links[at].source)
@@ -92,7 +92,7 @@ fn starts_of(id: Id, thing: Thing, outlook: Outlook) -> List<Side> {
 
   // The newer date replaced the link's lag, but not the order of the two things.
   for link in thing.former_links {
-    start = outlook.forecasts[link.milestone].range else continue
+    start = schedule.forecasts[link.milestone].range else continue
     basis = Basis.former_link(link.source, link.milestone)
     sides.push(Side { basis, range: Range { first: start.first, last: none } })
   }

@@ -4,7 +4,7 @@ import ./helpers { plan_of }
 fn clashes_of(lines: [Str]) -> List<Text> {
   dated = lines.map(line => "2026-01-{line}")
   things = plan_of(dated.map(line => line[..])).things
-  find(0, things[0], forecasts.outlook(things))
+  find(0, things[0], forecasts.schedule(things))
     .map(clash => "{name_of(clash.sooner, things)} < {name_of(clash.later, things)}")
 }
 

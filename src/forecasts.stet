@@ -23,13 +23,13 @@ pub data Forecast {
   waits: List<Wait>,
 }
 
-pub data Outlook {
+pub data Schedule {
   forecasts: List<Forecast>,  // one for each thing
   circles: List<List<Id>>,    // groups of things that wait for each other
 }
 
 // Returns the range of each thing that's done, and none for the others.
-pub fn Outlook.done_on(self) -> List<Range?> {
+pub fn Schedule.done_on(self) -> List<Range?> {
   claim result.size == @forecasts.size and every id, forecast in @forecasts {
     if forecast.is_done { result[id] == forecast.range } else { result[id] is none }
   }
@@ -135,7 +135,7 @@ pub spec fn has_each_wait(waits: [Wait], thing: Thing, ready: [Range?]) -> Bool 
 
 pub spec fn meaning_of(link: Link, milestone: Range?) -> Range? { link.lag.after(try milestone) }
 
-pub fn outlook(things: [Thing]) -> Outlook {
+pub fn schedule(things: [Thing]) -> Schedule {
   claim if succeeds {
     result.forecasts.size == things.size and every id, thing in things {
       is_expected(result.forecasts[id], thing, result.forecasts.map(forecast => forecast.range))
@@ -258,7 +258,7 @@ pub fn outlook(things: [Thing]) -> Outlook {
   }
 
   prove forecasts.map(forecast => forecast.range) == ranges_found(found)
-  Outlook { forecasts, circles: circles.values().map(members => members.sorted()).sorted() }
+  Schedule { forecasts, circles: circles.values().map(members => members.sorted()).sorted() }
 }
 
 spec fn ranges_found(found: [Forecast?]) -> [Range?] { found.map(forecast => forecast?.range) }
@@ -394,7 +394,7 @@ pub fn Forecast.working_range(self, thing: Thing, last_shown: [Range?]) -> Range
     if @has_working_range and last_shown[link.milestone] is not none { result is not none }
   }
 
-  // It's no later than it need be. `outlook` only gives one to a thing that has a time.
+  // It's no later than it need be. `schedule` only gives one to a thing that has a time.
   claim if @has_working_range and thing.has_time() {
     is_slowest_of(result, parts(thing, last_shown))
   }
@@ -573,7 +573,7 @@ fn slowest(promised: Range?, waits: [Wait]) -> Range? {
 
 // Returns the items that a parcel will have to wait longest for, which are several if they tie.
 // An item with no date is the slowest of all, and one that's done isn't waited for.
-pub fn Outlook.slowest_items(self, items: [Id]) -> List<Id> {
+pub fn Schedule.slowest_items(self, items: [Id]) -> List<Id> {
   claim every item in result { items.has(item) and not @forecasts[item].is_done }
   claim result.is_empty() == items.all(item => @forecasts[item].is_done)
   claim every item in result {

@@ -1,15 +1,15 @@
 import ./helpers { plan_of }
 
 // These take promises that were all published on one day, and describe the first thing.
-fn outlook_of(promises: [Str]) -> Outlook {
+fn schedule_of(promises: [Str]) -> Schedule {
   lines = promises.map(promise => "2026-01-10 {promise}")
-  outlook(plan_of(lines.map(line => line[..])).things)
+  schedule(plan_of(lines.map(line => line[..])).things)
 }
 
-fn expected(promises: [Str]) -> Text? { outlook_of(promises).forecasts[0].range?.text() }
+fn expected(promises: [Str]) -> Text? { schedule_of(promises).forecasts[0].range?.text() }
 
 fn slowest_of(promises: [Str]) -> List<Id> {
-  outlook_of(["box: contains a, b"] + promises).slowest_items([1, 2])
+  schedule_of(["box: contains a, b"] + promises).slowest_items([1, 2])
 }
 
 test "a promise follows a chain of milestones" {
@@ -78,19 +78,19 @@ test "a bare \"after\" has no deadline unless a date or a length of time stands 
 }
 
 test "a parcel is only done if its items could have been ready" {
-  expect outlook_of(["box: contains a, b", "a: Q1", "box: done"]).forecasts[0].is_done
-  early = outlook_of(["box: contains a", "a: 1 May", "box: done"]).forecasts[0]
+  expect schedule_of(["box: contains a, b", "a: Q1", "box: done"]).forecasts[0].is_done
+  early = schedule_of(["box: contains a", "a: 1 May", "box: done"]).forecasts[0]
   expect not early.is_done and early.range?.text() == "2026-05-01"
 }
 
 test "a date beside a report of being done narrows it, unless it can only be later" {
-  narrowed = outlook_of(["a: done in January", "a: 7 January 2026"]).forecasts[0]
+  narrowed = schedule_of(["a: done in January", "a: 7 January 2026"]).forecasts[0]
   expect narrowed.is_done and narrowed.range?.text() == "2026-01-07"
-  expect not outlook_of(["a: done in January", "a: 11 January"]).forecasts[0].is_done
+  expect not schedule_of(["a: done in January", "a: 11 January"]).forecasts[0].is_done
 }
 
 test "things in a circle have no date, and nor has what waits for them" {
-  found = outlook_of(["c: after b", "a: after b", "b: contains a", "b: May", "d: after d"])
+  found = schedule_of(["c: after b", "a: after b", "b: contains a", "b: May", "d: after d"])
   expect found.circles == [[1, 2], [3]]
   expect found.forecasts.all(forecast => forecast.range is none)
 }

@@ -1,6 +1,6 @@
 // Replays the updates a day at a time, and records how each thing's range changed.
 
-import ./forecasts { Forecast, Outlook }
+import ./forecasts { Forecast, Schedule }
 import ./plans { Id, Link, Plan, Thing }
 import ./ranges { Change, Day, Range }
 import ./updates { Update }
@@ -101,8 +101,8 @@ fn Timeline.add_day(edit self, take today: Entry, shift: Shift) {
 
 pub fn Timeline.delay_count(self) -> Int { @entries.count(entry => entry.is_delay()) }
 
-// There's a timeline for each thing. The outlook is that of the last day.
-pub data History { things: List<Thing>, outlook: Outlook, timelines: List<Timeline> }
+// There's a timeline for each thing. The schedule is that of the last day.
+pub data History { things: List<Thing>, schedule: Schedule, timelines: List<Timeline> }
 
 // What one day's updates did to a thing, as seen by those that wait for it.
 type Shift =
@@ -113,7 +113,7 @@ type Shift =
 // What's carried from one day to the next. Each list has an item for each thing.
 pub data Progress {
   plan: Plan,
-  outlook: Outlook = Outlook { forecasts: [], circles: [] },
+  schedule: Schedule = Schedule { forecasts: [], circles: [] },
   last_shown: List<Range?> = [],
   timelines: List<Timeline> = [],
 }
@@ -123,20 +123,20 @@ pub spec fn is_start(state: Progress) -> Bool {
 }
 
 // Whether one day's updates lead from the first state to the second. They're applied to the plan,
-// the outlook is that plan's, and each timeline takes in the range that its thing now goes by,
+// the schedule is that plan's, and each timeline takes in the range that its thing now goes by,
 // with the causes of any delay.
 pub spec fn is_next(was: Progress, batch: [Update], now: Progress) -> Bool {
   things = now.plan.things
   batch.size > 0
-    and was.plan.after(batch, was.outlook.done_on()) returns _
-    and identical(was.plan.after(batch, was.outlook.done_on()), now.plan)
-    and forecasts.outlook(things) returns outlook
-    and outlook == now.outlook
-    and now.outlook.forecasts.size == things.size
+    and was.plan.after(batch, was.schedule.done_on()) returns _
+    and identical(was.plan.after(batch, was.schedule.done_on()), now.plan)
+    and forecasts.schedule(things) returns schedule
+    and schedule == now.schedule
+    and now.schedule.forecasts.size == things.size
     and now.last_shown.size == things.size
     and now.timelines.size == things.size
     and every id, thing in things {
-      forecast = now.outlook.forecasts[id]
+      forecast = now.schedule.forecasts[id]
       now.last_shown[id] == remembered(thing, forecast, forecasts.range_in(was.last_shown, id))
         and any range: Range? {
           is_gone_by(range, thing, forecast, now.last_shown)
@@ -151,9 +151,9 @@ pub spec fn is_next(was: Progress, batch: [Update], now: Progress) -> Bool {
     and every id, thing in things {
       names_causes(was.timelines.get(id) else Timeline {}, now.timelines[id], Scene {
         thing,
-        stays_done: stays_done(id, was.outlook, now.outlook),
-        ready: counted_with(now.outlook.forecasts[id], now.outlook, now.last_shown),
-        moved: have_moved(was, things, now.outlook),
+        stays_done: stays_done(id, was.schedule, now.schedule),
+        ready: counted_with(now.schedule.forecasts[id], now.schedule, now.last_shown),
+        moved: have_moved(was, things, now.schedule),
       })
     }
 }
@@ -196,19 +196,19 @@ pub spec fn Scene.takes_past(self, other: Id, range: Range?, before: Range) -> B
     }
 }
 
-pub spec fn stays_done(id: Id, was: Outlook, now: Outlook) -> Bool {
+pub spec fn stays_done(id: Id, was: Schedule, now: Schedule) -> Bool {
   was.forecasts.get(id)?.is_done == true and now.forecasts.get(id)?.is_done == true
 }
 
 // The range of each thing, as it counts for the one that has this forecast.
-pub spec fn counted_with(forecast: Forecast, outlook: Outlook, last_shown: [Range?]) -> [Range?] {
-  if forecast.has_working_range { last_shown } else { outlook.forecasts.map(its => its.range) }
+pub spec fn counted_with(forecast: Forecast, schedule: Schedule, last_shown: [Range?]) -> [Range?] {
+  if forecast.has_working_range { last_shown } else { schedule.forecasts.map(its => its.range) }
 }
 
 // For each thing, whether its range changed, or it's back to having nothing promised.
-pub spec fn have_moved(was: Progress, things: [Thing], now: Outlook) -> [Bool] {
+pub spec fn have_moved(was: Progress, things: [Thing], now: Schedule) -> [Bool] {
   range_list(0, things.size).map(id => {
-    now.forecasts.get(id)?.range != was.outlook.forecasts.get(id)?.range
+    now.forecasts.get(id)?.range != was.schedule.forecasts.get(id)?.range
       or (id < was.plan.things.size
         and not forecasts.is_blank(was.plan.things[id])
         and forecasts.is_blank(things[id]))
@@ -242,7 +242,7 @@ pub spec fn Run.leads_to(self, days: [[Update]], history: History) -> Bool {
     and is_start(@states[0])
     and (every at, batch in days { is_next(@states[at], batch, @states[at + 1]) })
     and history.things == @states[days.size].plan.things
-    and history.outlook == @states[days.size].outlook
+    and history.schedule == @states[days.size].schedule
     and history.timelines == @states[days.size].timelines
 }
 
@@ -269,7 +269,7 @@ pub fn replay(known: Known) -> History {
 
   history = History {
     things: state.plan.things,
-    outlook: state.outlook,
+    schedule: state.schedule,
     timelines: state.timelines,
   }
 
@@ -283,12 +283,12 @@ fn Progress.add_day(edit self, batch: [Update]) {
   claim if succeeds { is_next(old self, batch, self) }
 
   had_nothing = @plan.things.map(thing => thing.has_nothing_promised())
-  said = @plan.apply_all(batch, @outlook.done_on())
-  next = forecasts.outlook(@plan.things)
+  said = @plan.apply_all(batch, @schedule.done_on())
+  next = forecasts.schedule(@plan.things)
   shifts = List.filled_by(
     @plan.things.size,
     id => shift_of(
-      next.forecasts[id].range != @outlook.forecasts.get(id)?.range,
+      next.forecasts[id].range != @schedule.forecasts.get(id)?.range,
       had_nothing.get(id),
       @plan.things[id].has_nothing_promised(),
     ),
@@ -311,7 +311,7 @@ fn Progress.add_day(edit self, batch: [Update]) {
     invariant every done in 0..id {
       names_causes(before[done], @timelines[done], Scene {
         thing: @plan.things[done],
-        stays_done: stays_done(done, @outlook, next),
+        stays_done: stays_done(done, @schedule, next),
         ready: counted_with(next.forecasts[done], next, @last_shown),
         moved,
       })
@@ -330,28 +330,28 @@ fn Progress.add_day(edit self, batch: [Update]) {
     @timelines[id].add_day(today, shifts[id])
     edit added = @timelines[id].entries.get(count) else continue
     added.causes = if added.is_delay() {
-      was_done = @outlook.forecasts.get(id)?.is_done else false
+      was_done = @schedule.forecasts.get(id)?.is_done else false
       blamed(added, id, thing, was_done, next, @last_shown, shifts)
     } else {
       followed(added, id, forecast, shifts)
     }
   }
 
-  @outlook = next
+  @schedule = next
 }
 
 // A parcel that's back to having nothing promised starts afresh. What waits for it has stopped
 // going by its old range, so bringing that back would make up a delay.
-fn remember_shown(edit last_shown: List<Range?>, things: [Thing], outlook: Outlook) {
+fn remember_shown(edit last_shown: List<Range?>, things: [Thing], schedule: Schedule) {
   proved require last_shown.size <= things.size
   claim last_shown.size == things.size and every id, thing in things {
     last_shown[id]
-      == remembered(thing, outlook.forecasts[id], forecasts.range_in(old last_shown, id))
+      == remembered(thing, schedule.forecasts[id], forecasts.range_in(old last_shown, id))
   }
 
   last_shown.grow_to(things.size, none)
   for id, thing in things {
-    range = outlook.forecasts[id].range else last_shown[id]
+    range = schedule.forecasts[id].range else last_shown[id]
     last_shown[id] = if thing.has_nothing_promised() { none } else { range }
   }
 }
@@ -370,27 +370,27 @@ fn blamed(
   id: Id,
   thing: Thing,
   was_done: Bool,
-  outlook: Outlook,
+  schedule: Schedule,
   last_shown: [Range?],
   shifts: [Shift],
 ) -> List<Id> {
-  proved require id < outlook.forecasts.size
+  proved require id < schedule.forecasts.size
   proved require forecasts.has_each_wait(
-    outlook.forecasts[id].waits,
+    schedule.forecasts[id].waits,
     thing,
-    outlook.forecasts.map(its => its.range),
+    schedule.forecasts.map(its => its.range),
   )
-  proved require if outlook.forecasts[id].has_working_range { thing.has_time() }
+  proved require if schedule.forecasts[id].has_working_range { thing.has_time() }
   spec scene = Scene {
     thing,
-    stays_done: was_done and outlook.forecasts[id].is_done,
-    ready: counted_with(outlook.forecasts[id], outlook, last_shown),
+    stays_done: was_done and schedule.forecasts[id].is_done,
+    ready: counted_with(schedule.forecasts[id], schedule, last_shown),
     moved: shifts.map(shift => shift is :moved),
   }
 
   claim scene.is_named_by(Entry { ..delay, causes: result })
 
-  forecast = outlook.forecasts[id]
+  forecast = schedule.forecasts[id]
   before = delay.before else panic("a delay has a range before it")
   at_fault = forecast.waits.filter(wait => {
     range = forecast.counted_range(wait, thing, last_shown) else return false

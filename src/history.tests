@@ -148,7 +148,7 @@ fn expect_as_in_model(steps: [Step]) {
   history = replayed(steps)
   for id, thing in history.things {
     subject = Subject.from_name(thing.name) else panic("the steps name nothing else")
-    span = history.outlook.forecasts[id].range.map(range => Span {
+    span = history.schedule.forecasts[id].range.map(range => Span {
       first: range.first,
       last: if range.last is some(last) { last } else { model.endless },
     })
@@ -217,7 +217,7 @@ test "any promise inside the last range narrows it, whatever stands beside it" (
   steps = model.story(seed)
   before = replayed(steps)
   id = before.things.find_where(thing => thing.name == subject.name) else return
-  was = before.outlook.forecasts[id]
+  was = before.schedule.forecasts[id]
   had = before.timelines[id].last_range else return
 
   // Its items are only known to fit the last range if that was worked out from them as they are.
@@ -247,7 +247,7 @@ test "any promise inside the last range narrows it, whatever stands beside it" (
   expect after.timelines[id].delay_count() == before.timelines[id].delay_count()
 
   // Nor is anything else delayed, unless this gives it a date or shows that it wasn't done.
-  if was.range is none or before.outlook.forecasts.any(forecast => forecast.is_done) { return }
+  if was.range is none or before.schedule.forecasts.any(forecast => forecast.is_done) { return }
   for other, timeline in before.timelines {
     expect after.timelines[other].delay_count() == timeline.delay_count()
   }
@@ -387,10 +387,10 @@ test "saying done again, with no date, moves nothing" (
   before = replayed(steps)
   word = each("done", "Shipped.")
   for id, thing in before.things {
-    if not before.outlook.forecasts[id].is_done { continue }
+    if not before.schedule.forecasts[id].is_done { continue }
     after = replayed(steps, "2026-02-10 {thing.name}: {word}\n2027-03-10 {thing.name}: {word}")
-    for other, was in before.outlook.forecasts {
-      now = after.outlook.forecasts[other]
+    for other, was in before.schedule.forecasts {
+      now = after.schedule.forecasts[other]
       expect (now.range, now.is_done) == (was.range, was.is_done)
       expect after.timelines[other].delay_count() == before.timelines[other].delay_count()
     }

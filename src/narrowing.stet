@@ -37,13 +37,13 @@ pub spec fn goes_past(range: Range?, last: Range) -> Bool {
 pub proof fn shown_range_narrows(things: [Thing], id: Id, last: Range) {
   require id < things.size
 
-  claim if outlook(things) returns found and found.forecasts[id].range is some(now) {
+  claim if schedule(things) returns found and found.forecasts[id].range is some(now) {
     if narrows(things[id], found.forecasts.map(forecast => forecast.range), last) {
       now.is_within(last)
     }
   }
 
-  if outlook(things) returns found {
+  if schedule(things) returns found {
     stays_inside(things[id], found.forecasts.map(forecast => forecast.range), last)
   }
 }

@@ -82,7 +82,7 @@ fn Packing.of(story: History) -> Packing {
     for item in thing.items { edges.add(item) }
   })
 
-  is_done = story.outlook.forecasts.map(forecast => forecast.is_done)
+  is_done = story.schedule.forecasts.map(forecast => forecast.is_done)
   Packing { parcels, has_left: contents.descendants(is_done) }
 }
 
@@ -94,12 +94,12 @@ fn deliveries(story: History, today: Day) -> List<Text> {
       notes.push("ships in {names_of(story, packing.parcels[id])}")
     }
 
-    [story.things[id].name, range_text(story.outlook.forecasts[id].range), notes.join("; ")]
+    [story.things[id].name, range_text(story.schedule.forecasts[id].range), notes.join("; ")]
   }))
 }
 
 fn notes_on(story: History, packing: Packing, id: Id, today: Day) -> List<Text> {
-  if story.outlook.forecasts[id].is_done { return ["done"] }
+  if story.schedule.forecasts[id].is_done { return ["done"] }
   sent = packing.parcels[id].filter(parcel => packing.has_left[parcel])
   if not sent.is_empty() { return ["shipped in {names_of(story, sent)}"] }
 
@@ -108,7 +108,7 @@ fn notes_on(story: History, packing: Packing, id: Id, today: Day) -> List<Text> 
   if days_overdue(story, packing, id, today) is some(late) { notes.push("overdue by {days(late)}") }
   if thing.has_nothing_promised() { notes.push("nothing promised yet") }
   for milestone in Set.of(thing.links.map(link => link.milestone)) {
-    if story.outlook.forecasts[milestone].is_done { continue }
+    if story.schedule.forecasts[milestone].is_done { continue }
     is_overdue = days_overdue(story, packing, milestone, today) is not none
     remark = if is_overdue { ", which is overdue" } else { "" }
     notes.push("waits for {story.things[milestone].name}{remark}")
@@ -120,18 +120,18 @@ fn notes_on(story: History, packing: Packing, id: Id, today: Day) -> List<Text> 
 
 // Returns none unless the thing is past its deadline, and still to come.
 fn days_overdue(story: History, packing: Packing, id: Id, today: Day) -> Int? {
-  deadline = try story.outlook.forecasts[id].range?.last
+  deadline = try story.schedule.forecasts[id].range?.last
   if deadline < today and not packing.has_left[id] { today - deadline } else { none }
 }
 
 // The slowest items don't hold a parcel up if it has a later deadline for some other reason.
 fn hold_up(story: History, parcel: Id) -> Text? {
-  forecast = story.outlook.forecasts[parcel]
+  forecast = story.schedule.forecasts[parcel]
   items = story.things[parcel].items.filter(
     item => not forecasts.is_passed_over(story.things[item], forecast.has_own_range)
   )
-  slowest = story.outlook.slowest_items(items)
-  ready = story.outlook.forecasts[try slowest.first()].range
+  slowest = story.schedule.slowest_items(items)
+  ready = story.schedule.forecasts[try slowest.first()].range
   has_slack = ready is some(range) and (forecast.range?.ends_later_than(range) else true)
   "{if has_slack { "slowest item:" } else { "held up by" }} {names_of(story, slowest)}"
 }
@@ -200,13 +200,13 @@ fn causes_text(story: History, entry: Entry) -> Text? {
 fn contradictions(story: History) -> List<Text> {
   var lines = List<Text>()
   for id, thing in story.things {
-    for clash in clashes.find(id, thing, story.outlook) {
+    for clash in clashes.find(id, thing, story.schedule) {
       lines.push("{thing.name}: {side_text(story, clash.sooner)},")
       lines.push("  but {side_text(story, clash.later)}")
     }
   }
 
-  for circle in story.outlook.circles {
+  for circle in story.schedule.circles {
     problem = if circle.size == 1 { "it waits for itself" } else { "these wait for each other" }
     lines.push("{names_of(story, circle)}: {problem}")
   }
