@@ -25,7 +25,8 @@ pub data Forecast {
 
 pub data Schedule {
   forecasts: List<Forecast>,  // one for each thing
-  circles: List<List<Id>>,    // groups of things that wait for each other
+  circles: List<List<Id>>,  // groups of things that wait for each other
+  order: List<u32>,  // each thing after all that it waits for, unless they're in one circle
 }
 
 // Returns the range of each thing that's done, and none for the others.
@@ -258,7 +259,11 @@ pub fn schedule(things: [Thing]) -> Schedule {
   }
 
   prove forecasts.map(forecast => forecast.range) == ranges_found(found)
-  Schedule { forecasts, circles: circles.values().map(members => members.sorted()).sorted() }
+  Schedule {
+    forecasts,
+    circles: circles.values().map(members => members.sorted()).sorted(),
+    order: groups.order,
+  }
 }
 
 spec fn ranges_found(found: [Forecast?]) -> [Range?] { found.map(forecast => forecast?.range) }
@@ -515,7 +520,7 @@ fn range_of(id: Id, found: [Forecast?]) -> Range? {
 
 // Returns the days on which one day's promises agree. One that ends before another starts isn't
 // believed, but the rest still narrow each other.
-fn promised_range(dates: [Dated]) -> Range? {
+pub fn promised_range(dates: [Dated]) -> Range? {
   claim (result is none) == dates.is_empty()
   claim if result is some(range) {
     (any dated in dates { dated.range.first == range.first })

@@ -13,3 +13,9 @@ pub fn plan_of(lines: [Str]) -> Plan {
   for update in updates.read_all(lines.join("\n")) { _ = plan.apply(update, done_on: []) }
   plan
 }
+
+// Returns the lines under one of a report's headings, with one space between their columns.
+pub fn section_of(report: Str, title: Str) -> List<Text> {
+  rest = report.cut_text("\n{title}\n").1 else panic("the report has each section")
+  rest.cut_text("\n\n").0.lines().map(line => line.words().list().join(" "))
+}

@@ -113,7 +113,7 @@ type Shift =
 // What's carried from one day to the next. Each list has an item for each thing.
 pub data Progress {
   plan: Plan,
-  schedule: Schedule = Schedule { forecasts: [], circles: [] },
+  schedule: Schedule = Schedule { forecasts: [], circles: [], order: [] },
   last_shown: List<Range?> = [],
   timelines: List<Timeline> = [],
 }

@@ -1,5 +1,6 @@
 // slips add FILE DATE NAME PROMISE
 // slips report FILE [--on DAY]
+// slips outlook FILE [--on DAY]
 //
 // Turns a crowdfunding project's delivery promises into ranges of days, and reports how they slip.
 import cli
@@ -9,9 +10,9 @@ import time
 import zone
 import ./forecasts
 import ./history
-import ./ranges
+import ./ranges { Day }
 import ./report
-import ./updates
+import ./updates { Update }
 
 // Tracks a crowdfunding project's delivery promises.
 type Command =
@@ -19,6 +20,8 @@ type Command =
   | add(file: cli.File, date: time.Date, name: Text, promise: Text)
   // print the deliveries, their history and any contradictions
   | report(file: cli.File, Report)
+  // print when each thing can really come, and what to chase
+  | outlook(file: cli.File, Report)
 
 data Report {
   on: time.Date?,  // use only the updates published by this day (default: today)
@@ -59,9 +62,9 @@ fn add(path: Path, published: time.Date, name: Str, promise: Str) {
   io.write_stdout(receipt)
 }
 
-fn print_report(path: Path, on: time.Date?) {
+fn print_report<E>(path: Path, on: time.Date?, text_on: fn(Day, [Update]) -> Text fails E) {
   day = (on else today()).day_number()
-  io.write_stdout(report.on(day, updates.read_all(io.read_text(path), needed_until: day)))
+  io.write_stdout(text_on(day, updates.read_all(io.read_text(path), needed_until: day)))
 }
 
 fn today() -> time.Date { zone.local(system.time_zone()).to_local(Clock.now()).date }
@@ -75,7 +78,8 @@ fn main() -> u8 {
   {
     match command {
       :add(file, date, name, promise) => add(file.path(), date, name, promise)
-      :report(file, options) => print_report(file.path(), options.on)
+      :report(file, options) => print_report(file.path(), options.on, report.on)
+      :outlook(file, options) => print_report(file.path(), options.on, report.outlook_on)
     }
   } catch e {
     return match e {

@@ -39,6 +39,23 @@ test "a report that can't be made says why" with scenarios {
   })
 }
 
+test "an outlook fails, or has nothing to say, just as a report does" with scenarios {
+  with_tool(() => {
+    write_file("bad", "\n2026-01-10 lamp: done 2027")
+
+    // A later update mends this one, but the report's history still can't be made.
+    write_file("far", "2026-01-10 a: 9999\n2026-01-10 b: 1 day after a\n2026-01-11 a: May")
+    for rest in ["x", "bad", "bad --on 2026-01-09", "far --on 2026-02-01", "lamp --on 2026-01-09"] {
+      expect run_command("outlook {rest}") == run_command("report {rest}")
+    }
+
+    expect run_command("outlook lamp --on March").exit_code == 2
+    write_file("mine", "2026-01-10 tooling: March\n2026-01-10 lamp: six weeks after tooling\n")
+    expect run_command("outlook mine --on 9999-12-01")
+      == refusal(1, "lamp would come after the year 9999")
+  })
+}
+
 test "a line whose name has the word and is reported by its number" with scenarios {
   with_tool(() => {
     write_file("mine", "2026-01-10 lamp: March\n2026-01-10 salt and pepper: July\n")

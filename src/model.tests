@@ -138,7 +138,7 @@ pub fn own_span(steps: [Step], step: Step) -> Span? {
   }
 }
 
-fn latest(spans: [Span]) -> Span? {
+pub fn latest(spans: [Span]) -> Span? {
   Span {
     first: try spans.map(span => span.first).max(),
     last: try spans.map(span => span.last).max(),
@@ -146,7 +146,7 @@ fn latest(spans: [Span]) -> Span? {
 }
 
 // Dates narrow each other, apart from any that ends before another starts.
-fn believed(dated: [Span]) -> Span? {
+pub fn believed(dated: [Span]) -> Span? {
   kept = dated.filter(span => dated.all(other => other.first <= span.last))
   Span { ..try latest(kept), last: try kept.map(span => span.last).min() }
 }
@@ -191,7 +191,7 @@ fn waits_in(own: [Step], steps: [Step], is_dated: Bool) -> List<Span?> {
   waits
 }
 
-fn has_own_date(steps: [Step], subject: Subject) -> Bool {
+pub fn has_own_date(steps: [Step], subject: Subject) -> Bool {
   standing(steps, subject).any(step => {
     own_span(steps, step) is not none
       or (step.act is :some_time_after(_, other) and expected(steps, other) is not none)
@@ -226,12 +226,15 @@ fn outcome(steps: [Step], subject: Subject) -> (Span, Bool)? {
 
   if waits.has(none) { return none }
   span = try latest(spans)
-  has_time = dated.size > 0 or own.any(step => step.act is :some_time_after(_, _))
-  if own.any(step => step.act is :after(_)) and not has_time {
-    (Span { ..span, last: endless }, false)
-  } else {
-    (span, false)
-  }
+  (if has_only_bare_afters(steps, subject) { Span { ..span, last: endless } } else { span }, false)
+}
+
+// Whether it has a bare "after", with no date or length of time beside it.
+pub fn has_only_bare_afters(steps: [Step], subject: Subject) -> Bool {
+  own = standing(steps, subject)
+  has_time =
+    own.any(step => own_span(steps, step) is not none or step.act is :some_time_after(_, _))
+  own.any(step => step.act is :after(_)) and not has_time
 }
 
 pub fn known_on(day: Int, steps: [Step]) -> List<Step> { steps.filter(step => step.day <= day) }

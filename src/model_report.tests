@@ -4,7 +4,7 @@ import time
 import ./model { Span, Step, Subject, endless, expected, is_done, needs, standing }
 
 // Returns the things in the order in which they were first mentioned.
-fn mentioned(steps: [Step]) -> List<Subject> {
+pub fn mentioned(steps: [Step]) -> List<Subject> {
   var subjects = List<Subject>()
   for step in steps.sorted_by(step => step.day) {
     subjects.push_unique(step.subject)
@@ -18,13 +18,13 @@ fn items_of(steps: [Step], parcel: Subject) -> List<Subject> {
   Set.of(standing(steps, parcel).filter(model.is_list).filter_map(needs)).keys()
 }
 
-fn is_link(step: Step) -> Bool { step.act is :after(_) | :some_time_after(_, _) }
+pub fn is_link(step: Step) -> Bool { step.act is :after(_) | :some_time_after(_, _) }
 
 fn names(subjects: [Subject]) -> Text { subjects.map(subject => subject.name).join(", ") }
 
 fn date_text(day: Int) -> Text { "{time.Date.from_day_number(day)}" }
 
-fn span_text(span: Span?) -> Text {
+pub fn span_text(span: Span?) -> Text {
   known = span else return "no date"
   if known.last == endless { return "{date_text(known.first)} or later" }
   if known.first == known.last { return date_text(known.first) }
@@ -40,7 +40,7 @@ fn meaning(steps: [Step], step: Step) -> Span? {
   if step.act is :after(_) { Span { ..span, last: endless } } else { span }
 }
 
-fn has_own_range(steps: [Step], subject: Subject) -> Bool {
+pub fn has_own_range(steps: [Step], subject: Subject) -> Bool {
   standing(steps, subject).any(
     step => model.own_span(steps, step) is not none
       or (is_link(step) and meaning(steps, step) is not none)
@@ -63,7 +63,7 @@ fn hold_up(steps: [Step], parcel: Subject) -> Text? {
 }
 
 // Returns the things that are done, and all that's inside them at any depth.
-fn finished(steps: [Step]) -> List<Subject> {
+pub fn finished(steps: [Step]) -> List<Subject> {
   var found = Subject.all.filter(subject => is_done(steps, subject)), at = 0
   while at < found.size {
     for item in items_of(steps, found[at]) { found.push_unique(item) }
@@ -97,7 +97,7 @@ fn notes(steps: [Step], subject: Subject, today: Int) -> List<Text> {
   found
 }
 
-fn row(cells: [Text]) -> Text { cells.filter(cell => not cell.is_empty()).join(" ") }
+pub fn row(cells: [Text]) -> Text { cells.filter(cell => not cell.is_empty()).join(" ") }
 
 pub fn deliveries(steps: [Step], today: Int) -> List<Text> {
   mentioned(steps).map(subject => row([

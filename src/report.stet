@@ -1,15 +1,19 @@
-// Words the report: what's expected now, how it got there, and what doesn't add up.
+// Words the report: what's expected now, how it got there, and what doesn't add up. It words the
+// outlook too, which is laid out likewise.
 
 import graph { Graph }
 import unicode
 import ./clashes { Side }
 import ./forecasts
 import ./history { Entry, History, Known, Timeline }
+import ./outlook { Prospect }
 import ./plans { Id, Source }
 import ./ranges { Day, Range, day_text }
 import ./updates { Update }
 
 pub fn on(day: Day, all: [Update]) -> Text { text_of(Known.on(day, all)) }
+
+pub fn outlook_on(day: Day, all: [Update]) -> Text { outlook_text(Known.on(day, all)) }
 
 // Two files give the same report for a day if they agree on what was published by then. If one has
 // no report for that day, the other fails in the same way.
@@ -38,10 +42,7 @@ pub fn receipt(update: Update, all: [Update]) -> Text {
 }
 
 fn text_of(known: Known) -> Text {
-  if known.updates.is_empty() {
-    return "Nothing had been promised by {day_text(known.day)}.\n"
-  }
-
+  if known.updates.is_empty() { return nothing_promised(known.day) }
   story = history.replay(known)
   [
     "As of {day_text(known.day)}\n",
@@ -50,6 +51,18 @@ fn text_of(known: Known) -> Text {
     section("Contradictions", contradictions(story)),
   ].join("\n")
 }
+
+fn outlook_text(known: Known) -> Text {
+  if known.updates.is_empty() { return nothing_promised(known.day) }
+  story = history.replay(known)
+  prospects = outlook.on(known.day, story.things, story.schedule, Packing.of(story).has_left)
+  [
+    "As of {day_text(known.day)}, if nothing slips further\n",
+    section("Still to come", still_to_come(story, prospects)),
+  ].join("\n")
+}
+
+fn nothing_promised(day: Day) -> Text { "Nothing had been promised by {day_text(day)}.\n" }
 
 fn section(title: Str, lines: [Text]) -> Text {
   if lines.is_empty() { return "{title}\n  none\n" }
@@ -224,3 +237,21 @@ fn side_text(story: History, side: Side) -> Text {
 }
 
 fn quoted(source: Source) -> Text { "\"{source.wording}\" (said {day_text(source.published)})" }
+
+fn still_to_come(story: History, prospects: [Prospect]) -> List<Text> {
+  var rows = List<List<Text>>()
+  for id, prospect in prospects {
+    var notes = List<Text>()
+    match prospect.standing {
+      :left => continue
+      :in_circle => notes.push("in a circle")
+      :late(count) => notes.push("LATE by {days(count)}")
+      :at_risk(count) => notes.push("AT RISK by {days(count)}")
+      :undated | :on_time => {}
+    }
+
+    rows.push([story.things[id].name, range_text(prospect.range), notes.join("; ")])
+  }
+
+  aligned(rows)
+}

@@ -873,11 +873,8 @@ test "the heading of a parcel with an undated item matches the model" (
   expect report_of([steps.map(model.line_of).join("")]).contains("\n  {heading}\n")
 }
 
-// Returns the lines under one of the report's headings, with one space between their columns.
 fn section_of(steps: [Step], title: Str, today: Str = "2026-02-01") -> List<Text> {
-  report = report_of([steps.map(model.line_of).join("")], today)
-  rest = report.cut_text("\n{title}\n").1 else panic("the report has each section")
-  rest.cut_text("\n\n").0.lines().map(line => line.words().list().join(" "))
+  helpers.section_of(report_of([steps.map(model.line_of).join("")], today), title)
 }
 
 // A failing list is shrunk to a small example, and a story reaches more of the rules.

@@ -1,0 +1,65 @@
+// The lines of the outlook, going by the model. Its columns have one space between them.
+
+import ./model { Span, Step, Subject, endless, expected, needs, standing }
+import ./model_report { finished, mentioned, row, span_text }
+
+pub data View { steps: List<Step>, today: Int }
+
+fn View.has_left(self, subject: Subject) -> Bool { finished(@steps).has(subject) }
+
+// Returns the subject's items and then its links, less those that the report passes over.
+fn View.counted(self, subject: Subject) -> List<Step> {
+  own = standing(@steps, subject)
+  (own.filter(model.is_list) + own.filter(model_report.is_link)).filter(step => {
+    other = needs(step) else return false
+    is_dated = if model.is_list(step) {
+      model_report.has_own_range(@steps, subject)
+    } else {
+      model.has_own_date(@steps, subject)
+    }
+
+    not (is_dated and model.has_nothing_promised(@steps, other))
+  })
+}
+
+// Returns the spans that the subject has whatever it waits for.
+fn View.own_spans(self, subject: Subject) -> List<Span> {
+  dated = standing(@steps, subject).filter_map(step => model.own_span(@steps, step))
+  [Span { first: @today, last: @today }] + [model.believed(dated)].filter_map(span => span)
+}
+
+fn View.span(self, subject: Subject) -> Span? {
+  reported = try expected(@steps, subject)
+  if @has_left(subject) { return reported }
+  waits = @counted(subject).filter_map(step => model.ready(step, @span(try needs(step))))
+  span = try model.latest(@own_spans(subject) + waits)
+  if model.has_only_bare_afters(@steps, subject) { Span { ..span, last: endless } } else { span }
+}
+
+// Returns "LATE" or "AT RISK", and by how many days.
+fn View.slip(self, subject: Subject) -> (Text, Int)? {
+  reported = try expected(@steps, subject)
+  span = try @span(subject)
+  if span.last <= reported.last { return none }
+  (if span.first > reported.last { "LATE" } else { "AT RISK" }, span.last - reported.last)
+}
+
+fn View.notes(self, subject: Subject) -> List<Text> {
+  if model.waits_for_itself(@steps, subject) { return ["in a circle"] }
+  var found = List<Text>()
+  if @slip(subject) is some((word, days)) {
+    found.push("{word} by {days.with_noun("day", "days")}")
+  }
+
+  found
+}
+
+fn View.pending(self) -> List<Subject> {
+  mentioned(@steps).filter(subject => not @has_left(subject))
+}
+
+pub fn View.still_to_come(self) -> List<Text> {
+  lines = @pending()
+    .map(subject => row([subject.name, span_text(@span(subject)), @notes(subject).join("; ")]))
+  if lines.is_empty() { ["none"] } else { lines }
+}

@@ -1,0 +1,81 @@
+// Works out when each thing can really come, now that the days before the outlook's have gone by.
+
+import ./forecasts { Forecast, Schedule, TooLate, Wait }
+import ./plans { Id, Thing }
+import ./ranges { Day, Range }
+
+// How a thing stands against the report. The days run from its deadline there to its deadline here.
+pub type Standing =
+  | left  // it's done, or has shipped in a parcel
+  | in_circle
+  | undated
+  | on_time
+  | at_risk(days: Int)
+  | late(days: Int)
+
+pub data Prospect {
+  standing: Standing,
+  range: Range? = none,  // none if the report gives it no date
+}
+
+// `has_left` and the result have an item for each thing.
+pub fn on(day: Day, things: [Thing], schedule: Schedule, has_left: [Bool]) -> List<Prospect> {
+  var is_in_circle = List.filled(things.size, false)
+  for circle in schedule.circles {
+    for id in circle { is_in_circle[id] = true }
+  }
+
+  var found = List<Prospect?>.filled(things.size, none)
+  for id in schedule.order {
+    forecast = schedule.forecasts[id]
+    found[id] = if has_left[id] {
+      Prospect { standing: :left, range: forecast.range }
+    } else if is_in_circle[id] {
+      Prospect { standing: :in_circle }
+    } else {
+      prospect_of(day, things[id], forecast, found)
+    }
+  }
+
+  found.map(prospect => prospect else panic("the order has every thing"))
+}
+
+// `found` has the prospects of all that the thing waits for.
+fn prospect_of(day: Day, thing: Thing, forecast: Forecast, found: [Prospect?]) -> Prospect {
+  reported = forecast.range else return Prospect { standing: :undated }
+  has_time = thing.has_time()
+  var range = own_range(day, thing)
+  for wait in forecast.waits {
+    start = awaited(wait, found).range else continue
+    range = ranges.slower(range, allowed_by(wait, start, thing, has_time))
+  }
+
+  Prospect { standing: standing_of(reported, range), range }
+}
+
+fn awaited(wait: Wait, found: [Prospect?]) -> read Prospect {
+  found[wait.on] else panic("a thing comes after what it waits for")
+}
+
+// Returns when the thing could happen if it waited for nothing.
+fn own_range(day: Day, thing: Thing) -> Range {
+  today = Range.of_day(day)
+  ranges.slower(today, forecasts.promised_range(thing.dates) else today)
+}
+
+// Returns when an item or a milestone that happens in `start` allows the thing to happen.
+fn allowed_by(wait: Wait, start: Range, thing: Thing, has_time: Bool) -> Range {
+  at = wait.link else return start
+  lag = thing.links[at].lag
+  if has_time and lag.is_bare() { return start }
+  lag.after(start) else fail TooLate { name: thing.name }
+}
+
+fn standing_of(reported: Range, range: Range) -> Standing {
+  (some(promised), some(deadline)) = (reported.last, range.last) else return :on_time
+  match ranges.compare(reported, range) {
+    :delayed => :late(deadline - promised)
+    :slipped => :at_risk(deadline - promised)
+    :unchanged | :narrowed | :earlier | :widened => :on_time
+  }
+}
