@@ -36,6 +36,18 @@ fn View.span(self, subject: Subject) -> Span? {
   if model.has_only_bare_afters(@steps, subject) { Span { ..span, last: endless } } else { span }
 }
 
+fn View.soonest(self, subject: Subject) -> Int? {
+  if @span(subject) is some(span) { return span.first }
+  if @has_left(subject) { return none }
+  if model.waits_for_itself(@steps, subject) { return @today }
+  waits = @counted(subject).filter_map(step => model.ready(step, Span {
+    first: try @soonest(try needs(step)),
+    last: endless,
+  }))
+
+  model.latest(@own_spans(subject) + waits)?.first
+}
+
 // Returns "LATE" or "AT RISK", and by how many days.
 fn View.slip(self, subject: Subject) -> (Text, Int)? {
   reported = try expected(@steps, subject)
@@ -49,6 +61,10 @@ fn View.notes(self, subject: Subject) -> List<Text> {
   var found = List<Text>()
   if @slip(subject) is some((word, days)) {
     found.push("{word} by {days.with_noun("day", "days")}")
+  }
+
+  if @span(subject) is none and @soonest(subject) is some(day) and day > @today {
+    found.push("not before {model_report.date_text(day)}")
   }
 
   found

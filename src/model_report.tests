@@ -22,7 +22,7 @@ pub fn is_link(step: Step) -> Bool { step.act is :after(_) | :some_time_after(_,
 
 fn names(subjects: [Subject]) -> Text { subjects.map(subject => subject.name).join(", ") }
 
-fn date_text(day: Int) -> Text { "{time.Date.from_day_number(day)}" }
+pub fn date_text(day: Int) -> Text { "{time.Date.from_day_number(day)}" }
 
 pub fn span_text(span: Span?) -> Text {
   known = span else return "no date"

@@ -16,7 +16,11 @@ pub type Standing =
 pub data Prospect {
   standing: Standing,
   range: Range? = none,  // none if the report gives it no date
+  soonest: Day? = none,  // the soonest day of a thing that's undated, and still to come
 }
+
+// Returns none for a thing that has left with no date.
+fn Prospect.first_day(self) -> Day? { @range?.first else @soonest }
 
 // `has_left` and the result have an item for each thing.
 pub fn on(day: Day, things: [Thing], schedule: Schedule, has_left: [Bool]) -> List<Prospect> {
@@ -31,7 +35,7 @@ pub fn on(day: Day, things: [Thing], schedule: Schedule, has_left: [Bool]) -> Li
     found[id] = if has_left[id] {
       Prospect { standing: :left, range: forecast.range }
     } else if is_in_circle[id] {
-      Prospect { standing: :in_circle }
+      Prospect { standing: :in_circle, soonest: day }
     } else {
       prospect_of(day, things[id], forecast, found)
     }
@@ -42,7 +46,11 @@ pub fn on(day: Day, things: [Thing], schedule: Schedule, has_left: [Bool]) -> Li
 
 // `found` has the prospects of all that the thing waits for.
 fn prospect_of(day: Day, thing: Thing, forecast: Forecast, found: [Prospect?]) -> Prospect {
-  reported = forecast.range else return Prospect { standing: :undated }
+  reported = forecast.range else return Prospect {
+    standing: :undated,
+    soonest: soonest_day(day, thing, forecast.waits, found),
+  }
+
   has_time = thing.has_time()
   var range = own_range(day, thing)
   for wait in forecast.waits {
@@ -51,6 +59,20 @@ fn prospect_of(day: Day, thing: Thing, forecast: Forecast, found: [Prospect?]) -
   }
 
   Prospect { standing: standing_of(reported, range), range }
+}
+
+fn soonest_day(day: Day, thing: Thing, waits: [Wait], found: [Prospect?]) -> Day {
+  has_time = thing.has_time()
+  var soonest = own_range(day, thing).first
+  for wait in waits {
+    if wait.is_passed_over { continue }
+
+    // The start has no deadline, since one that passed the year 9999 would be no reason to refuse.
+    start = Range { first: awaited(wait, found).first_day() else continue, last: none }
+    soonest = max(soonest, allowed_by(wait, start, thing, has_time).first)
+  }
+
+  soonest
 }
 
 fn awaited(wait: Wait, found: [Prospect?]) -> read Prospect {

@@ -47,6 +47,31 @@ test "an outlook range past the year 9999 is refused" {
   expect not outlook_of(shipped, "9999-12-02").contains("lamp")
 }
 
+test "an undated thing isn't before its own dates, or what it waits for" {
+  box = ["box: contains a, b", "b: TBD"]
+  expect to_come(box + [each("box: August", "a: August")])[0].ends_with("not before 2026-08-01")
+  expect to_come(box + ["box: a week after b"])[0].ends_with("not before 2026-06-22")
+  expect not to_come(box + [each("box: March", "a: June")])[0].contains("not before")
+}
+
+test "a soonest day doesn't count a milestone that the report passes over" {
+  box = ["box: contains a", "a: TBD", "box: six weeks after artwork"]
+  expect to_come(box)[0].ends_with("not before 2026-07-27")
+  expect to_come(box + ["box: July"])[0].ends_with("not before 2026-07-01")
+}
+
+test "a last range plays no part in a soonest day" {
+  file = file_of(["box: contains a", "box: March", "a: December"]) + "2026-02-01 a: TBD"
+  expect not outlook_of(file, "2026-06-15").contains("not before")
+}
+
+test "a soonest day past the year 9999 is refused, but no deadline is worked out for it" {
+  lamp = ["lamp: 1-90 days after tooling", "lamp: contains a", "a: TBD"]
+  lines = lamp[..] + [each("tooling: March", "tooling: TBD", "tooling: after tooling")]
+  expect to_come(lines, "9999-12-30")[0].ends_with("not before 9999-12-31")
+  expect to_come(lines, "9999-12-31") fails forecasts.TooLate { name: "lamp" }
+}
+
 test "a past day's outlook is the one that she'd have got then" (seed: u64, past: Published) {
   steps = model.story(seed)
   expect outlook_of(steps.map(model.line_of).join(""), "2026-01-{past}")

@@ -58,7 +58,7 @@ fn outlook_text(known: Known) -> Text {
   prospects = outlook.on(known.day, story.things, story.schedule, Packing.of(story).has_left)
   [
     "As of {day_text(known.day)}, if nothing slips further\n",
-    section("Still to come", still_to_come(story, prospects)),
+    section("Still to come", still_to_come(story, prospects, known.day)),
   ].join("\n")
 }
 
@@ -238,7 +238,7 @@ fn side_text(story: History, side: Side) -> Text {
 
 fn quoted(source: Source) -> Text { "\"{source.wording}\" (said {day_text(source.published)})" }
 
-fn still_to_come(story: History, prospects: [Prospect]) -> List<Text> {
+fn still_to_come(story: History, prospects: [Prospect], today: Day) -> List<Text> {
   var rows = List<List<Text>>()
   for id, prospect in prospects {
     var notes = List<Text>()
@@ -250,6 +250,7 @@ fn still_to_come(story: History, prospects: [Prospect]) -> List<Text> {
       :undated | :on_time => {}
     }
 
+    if prospect.soonest is some(day) and day > today { notes.push("not before {day_text(day)}") }
     rows.push([story.things[id].name, range_text(prospect.range), notes.join("; ")])
   }
 
