@@ -1,7 +1,7 @@
 // The lines of the outlook, going by the model. Its columns have one space between them.
 
 import ./model { Span, Step, Subject, endless, expected, needs, standing }
-import ./model_report { finished, mentioned, row, span_text }
+import ./model_report { finished, mentioned, names, row, span_text }
 
 pub data View { steps: List<Step>, today: Int }
 
@@ -56,6 +56,25 @@ fn View.slip(self, subject: Subject) -> (Text, Int)? {
   (if span.first > reported.last { "LATE" } else { "AT RISK" }, span.last - reported.last)
 }
 
+fn View.held_up_by(self, subject: Subject) -> List<Subject> {
+  if model.waits_for_itself(@steps, subject) { return [] }
+  deadline = expected(@steps, subject)?.last else endless
+  var found = List<Subject>()
+  for step in @counted(subject) {
+    other = needs(step) else continue
+    if @has_left(other) { continue }
+    is_holding = if deadline < endless {
+      model.ready(step, @span(other)) is some(span) and span.last > deadline
+    } else {
+      @slip(other) is not none or @span(other) is none or not @held_up_by(other).is_empty()
+    }
+
+    if is_holding { found.push_unique(other) }
+  }
+
+  found
+}
+
 fn View.notes(self, subject: Subject) -> List<Text> {
   if model.waits_for_itself(@steps, subject) { return ["in a circle"] }
   var found = List<Text>()
@@ -63,6 +82,8 @@ fn View.notes(self, subject: Subject) -> List<Text> {
     found.push("{word} by {days.with_noun("day", "days")}")
   }
 
+  holders = @held_up_by(subject)
+  if not holders.is_empty() { found.push("held up by {names(holders)}") }
   if @span(subject) is none and @soonest(subject) is some(day) and day > @today {
     found.push("not before {model_report.date_text(day)}")
   }

@@ -20,7 +20,7 @@ fn items_of(steps: [Step], parcel: Subject) -> List<Subject> {
 
 pub fn is_link(step: Step) -> Bool { step.act is :after(_) | :some_time_after(_, _) }
 
-fn names(subjects: [Subject]) -> Text { subjects.map(subject => subject.name).join(", ") }
+pub fn names(subjects: [Subject]) -> Text { subjects.map(subject => subject.name).join(", ") }
 
 pub fn date_text(day: Int) -> Text { "{time.Date.from_day_number(day)}" }
 

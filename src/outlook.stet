@@ -17,6 +17,15 @@ pub data Prospect {
   standing: Standing,
   range: Range? = none,  // none if the report gives it no date
   soonest: Day? = none,  // the soonest day of a thing that's undated, and still to come
+  held_up_by: List<Id> = [],
+}
+
+fn Prospect.is_in_trouble(self) -> Bool {
+  match @standing {
+    :left => false
+    :on_time => not @held_up_by.is_empty()
+    :in_circle | :undated | :at_risk(_) | :late(_) => true
+  }
 }
 
 // Returns none for a thing that has left with no date.
@@ -46,19 +55,33 @@ pub fn on(day: Day, things: [Thing], schedule: Schedule, has_left: [Bool]) -> Li
 
 // `found` has the prospects of all that the thing waits for.
 fn prospect_of(day: Day, thing: Thing, forecast: Forecast, found: [Prospect?]) -> Prospect {
-  reported = forecast.range else return Prospect {
-    standing: :undated,
-    soonest: soonest_day(day, thing, forecast.waits, found),
+  reported = forecast.range else {
+    soonest = soonest_day(day, thing, forecast.waits, found)
+    return Prospect { standing: :undated, soonest, held_up_by: in_trouble(forecast.waits, found) }
   }
 
   has_time = thing.has_time()
-  var range = own_range(day, thing)
+  var range = own_range(day, thing), past_deadline = Set<Id>()
   for wait in forecast.waits {
     start = awaited(wait, found).range else continue
-    range = ranges.slower(range, allowed_by(wait, start, thing, has_time))
+    ready = allowed_by(wait, start, thing, has_time)
+    range = ranges.slower(range, ready)
+    if ready.ends_later_than(reported) { past_deadline.add(wait.on) }
   }
 
-  Prospect { standing: standing_of(reported, range), range }
+  held_up_by = if reported.last is none {
+    in_trouble(forecast.waits, found)
+  } else {
+    past_deadline.keys()
+  }
+
+  Prospect { standing: standing_of(reported, range), range, held_up_by }
+}
+
+// Returns what holds up a thing that has no deadline to be taken past.
+fn in_trouble(waits: [Wait], found: [Prospect?]) -> List<Id> {
+  troubled = waits.filter(wait => not wait.is_passed_over and awaited(wait, found).is_in_trouble())
+  Set.of(troubled.map(wait => wait.on)).keys()
 }
 
 fn soonest_day(day: Day, thing: Thing, waits: [Wait], found: [Prospect?]) -> Day {

@@ -27,8 +27,9 @@ test "nothing is expected before the outlook's day" {
 
 test "a thing is only at risk while it can still come by the report's deadline" {
   lamp = ["lamp: 5-20 days after tooling", "tooling: May"]
-  expect to_come(lamp)[0].starts_with("lamp 2026-06-20 to 2026-07-05 AT RISK by 15 days")
-  expect to_come(lamp, "2026-06-16")[0].starts_with("lamp 2026-06-21 to 2026-07-06 LATE by 16 days")
+  expect to_come(lamp)[0] == "lamp 2026-06-20 to 2026-07-05 AT RISK by 15 days; held up by tooling"
+  expect to_come(lamp, "2026-06-16")[0]
+    == "lamp 2026-06-21 to 2026-07-06 LATE by 16 days; held up by tooling"
 }
 
 test "what has left isn't listed, and keeps its range for whatever waits for it" {
@@ -70,6 +71,26 @@ test "a soonest day past the year 9999 is refused, but no deadline is worked out
   lines = lamp[..] + [each("tooling: March", "tooling: TBD", "tooling: after tooling")]
   expect to_come(lines, "9999-12-30")[0].ends_with("not before 9999-12-31")
   expect to_come(lines, "9999-12-31") fails forecasts.TooLate { name: "lamp" }
+}
+
+test "only what takes a thing past its deadline holds it up, once, and items come first" {
+  box = ["box: June", "box: after c", "box: after a", "box: contains b, a, d", "d: 30 June"]
+  late = ["a: a month after e", "b: a month after e", "c: a month after e", "e: April"]
+  expect to_come(box[..] + late, "2026-05-30")[0] == "box 2026-06-30"
+  expect to_come(box[..] + late, "2026-06-01")[0]
+    == "box 2026-07-01 LATE by 1 day; held up by b, a, c"
+}
+
+test "with no deadline, a thing is held up by whatever is late, at risk, undated or held up" {
+  trouble = each(
+    ["a: May", "b: May"],
+    ["a: within a month of b", "b: May"],
+    ["a: TBD", "b: May"],
+    ["a: after b", "b: May"],
+  )
+  expect to_come(["lamp: after a"][..] + trouble)[0].ends_with("held up by a")
+  expect to_come(["lamp: after a", each("a: June", "a: done", "a: not before May")])
+    .all(line => not line.contains("held up"))
 }
 
 test "a past day's outlook is the one that she'd have got then" (seed: u64, past: Published) {

@@ -250,6 +250,10 @@ fn still_to_come(story: History, prospects: [Prospect], today: Day) -> List<Text
       :undated | :on_time => {}
     }
 
+    if not prospect.held_up_by.is_empty() {
+      notes.push("held up by {names_of(story, prospect.held_up_by)}")
+    }
+
     if prospect.soonest is some(day) and day > today { notes.push("not before {day_text(day)}") }
     rows.push([story.things[id].name, range_text(prospect.range), notes.join("; ")])
   }
