@@ -39,6 +39,25 @@ test "a report that can't be made says why" with scenarios {
   })
 }
 
+test "an outlook is printed from what was published by its day, and writes nothing" with scenarios {
+  with_tool(() => {
+    file = "{lamp.utf8_lossy()}2026-07-11 lamp: soon\n"
+    write_file("lamp", file)
+    expect run_command("outlook lamp --on 2026-07-10") == printed("""
+      As of 2026-07-10, if nothing slips further
+
+      Still to come
+        lamp     2026-08-21  LATE by 10 days; held up by tooling
+        box      2026-08-21  LATE by 10 days; held up by lamp
+        tooling  2026-07-10  LATE by 10 days
+
+      Chase
+        tooling: overdue by 10 days; holds up lamp, box
+      """)
+    expect read_file("lamp") == file
+  })
+}
+
 test "an outlook fails, or has nothing to say, just as a report does" with scenarios {
   with_tool(() => {
     write_file("bad", "\n2026-01-10 lamp: done 2027")

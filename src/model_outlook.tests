@@ -100,3 +100,30 @@ pub fn View.still_to_come(self) -> List<Text> {
     .map(subject => row([subject.name, span_text(@span(subject)), @notes(subject).join("; ")]))
   if lines.is_empty() { ["none"] } else { lines }
 }
+
+fn View.leads_to(self, subject: Subject, cause: Subject) -> Bool {
+  @held_up_by(subject).any(other => other == cause or @leads_to(other, cause))
+}
+
+pub fn View.chase(self) -> List<Text> {
+  var by_count = List.filled(Subject.all.size, List<Text>())
+  for subject in @pending() {
+    deadline = expected(@steps, subject)?.last
+    if deadline is not none and @slip(subject)?.0 != "LATE" { continue }
+    if not @held_up_by(subject).is_empty() { continue }
+    held = @pending().filter(other => @leads_to(other, subject))
+    if held.is_empty() and model.has_nothing_promised(@steps, subject) { continue }
+
+    var line = "{subject.name}: "
+    line.add(match deadline {
+      some(last) => "overdue by {(@today - last).with_noun("day", "days")}"
+      none => "no date"
+    })
+
+    if not held.is_empty() { line.add("; holds up {names(held)}") }
+    by_count[held.size].push(line)
+  }
+
+  lines = by_count.reversed().flat_map(tied => tied)
+  if lines.is_empty() { ["none"] } else { lines }
+}

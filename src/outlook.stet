@@ -1,5 +1,6 @@
 // Works out when each thing can really come, now that the days before the outlook's have gone by.
 
+import graph
 import ./forecasts { Forecast, Schedule, TooLate, Wait }
 import ./plans { Id, Thing }
 import ./ranges { Day, Range }
@@ -123,4 +124,37 @@ fn standing_of(reported: Range, range: Range) -> Standing {
     :slipped => :at_risk(deadline - promised)
     :unchanged | :narrowed | :earlier | :widened => :on_time
   }
+}
+
+pub data Chase {
+  id: Id,
+  days_overdue: Int?,  // none if it has no date
+  holds_up: List<Id>,  // at any depth, in the report's order
+}
+
+// Returns what's late or undated and is held up by nothing, with whatever holds up the most first.
+pub fn to_chase(things: [Thing], prospects: [Prospect]) -> List<Chase> {
+  var held = List.filled(prospects.size, List<Id>())
+  for id, prospect in prospects {
+    for other in prospect.held_up_by { held[other].push(id) }
+  }
+
+  var found = List<Chase>()
+  for id, prospect in prospects {
+    if not prospect.held_up_by.is_empty() { continue }
+    if things[id].has_nothing_promised() and held[id].is_empty() { continue }
+
+    // With nothing to hold it up, only the outlook's day can have made it late.
+    days_overdue: Int? = match prospect.standing {
+      :late(days) => days
+      :undated | :in_circle => none
+      :left | :on_time | :at_risk(_) => continue
+    }
+
+    // A Graph's search would take time for every thing, however few it reached.
+    holds_up = graph.reachable(held[id], other => held[other]).keys().sorted()
+    found.push(Chase { id, days_overdue, holds_up })
+  }
+
+  found.sorted_by(chase => -chase.holds_up.size)
 }

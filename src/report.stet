@@ -6,7 +6,7 @@ import unicode
 import ./clashes { Side }
 import ./forecasts
 import ./history { Entry, History, Known, Timeline }
-import ./outlook { Prospect }
+import ./outlook { Chase, Prospect }
 import ./plans { Id, Source }
 import ./ranges { Day, Range, day_text }
 import ./updates { Update }
@@ -59,6 +59,10 @@ fn outlook_text(known: Known) -> Text {
   [
     "As of {day_text(known.day)}, if nothing slips further\n",
     section("Still to come", still_to_come(story, prospects, known.day)),
+    section(
+      "Chase",
+      outlook.to_chase(story.things, prospects).map(chase => chase_text(story, chase)),
+    ),
   ].join("\n")
 }
 
@@ -259,4 +263,19 @@ fn still_to_come(story: History, prospects: [Prospect], today: Day) -> List<Text
   }
 
   aligned(rows)
+}
+
+fn chase_text(story: History, chase: Chase) -> Text {
+  trouble: Text = if chase.days_overdue is some(late) {
+    "overdue by {days(late)}"
+  } else {
+    "no date"
+  }
+
+  line = "{story.things[chase.id].name}: {trouble}"
+  if chase.holds_up.is_empty() {
+    line
+  } else {
+    "{line}; holds up {names_of(story, chase.holds_up)}"
+  }
 }
