@@ -151,7 +151,7 @@ pub fn to_chase(things: [Thing], prospects: [Prospect]) -> List<Chase> {
       :left | :on_time | :at_risk(_) => continue
     }
 
-    // A Graph's search would take time for every thing, however few it reached.
+    // There may be a search for each thing, so it must only take time for what it reaches.
     holds_up = graph.reachable(held[id], other => held[other]).keys().sorted()
     found.push(Chase { id, days_overdue, holds_up })
   }
