@@ -136,6 +136,18 @@ pub spec fn has_each_wait(waits: [Wait], thing: Thing, ready: [Range?]) -> Bool 
 
 pub spec fn meaning_of(link: Link, milestone: Range?) -> Range? { link.lag.after(try milestone) }
 
+// What the outlook takes for granted about a thing's forecast, if `ready` has the report's ranges.
+pub spec fn is_forecast_of(forecast: Forecast, thing: Thing, ready: [Range?]) -> Bool {
+  is_expected(forecast, thing, ready) and has_each_wait(forecast.waits, thing, ready)
+}
+
+pub spec fn Schedule.ranges(self) -> [Range?] { @forecasts.map(forecast => forecast.range) }
+
+pub spec fn Schedule.is_for(self, things: [Thing]) -> Bool {
+  @forecasts.size == things.size
+    and every id, thing in things { is_forecast_of(@forecasts[id], thing, @ranges()) }
+}
+
 pub fn schedule(things: [Thing]) -> Schedule {
   claim if succeeds {
     result.forecasts.size == things.size and every id, thing in things {

@@ -254,6 +254,8 @@ pub fn replay(known: Known) -> History {
     }
   }
 
+  claim if succeeds { result.schedule.is_for(result.things) }
+
   var state = Progress { plan: Plan.new() }
   spec var states: List<Progress> = [state]
   days = known.updates.chunks_by(update => update.published)
@@ -262,6 +264,7 @@ pub fn replay(known: Known) -> History {
     invariant every done in 0..at { is_next(states[done], days[done], states[done + 1]) }
     invariant state.last_shown.size == state.plan.things.size
       and state.timelines.size == state.plan.things.size
+    invariant state.schedule.is_for(state.plan.things)
 
     state.add_day(batch)
     spec states += [state]
@@ -281,6 +284,7 @@ fn Progress.add_day(edit self, batch: [Update]) {
   proved require batch.size > 0
   proved require @last_shown.size == @plan.things.size and @timelines.size == @plan.things.size
   claim if succeeds { is_next(old self, batch, self) }
+  claim if succeeds { @schedule.is_for(@plan.things) }
 
   had_nothing = @plan.things.map(thing => thing.has_nothing_promised())
   said = @plan.apply_all(batch, @schedule.done_on())

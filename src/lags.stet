@@ -97,6 +97,18 @@ pub proof fn narrowing_carries_over(lag: Lag, before: Range, now: Range) {
   }
 }
 
+// A later milestone never brings forward what follows it.
+pub proof fn delay_carries_over(lag: Lag, before: Range, now: Range) {
+  require now.is_no_sooner_than(before)
+
+  claim lag.after_or_open(now).is_no_sooner_than(lag.after_or_open(before))
+
+  keeps_order(before.first, now.first, lag.least, lag.unit)
+  if (before.last, now.last, lag.most) is (some(sooner), some(later), some(most)) {
+    keeps_order(sooner, later, most, lag.unit)
+  }
+}
+
 proof fn keeps_order(sooner: Day, later: Day, count: u32, unit: Unit) {
   require sooner <= later
 

@@ -2,6 +2,7 @@
 
 import graph
 import ./forecasts { Forecast, Schedule, TooLate, Wait }
+import ./lags
 import ./plans { Id, Thing }
 import ./ranges { Day, Range }
 
@@ -32,8 +33,56 @@ fn Prospect.is_in_trouble(self) -> Bool {
 // Returns none for a thing that has left with no date.
 fn Prospect.first_day(self) -> Day? { @range?.first else @soonest }
 
+// Whether a thing that's still to come has the report's own rule for its range, with the outlook's
+// day as one more part, if `ready` has the outlook range of every thing.
+pub spec fn is_expected(range: Range?, day: Day, thing: Thing, ready: [Range?]) -> Bool {
+  forecasts.is_slowest_of(range, [Range.of_day(day)] + forecasts.parts(thing, ready))
+}
+
+// Whether it has a range just if the report gives it one, and neither end of that is sooner.
+pub spec fn is_no_sooner(range: Range?, reported: Range?) -> Bool {
+  if reported is some(was) {
+    range is some(now) and now.is_no_sooner_than(was)
+  } else {
+    range is none
+  }
+}
+
 // `has_left` and the result have an item for each thing.
 pub fn on(day: Day, things: [Thing], schedule: Schedule, has_left: [Bool]) -> List<Prospect> {
+  proved require schedule.is_for(things)
+  require has_left.size == things.size
+  claim if succeeds {
+    result.size == things.size and every id, thing in things {
+      if has_left[id] {
+        result[id].range == schedule.forecasts[id].range
+      } else if result[id].range is not none {
+        is_expected(result[id].range, day, thing, result.map(prospect => prospect.range))
+      }
+    }
+  }
+
+  // Nothing is expected sooner than in the report, nor before the day if it's still to come.
+  claim if succeeds {
+    result.size == things.size and every id, prospect in result {
+      is_no_sooner(prospect.range, schedule.forecasts[id].range)
+        and (has_left[id] or (prospect.first_day() is some(first) and first >= day))
+    }
+  }
+
+  // A parcel that's still to come is never expected before an item that has a date.
+  claim if succeeds {
+    result.size == things.size and every id, thing in things {
+      every item in thing.items {
+        if not has_left[id]
+            and result[id].range is some(range)
+            and result.get(item)?.range is some(ready) {
+          range.is_no_sooner_than(ready)
+        }
+      }
+    }
+  }
+
   var is_in_circle = List.filled(things.size, false)
   for circle in schedule.circles {
     for id in circle { is_in_circle[id] = true }
@@ -41,41 +90,149 @@ pub fn on(day: Day, things: [Thing], schedule: Schedule, has_left: [Bool]) -> Li
 
   var found = List<Prospect?>.filled(things.size, none)
   for id in schedule.order {
+    invariant found.size == things.size and every at, known in found {
+      if known is some(its) {
+        is_no_sooner(its.range, schedule.forecasts[at].range)
+          and if has_left[at] {
+            its.range == schedule.forecasts[at].range
+          } else {
+            its.first_day() is some(first) and first >= day
+          }
+      }
+    }
+
+    invariant every at, thing in things { has_left[at] or is_settled(found[at], day, thing, found) }
+
+    if found[id] is not none { panic("the order has each thing once") }
+    spec before = found
     forecast = schedule.forecasts[id]
     found[id] = if has_left[id] {
       Prospect { standing: :left, range: forecast.range }
+    } else if forecast.range is some(reported) {
+      dated(day, things[id], reported, forecast.waits, found)
     } else if is_in_circle[id] {
       Prospect { standing: :in_circle, soonest: day }
     } else {
-      prospect_of(day, things[id], forecast, found)
+      soonest = soonest_day(day, things[id], forecast.waits, found)
+      Prospect { standing: :undated, soonest, held_up_by: in_trouble(forecast.waits, found) }
+    }
+
+    if not has_left[id] and forecast.range is not none and found[id]?.range is some(range) {
+      proof is_never_sooner(range, day, things[id], forecast, schedule.ranges(), before)
+    }
+
+    prove every at, thing in things {
+      has_left[at] or is_settled(found[at], day, thing, found)
+    } by {
+      if not has_left[at] { stays_settled(found[at], day, thing, before, found) }
     }
   }
 
-  found.map(prospect => prospect else panic("the order has every thing"))
+  prospects = found.map(prospect => prospect else panic("the order has every thing"))
+  prove prospects.map(prospect => prospect.range) == ranges_found(found)
+  prospects
+}
+
+spec fn ranges_found(found: [Prospect?]) -> [Range?] { found.map(prospect => prospect?.range) }
+
+// A range is right for the prospects found so far, and those include all that it depends on.
+spec fn is_settled(prospect: Prospect?, day: Day, thing: Thing, found: [Prospect?]) -> Bool {
+  if prospect is some(its) and its.range is not none {
+    is_expected(its.range, day, thing, ranges_found(found)) and has_all_found(thing, found)
+  }
+}
+
+spec fn has_all_found(thing: Thing, found: [Prospect?]) -> Bool {
+  (every item in thing.items { item < found.size and found[item] is not none })
+    and every link in thing.links {
+      link.milestone < found.size and found[link.milestone] is not none
+    }
+}
+
+proof fn stays_settled(
+  prospect: Prospect?,
+  day: Day,
+  thing: Thing,
+  before: [Prospect?],
+  now: [Prospect?],
+) {
+  require is_settled(prospect, day, thing, before), before.size == now.size
+  require every id, known in before { known is none or identical(known, now[id]) }
+
+  claim is_settled(prospect, day, thing, now)
+
+  prove if prospect?.range is not none {
+    forecasts.parts(thing, ranges_found(before)) == forecasts.parts(thing, ranges_found(now))
+  }
+}
+
+// If nothing that a thing waits for is sooner than in the report, nor is the thing.
+proof fn is_never_sooner(
+  range: Range,
+  day: Day,
+  thing: Thing,
+  forecast: Forecast,
+  reported: [Range?],
+  found: [Prospect?],
+) {
+  require forecast.range is not none, forecasts.is_expected(forecast, thing, reported)
+  require is_expected(range, day, thing, ranges_found(found)), has_all_found(thing, found)
+  require reported.size == found.size,
+    every id, known in found {
+      if known is some(its) { is_no_sooner(its.range, reported[id]) }
+    }
+
+  claim is_no_sooner(range, forecast.range)
+
+  before = forecasts.parts(thing, reported)
+  now = forecasts.parts(thing, ranges_found(found))
+  prove every at, link in thing.links { is_no_sooner(now[1 + at], before[1 + at]) } by {
+    if (reported[link.milestone], found[link.milestone]?.range) is (some(was), some(start)) {
+      lags.delay_carries_over(link.lag, was, start)
+    }
+  }
+
+  prove every at, part in before { is_no_sooner(now[at], part) }
+}
+
+// When a wait allows its thing to happen, if `ready` has the range of every thing.
+spec fn ready_for(wait: Wait, thing: Thing, ready: [Range?]) -> Range? {
+  start = forecasts.range_in(ready, wait.on)
+  at = wait.link else return start
+  forecasts.linked_range(thing, try thing.links.get(at), start)
 }
 
 // `found` has the prospects of all that the thing waits for.
-fn prospect_of(day: Day, thing: Thing, forecast: Forecast, found: [Prospect?]) -> Prospect {
-  reported = forecast.range else {
-    soonest = soonest_day(day, thing, forecast.waits, found)
-    return Prospect { standing: :undated, soonest, held_up_by: in_trouble(forecast.waits, found) }
+fn dated(day: Day, thing: Thing, reported: Range, waits: [Wait], found: [Prospect?]) -> Prospect {
+  proved require any ready: List<Range?> { forecasts.has_each_wait(waits, thing, ready) }
+  claim if succeeds {
+    result.range is not none and is_settled(result, day, thing, found)
   }
 
   has_time = thing.has_time()
   var range = own_range(day, thing), past_deadline = Set<Id>()
-  for wait in forecast.waits {
+  spec own = own_range(day, thing)
+  spec all = waits.map(wait => ready_for(wait, thing, ranges_found(found)))
+  for at, wait in waits {
+    invariant forecasts.is_slowest_of(range, [own] + all[..at])
+    invariant every done in waits[..at] { done.on < found.size and found[done.on] is not none }
+
     start = awaited(wait, found).range else continue
     ready = allowed_by(wait, start, thing, has_time)
     range = ranges.slower(range, ready)
     if ready.ends_later_than(reported) { past_deadline.add(wait.on) }
   }
 
-  held_up_by = if reported.last is none {
-    in_trouble(forecast.waits, found)
-  } else {
-    past_deadline.keys()
+  prove every at, item in thing.items { all[at] == forecasts.range_in(ranges_found(found), item) }
+  prove every at, link in thing.links {
+    all[thing.items.size + at] == forecasts.linked_range(
+      thing,
+      link,
+      forecasts.range_in(ranges_found(found), link.milestone),
+    )
   }
 
+  held_up_by = if reported.last is none { in_trouble(waits, found) } else { past_deadline.keys() }
   Prospect { standing: standing_of(reported, range), range, held_up_by }
 }
 
@@ -86,6 +243,8 @@ fn in_trouble(waits: [Wait], found: [Prospect?]) -> List<Id> {
 }
 
 fn soonest_day(day: Day, thing: Thing, waits: [Wait], found: [Prospect?]) -> Day {
+  claim if succeeds { result >= day }
+
   has_time = thing.has_time()
   var soonest = own_range(day, thing).first
   for wait in waits {

@@ -16,7 +16,7 @@ pub fn on(day: Day, all: [Update]) -> Text { text_of(Known.on(day, all)) }
 pub fn outlook_on(day: Day, all: [Update]) -> Text { outlook_text(Known.on(day, all)) }
 
 // Two files give the same report for a day if they agree on what was published by then. If one has
-// no report for that day, the other fails in the same way.
+// no report for that day, the other fails in the same way. The same goes for the outlook.
 pub proof fn later_updates_are_ignored(day: Day, a: [Update], b: [Update]) {
   require identical(
     a.filter(update => update.published <= day),
@@ -25,6 +25,8 @@ pub proof fn later_updates_are_ignored(day: Day, a: [Update], b: [Update]) {
 
   claim if on(day, a) returns text { on(day, b) returns same and same == text }
   claim if on(day, a) fails problem { on(day, b) fails same and same == problem }
+  claim if outlook_on(day, a) returns text { outlook_on(day, b) returns same and same == text }
+  claim if outlook_on(day, a) fails problem { outlook_on(day, b) fails same and same == problem }
 }
 
 // Shows how an update was understood, as of its own day. It has to be one of `all`.
