@@ -103,6 +103,7 @@ pub proof fn delay_carries_over(lag: Lag, before: Range, now: Range) {
 
   claim lag.after_or_open(now).is_no_sooner_than(lag.after_or_open(before))
 
+  // Each end of the range is moved by a function that keeps days in order.
   keeps_order(before.first, now.first, lag.least, lag.unit)
   if (before.last, now.last, lag.most) is (some(sooner), some(later), some(most)) {
     keeps_order(sooner, later, most, lag.unit)
