@@ -2,6 +2,7 @@
 
 Turns a crowdfunding project's vague delivery promises into date ranges. It tells real delays from
 added detail, shows which reward holds up a parcel, and lists promises that contradict each other.
+Its outlook says when each thing can really come, and what to chase.
 Dates are read by glibc's `strptime` and `timegm`, in a sandbox.
 
 Build it with `stet build`, which needs Linux with glibc and a C compiler. That writes tmp/main,
@@ -51,6 +52,25 @@ Ask for a report on any day, or leave out `--on` for today:
       box: "July" (said 2026-06-08) means 2026-07-01 to 2026-07-31,
         but its item lamp is expected 2026-08-02 to 2026-08-11
 
+A report goes by what was promised, however long ago. The outlook takes the same file and day, and
+allows for the time that has gone by:
+
+    $ tmp/main outlook examples/lamp.txt --on 2026-07-10
+    As of 2026-07-10, if nothing slips further
+
+    Still to come
+      lamp     2026-08-21  LATE by 10 days; held up by tooling
+      box      2026-08-21  LATE by 10 days; held up by lamp
+      tooling  2026-07-10  LATE by 10 days
+
+    Chase
+      tooling: overdue by 10 days; holds up lamp, box
+
+`LATE` means that it can no longer come by the report's deadline, and `AT RISK` that it may not. A
+thing with no date says `not before` its soonest day, if that's still ahead. "Chase" has what's late
+or undated with nothing else to blame, and whatever holds up the most comes first. The outlook writes
+nothing, and adds no delay to any history.
+
 It exits with 1 for an update that it can't accept, and with 2 for a wrong command line or a file
 that it can't use. Delays and contradictions aren't errors.
 
@@ -76,7 +96,8 @@ Two things are easy to get wrong:
   tooling wraps up` waits for a new thing called "tooling wraps up". Check what `add` says it waits for.
 
 No name can have a comma or the word "and", so write `salt & pepper`. Saying `done` again on a later
-day keeps the date that the thing was done on, and `done 10 June` corrects it.
+day keeps the date that the thing was done on, and `done 10 June` corrects it. Beside a `done`
+with a date, a bare one from the same day adds nothing.
 
 ## What the history says
 
@@ -111,8 +132,8 @@ There are two limits:
 
 ## What's proved
 
-Apart from saving, the proofs start from updates that have been read, and stop before the report is
-worded. Most are about calls that succeed. That a file is only refused for a good reason is tested.
+Apart from saving, the proofs start from updates that have been read, and stop before a report or an
+outlook is worded. Most are about calls that succeed. That a file is only refused for a good reason is tested.
 
 **Narrowing**
 - If one of a thing's dates lies inside its last range, so does its new range, shown or working. So
@@ -136,7 +157,8 @@ worded. Most are about calls that succeed. That a file is only refused for a goo
   parcel until a list from another day. That old milestones and items are dropped, and what TBD does,
   are only tested.
 - A `done` with no date is entered with the range that its thing showed as done on the day before, or
-  else with the update's day. That saying it again then moves nothing is only tested.
+  else with the update's day. It's the one date that gives way, to a dated `done` from the same day, in
+  either order. That saying it again moves nothing is only tested.
 - A delay is blamed on exactly those items and milestones that go past the old deadline, on whatever
   day they moved. In a working range, they count with the ranges that they last showed. One that
   didn't move that day is let off in two cases: the promise to follow it is from that day, or the
@@ -165,10 +187,19 @@ worded. Most are about calls that succeed. That a file is only refused for a goo
   another of the thing's dates starts, or before one of its items or milestones allows, even in a
   circle. The other kinds of pair, and finding the circles, are only tested.
 
+**The outlook**
+- A thing has a range just if the report gives it one, and neither end is sooner than the report's.
+  Nothing that's still to come starts before the outlook's day, or has a soonest day before it.
+- The range of a thing that's still to come is exactly the slowest of the day, its dates, and its items
+  and milestones with their outlook ranges. So a parcel that has a range is never expected before an
+  item that has one. What has left keeps the report's range.
+- Which things have left, the exact soonest days, LATE and AT RISK, what holds a thing up, what to
+  chase and refusing the year 10000 are only tested.
+
 **Past days**
-- Two lists of updates that agree on what was published by a day give the same report for that day,
-  or fail in the same way. Reading the file into that list is only tested, with later lines that
-  can't be read.
+- Two lists of updates that agree on what was published by a day give the same report and the same
+  outlook for that day, or fail in the same way. Reading the file into that list is only tested, with
+  later lines that can't be read.
 
 **Saving**
 - What `add` saves is the old text, with each of its lines as it was, and then the new line, which is
@@ -183,8 +214,9 @@ Nothing is proved about the C code, though what it returns is checked for range 
 Reading promises is tested, with dates that don't exist, years that are left out, oddly written names,
 lists with commas and "and", and endings or lengths of time where a milestone goes. So is saving,
 against crashes, power cuts and runs at the same time. All three sections of the report, including
-what's overdue, are compared with a plain model on generated updates.
+what's overdue, and both sections of the outlook are compared with a plain model on generated updates.
 
 A report on 100,000 updates to 200 rewards takes about three seconds. The time grows with the number
 of things times the number of days that have updates, and with the square of the number of updates
-that one thing has on one day.
+that one thing has on one day. An outlook takes about as long, and then as long as it takes to name
+all that each thing to chase holds up.
