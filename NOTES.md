@@ -1,10 +1,10 @@
 # Notes
 
 ## Open questions
-- **Does an undated thing's soonest day count a milestone that the report passes over?** Say that a box
-  has "June" and "six weeks after artwork", artwork has nothing promised, and a TBD item leaves the box
-  undated. The outlook counts the same ones as the report, so we leave artwork out, as we would once
-  the item had a date. The alternative is that the box isn't before six weeks from the outlook's day.
+- **Should `--since` leave out a thing that was delayed while it showed no date?** Say that a box has
+  "March" and a TBD item on the `--since` day, and "June" after it. It shows `no date` on both days, so
+  the ticket leaves it out. But then its item hides a delay of 91 days, which rule 2 forbids, so we
+  keep it in. The alternative is to let `--since` off rule 2, and show that delay only in the full report.
 
 ## Rules that must always hold
 1. A promise that narrows the range I had is never called a delay, also across a spell with no date.
@@ -21,6 +21,8 @@
 9. Saying "done" again, with no date, never moves a thing that's done, or what follows it.
 10. The outlook never expects anything that's still to come before its day, or sooner at either end
     than the report does.
+11. Apart from its first line, spacing and `none`, a report with `--since` prints only lines that the
+    full report has, in the same order.
 
 ## Other rules
 
@@ -147,6 +149,20 @@ contradiction of it. These are listed as they stand on the report's day:
 - A thing that was reported done, and is then promised for later, or waits for something later.
 - Things that wait for each other in a circle.
 
+### A report with `--since`
+- It leaves out each thing that *stands where it stood*. That's one that the report for the `--since`
+  day lists, and that has on both days the same range, or no date, and the same one of the marks
+  "done", "shipped in" and "overdue by", or none of them. More days overdue, another parcel and its
+  other notes make no difference. Nor does a move that was undone between the two days.
+- For rule 2's sake, an undated thing stays in if its history has a delay after the `--since` day,
+  unless it has the same working range on both days, or has one on neither.
+- What remains has its usual line in Deliveries, whose notes may name things that are left out. Its
+  history has only the lines dated after the `--since` day, under the usual heading, which counts them
+  all. With no such line, it has no heading.
+- Contradictions are listed in full, however old.
+- The `--since` day may be the report's own, or come before the first update. A later one than the
+  report's is a wrong command line, whatever the file holds. `outlook` doesn't take the option.
+
 ### The outlook
 - It fails wherever the report for its day does. It's also refused if one of its ranges or soonest
   days would pass the year 9999. An undated thing has no deadline, so only its soonest day can.
@@ -157,7 +173,8 @@ contradiction of it. These are listed as they stand on the report's day:
   but with their outlook ranges.
 - An undated thing stays undated. Its *soonest day* is the first day that the same rule gives, where an
   undated item or milestone starts on its own soonest day, or is left out if it has shipped. Working
-  ranges and last ranges play no part.
+  ranges and last ranges play no part. Nor does a milestone that the report passes over, so "six weeks
+  after artwork" adds nothing beside "June" while artwork has nothing promised.
 - A circle's member has the outlook's day as its soonest, whatever its own dates and its items say.
   Its only note is "in a circle", so nothing holds it up.
 - A thing whose deadline is later than the report's is LATE if it starts after the report's deadline,
