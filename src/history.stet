@@ -101,6 +101,12 @@ fn Timeline.add_day(edit self, take today: Entry, shift: Shift) {
 
 pub fn Timeline.delay_count(self) -> Int { @entries.count(entry => entry.is_delay()) }
 
+// Returns all of them if there's no day.
+pub fn Timeline.entries_after(self, day: Day?) -> [Entry] {
+  since = day else return @entries
+  @entries[(@entries.find_where(entry => entry.day > since) else @entries.size)..]
+}
+
 // There's a timeline for each thing. The schedule is that of the last day.
 pub data History { things: List<Thing>, schedule: Schedule, timelines: List<Timeline> }
 

@@ -78,7 +78,8 @@ fn main() -> u8 {
   {
     match command {
       :add(file, date, name, promise) => add(file.path(), date, name, promise)
-      :report(file, options) => print_report(file.path(), options.on, report.on)
+      :report(file, options) =>
+        print_report(file.path(), options.on, (day, all) => report.on(day, all))
       :outlook(file, options) => print_report(file.path(), options.on, report.outlook_on)
     }
   } catch e {

@@ -6,12 +6,16 @@ import unicode
 import ./clashes { Side }
 import ./forecasts
 import ./history { Entry, History, Known, Timeline }
+import ./news { Mark, Position }
 import ./outlook { Chase, Prospect }
 import ./plans { Id, Source }
 import ./ranges { Day, Range, day_text }
 import ./updates { Update }
 
-pub fn on(day: Day, all: [Update]) -> Text { text_of(Known.on(day, all)) }
+// With `since`, which is no later than the day, it leaves out what stands where it stood then.
+pub fn on(day: Day, all: [Update], since: Day? = none) -> Text {
+  text_of(Known.on(day, all), since)
+}
 
 pub fn outlook_on(day: Day, all: [Update]) -> Text { outlook_text(Known.on(day, all)) }
 
@@ -43,15 +47,24 @@ pub fn receipt(update: Update, all: [Update]) -> Text {
   "{story.things[id].name}: {range_text(entry.range)} ({remarks.join("; ")})\n"
 }
 
-fn text_of(known: Known) -> Text {
+fn text_of(known: Known, since: Day?) -> Text {
   if known.updates.is_empty() { return nothing_promised(known.day) }
   story = history.replay(known)
+  listed = things_to_list(known, story, since)
+  period: Text = if since is some(day) { ", since {day_text(day)}" } else { "" }
   [
-    "As of {day_text(known.day)}\n",
-    section("Deliveries", deliveries(story, known.day)),
-    section("History", histories(story)),
+    "As of {day_text(known.day)}{period}\n",
+    section("Deliveries", deliveries(story, listed, known.day)),
+    section("History", histories(story, listed, since)),
     section("Contradictions", contradictions(story)),
   ].join("\n")
+}
+
+// `story` is the history of what's known.
+fn things_to_list(known: Known, story: History, since: Day?) -> List<Id> {
+  day = since else return List<Id>.filled_by(story.things.size, id => id)
+  earlier = history.replay(Known.on(day, known.updates))
+  news.changed(positions(earlier, day), positions(story, known.day))
 }
 
 fn outlook_text(known: Known) -> Text {
@@ -105,9 +118,24 @@ fn Packing.of(story: History) -> Packing {
   Packing { parcels, has_left: contents.descendants(is_done) }
 }
 
-fn deliveries(story: History, today: Day) -> List<Text> {
+fn positions(story: History, today: Day) -> List<Position> {
   packing = Packing.of(story)
-  aligned(List.filled_by(story.things.size, id => {
+  List.filled_by(story.things.size, id => Position {
+    range: story.schedule.forecasts[id].range,
+    mark: mark_of(story, packing, id, today),
+  })
+}
+
+// Returns the mark that the thing's notes begin with, if they have one.
+fn mark_of(story: History, packing: Packing, id: Id, today: Day) -> Mark? {
+  if story.schedule.forecasts[id].is_done { return :done }
+  if packing.has_left[id] { return :shipped }
+  if days_overdue(story, packing, id, today) is none { none } else { :overdue }
+}
+
+fn deliveries(story: History, listed: [Id], today: Day) -> List<Text> {
+  packing = Packing.of(story)
+  aligned(listed.map(id => {
     var notes = notes_on(story, packing, id, today)
     if not packing.has_left[id] and not packing.parcels[id].is_empty() {
       notes.push("ships in {names_of(story, packing.parcels[id])}")
@@ -155,12 +183,14 @@ fn hold_up(story: History, parcel: Id) -> Text? {
   "{if has_slack { "slowest item:" } else { "held up by" }} {names_of(story, slowest)}"
 }
 
-fn histories(story: History) -> List<Text> {
+fn histories(story: History, listed: [Id], since: Day?) -> List<Text> {
   var lines = List<Text>()
-  for id, timeline in story.timelines {
-    if timeline.entries.is_empty() { continue }
+  for id in listed {
+    timeline = story.timelines[id]
+    entries = timeline.entries_after(since)
+    if entries.is_empty() { continue }
     lines.push("{story.things[id].name}: {summary(timeline)}")
-    rows: List<List<Text>> = timeline.entries.map(entry => [
+    rows: List<List<Text>> = entries.map(entry => [
       day_text(entry.day),
       range_text(entry.range),
       verdict(entry),
