@@ -1,5 +1,5 @@
 // slips add FILE DATE NAME PROMISE
-// slips report FILE [--on DAY]
+// slips report FILE [--on DAY] [--since DAY]
 // slips outlook FILE [--on DAY]
 //
 // Turns a crowdfunding project's delivery promises into ranges of days, and reports how they slip.
@@ -21,14 +21,20 @@ type Command =
   // print the deliveries, their history and any contradictions
   | report(file: cli.File, Report)
   // print when each thing can really come, and what to chase
-  | outlook(file: cli.File, Report)
+  | outlook(file: cli.File, Outlook)
 
 data Report {
+  on: time.Date?,     // use only the updates published by this day (default: today)
+  since: time.Date?,  // leave out what stands where it stood on this day
+}
+
+data Outlook {
   on: time.Date?,  // use only the updates published by this day (default: today)
 }
 
 Command is cli.Cli
-Report is cli.Cli { on as "--on YYYY-MM-DD" }
+Report is cli.Cli { on as "--on YYYY-MM-DD", since as "--since YYYY-MM-DD" }
+Outlook is cli.Cli { on as "--on YYYY-MM-DD" }
 
 // Only `add` writes, and what it saves is claimed there.
 claim never uses files except [files.read, add]
@@ -62,9 +68,23 @@ fn add(path: Path, published: time.Date, name: Str, promise: Str) {
   io.write_stdout(receipt)
 }
 
-fn print_report<E>(path: Path, on: time.Date?, text_on: fn(Day, [Update]) -> Text fails E) {
-  day = (on else today()).day_number()
-  io.write_stdout(text_on(day, updates.read_all(io.read_text(path), needed_until: day)))
+fn print_report(path: Path, options: Report) {
+  day = (options.on else today()).day_number()
+  since = options.since?.day_number()
+  if since is some(earlier) and earlier > day {
+    fail cli.invalid("slips", "--since can't be later than the report's day")
+  }
+
+  io.write_stdout(report.on(day, read_updates(path, day), since))
+}
+
+fn print_outlook(path: Path, options: Outlook) {
+  day = (options.on else today()).day_number()
+  io.write_stdout(report.outlook_on(day, read_updates(path, day)))
+}
+
+fn read_updates(path: Path, needed_until: Day) -> List<Update> {
+  updates.read_all(io.read_text(path), needed_until)
 }
 
 fn today() -> time.Date { zone.local(system.time_zone()).to_local(Clock.now()).date }
@@ -78,12 +98,12 @@ fn main() -> u8 {
   {
     match command {
       :add(file, date, name, promise) => add(file.path(), date, name, promise)
-      :report(file, options) =>
-        print_report(file.path(), options.on, (day, all) => report.on(day, all))
-      :outlook(file, options) => print_report(file.path(), options.on, report.outlook_on)
+      :report(file, options) => print_report(file.path(), options)
+      :outlook(file, options) => print_outlook(file.path(), options)
     }
   } catch e {
     return match e {
+      cli.Error(wrong) => cli.report(wrong)
       updates.Problem(problem) => complain(1, problem.message)
       updates.BadLine(bad) => complain(1, "line {bad.number}: {bad.problem.message}")
       forecasts.TooLate(late) => complain(1, "{late.name} would come after the year 9999")

@@ -39,6 +39,61 @@ test "a report that can't be made says why" with scenarios {
   })
 }
 
+test "--since may come before or after --on" with scenarios {
+  with_tool(() => {
+    for days in ["--on 2026-06-07 --since 2026-05-11", "--since 2026-05-11 --on 2026-06-07"] {
+      expect run_command("report lamp {days}") == printed("""
+        As of 2026-06-07, since 2026-05-11
+
+        Deliveries
+          shade  2026-05-28  done
+
+        History
+          shade: no delays
+            2026-06-01  2026-05-28  done, narrowed  "done 28 May"
+
+        Contradictions
+          none
+        """)
+    }
+  })
+}
+
+test "a --since that's too late or no date is a wrong command line, whatever the file"
+    with scenarios {
+  with_tool(() => {
+    write_file("bad", "2026-01-10 lamp: soon")
+    too_late = refusal(2, "--since can't be later than the report's day (see --help)")
+    no_date = refusal(2, "--since must be a date, such as 2026-01-02 (see --help)")
+    for file in ["lamp", "bad", "missing"] {
+      expect run_command("report {file} --on 2026-06-15 --since 2026-06-16") == too_late
+      expect run_command("report {file} --on 2026-01-01 --since 2026-01-02") == too_late
+      expect run_command("report {file} --since 9999-12-31") == too_late
+      expect run_command("report {file} --since May") == no_date
+      expect run_command("report {file} --since 2026-02-30") == no_date
+    }
+
+    expect run_command("report lamp --on 2026-06-15 --since 2026-06-15").exit_code == 0
+    expect run_command("outlook lamp --on 2026-06-15 --since 2026-05-01").exit_code == 2
+  })
+}
+
+test "a report fails, or has nothing to say, with --since just as without it" with scenarios {
+  with_tool(() => {
+    write_file("bad", "2026-01-10 lamp: May\n2026-01-20 lamp: done 2027")
+    write_file("far", "2026-01-10 a: 9999\n2026-01-10 b: 1 day after a\n2026-01-11 a: May")
+    for file in ["missing", "bad", "far"] {
+      for since in ["2026-01-01", "2026-01-10", "2026-02-01"] {
+        expect run_command("report {file} --on 2026-02-01 --since {since}")
+          == run_command("report {file} --on 2026-02-01")
+      }
+    }
+
+    expect run_command("report lamp --on 2026-01-09 --since 2026-01-01")
+      == printed("Nothing had been promised by 2026-01-09.")
+  })
+}
+
 test "an outlook is printed from what was published by its day, and writes nothing" with scenarios {
   with_tool(() => {
     file = "{lamp.utf8_lossy()}2026-07-11 lamp: soon\n"
