@@ -110,6 +110,11 @@ pub fn Timeline.entries_after(self, day: Day?) -> [Entry] {
 // There's a timeline for each thing. The schedule is that of the last day.
 pub data History { things: List<Thing>, schedule: Schedule, timelines: List<Timeline> }
 
+// Returns the working range that a thing has on the last day, if it has one.
+pub fn History.working_range(self, id: Id) -> Range? {
+  if @schedule.forecasts[id].has_working_range { @timelines[id].last_range } else { none }
+}
+
 // What one day's updates did to a thing, as seen by those that wait for it.
 type Shift =
   | still

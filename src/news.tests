@@ -201,3 +201,49 @@ test "a thing is compared with itself, in whatever order the file has its lines"
   expect new_deliveries(["2026-03-01 a: May", "2026-01-10 b: May"])
     == ["a 2026-05-01 to 2026-05-31"]
 }
+
+const undated_box: List<Str> = [
+  "2026-01-10 box: contains lamp",
+  "2026-01-10 box: May",
+  "2026-01-10 lamp: TBD",
+]
+
+test "an undated item doesn't hide a delay to its parcel" {
+  file = (undated_box + ["2026-03-02 box: June"]).join("\n")
+  expect report_of(file, "2026-04-01", since: "2026-02-01") == """
+    As of 2026-04-01, since 2026-02-01
+
+    Deliveries
+      box  no date  held up by lamp
+
+    History
+      box: 1 delay, 30 days later than first promised
+        2026-03-02  no date  DELAYED by 30 days  "June"
+
+    Contradictions
+      none
+
+    """
+}
+
+test "nor does an undated milestone, even if the delay comes from something else" {
+  expect new_deliveries([
+    "2026-01-10 a: a week after b",
+    "2026-01-10 a: after c",
+    "2026-01-10 b: May",
+    "2026-01-10 c: TBD",
+    "2026-03-01 b: June",
+  ]) == ["a no date waits for b; waits for c", "b 2026-06-01 to 2026-06-30"]
+}
+
+test "any other thing with no date on both days is left out" {
+  later = each<List<Str>>(
+    ["2026-03-01 box: late May"],
+    ["2026-03-01 box: April"],
+    ["2026-03-01 box: TBD"],
+    ["2026-02-01 box: June", "2026-03-01 box: late June"],
+    ["2026-02-10 box: June", "2026-03-01 box: May"],
+    ["2026-01-20 box: TBD", "2026-02-10 box: June", "2026-03-01 box: TBD"],
+  )
+  expect new_deliveries(undated_box + later) == ["none"]
+}

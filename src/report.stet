@@ -64,7 +64,7 @@ fn text_of(known: Known, since: Day?) -> Text {
 fn things_to_list(known: Known, story: History, since: Day?) -> List<Id> {
   day = since else return List<Id>.filled_by(story.things.size, id => id)
   earlier = history.replay(Known.on(day, known.updates))
-  news.changed(positions(earlier, day), positions(story, known.day))
+  news.changed(day, positions(earlier, day), positions(story, known.day), story.timelines)
 }
 
 fn outlook_text(known: Known) -> Text {
@@ -123,6 +123,7 @@ fn positions(story: History, today: Day) -> List<Position> {
   List.filled_by(story.things.size, id => Position {
     range: story.schedule.forecasts[id].range,
     mark: mark_of(story, packing, id, today),
+    working_range: story.working_range(id),
   })
 }
 
