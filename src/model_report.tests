@@ -73,7 +73,7 @@ pub fn finished(steps: [Step]) -> List<Subject> {
   found
 }
 
-fn notes(steps: [Step], subject: Subject, today: Int) -> List<Text> {
+pub fn notes(steps: [Step], subject: Subject, today: Int) -> List<Text> {
   if is_done(steps, subject) { return ["done"] }
   parcels = mentioned(steps).filter(parcel => items_of(steps, parcel).has(subject))
   over = finished(steps)
@@ -202,16 +202,18 @@ pub fn heading(steps: [Step], subject: Subject) -> Text {
   "{delays}, {lost.with_noun("day", "days")} later than first promised"
 }
 
-pub fn histories(steps: [Step]) -> List<Text> {
-  mentioned(steps).flat_map(subject => {
-    var lines = List<Text>(), before: Span? = none
-    for day in 10..=14 {
-      if history_line(steps, subject, day, before) is some(line) { lines.push(line) }
-      before = model.compared(model.known_on(day, steps), subject) else before
-    }
+pub fn history_of(steps: [Step], subject: Subject, after: Int) -> List<Text> {
+  var lines = List<Text>(), before: Span? = none
+  for day in 10..=14 {
+    if day > after and history_line(steps, subject, day, before) is some(line) { lines.push(line) }
+    before = model.compared(model.known_on(day, steps), subject) else before
+  }
 
-    if lines.is_empty() { lines } else { [heading(steps, subject)] + lines }
-  })
+  if lines.is_empty() { lines } else { [heading(steps, subject)] + lines }
+}
+
+pub fn histories(steps: [Step]) -> List<Text> {
+  mentioned(steps).flat_map(subject => history_of(steps, subject, after: 0))
 }
 
 // What one statement says about when a thing happens.

@@ -1,4 +1,8 @@
 import ./helpers { day }
+import ./model { Dates, Published, Step }
+import ./model_news { Looks }
+import ./model_report
+import ./ranges { Day }
 import ./report
 import ./updates
 
@@ -246,4 +250,72 @@ test "any other thing with no date on both days is left out" {
     ["2026-01-20 box: TBD", "2026-02-10 box: June", "2026-03-01 box: TBD"],
   )
   expect new_deliveries(undated_box + later) == ["none"]
+}
+
+// Returns the report without --since, and then with it.
+fn reports_of(looks: Looks) -> (Text, Text) {
+  all = updates.read_all(looks.steps.map(model.line_of).join(""))
+  today = Day(model_news.day_number(looks.today))
+  (report.on(today, all), report.on(today, all, Day(model_news.day_number(looks.since))))
+}
+
+// Returns the lines after the first, with one space between their columns, apart from any "none".
+fn lines_of(text: Str) -> List<Text> {
+  text.lines()[1..].map(line => line.words().list().join(" ")).filter(line => line != "none")
+}
+
+fn expect_only_lines_of(full: Str, short: Str) {
+  lines = lines_of(full)
+  var next = 0
+  for line in lines_of(short) {
+    next += 1 + (lines[next..].find(line) else panic("the full report has no later line {line}"))
+  }
+}
+
+fn expect_as_in_model(looks: Looks) {
+  if model.known_on(looks.today, looks.steps).is_empty() { return }
+  (full, short) = reports_of(looks)
+  expect helpers.section_of(short, "Deliveries") == looks.deliveries()
+  expect helpers.section_of(short, "History") == looks.histories()
+  expect helpers.section_of(short, "Contradictions") == helpers.section_of(full, "Contradictions")
+  expect_only_lines_of(full, short)
+}
+
+test "what's new matches the model, and has only lines of the full report" (
+  steps: List<Step>,
+  since: u8,
+  days_later: u8,
+) {
+  expect_as_in_model(Looks { steps, since, today: Int(since) + days_later })
+}
+
+test "so it does between any two days of a busy story" (
+  seed: u64,
+  first: Published,
+  last: Published,
+) {
+  steps = model.story(seed)
+  expect_as_in_model(Looks { steps, since: min(first, last), today: max(first, last) })
+  expect_as_in_model(Looks { steps, since: first - 1, today: 32 })
+}
+
+test "a deadline that's later than when she last looked is always shown as a delay" (
+  seed: u64,
+  dates: Dates,
+  undated_on: Published,
+  since: Published,
+) {
+  steps = model.with_undated_lamp(model.story(seed), dates, undated_on)
+  looks = Looks { steps, since, today: 14 }
+  expect_as_in_model(looks)
+
+  history = helpers.section_of(reports_of(looks).1, "History")
+  for subject in model.Subject.all {
+    then = model.compared(model.known_on(since, steps), subject) else continue
+    now = model.compared(steps, subject) else continue
+    if now.last <= then.last { continue }
+    heading = history.find(model_report.heading(steps, subject)) else panic("it's left out")
+    lines = history[heading + 1..].split_where(line => not line.starts_with("2026-"))[0]
+    expect lines.any(line => line.contains("DELAYED") or line.contains("SLIPPED"))
+  }
 }
