@@ -11,6 +11,13 @@ awk 'BEGIN {
 "$PROGRAM" report wide --on 2040-01-01 > out
 grep -q '^  box  *2480-03-01 to 2480-03-31  held up by reward 0, ' out
 test "$(grep -c '^  reward .*: 479 delays' out)" = 200
+
+# Only the 40 rewards whose updates come on the 5th have moved since the 4th.
+"$PROGRAM" report wide --on 2040-01-01 --since 2039-12-04 > out
+test "$(grep -c '^  reward .*: 479 delays' out)" = 40
+test "$(grep -c '^    2039-12-05 .* DELAYED' out)" = 40
+test "$(grep -c '^    2' out)" = 40
+
 test "$("$PROGRAM" add wide 2040-01-01 'reward 7' 'mid March 2480')" = 'reward 7: 2480-03-11 to 2480-03-20 (narrowed)'
 
 # A chain of 100,000 milestones, which then closes into a circle.
@@ -23,3 +30,5 @@ awk 'BEGIN {
 grep -q '^  step 100000  *2299-12-15 ' out
 "$PROGRAM" report deep --on 2026-01-11 > out
 grep -q ', step 0: these wait for each other$' out
+"$PROGRAM" report deep --on 2026-01-11 --since 2026-01-10 > out
+test "$(grep -c '^  step [0-9]*  *no date ' out)" = 100001
