@@ -103,6 +103,11 @@ pub fn Timeline.delay_count(self) -> Int { @entries.count(entry => entry.is_dela
 
 // Returns all of them if there's no day.
 pub fn Timeline.entries_after(self, day: Day?) -> [Entry] {
+  claim result.size <= @entries.size and result == @entries[@entries.size - result.size..]
+  claim every entry in @entries[..@entries.size - result.size] {
+    day is some(last) and entry.day <= last
+  }
+
   since = day else return @entries
   @entries[(@entries.find_where(entry => entry.day > since) else @entries.size)..]
 }

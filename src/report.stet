@@ -20,15 +20,16 @@ pub fn on(day: Day, all: [Update], since: Day? = none) -> Text {
 pub fn outlook_on(day: Day, all: [Update]) -> Text { outlook_text(Known.on(day, all)) }
 
 // Two files give the same report for a day if they agree on what was published by then. If one has
-// no report for that day, the other fails in the same way. The same goes for the outlook.
-pub proof fn later_updates_are_ignored(day: Day, a: [Update], b: [Update]) {
+// no report for that day, the other fails in the same way. That's so with `since` or without, and
+// the same goes for the outlook.
+pub proof fn later_updates_are_ignored(day: Day, since: Day?, a: [Update], b: [Update]) {
   require identical(
     a.filter(update => update.published <= day),
     b.filter(update => update.published <= day),
   )
 
-  claim if on(day, a) returns text { on(day, b) returns same and same == text }
-  claim if on(day, a) fails problem { on(day, b) fails same and same == problem }
+  claim if on(day, a, since) returns text { on(day, b, since) returns same and same == text }
+  claim if on(day, a, since) fails problem { on(day, b, since) fails same and same == problem }
   claim if outlook_on(day, a) returns text { outlook_on(day, b) returns same and same == text }
   claim if outlook_on(day, a) fails problem { outlook_on(day, b) fails same and same == problem }
 }
@@ -62,6 +63,25 @@ fn text_of(known: Known, since: Day?) -> Text {
 
 // `story` is the history of what's known.
 fn things_to_list(known: Known, story: History, since: Day?) -> List<Id> {
+  claim if succeeds { news.is_in_order(result, story.things.size) }
+  claim if succeeds and since is none { result.size == story.things.size }
+
+  // The backer misses nothing by a thing that's left out: it was there when she last looked, it has
+  // the same range, it's no more or less done, and no delay has left it with another working range.
+  claim if succeeds
+      and since is some(looked)
+      and history.replay(Known.on(looked, known.updates)) returns then {
+    every id in 0..story.things.size {
+      result.has(id)
+        or (id < then.things.size
+          and then.schedule.forecasts[id].range == story.schedule.forecasts[id].range
+          and then.schedule.forecasts[id].is_done == story.schedule.forecasts[id].is_done
+          and if news.has_delay_after(story.timelines[id], looked) {
+            then.working_range(id) == story.working_range(id)
+          })
+    }
+  }
+
   day = since else return List<Id>.filled_by(story.things.size, id => id)
   earlier = history.replay(Known.on(day, known.updates))
   news.changed(day, positions(earlier, day), positions(story, known.day), story.timelines)
