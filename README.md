@@ -52,6 +52,27 @@ Ask for a report on any day, or leave out `--on` for today:
       box: "July" (said 2026-06-08) means 2026-07-01 to 2026-07-31,
         but its item lamp is expected 2026-08-02 to 2026-08-11
 
+Add `--since` to see only what's new since you last looked:
+
+    $ tmp/main report examples/lamp.txt --on 2026-06-07 --since 2026-05-11
+    As of 2026-06-07, since 2026-05-11
+
+    Deliveries
+      shade  2026-05-28  done
+
+    History
+      shade: no delays
+        2026-06-01  2026-05-28  done, narrowed  "done 28 May"
+
+    Contradictions
+      none
+
+That leaves out each thing that has the same range on both days, or `no date`, and the same one of the
+marks `done`, `shipped in` and `overdue by`, or none. But a thing stays in if it was delayed while it
+showed no date, and that has left it with another working range (see below). History has only the
+lines after the `--since` day, under headings that still count them all. Contradictions are listed in
+full. The `--since` day can't be later than the report's.
+
 A report goes by what was promised, however long ago. The outlook takes the same file and day, and
 allows for the time that has gone by:
 
@@ -187,6 +208,16 @@ outlook is worded. Most are about calls that succeed. That a file is only refuse
   another of the thing's dates starts, or before one of its items or milestones allows, even in a
   circle. The other kinds of pair, and finding the circles, are only tested.
 
+**What's new**
+- A thing that `--since` leaves out was listed on that day, has the same range as then, and is done on
+  both days or on neither. If its history has a delay since, it has the same working range too, or none.
+- Given each thing's range, mark and working range on the two days, it's left out exactly by the rule
+  above. Working out the marks and the working ranges to compare is only tested.
+- The things that remain are picked once each, in the full report's order, and without `--since` all
+  are. A thing's history is only cut at its start, and loses no line from after the `--since` day.
+- That the older lines are all cut, that each printed line is one of the full report's, and that a
+  later deadline always shows as a delay are only tested.
+
 **The outlook**
 - A thing has a range just if the report gives it one, and neither end is sooner than the report's.
   Nothing that's still to come starts before the outlook's day, or has a soonest day before it.
@@ -197,9 +228,9 @@ outlook is worded. Most are about calls that succeed. That a file is only refuse
   chase and refusing the year 10000 are only tested.
 
 **Past days**
-- Two lists of updates that agree on what was published by a day give the same report and the same
-  outlook for that day, or fail in the same way. Reading the file into that list is only tested, with
-  later lines that can't be read.
+- Two lists of updates that agree on what was published by a day give the same report for that day,
+  with `--since` or without, and the same outlook, or fail in the same way. Reading the file into that
+  list is only tested, with later lines that can't be read.
 
 **Saving**
 - What `add` saves is the old text, with each of its lines as it was, and then the new line, which is
@@ -214,9 +245,11 @@ Nothing is proved about the C code, though what it returns is checked for range 
 Reading promises is tested, with dates that don't exist, years that are left out, oddly written names,
 lists with commas and "and", and endings or lengths of time where a milestone goes. So is saving,
 against crashes, power cuts and runs at the same time. All three sections of the report, including
-what's overdue, and both sections of the outlook are compared with a plain model on generated updates.
+what's overdue and what `--since` leaves out, and both sections of the outlook are compared with a
+plain model on generated updates.
 
 A report on 100,000 updates to 200 rewards takes about three seconds. The time grows with the number
 of things times the number of days that have updates, and with the square of the number of updates
-that one thing has on one day. An outlook takes about as long, and then as long as it takes to name
-all that each thing to chase holds up.
+that one thing has on one day. `--since` goes through the days up to its own a second time, so it can
+take up to twice as long. An outlook takes about as long as a report, and then as long as it takes to
+name all that each thing to chase holds up.
