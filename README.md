@@ -212,7 +212,8 @@ outlook is worded. Most are about calls that succeed. That a file is only refuse
 - A thing that `--since` leaves out was listed on that day, has the same range as then, and is done on
   both days or on neither. If its history has a delay since, it has the same working range too, or none.
 - Given each thing's range, mark and working range on the two days, it's left out exactly by the rule
-  above. Working out the marks and the working ranges to compare is only tested.
+  above. Working out the marks and the working ranges to compare is only tested. So is that a thing
+  keeps its place in the report from one day to the other, which is how the two days are matched.
 - The things that remain are picked once each, in the full report's order, and without `--since` all
   are. A thing's history is only cut at its start, and loses no line from after the `--since` day.
 - That the older lines are all cut, that each printed line is one of the full report's, and that a
