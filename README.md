@@ -153,92 +153,99 @@ There are two limits:
 
 ## What's proved
 
-Apart from saving, the proofs start from updates that have been read, and stop before a report or an
-outlook is worded. Most are about calls that succeed. That a file is only refused for a good reason is tested.
+These gaps apply throughout, and are only tested:
+- Reading the file, and wording the answer. Apart from saving, the proofs cover the steps in between.
+- That a file is only refused for a good reason. Most of the proofs are about runs that succeed.
+- Which promises still stand, beyond what "Promises" says. The other rules take those as given.
+- Finding the *circles*, which are things that wait for each other, and what has shipped in a parcel.
+
+A thing's *last range* is the latest one that it had, shown or working, which may not be the last one
+that was promised. `TBD` can leave a parcel with its items' range, and a date inside its old promise
+can then be called a delay.
+
+**Promises**
+- Every update is applied once, in the order of their days, and changes no other thing's promises.
+- A date that's entered becomes one of its thing's dates, and a milestone one of its milestones. That
+  one day's promises all stand together and replace older ones, and what `TBD` does, are only tested.
+- A listed item stays in its parcel until a list from another day. That the new list drops the old
+  items is only tested.
+- A `done` with no date keeps the range that the thing showed as done on the day before. If there was
+  none, it means the update's day. Beside a dated `done` from the same day, it gives way. That saying
+  `done` again moves nothing is only tested.
 
 **Narrowing**
-- If one of a thing's dates lies inside its last range, so does its new range, shown or working. So
-  it does if it has no written date, and a promise that follows a milestone lies inside. Anything may
-  stand beside that promise, except something that goes past the old deadline and is a milestone, an
-  item or a date that contradicts it.
-- The milestones and items that a thing was already waiting for, if it wasn't done and they haven't
-  moved, are never such an exception.
 - A range that lies inside the last one is never counted as a delay.
-- A narrower milestone gives a narrower or equal range after any length of time. That detail delays
-  nothing further down a chain is only tested.
+- If a thing is given a date inside its last range, its new range lies inside too, shown or working.
+  The same goes for a promise that follows a milestone, if the thing has no written date.
+- The only exceptions go past the old deadline: an item, a milestone, or another date that contradicts
+  the first. What an unfinished thing was already waiting for is no exception, unless it has moved.
+- Narrowing a milestone never takes a promise such as "six weeks after" it outside its old range. That
+  it delays nothing further down a chain is only tested.
 
 **Delays**
-- Each day that has updates reaches each thing's history, once and in order, with the range that the
-  thing has on that day, shown or working. The history gains one delay exactly if that has a later
-  deadline than the last range, and loses no line. Which other days get a line is only tested.
-- Outside a circle, a thing with a date of its own always has a range to go by. It has a working
-  range exactly if it shows no date. Finding the circles is only tested.
-- A date that's entered joins its thing's dates from that day, replaces older ones, and changes no
-  other thing's promises. A milestone that's entered joins them too. Each item that's listed is in its
-  parcel until a list from another day. That old milestones and items are dropped, and what TBD does,
-  are only tested.
-- A `done` with no date is entered with the range that its thing showed as done on the day before, or
-  else with the update's day. It's the one date that gives way, to a dated `done` from the same day, in
-  either order. That saying it again moves nothing is only tested.
+- On each day with updates, a thing gains one delay exactly if its range, shown or working, has a later
+  deadline than its last range. Its history loses no line. Which other days get a line is only tested.
+- Outside a circle, a thing with a date of its own always has a range to compare: the one that it shows,
+  or else a working range.
 - A delay is blamed on exactly those items and milestones that go past the old deadline, on whatever
-  day they moved. In a working range, they count with the ranges that they last showed. One that
-  didn't move that day is let off in two cases: the promise to follow it is from that day, or the
-  thing was done and still is, and it could have been ready by the old deadline. The order of the
-  names, and the causes of any other change, are only tested.
+  day they moved. One that didn't move that day is let off in two cases:
+  - The promise to follow it is from that day.
+  - The thing was done and still is, and the item or milestone could have been ready by the old deadline.
+- The order of those names, and the causes of any other change, are only tested.
 
 **Ranges**
-- A range that's shown for something still to come is exactly the slowest of the thing's dates, its
-  milestones and its items, at both ends. So is a working range, going by the ranges that those last
-  showed. One day's dates give the days shared by all those that don't end before another starts.
+- If a thing that isn't done shows a range, that's exactly the slowest of its dates, its milestones and
+  its items, at both ends. So is a working range, going by the ranges that those last showed.
+- Several dates from one day give the days that they share, leaving out any date that ends before
+  another starts.
 - A length of time never leads to a sooner range, and months after a whole month are a whole month.
   The exact days that it leads to otherwise are only tested.
-- A parcel that's still to come is never expected before any of its items, at either end of its
-  range. It has no date while an item has none, unless the parcel has a promise of its own and that
-  item has nothing promised yet. It only counts as done if it was reported done, and each of its own
-  items that has a date could have been ready by then. That such a report is believed is only tested.
-- Outside a circle, a milestone or an item with nothing promised yet never leaves a thing undated
-  that has a date of its own. Nor does such an item leave a parcel undated whose milestones all have
-  dates.
-- Of the items that a parcel waits for, those that are picked as slowest aren't done, and no other
-  that's still to come has a later deadline. Which items it waits for, and whether they're said to
-  hold it up, are only tested.
+- A parcel that isn't done is never expected before any of its items, at either end of its range. It
+  has no date while an item has none, unless the parcel has a promise of its own and that item has
+  nothing promised yet.
+- A parcel only counts as done if it was reported done, and each of its own items that shows a date
+  could have been ready by then. That such a report is believed is only tested.
+- Outside a circle, a thing with a date of its own never loses it to a milestone or an item that has
+  nothing promised yet. Nor does such an item undate a parcel that follows dated milestones.
+- The item that's picked as a parcel's slowest isn't marked `done`, and no other unfinished one has a
+  later deadline. It may be one that has shipped in another parcel. Which items are compared, and
+  whether the slowest is said to hold the parcel up, are only tested.
 
 **Contradictions**
-- Two statements are only paired if their ranges share no day. No date is missed that ends before
-  another of the thing's dates starts, or before one of its items or milestones allows, even in a
-  circle. The other kinds of pair, and finding the circles, are only tested.
+- Two statements are only called a contradiction if their ranges share no day.
+- One is always found if a thing's date ends before another of its dates starts, or before an item or a
+  milestone that shows a date allows. That holds in a circle too. The other kinds are only tested.
 
 **What's new**
 - A thing that `--since` leaves out was listed on that day, has the same range as then, and is done on
-  both days or on neither. If its history has a delay since, it has the same working range too, or none.
-- Given each thing's range, mark and working range on the two days, it's left out exactly by the rule
-  above. Working out the marks and the working ranges to compare is only tested. So is that a thing
-  keeps its place in the report from one day to the other, which is how the two days are matched.
-- The things that remain are picked once each, in the full report's order, and without `--since` all
-  are. A thing's history is only cut at its start, and loses no line from after the `--since` day.
-- That the older lines are all cut, that each printed line is one of the full report's, and that a
-  later deadline always shows as a delay are only tested.
+  both days or on neither. If it has been delayed since, its working range is the same on both days
+  too, or it has one on neither.
+- Which things are left out follows the rule above exactly. Working out the marks and the working
+  ranges for that rule, and matching each thing between the two days, are only tested.
+- The things that remain come once each, in the full report's order, and keep every history line from
+  after the `--since` day. Without `--since`, nothing is left out.
+- It's only tested that the older lines are all cut, that each printed line is one of the full
+  report's, and that a deadline which is later than on the `--since` day shows as a delay.
 
 **The outlook**
-- A thing has a range just if the report gives it one, and neither end is sooner than the report's.
-  Nothing that's still to come starts before the outlook's day, or has a soonest day before it.
-- The range of a thing that's still to come is exactly the slowest of the day, its dates, and its items
-  and milestones with their outlook ranges. So a parcel that has a range is never expected before an
-  item that has one. What has left keeps the report's range.
-- Which things have left, the exact soonest days, LATE and AT RISK, what holds a thing up, what to
-  chase and refusing the year 10000 are only tested.
+- A thing has a range exactly if the report gives it one, and neither end is sooner than the report's.
+  What's done or shipped keeps the report's range.
+- Nothing that's still to come is expected before the outlook's day, even if it has no date.
+- The range of a thing that's still to come is exactly the slowest of that day, its dates, and its items
+  and milestones with their outlook ranges. So a parcel is never expected before an item that has a
+  range.
+- The exact `not before` days, LATE and AT RISK, what holds a thing up, what to chase and refusing the
+  year 10000 are only tested.
 
 **Past days**
-- Two lists of updates that agree on what was published by a day give the same report for that day,
-  with `--since` or without, and the same outlook, or fail in the same way. Reading the file into that
-  list is only tested, with later lines that can't be read.
+- Updates that were published after a day never change its report, with `--since` or without, or its
+  outlook. Nor do they make either fail. Passing over a later line that can't be read is only tested.
 
 **Saving**
-- What `add` saves is the old text, with each of its lines as it was, and then the new line, which is
-  a single one. If the file has that line already, it's unchanged. The one exception is that a stray
-  CR at the very end becomes part of a line ending. That the line says what was entered is only
-  tested.
-- Nothing else writes to a file, and the promise isn't read back until it has been saved.
+- `add` keeps each line that the file had, and adds a single one at the end, unless the file has that
+  line already. A stray CR at the very end becomes part of a line ending. That the new line says what
+  was entered is only tested.
+- Nothing else writes to a file, and `add` doesn't answer until the promise has been saved.
 
 ## What's only tested
 
