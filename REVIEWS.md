@@ -85,3 +85,117 @@ Each of these follows README.md or NOTES.md, but could mislead a backer. I ran t
   March" is twelve.
 - **A file whose lines end in a lone CR, and that starts with a comment,** gives "Nothing had been
   promised", and no error.
+
+## 2027-01-08, second review, at a049bf5
+
+Looked where the first review didn't: working ranges, lists of items that change, bundles inside
+parcels, and statements that are repeated. On 4,000 random files, checked delays against the ranges
+that were printed, that repeating `done` adds no delay, that repeating a list changes no delivery, and
+that Chase names all that's late. Tried about 90 wordings, 14 settings of `TZ`, wrong command lines,
+odd paths, a full standard output, a parcel of 5,000 items and 300 nested parcels (each under a second).
+Nothing panicked, and no entry was lost. There are four more bugs.
+
+### Bugs
+
+**1. After an item is swapped, a narrowing is a delay, and one slip is counted twice.**
+
+    2026-01-10 box: contains lamp
+    2026-01-10 box: March
+    2026-01-10 lamp: March
+    2026-02-10 lamp: June
+    2026-03-10 box: contains lamp v2
+    2026-03-10 lamp v2: TBD
+    2026-04-10 lamp v2: mid June
+
+Right: the box has one delay. The backer had June, then no date, then mid June. SPEC.md says that a
+narrowing is never a delay, and rule 1 in NOTES.md adds "also across a spell with no date".
+
+Seen, with `report --on 2026-05-15`:
+
+    box: 2 delays, 81 days later than first promised
+      2026-01-10  2026-03-01 to 2026-03-31  first date          "contains lamp"; "March"
+      2026-02-10  2026-06-01 to 2026-06-30  DELAYED by 91 days  because of lamp
+      2026-03-10  no date                   undated             "contains lamp v2"
+      2026-04-10  2026-06-11 to 2026-06-20  DELAYED by 81 days  because of lamp v2
+
+This follows README.md's working range, but that doesn't let it off rule 1. Unlike the first review's
+bug 1, the box is never `TBD`, and never shows the earlier range again.
+
+**2. A `TBD` item hides its parcel's delay, by a date that was withdrawn before the parcel existed.**
+
+    2026-01-10 lamp: December
+    2026-01-20 lamp: TBD
+    2026-02-01 box: contains lamp
+    2026-02-01 box: March
+    2026-03-01 box: June
+    2026-04-01 lamp: May
+
+Right: the box is "DELAYED by 91 days" on 1 March, as it is without the first line. It was only ever
+given March and then June. Rule 2 says that an item with no date never hides a delay to a thing that
+has a date of its own.
+
+Seen: `add` answers June with `box: no date (undated; held up by lamp)`, and `report --on 2026-03-15
+--since 2026-02-15` has `none` in every section. With `report --on 2026-06-01`:
+
+    box: no delays
+      2026-02-01  no date                   undated  "contains lamp"; "March"
+      2026-03-01  no date                   undated  "June"
+      2026-04-01  2026-06-01 to 2026-06-30  earlier  follows lamp
+
+It can also make up a delay. After the first two lines, a box that's promised for June and later lists
+the lamp is "DELAYED by 184 days". That still counts once the lamp is given mid June. NOTES.md does say
+that such an old range counts, under "Working ranges", so that line and rule 2 can't both hold.
+
+**3. Saying "done in May" twice is a delay, to the thing and to what follows it.**
+
+    2026-01-10 tooling: May
+    2026-01-10 lamp: six weeks after tooling
+    2026-05-15 tooling: done in May
+    2026-06-02 tooling: done in May
+
+Right: neither has a delay. Tooling was promised for May and was done in May, and June's update only
+repeats that, word for word. Rule 9 covers only a `done` with no date, and NOTES.md's cut-off at the
+update's day does give these ranges. But nothing has slipped, so no owner would want a delay here.
+
+Seen, with `report --on 2026-06-15`: each heading counts "1 delay". On 2 June, tooling is `done, SLIPPED
+by 16 days`, and the lamp is `SLIPPED by 16 days  because of tooling`.
+
+**4. Some plain dates and lengths of time after `after` become milestones, which hides the delay.**
+
+    2026-01-10 lamp: March
+    2026-04-15 lamp: after Friday 5 June 2026
+
+Right: it's refused, or read as "after 5 June 2026" is, which gives `2026-06-06 or later (DELAYED, with
+no deadline)`. README.md and NOTES.md both say that a date or a length of time isn't taken as a name.
+
+Seen: `add` saves it, and answers `lamp: no date (undated; waits for Friday 5 June 2026)`. The lamp has
+"no delays", and the outlook says to chase `Friday 5 June 2026: no date; holds up lamp`. These become
+milestones too: "after the first of May", "after the first week of May", "after May '27", "after about
+six weeks", "after six more weeks" and "after 2 business days".
+
+### For the owner to decide
+
+Each of these follows README.md or NOTES.md, but could mislead a backer. I ran them all.
+
+- **An undated bundle hides its parcel's delay, despite rule 2.** A March box contains a bundle of a
+  lamp and a `TBD` bulb, and the lamp slips from March to August. The box has "no delays" and no
+  contradiction. If it lists the two directly, it has a delay of 153 days and a contradiction.
+- **A contradiction goes unlisted while a milestone has no date.** A March box has none with a lamp
+  that's "August" and "after tooling", if tooling is `TBD`. Nor has a box that's "2 weeks after tooling"
+  (March) with an August lamp, once it's also "1 week after artwork", which has nothing promised.
+- **Withdrawing a reward's date ships it.** A box is reported shipped on 10 May, and isn't believed,
+  since its lamp is due in August. After `lamp: TBD` in June, the box is "done, earlier", the lamp is
+  "shipped in box", and there's no contradiction and nothing to chase.
+- **A parcel whose items have all arrived is overdue for good.** With both of its June items
+  `delivered` on 5 June, the outlook for 1 August says to chase `box: overdue by 57 days`.
+- **A month with no year ignores the year that was promised.** After "Q2 2027", "May" said in March
+  2026 is "earlier", in 2026. "mid May", said that June, is then "DELAYED by 354 days".
+- **"Q4 or 2027", said in April 2026, leaves out Q4 2026.** It's read as all of 2027, and "Q4 to 2027"
+  as Q4 2027 alone.
+- **"not before" is a slip even inside the old range.** Q2, "not before May" and then June count as "1
+  delay". After June and then a bare "after tooling" (March), December reads "narrowed".
+- **An emptied parcel only forgets its last range for others.** After a March item, `contains nothing`
+  and then "June", its own history says "DELAYED by 91 days". NOTES.md says that it "forgets its last
+  range", which could be read as promising "first date".
+- **`add` takes an update from the future without a word.** With 2062 typed for 2026, it's saved and
+  answered as usual, and today's report leaves it out.
