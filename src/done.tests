@@ -1,0 +1,82 @@
+// What a report of being done means, for a thing that had already shipped or was already done.
+
+import ./helpers { day }
+import ./report
+import ./updates
+
+fn report_of(lines: [Str], today: Str) -> Text {
+  report.on(day(today), updates.read_all(lines.join("\n")))
+}
+
+test "noting that a reward arrived leaves its parcel done" {
+  lines: List<Str> = [
+    "2026-01-10 box: contains lamp, extras",
+    "2026-01-10 extras: contains shade, bulb",
+    "2026-01-10 lamp: May",
+    "2026-01-10 shade: May",
+    "2026-01-10 bulb: May",
+    "2026-05-10 box: shipped",
+    "2026-05-14 lamp: delivered",
+    "2026-05-20 shade: done",
+  ]
+  expect report_of(lines, "2026-06-15") == """
+    As of 2026-06-15
+
+    Deliveries
+      box     2026-05-10                done
+      lamp    2026-05-10                done
+      extras  2026-05-10 to 2026-05-31  shipped in box
+      shade   2026-05-10                done
+      bulb    2026-05-01 to 2026-05-31  shipped in extras
+
+    History
+      box: no delays
+        2026-01-10  2026-05-01 to 2026-05-31  first date      "contains lamp, extras"
+        2026-05-10  2026-05-10                done, narrowed  "shipped"
+      lamp: no delays
+        2026-01-10  2026-05-01 to 2026-05-31  first date      "May"
+        2026-05-14  2026-05-10                done, narrowed  "delivered"
+      extras: no delays
+        2026-01-10  2026-05-01 to 2026-05-31  first date  "contains shade, bulb"
+        2026-05-20  2026-05-10 to 2026-05-31  narrowed    follows shade
+      shade: no delays
+        2026-01-10  2026-05-01 to 2026-05-31  first date      "May"
+        2026-05-20  2026-05-10                done, narrowed  "done"
+      bulb: no delays
+        2026-01-10  2026-05-01 to 2026-05-31  first date  "May"
+
+    Contradictions
+      none
+
+    """
+}
+
+test "a reward that is done on a later date still contradicts its parcel" {
+  lines: List<Str> = [
+    "2026-01-10 box: contains lamp",
+    "2026-01-10 lamp: May",
+    "2026-05-10 box: shipped",
+    "2026-05-20 lamp: done 14 May",
+  ]
+  expect report_of(lines, "2026-06-15") == """
+    As of 2026-06-15
+
+    Deliveries
+      box   2026-05-14  overdue by 32 days
+      lamp  2026-05-14  done
+
+    History
+      box: 1 delay
+        2026-01-10  2026-05-01 to 2026-05-31  first date         "contains lamp"
+        2026-05-10  2026-05-10                done, narrowed     "shipped"
+        2026-05-20  2026-05-14                DELAYED by 4 days  because of lamp
+      lamp: no delays
+        2026-01-10  2026-05-01 to 2026-05-31  first date      "May"
+        2026-05-20  2026-05-14                done, narrowed  "done 14 May"
+
+    Contradictions
+      box: "shipped" (said 2026-05-10) means 2026-05-10,
+        but its item lamp is expected 2026-05-14
+
+    """
+}
