@@ -1,6 +1,9 @@
 // What a report of being done means, for a thing that had already shipped or was already done.
 
 import ./helpers { day }
+import ./history { History, Known }
+import ./model { Step, Subject }
+import ./model_report
 import ./report
 import ./updates
 
@@ -79,4 +82,41 @@ test "a reward that is done on a later date still contradicts its parcel" {
         but its item lamp is expected 2026-05-14
 
     """
+}
+
+fn file_of(steps: [Step]) -> Text { steps.map(model.line_of).join("") }
+
+fn replayed(steps: [Step], more: Str = "") -> History {
+  history.replay(Known.on(day("2030-01-01"), updates.read_all(file_of(steps) + more)))
+}
+
+test "a shipped reward's bare done never puts it after a parcel that it's in" (seed: u64) {
+  steps = model.shipping_story(seed)
+  before = replayed(steps)
+  for id, thing in before.things {
+    subject = Subject.from_name(thing.name) else panic("the steps name nothing else")
+    shipments = model.shipments(steps, subject)
+    if not thing.items.is_empty() or model.is_done(steps, subject) or shipments.is_empty() {
+      continue
+    }
+
+    after = replayed(steps, "2026-02-10 {thing.name}: delivered")
+    reward = after.schedule.forecasts[id]
+    expect reward.is_done
+    expect reward.range?.last is some(last) and shipments.all(parcel => last <= parcel.last)
+
+    // A bundle that gains a date may bring out another item that's later than its parcel.
+    if before.schedule.forecasts.any(forecast => forecast.range is none) { continue }
+    for other, was in before.schedule.forecasts {
+      now = after.schedule.forecasts[other]
+      if was.is_done { expect now.is_done and now.range == was.range }
+    }
+  }
+}
+
+test "the report matches the model as parcels and rewards are reported done" (seed: u64) {
+  steps = model.shipping_story(seed)
+  text = report_of([file_of(steps)], "2026-02-01")
+  expect helpers.section_of(text, "History") == model_report.histories(steps)
+  expect helpers.section_of(text, "Contradictions") == model_report.contradictions(steps)
 }

@@ -19,13 +19,15 @@ pub table Dates | text: Str        | first: Str   | last: Str? {
   open          | "not before May" | "2026-05-01" | none
 }
 
-// When something was done. With no first or last day, that end is the update's day, unless a bare
-// "done" is said again.
+// When something was done, going by the words alone. With no first or last day, that end is the
+// update's day.
 pub table Finish | text: Str          | first: Str?  | last: Str? {
   today          | "done"             | none         | none
   january        | "done in January"  | "2026-01-01" | none
   january_5      | "done 5 January"   | "2026-01-05" | "2026-01-05"
   december       | "done in December" | "2025-12-01" | "2025-12-31"
+  early_january  | "done early January" | "2026-01-01" | "2026-01-10"
+  from_january_8 | "done 8 January to 20 January" | "2026-01-08" | none
 }
 
 pub table Length | text: Str    | least: Int | most: Int | is_in_months: Bool {
@@ -122,11 +124,43 @@ fn is_beside_dated_done(steps: [Step], step: Step) -> Bool {
   })
 }
 
+pub fn items_of(steps: [Step], parcel: Subject) -> List<Subject> {
+  Set.of(standing(steps, parcel).filter(is_list).filter_map(needs)).keys()
+}
+
+// Returns all that's inside the parcel, at any depth.
+pub fn contents(steps: [Step], parcel: Subject) -> List<Subject> {
+  var found = items_of(steps, parcel), at = 0
+  while at < found.size {
+    for item in items_of(steps, found[at]) { found.push_unique(item) }
+    at += 1
+  }
+
+  found
+}
+
+// Returns the span that the subject shows, if it shows as done.
+pub fn done_span(steps: [Step], subject: Subject) -> Span? {
+  if not standing(steps, subject).any(step => step.act is :done(_)) { return none }
+  (span, is_believed) = try outcome(steps, subject)
+  if is_believed { span } else { none }
+}
+
+// Returns the span of each done parcel that the subject is inside.
+pub fn shipments(steps: [Step], subject: Subject) -> List<Span> {
+  Subject.all
+    .filter(parcel => contents(steps, parcel).has(subject))
+    .filter_map(parcel => done_span(steps, parcel))
+}
+
 pub fn own_span(steps: [Step], step: Step) -> Span? {
   match step.act {
     :done(:today) if is_beside_dated_done(steps, step) => none
-    :done(:today) if is_done(known_on(step.day - 1, steps), step.subject) => {
-      expected(known_on(step.day - 1, steps), step.subject)
+    :done(:today) => {
+      before = known_on(step.day - 1, steps)
+      done_span(before, step.subject)
+        else shipments(before, step.subject).min_by(span => (span.last, span.first))
+        else Span { first: published(step), last: published(step) }
     }
     :due(dates) => Span { first: number(dates.first), last: dates.last.map(number) else endless }
     :due_in(lag) => Span { first: published(step), last: published(step) }.plus(lag)
@@ -200,7 +234,7 @@ pub fn has_own_date(steps: [Step], subject: Subject) -> Bool {
 
 pub fn expected(steps: [Step], subject: Subject) -> Span? { outcome(steps, subject)?.0 }
 
-pub fn is_done(steps: [Step], subject: Subject) -> Bool { outcome(steps, subject)?.1 else false }
+pub fn is_done(steps: [Step], subject: Subject) -> Bool { done_span(steps, subject) is not none }
 
 // Returns the span that the subject shows, and whether it's done.
 fn outcome(steps: [Step], subject: Subject) -> (Span, Bool)? {
@@ -319,6 +353,27 @@ pub fn story(seed: u64) -> List<Step> {
   }
 
   rng.shuffle(edit steps)
+  steps
+}
+
+// Returns a story of parcels inside parcels, which are reported done in any order and often again.
+pub fn shipping_story(seed: u64) -> List<Step> {
+  var rng = random.new(seed), steps = List<Step>()
+  for rank, subject in order {
+    steps.push(Step { day: 10, subject, act: if rng.chance(0.2) { :tbd } else { :due(:january) } })
+    for at, item in order {
+      if rng.chance(if at < rank { 0.6 } else { 0.02 }) {
+        steps.push(Step { day: 10, subject, act: :contains(item) })
+      }
+    }
+
+    for day in 11..=14 {
+      if not rng.chance(0.15 + 0.1 * F64(rank)) { continue }
+      finish = if rng.chance(0.3) { Finish.today } else { draw(edit rng, Finish.all) }
+      steps.push(Step { day, subject, act: :done(finish) })
+    }
+  }
+
   steps
 }
 

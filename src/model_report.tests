@@ -1,7 +1,7 @@
 // The lines of the report, going by the model. Its columns have one space between them.
 
 import time
-import ./model { Span, Step, Subject, endless, expected, is_done, needs, standing }
+import ./model { Span, Step, Subject, endless, expected, is_done, items_of, needs, standing }
 
 // Returns the things in the order in which they were first mentioned.
 pub fn mentioned(steps: [Step]) -> List<Subject> {
@@ -12,10 +12,6 @@ pub fn mentioned(steps: [Step]) -> List<Subject> {
   }
 
   subjects
-}
-
-fn items_of(steps: [Step], parcel: Subject) -> List<Subject> {
-  Set.of(standing(steps, parcel).filter(model.is_list).filter_map(needs)).keys()
 }
 
 pub fn is_link(step: Step) -> Bool { step.act is :after(_) | :some_time_after(_, _) }
@@ -64,13 +60,8 @@ fn hold_up(steps: [Step], parcel: Subject) -> Text? {
 
 // Returns the things that are done, and all that's inside them at any depth.
 pub fn finished(steps: [Step]) -> List<Subject> {
-  var found = Subject.all.filter(subject => is_done(steps, subject)), at = 0
-  while at < found.size {
-    for item in items_of(steps, found[at]) { found.push_unique(item) }
-    at += 1
-  }
-
-  found
+  done = Subject.all.filter(subject => is_done(steps, subject))
+  done + done.flat_map(parcel => model.contents(steps, parcel))
 }
 
 pub fn notes(steps: [Step], subject: Subject, today: Int) -> List<Text> {
