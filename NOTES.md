@@ -23,6 +23,7 @@
     than the report does.
 11. Apart from its first line, spacing and `none`, a report with `--since` prints only lines that the
     full report has, in the same order.
+12. By itself, a shipped reward's "done" with no date never puts it after its parcel.
 
 ## Other rules
 
@@ -38,8 +39,10 @@
   itself, sharing any year that's written, whichever leaves them nearer. So "June or May" is two
   months, and so is "December or January".
 - A word for done with no date, for a thing that showed as done on the day before, means the range
-  that it showed then. Otherwise it means the update's day, also after a report that wasn't believed,
-  and for an item that had only shipped in its parcel.
+  that it showed then. For one that showed as "shipped in", it means the range that its done parcel
+  showed then, at any depth. Of several such parcels, even one inside another, it takes the one that
+  ends first, and then starts first. Otherwise it means the update's day, also after a report that
+  wasn't believed.
 - A period after `done` is cut off at the update's day, and one that hasn't begun is refused.
 - `by June` and `before the end of June` run from the update's day to June's last. `after the start
   of June` runs from its first.

@@ -120,3 +120,29 @@ test "the report matches the model as parcels and rewards are reported done" (se
   expect helpers.section_of(text, "History") == model_report.histories(steps)
   expect helpers.section_of(text, "Contradictions") == model_report.contradictions(steps)
 }
+
+// Returns the lamp's line in Deliveries, once it has been said to be done on 1 June.
+fn lamp_after(lines: [Str], promise: Str) -> Text {
+  text = report_of(["2026-01-10 lamp: May"] + lines + ["2026-06-01 lamp: {promise}"], "2026-06-15")
+  helpers.section_of(text, "Deliveries")[0]
+}
+
+test "of several done parcels, a reward takes the one that ends first, and then starts first" {
+  parcels = each<List<Str>>(
+    ["2026-01-10 box: contains lamp", "2026-01-10 bag: contains lamp"],
+    ["2026-01-10 bag: contains lamp", "2026-01-10 box: contains bag"],
+    ["2026-01-10 box: contains lamp", "2026-01-10 bag: contains box"],
+  )
+  box = parcels + ["2026-05-25 box: shipped 5 May to 12 May"]
+  expect lamp_after(box + ["2026-05-25 bag: shipped 2 May to 20 May"], "done")
+    == "lamp 2026-05-05 to 2026-05-12 done"
+  expect lamp_after(box + ["2026-05-25 bag: shipped 2 May to 12 May"], "done")
+    == "lamp 2026-05-02 to 2026-05-12 done"
+}
+
+test "a bare done only goes by a parcel that had shipped by the day before, and gives way to its own" {
+  box = ["2026-01-10 box: contains lamp"]
+  expect lamp_after(box + ["2026-06-01 box: shipped 10 May"], "done") == "lamp 2026-06-01 done"
+  expect lamp_after(box + ["2026-05-10 box: shipped", "2026-05-14 lamp: done 3 May"], "done")
+    == "lamp 2026-05-03 done"
+}

@@ -29,15 +29,6 @@ pub data Schedule {
   order: List<u32>,  // each thing after all that it waits for, unless they're in one circle
 }
 
-// Returns the range of each thing that's done, and none for the others.
-pub fn Schedule.done_on(self) -> List<Range?> {
-  claim result.size == @forecasts.size and every id, forecast in @forecasts {
-    if forecast.is_done { result[id] == forecast.range } else { result[id] is none }
-  }
-
-  @forecasts.map(forecast => if forecast.is_done { forecast.range } else { none })
-}
-
 // A chain of promises leads past the year 9999.
 pub data TooLate { name: Text }
 

@@ -1,5 +1,6 @@
 // Replays the updates a day at a time, and records how each thing's range changed.
 
+import ./departures
 import ./forecasts { Forecast, Schedule }
 import ./plans { Id, Link, Plan, Thing }
 import ./ranges { Change, Day, Range }
@@ -143,9 +144,10 @@ pub spec fn is_start(state: Progress) -> Bool {
 // with the causes of any delay.
 pub spec fn is_next(was: Progress, batch: [Update], now: Progress) -> Bool {
   things = now.plan.things
+  departed = departures.of(was.plan.things, was.schedule)
   batch.size > 0
-    and was.plan.after(batch, was.schedule.done_on()) returns _
-    and identical(was.plan.after(batch, was.schedule.done_on()), now.plan)
+    and was.plan.after(batch, departed) returns _
+    and identical(was.plan.after(batch, departed), now.plan)
     and forecasts.schedule(things) returns schedule
     and schedule == now.schedule
     and now.schedule.forecasts.size == things.size
@@ -303,7 +305,7 @@ fn Progress.add_day(edit self, batch: [Update]) {
   claim if succeeds { @schedule.is_for(@plan.things) }
 
   had_nothing = @plan.things.map(thing => thing.has_nothing_promised())
-  said = @plan.apply_all(batch, @schedule.done_on())
+  said = @plan.apply_all(batch, departures.of(@plan.things, @schedule))
   next = forecasts.schedule(@plan.things)
   shifts = List.filled_by(
     @plan.things.size,

@@ -21,12 +21,12 @@ pub table Dates | text: Str        | first: Str   | last: Str? {
 
 // When something was done, going by the words alone. With no first or last day, that end is the
 // update's day.
-pub table Finish | text: Str          | first: Str?  | last: Str? {
-  today          | "done"             | none         | none
-  january        | "done in January"  | "2026-01-01" | none
-  january_5      | "done 5 January"   | "2026-01-05" | "2026-01-05"
-  december       | "done in December" | "2025-12-01" | "2025-12-31"
-  early_january  | "done early January" | "2026-01-01" | "2026-01-10"
+pub table Finish | text: Str                      | first: Str?  | last: Str? {
+  today          | "done"                         | none         | none
+  january        | "done in January"              | "2026-01-01" | none
+  january_5      | "done 5 January"               | "2026-01-05" | "2026-01-05"
+  december       | "done in December"             | "2025-12-01" | "2025-12-31"
+  early_january  | "done early January"           | "2026-01-01" | "2026-01-10"
   from_january_8 | "done 8 January to 20 January" | "2026-01-08" | none
 }
 

@@ -18,6 +18,12 @@ pub data Dated {
 
 pub data Link { source: Source, milestone: Id, lag: Lag }
 
+// How a thing showed on the day before an update. It has neither range if it was still to come.
+pub data Departure {
+  done_on: Range? = none,     // its own range, if it was done
+  shipped_on: Range? = none,  // that of the soonest done parcel that it was in, at any depth
+}
+
 // A reward, a milestone or a parcel.
 pub data Thing {
   key: Text,
@@ -54,42 +60,42 @@ pub type Plan { pub readonly things: List<Thing>, ids: Map<Text, Id> }
 pub fn Plan.new() -> Plan { Plan { things: [], ids: Map() } }
 
 // Returns the wording of each update, under the thing that it's about.
-pub fn Plan.apply_all(edit self, batch: [Update], done_on: [Range?]) -> Map<Id, List<Text>> {
+pub fn Plan.apply_all(edit self, batch: [Update], departures: [Departure]) -> Map<Id, List<Text>> {
   claim @things.size >= (old @things).size
 
   // Each update is applied, once and in order.
   claim Plan.apply.calls.size == batch.size
   claim before Plan.apply(_, update, given) {
-    batch.get(Plan.apply.calls.size) == update and given == done_on
+    batch.get(Plan.apply.calls.size) == update and given == departures
   }
 
   var said = Map<Id, List<Text>>()
   for update in batch {
-    said.get_or_insert(@apply(update, done_on), []).push(update.wording)
+    said.get_or_insert(@apply(update, departures), []).push(update.wording)
   }
 
   said
 }
 
 // This is for claims, which can't edit a plan.
-pub fn Plan.after(self, batch: [Update], done_on: [Range?]) -> Plan {
+pub fn Plan.after(self, batch: [Update], departures: [Departure]) -> Plan {
   var plan = copy self
-  _ = plan.apply_all(batch, done_on)
+  _ = plan.apply_all(batch, departures)
   plan
 }
 
 // Returns none unless the update gives its thing a date.
-pub spec fn date_given(update: Update, done_on: Range?) -> Range? {
+pub spec fn date_given(update: Update, was: Departure) -> Range? {
   match update.statement {
     :due(range) | :done(some(range)) => range
-    :done(none) => done_on else Range.of_day(update.published)
+    :done(none) => was.done_on else was.shipped_on else Range.of_day(update.published)
     else => none
   }
 }
 
-// Updates have to be applied oldest first. `done_on` has the range of each thing that showed as
-// done on the day before. Returns the thing that this update is about.
-pub fn Plan.apply(edit self, update: Update, done_on: [Range?]) -> Id {
+// Updates have to be applied oldest first. `departures` has an item for each thing that was listed
+// on the day before. Returns the thing that this update is about.
+pub fn Plan.apply(edit self, update: Update, departures: [Departure]) -> Id {
   claim result < @things.size and @things[result].key == update.subject.key
 
   // It changes nothing that was said about any other thing.
@@ -98,8 +104,7 @@ pub fn Plan.apply(edit self, update: Update, done_on: [Range?]) -> Id {
 
   // A date joins the promises of its own day, and replaces those of any other. Only a bare "done"
   // gives way, to a dated one from that day, whichever of them comes first.
-  claim if date_given(update, if result < done_on.size { done_on[result] } else { none })
-      is some(range) {
+  claim if date_given(update, departures.get(result) else Departure {}) is some(range) {
     kept = if (old @things).get(result) is some(thing)
         and thing.promises.first()?.published == update.published {
       thing.dates
@@ -152,8 +157,8 @@ pub fn Plan.apply(edit self, update: Update, done_on: [Range?]) -> Id {
   match update.statement {
     :due(range) => @things[id].dates.push(Dated { source, range, is_done: false })
     :done(written) => {
-      was_done = if id < done_on.size { done_on[id] } else { none }
-      range = written else was_done else Range.of_day(update.published)
+      was = departures.get(id) else Departure {}
+      range = written else was.done_on else was.shipped_on else Range.of_day(update.published)
       @things[id].add_done(Dated { source, range, is_done: true, is_bare: written is none })
       @things[id].former_links.clear()
       @things[id].former_done.clear()
