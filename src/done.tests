@@ -146,3 +146,44 @@ test "a bare done only goes by a parcel that had shipped by the day before, and 
   expect lamp_after(box + ["2026-05-10 box: shipped", "2026-05-14 lamp: done 3 May"], "done")
     == "lamp 2026-05-03 done"
 }
+
+test "a dated report of being done means the days that it shares with the last" {
+  lines: List<Str> = [
+    "2026-01-10 tooling: May",
+    "2026-01-10 lamp: six weeks after tooling",
+    "2026-05-15 tooling: done in May",
+    "2026-05-15 proofs: done in May",
+    "2026-05-15 artwork: done 10 May",
+    "2026-06-02 tooling: done in May",
+    "2026-06-02 proofs: done mid May",
+    "2026-06-02 artwork: done 12 May",
+  ]
+  expect report_of(lines, "2026-06-15") == """
+    As of 2026-06-15
+
+    Deliveries
+      tooling  2026-05-01 to 2026-05-15  done
+      lamp     2026-06-12 to 2026-06-26
+      proofs   2026-05-11 to 2026-05-15  done
+      artwork  2026-05-12                done
+
+    History
+      tooling: no delays
+        2026-01-10  2026-05-01 to 2026-05-31  first date       "May"
+        2026-05-15  2026-05-01 to 2026-05-15  done, narrowed   "done in May"
+        2026-06-02  2026-05-01 to 2026-05-15  done, unchanged  "done in May"
+      lamp: no delays
+        2026-01-10  2026-06-12 to 2026-07-12  first date  "six weeks after tooling"
+        2026-05-15  2026-06-12 to 2026-06-26  narrowed    follows tooling
+      proofs: no delays
+        2026-05-15  2026-05-01 to 2026-05-15  done, first date  "done in May"
+        2026-06-02  2026-05-11 to 2026-05-15  done, narrowed    "done mid May"
+      artwork: 1 delay, 2 days later than first promised
+        2026-05-15  2026-05-10  done, first date         "done 10 May"
+        2026-06-02  2026-05-12  done, DELAYED by 2 days  "done 12 May"
+
+    Contradictions
+      none
+
+    """
+}
