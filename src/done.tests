@@ -4,6 +4,7 @@ import ./helpers { day }
 import ./history { History, Known }
 import ./model { Step, Subject }
 import ./model_report
+import ./ranges { Day, day_text }
 import ./report
 import ./updates
 
@@ -186,4 +187,49 @@ test "a dated report of being done means the days that it shares with the last" 
       none
 
     """
+}
+
+test "a report that shares a day with a done thing's range only narrows it" (
+  seed: u64,
+  skipped: u8,
+  days_before: u8,
+  days_after: u8,
+) {
+  steps = model.shipping_story(seed) + model.story(seed).filter(model_report.is_link).first_items(2)
+  before = replayed(steps)
+  for id, was in before.schedule.forecasts {
+    if not was.is_done { continue }
+    (some(first), some(last)) =
+      (was.range?.first, was.range?.last) else panic("it was done by then")
+    shared = first + Int(skipped) % (last - first + 1)
+    (from, to) = (Day(shared - days_before), Day(shared + days_after))
+
+    // A parcel is never expected before an item, so a report that ends sooner isn't believed.
+    thing = before.things[id]
+    if thing.items.any(item => (before.schedule.forecasts[item].range?.first else to) > to) {
+      continue
+    }
+
+    after = replayed(steps, "2027-01-10 {thing.name}: done {day_text(from)} to {day_text(to)}")
+    now = after.schedule.forecasts[id]
+    expect now.is_done and (now.range?.first, now.range?.last) == (max(first, from), min(last, to))
+    expect after.timelines[id].delay_count() == before.timelines[id].delay_count()
+  }
+}
+
+test "repeating a report of being done, word for word, moves nothing" (
+  seed: u64,
+  subject: Subject,
+  finish: model.Finish,
+) {
+  others = model.story(seed).filter(step => step.subject != subject or step.day < 14)
+  steps = others + [Step { day: 14, subject, act: :done(finish) }]
+  if not model.is_done(steps, subject) { return }
+  after = replayed(steps, "2026-02-10 {subject.name}: {finish.text}")
+  before = replayed(steps)
+  for id, was in before.schedule.forecasts {
+    now = after.schedule.forecasts[id]
+    expect (now.range, now.is_done) == (was.range, was.is_done)
+    expect after.timelines[id].delay_count() == before.timelines[id].delay_count()
+  }
 }

@@ -164,9 +164,15 @@ pub fn own_span(steps: [Step], step: Step) -> Span? {
     }
     :due(dates) => Span { first: number(dates.first), last: dates.last.map(number) else endless }
     :due_in(lag) => Span { first: published(step), last: published(step) }.plus(lag)
-    :done(finish) => Span {
-      first: finish.first.map(number) else published(step),
-      last: finish.last.map(number) else published(step),
+    :done(finish) => {
+      written = Span {
+        first: finish.first.map(number) else published(step),
+        last: finish.last.map(number) else published(step),
+      }
+
+      shown = done_span(known_on(step.day - 1, steps), step.subject) else return written
+      shared = Span { first: max(written.first, shown.first), last: min(written.last, shown.last) }
+      if shared.first <= shared.last { shared } else { written }
     }
     else => none
   }
