@@ -1,10 +1,11 @@
 # Notes
 
 ## Open questions
-- **Should `--since` leave out a thing that was delayed while it showed no date?** Say that a box has
-  "March" and a TBD item on the `--since` day, and "June" after it. It shows `no date` on both days, so
-  the ticket leaves it out. But then its item hides a delay of 91 days, which rule 2 forbids, so we
-  keep it in. The alternative is to let `--since` off rule 2, and show that delay only in the full report.
+- **Should a second report that a parcel is done be believed, if it ends before an item can be ready?**
+  A box is "done in January", and its lamp is "late January to March". "done 5 January" shares a day with
+  the box's range, so rule 13 says that it's no delay. But the box would then come before its lamp,
+  which rule 3 forbids, and an old case has it reopen and slip. So we keep rule 3. The alternative is to
+  leave the box done in January, and only list the contradiction.
 
 ## Rules that must always hold
 1. A promise that narrows the range I had is never called a delay, also across a spell with no date.
@@ -24,6 +25,8 @@
 11. Apart from its first line, spacing and `none`, a report with `--since` prints only lines that the
     full report has, in the same order.
 12. By itself, a shipped reward's "done" with no date never puts it after its parcel.
+13. Reporting again that a thing is done never delays it, if the report shares a day with the range that
+    it showed. Rule 3 outranks this, where the report ends before one of a parcel's items can be ready.
 
 ## Other rules
 
@@ -43,7 +46,9 @@
   showed then, at any depth. Of several such parcels, even one inside another, it takes the one that
   ends first, and then starts first. Otherwise it means the update's day, also after a report that
   wasn't believed.
-- A period after `done` is cut off at the update's day, and one that hasn't begun is refused.
+- A period after `done` is cut off at the update's day, and one that hasn't begun is refused. If the
+  thing showed as done on the day before, and the period shares days with that range, it means just those
+  days. One that shares none corrects the range. "shipped in" doesn't count as done for this.
 - `by June` and `before the end of June` run from the update's day to June's last. `after the start
   of June` runs from its first.
 - Early, mid and late in a month are days 1 to 10, 11 to 20 and the rest. In a quarter, a half or a

@@ -233,3 +233,8 @@ test "repeating a report of being done, word for word, moves nothing" (
     expect after.timelines[id].delay_count() == before.timelines[id].delay_count()
   }
 }
+
+test "a dated report isn't narrowed by the parcel that the thing shipped in" {
+  expect lamp_after(["2026-01-10 box: contains lamp", "2026-05-10 box: shipped"], "done in May")
+    == "lamp 2026-05-01 to 2026-05-31 done"
+}

@@ -24,6 +24,21 @@ pub data Departure {
   shipped_on: Range? = none,  // that of the soonest done parcel that it was in, at any depth
 }
 
+// Returns the days that a report of being done means, given any that it names.
+fn Departure.reported(self, written: Range?, published: Day) -> Range {
+  // A report that shares a day with the range that the thing was done on stays inside that range.
+  claim if written is some(named) and @done_on is some(shown) {
+    every shared: Int {
+      if named.has(shared) and shown.has(shared) {
+        every day: Int { result.has(day) == (named.has(day) and shown.has(day)) }
+      }
+    }
+  }
+
+  range = written else return @done_on else @shipped_on else Range.of_day(published)
+  ranges.overlap(range, @done_on else range) else range
+}
+
 // A reward, a milestone or a parcel.
 pub data Thing {
   key: Text,
@@ -87,7 +102,9 @@ pub fn Plan.after(self, batch: [Update], departures: [Departure]) -> Plan {
 // Returns none unless the update gives its thing a date.
 pub spec fn date_given(update: Update, was: Departure) -> Range? {
   match update.statement {
-    :due(range) | :done(some(range)) => range
+    :due(range) => range
+    :done(some(range)) if was.done_on is some(shown) => ranges.overlap(range, shown) else range
+    :done(some(range)) => range
     :done(none) => was.done_on else was.shipped_on else Range.of_day(update.published)
     else => none
   }
@@ -157,8 +174,7 @@ pub fn Plan.apply(edit self, update: Update, departures: [Departure]) -> Id {
   match update.statement {
     :due(range) => @things[id].dates.push(Dated { source, range, is_done: false })
     :done(written) => {
-      was = departures.get(id) else Departure {}
-      range = written else was.done_on else was.shipped_on else Range.of_day(update.published)
+      range = (departures.get(id) else Departure {}).reported(written, update.published)
       @things[id].add_done(Dated { source, range, is_done: true, is_bare: written is none })
       @things[id].former_links.clear()
       @things[id].former_done.clear()
