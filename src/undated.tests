@@ -1,0 +1,95 @@
+// What a thing shows, and what its history goes by, across a spell with no date.
+
+import ./helpers { day }
+import ./report
+import ./updates
+
+fn report_of(lines: [Str], today: Str) -> Text {
+  report.on(day(today), updates.read_all(lines.join("\n")))
+}
+
+fn outlook_of(lines: [Str], today: Str) -> Text {
+  report.outlook_on(day(today), updates.read_all(lines.join("\n")))
+}
+
+test "TBD leaves a parcel undated, and a date inside its old promise narrows it" {
+  lines: List<Str> = [
+    "2026-01-10 box: contains lamp",
+    "2026-01-10 lamp: March",
+    "2026-01-10 box: June",
+    "2026-04-15 box: TBD",
+    "2026-05-01 box: mid June",
+  ]
+  expect report_of(lines, "2026-05-15") == """
+    As of 2026-05-15
+
+    Deliveries
+      box   2026-06-11 to 2026-06-20  slowest item: lamp
+      lamp  2026-03-01 to 2026-03-31  overdue by 45 days; ships in box
+
+    History
+      box: no delays
+        2026-01-10  2026-06-01 to 2026-06-30  first date  "contains lamp"; "June"
+        2026-04-15  no date                   undated     "TBD"
+        2026-05-01  2026-06-11 to 2026-06-20  narrowed    "mid June"
+      lamp: no delays
+        2026-01-10  2026-03-01 to 2026-03-31  first date  "March"
+
+    Contradictions
+      none
+
+    """
+}
+
+test "a TBD parcel has no date though its items are done" {
+  lines: List<Str> = [
+    "2026-01-10 box: contains lamp",
+    "2026-01-10 lamp: March",
+    "2026-01-10 box: June",
+    "2026-03-20 lamp: done",
+    "2026-04-15 box: TBD",
+  ]
+  expect report_of(lines, "2026-04-20") == """
+    As of 2026-04-20
+
+    Deliveries
+      box   no date
+      lamp  2026-03-20  done
+
+    History
+      box: no delays
+        2026-01-10  2026-06-01 to 2026-06-30  first date  "contains lamp"; "June"
+        2026-04-15  no date                   undated     "TBD"
+      lamp: no delays
+        2026-01-10  2026-03-01 to 2026-03-31  first date      "March"
+        2026-03-20  2026-03-20                done, narrowed  "done"
+
+    Contradictions
+      none
+
+    """
+}
+
+test "a TBD parcel is chased, and holds up what follows it" {
+  lines: List<Str> = [
+    "2026-01-10 box: contains lamp, shade",
+    "2026-01-10 lamp: March",
+    "2026-01-10 shade: May",
+    "2026-01-10 box: June",
+    "2026-01-10 freight: two weeks after box",
+    "2026-03-20 lamp: done",
+    "2026-04-15 box: TBD",
+  ]
+  expect outlook_of(lines, "2026-04-20") == """
+    As of 2026-04-20, if nothing slips further
+
+    Still to come
+      box      no date                   not before 2026-05-01
+      shade    2026-05-01 to 2026-05-31
+      freight  no date                   held up by box; not before 2026-05-15
+
+    Chase
+      box: no date; holds up freight
+
+    """
+}
