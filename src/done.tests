@@ -1,7 +1,6 @@
 // What a report of being done means, for a thing that had already shipped or was already done.
 
-import ./helpers { day }
-import ./history { History, Known }
+import ./helpers { day, replayed }
 import ./model { Step, Subject }
 import ./model_report
 import ./ranges { Day, day_text }
@@ -85,12 +84,6 @@ test "a reward that is done on a later date still contradicts its parcel" {
     """
 }
 
-fn file_of(steps: [Step]) -> Text { steps.map(model.line_of).join("") }
-
-fn replayed(steps: [Step], more: Str = "") -> History {
-  history.replay(Known.on(day("2030-01-01"), updates.read_all(file_of(steps) + more)))
-}
-
 test "a shipped reward's bare done never puts it after a parcel that it's in" (seed: u64) {
   steps = model.shipping_story(seed)
   before = replayed(steps)
@@ -117,7 +110,7 @@ test "a shipped reward's bare done never puts it after a parcel that it's in" (s
 
 test "the report matches the model as parcels and rewards are reported done" (seed: u64) {
   steps = model.shipping_story(seed)
-  text = report_of([file_of(steps)], "2026-02-01")
+  text = report_of([model.file_of(steps)], "2026-02-01")
   expect helpers.section_of(text, "History") == model_report.histories(steps)
   expect helpers.section_of(text, "Contradictions") == model_report.contradictions(steps)
 }

@@ -1,4 +1,6 @@
 import time
+import ./history { History, Known }
+import ./model { Step }
 import ./plans { Plan }
 import ./ranges { Day }
 import ./updates
@@ -12,6 +14,11 @@ pub fn plan_of(lines: [Str]) -> Plan {
   var plan = Plan.new()
   for update in updates.read_all(lines.join("\n")) { _ = plan.apply(update, departures: []) }
   plan
+}
+
+// Returns the history of the steps, with any more lines after them.
+pub fn replayed(steps: [Step], more: Str = "") -> History {
+  history.replay(Known.on(day("2030-01-01"), updates.read_all(model.file_of(steps) + more)))
 }
 
 // Returns the lines under one of a report's headings, with one space between their columns.

@@ -1,4 +1,4 @@
-import ./helpers { day }
+import ./helpers { day, replayed }
 import ./model { Act, Dates, Published, Span, Step, Subject }
 
 fn history_of(lines: [Str], on: Str = "2030-01-01") -> History {
@@ -138,10 +138,6 @@ test "updates count by when they were published, and not by when they were enter
   expect history_of(lines, on: "2026-02-10").timelines[0].entries.size == 2
   expect history_of(lines, on: "2026-02-09").timelines[0].entries.size == 1
   expect history_of(lines, on: "2026-01-09").things.is_empty()
-}
-
-fn replayed(steps: [Step], more: Str = "") -> History {
-  history_of([steps.map(model.line_of).join(""), more])
 }
 
 fn expect_as_in_model(steps: [Step]) {

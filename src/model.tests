@@ -73,6 +73,8 @@ pub fn line_of(step: Step) -> Text {
   "2026-01-{step.day} {step.subject.name}: {wording(step.act)}\n"
 }
 
+pub fn file_of(steps: [Step]) -> Text { steps.map(line_of).join("") }
+
 pub const endless = 1_000_000_000
 
 pub data Span { first: Int, last: Int }
@@ -249,6 +251,8 @@ fn outcome(steps: [Step], subject: Subject) -> (Span, Bool)? {
   own = standing(steps, subject)
   dated = own.filter_map(step => own_span(steps, step))
   promises = own.filter(step => not is_list(step))
+  if not promises.is_empty() and promises.all(step => step.act is :tbd) { return none }
+
   milestones = waits_in(promises, steps, has_own_date(steps, subject))
   is_dated = dated.size + milestones.size > 0 and not milestones.has(none)
   waits = milestones + waits_in(own.filter(is_list), steps, is_dated)

@@ -1,6 +1,8 @@
 // What a thing shows, and what its history goes by, across a spell with no date.
 
-import ./helpers { day }
+import ./helpers { day, replayed }
+import ./model
+import ./ranges { day_text }
 import ./report
 import ./updates
 
@@ -92,4 +94,29 @@ test "a TBD parcel is chased, and holds up what follows it" {
       box: no date; holds up freight
 
     """
+}
+
+test "TBD takes any thing's date until its next promise, and that can still narrow it" (
+  seed: u64,
+  skipped: u8,
+) {
+  steps = model.story(seed)
+  before = replayed(steps)
+  for id, thing in before.things {
+    was = before.schedule.forecasts[id]
+    withdrawn = "2026-01-20 {thing.name}: TBD\n"
+    meanwhile = "2026-01-21 {thing.name}: contains bulb\n2026-01-21 bulb: March\n"
+    for more in [withdrawn, withdrawn + meanwhile] {
+      expect replayed(steps, more).schedule.forecasts[id].range is none
+    }
+
+    // A parcel that's done may have items that end later, which a new promise would bring out.
+    had = was.range else continue
+    last = had.last else continue
+    if was.is_done { continue }
+    first = ranges.Day(had.first + Int(skipped) % (last - had.first + 1))
+    detail = "2026-01-22 {thing.name}: {day_text(first)} to {day_text(last)}"
+    after = replayed(steps, withdrawn + detail)
+    expect after.timelines[id].entries.last()?.change() is some(:narrowed | :unchanged)
+  }
 }
