@@ -90,6 +90,8 @@
 - A thing is expected with the slowest of its own dates, its milestones and its items. It has no
   date while it's part of a circle, or while any of those milestones or items has none, except as
   "Nothing promised yet" says below.
+- A parcel whose only standing promise is `TBD` has no date, whatever its items show, until its next
+  promise. A new list of items is no promise.
 - Beside a date, or a length of time after a milestone, a bare "after tooling" adds no time of its
   own. The thing is expected with the slowest of those promises and tooling's own range, and tooling
   is only blamed for a delay if that range goes past the old deadline. With no such promise beside

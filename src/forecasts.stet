@@ -89,13 +89,15 @@ pub spec fn is_reported_done(thing: Thing, shown: Range?) -> Bool {
   }
 }
 
-// A thing that shows a date has the one that it was done on, or else the slowest of its parts.
+// A thing that shows a date has the one that it was done on, or else the slowest of its parts. Its
+// items can't give it one once its own promise has been withdrawn.
 pub spec fn is_expected(forecast: Forecast, thing: Thing, ready: [Range?]) -> Bool {
   forecast.range is none
     or if forecast.is_done {
       forecast.range == promised_range(thing.dates) and is_reported_done(thing, forecast.range)
     } else {
       is_slowest_of(forecast.range, parts(thing, ready))
+        and (thing.promises.size == 0 or thing.dates.size > 0 or thing.links.size > 0)
     }
 }
 
@@ -379,7 +381,7 @@ fn forecast_of(thing: Thing, things: [Thing], found: [Forecast?]) -> Forecast {
     return Forecast { range, is_done: true, has_own_range, waits }
   }
 
-  range = slowest(promised, waits)
+  range = if thing.is_withdrawn() { none } else { slowest(promised, waits) }
   has_working_range = range is none and has_own_date(thing, found)
   Forecast { range, is_done: false, has_own_range, has_working_range, waits }
 }

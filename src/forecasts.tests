@@ -32,11 +32,18 @@ test "one day's promises narrow each other, and the slowest is believed if they 
 }
 
 test "a parcel waits for its slowest item, whatever was promised for it" {
-  expect expected(["box: contains a, b", "a: Q2", "b: May", each("box: March", "box: TBD")])
+  expect expected(["box: contains a, b", "a: Q2", "b: May", "box: March"])
     == "2026-05-01 to 2026-06-30"
   expect expected(["box: contains a", "a: May", "box: July"]) == "2026-07-01 to 2026-07-31"
   expect expected(["box: contains a, b", "a: May", "b: TBD", "box: July"]) is none
   expect expected(["crate: contains box", "box: contains a", "a: 1 May"]) == "2026-05-01"
+}
+
+test "a parcel has no date if TBD is its only promise, whatever its items show" {
+  box = ["box: contains a, b", "a: Q2", "b: May", "box: TBD"]
+  expect expected(box) is none
+  expect expected(box + ["box: unknown"]) is none
+  expect expected(box + ["box: March"]) == "2026-05-01 to 2026-06-30"
 }
 
 test "a parcel waits for items that are joined by the word and" {

@@ -62,6 +62,11 @@ pub data Thing {
 
 pub fn Thing.has_nothing_promised(self) -> Bool { @promises.is_empty() and @items.is_empty() }
 
+// Whether TBD is all that stands of its promises.
+pub fn Thing.is_withdrawn(self) -> Bool {
+  not @promises.is_empty() and @dates.is_empty() and @links.is_empty()
+}
+
 // Whether its promises have a date, or a length of time after a milestone.
 pub fn Thing.has_time(self) -> Bool {
   not @dates.is_empty() or @links.any(link => not link.lag.is_bare())
