@@ -120,3 +120,42 @@ test "TBD takes any thing's date until its next promise, and that can still narr
     expect after.timelines[id].entries.last()?.change() is some(:narrowed | :unchanged)
   }
 }
+
+test "a date that an item lost before it was listed neither hides a delay nor makes one" {
+  lines: List<Str> = [
+    "2026-01-10 lamp: December",
+    "2026-01-10 bag: June",
+    "2026-01-20 lamp: TBD",
+    "2026-02-01 box: contains lamp",
+    "2026-02-01 box: March",
+    "2026-02-01 bag: contains lamp",
+    "2026-03-01 box: June",
+    "2026-04-01 lamp: May",
+  ]
+  expect report_of(lines, "2026-04-15") == """
+    As of 2026-04-15
+
+    Deliveries
+      lamp  2026-05-01 to 2026-05-31  ships in bag, box
+      bag   2026-06-01 to 2026-06-30  slowest item: lamp
+      box   2026-06-01 to 2026-06-30  slowest item: lamp
+
+    History
+      lamp: no delays
+        2026-01-10  2026-12-01 to 2026-12-31  first date  "December"
+        2026-01-20  no date                   undated     "TBD"
+        2026-04-01  2026-05-01 to 2026-05-31  earlier     "May"
+      bag: no delays
+        2026-01-10  2026-06-01 to 2026-06-30  first date  "June"
+        2026-02-01  no date                   undated     "contains lamp"
+        2026-04-01  2026-06-01 to 2026-06-30  unchanged   follows lamp
+      box: 1 delay, 91 days later than first promised
+        2026-02-01  no date                   undated             "contains lamp"; "March"
+        2026-03-01  no date                   DELAYED by 91 days  "June"
+        2026-04-01  2026-06-01 to 2026-06-30  unchanged           follows lamp
+
+    Contradictions
+      none
+
+    """
+}
