@@ -283,11 +283,13 @@ pub fn has_only_bare_afters(steps: [Step], subject: Subject) -> Bool {
 
 pub fn known_on(day: Int, steps: [Step]) -> List<Step> { steps.filter(step => step.day <= day) }
 
-pub fn last_shown(steps: [Step], subject: Subject) -> Span? {
+// Returns the last span that the subject showed while the waiter waited for it, with no break since.
+pub fn last_shown(steps: [Step], subject: Subject, waiter: Subject) -> Span? {
   var span: Span? = none
   for day in 10..=14 {
     known = known_on(day, steps)
-    span = if has_nothing_promised(known, subject) {
+    is_awaited = standing(known, waiter).any(step => needs(step) == subject)
+    span = if not is_awaited or has_nothing_promised(known, subject) {
       none
     } else {
       expected(known, subject) else span
@@ -303,7 +305,7 @@ pub fn compared(steps: [Step], subject: Subject) -> Span? {
   if waits_for_itself(steps, subject) or not has_own_date(steps, subject) { return none }
 
   own = standing(steps, subject)
-  var spans = own.filter_map(step => ready(step, last_shown(steps, try needs(step))))
+  var spans = own.filter_map(step => ready(step, last_shown(steps, try needs(step), subject)))
   if believed(own.filter_map(step => own_span(steps, step))) is some(promised) {
     spans.push(promised)
   }

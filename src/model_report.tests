@@ -137,7 +137,7 @@ fn Turn.blamed(self, subject: Subject, deadline: Int) -> List<Subject> {
   is_working = expected(@now, subject) is none
   @waits(subject).filter_map(step => {
     other = try needs(step)
-    span = if is_working { model.last_shown(@now, other) } else { expected(@now, other) }
+    span = if is_working { model.last_shown(@now, other, subject) } else { expected(@now, other) }
     ready = if has_time { model.ready(step, span) } else { meaning(@now, step) }
     if (try ready).last <= deadline { return none }
     if @has_moved(other) { return other }

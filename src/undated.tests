@@ -1,7 +1,7 @@
 // What a thing shows, and what its history goes by, across a spell with no date.
 
 import ./helpers { day, replayed }
-import ./model
+import ./model { Dates, Subject }
 import ./ranges { day_text }
 import ./report
 import ./updates
@@ -158,4 +158,42 @@ test "a date that an item lost before it was listed neither hides a delay nor ma
       none
 
     """
+}
+
+test "a date that a thing lost before anything waited for it changes no other history" (
+  seed: u64,
+  dates: Dates,
+) {
+  steps = model.story(seed)
+  for subject in Subject.all {
+    withdrawn = "2026-01-06 {subject.name}: TBD\n"
+    never_dated = replayed(steps, withdrawn)
+    once_dated = replayed(steps, "2026-01-05 {subject.name}: {dates.text}\n{withdrawn}")
+
+    // It's the first thing to be mentioned in both.
+    expect once_dated.timelines[1..] == never_dated.timelines[1..]
+  }
+}
+
+// Each line starts with a day of January 2026. Returns the day of each delay to the box.
+fn box_delays(lines: [Str]) -> List<Int> {
+  history = replayed([], lines.map(line => "2026-01-{line}\n").join(""))
+  box = history.things.find_where(thing => thing.name == "box") else panic("there's a box")
+  delays = history.timelines[box].entries.filter(entry => entry.is_delay())
+  delays.map(entry => entry.day - day("2025-12-31"))
+}
+
+test "an undated item or milestone keeps its last range until the thing stops waiting for it" {
+  start = ["10 a: December", "10 box: March", each("10 box: contains a", "10 box: after a")]
+  undated = ["11 a: TBD", "12 box: March", "12 box: contains nothing"]
+  wait = each("box: contains a", "box: after a")
+  (unbroken, again, still) = ("12 {wait}", "13 {wait}", "14 {wait}")
+  slip = ["13 box: March", again, "14 box: June", still]
+  expect box_delays(start[..] + undated + [unbroken] + slip).is_empty()
+  expect box_delays(start[..] + undated + slip) == [14]
+}
+
+test "a range that an item loses on the day that it's listed doesn't count" {
+  lines = ["10 a: December", "10 box: June", "11 a: TBD", "11 box: contains a"]
+  expect box_delays(lines).is_empty()
 }
