@@ -27,6 +27,7 @@
 12. By itself, a shipped reward's "done" with no date never puts it after its parcel.
 13. Reporting again that a thing is done never delays it, if the report shares a day with the range that
     it showed. Rule 3 outranks this, where the report ends before one of a parcel's items can be ready.
+14. A date that a reward lost before a parcel listed it never changes that parcel's history.
 
 ## Other rules
 
@@ -142,8 +143,9 @@ README.md says what a thing's working range is.
   item or milestone that counts with its last range. Any other change to it adds no line, and a line
   that's there anyway says "undated".
 - Deliveries, contradictions and the things that wait for it never go by it.
-- An undated item or milestone counts with its last range even if it showed that before the thing
-  waited for it.
+- An undated item or milestone counts only with a range that it showed while the thing was waiting for
+  it, with no break since. So one that's lost on the day that the waiting begins doesn't count. A new
+  list or promise that still names it is no break, even if it turns a milestone into an item, or back.
 - If a length of time after an undated milestone's last range would pass the year 9999, the working
   range has no deadline, and nothing is refused.
 

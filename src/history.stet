@@ -2,6 +2,7 @@
 
 import ./departures
 import ./forecasts { Forecast, Schedule }
+import ./memories { Memory }
 import ./plans { Id, Link, Plan, Thing }
 import ./ranges { Change, Day, Range }
 import ./updates { Update }
@@ -131,12 +132,12 @@ type Shift =
 pub data Progress {
   plan: Plan,
   schedule: Schedule = Schedule { forecasts: [], circles: [], order: [] },
-  last_shown: List<Range?> = [],
+  memories: List<Memory> = [],
   timelines: List<Timeline> = [],
 }
 
 pub spec fn is_start(state: Progress) -> Bool {
-  state.plan.things.size == 0 and state.last_shown.size == 0 and state.timelines.size == 0
+  state.plan.things.size == 0 and state.memories.size == 0 and state.timelines.size == 0
 }
 
 // Whether one day's updates lead from the first state to the second. They're applied to the plan,
@@ -151,13 +152,19 @@ pub spec fn is_next(was: Progress, batch: [Update], now: Progress) -> Bool {
     and forecasts.schedule(things) returns schedule
     and schedule == now.schedule
     and now.schedule.forecasts.size == things.size
-    and now.last_shown.size == things.size
+    and now.memories.size == things.size
     and now.timelines.size == things.size
     and every id, thing in things {
       forecast = now.schedule.forecasts[id]
-      now.last_shown[id] == remembered(thing, forecast, forecasts.range_in(was.last_shown, id))
+      memories.is_next(
+        was.memories.get(id) else Memory {},
+        now.memories[id],
+        id,
+        things,
+        now.schedule,
+      )
         and any range: Range? {
-          is_gone_by(range, thing, forecast, now.last_shown)
+          is_gone_by(range, thing, forecast, now.memories[id])
             and is_extended(
               was.timelines.get(id) else Timeline {},
               now.timelines[id],
@@ -170,7 +177,7 @@ pub spec fn is_next(was: Progress, batch: [Update], now: Progress) -> Bool {
       names_causes(was.timelines.get(id) else Timeline {}, now.timelines[id], Scene {
         thing,
         stays_done: stays_done(id, was.schedule, now.schedule),
-        ready: counted_with(now.schedule.forecasts[id], now.schedule, now.last_shown),
+        ready: counted_with(now.schedule.forecasts[id], now.schedule, now.memories[id]),
         moved: have_moved(was, things, now.schedule),
       })
     }
@@ -219,8 +226,12 @@ pub spec fn stays_done(id: Id, was: Schedule, now: Schedule) -> Bool {
 }
 
 // The range of each thing, as it counts for the one that has this forecast.
-pub spec fn counted_with(forecast: Forecast, schedule: Schedule, last_shown: [Range?]) -> [Range?] {
-  if forecast.has_working_range { last_shown } else { schedule.forecasts.map(its => its.range) }
+pub spec fn counted_with(forecast: Forecast, schedule: Schedule, memory: Memory) -> [Range?] {
+  if forecast.has_working_range {
+    forecasts.listed(memory.last_shown)
+  } else {
+    schedule.forecasts.map(its => its.range)
+  }
 }
 
 // For each thing, whether its range changed, or it's back to having nothing promised.
@@ -233,20 +244,10 @@ pub spec fn have_moved(was: Progress, things: [Thing], now: Schedule) -> [Bool] 
   })
 }
 
-// The range that a thing counts with in the working ranges of others.
-pub spec fn remembered(thing: Thing, forecast: Forecast, before: Range?) -> Range? {
-  if forecasts.is_blank(thing) { none } else { forecast.range else before }
-}
-
 // Whether this is the thing's working range, or if it has none, the one that it shows.
-pub spec fn is_gone_by(
-  range: Range?,
-  thing: Thing,
-  forecast: Forecast,
-  last_shown: [Range?],
-) -> Bool {
+pub spec fn is_gone_by(range: Range?, thing: Thing, forecast: Forecast, memory: Memory) -> Bool {
   if forecast.has_working_range {
-    forecasts.is_slowest_of(range, forecasts.parts(thing, last_shown))
+    forecasts.is_slowest_of(range, forecasts.parts(thing, forecasts.listed(memory.last_shown)))
   } else {
     range == forecast.range
   }
@@ -280,7 +281,7 @@ pub fn replay(known: Known) -> History {
   for at, batch in days {
     invariant states.size == at + 1 and is_start(states[0]) and identical(states[at], state)
     invariant every done in 0..at { is_next(states[done], days[done], states[done + 1]) }
-    invariant state.last_shown.size == state.plan.things.size
+    invariant state.memories.size == state.plan.things.size
       and state.timelines.size == state.plan.things.size
     invariant state.schedule.is_for(state.plan.things)
 
@@ -300,7 +301,7 @@ pub fn replay(known: Known) -> History {
 
 fn Progress.add_day(edit self, batch: [Update]) {
   proved require batch.size > 0
-  proved require @last_shown.size == @plan.things.size and @timelines.size == @plan.things.size
+  proved require @memories.size == @plan.things.size and @timelines.size == @plan.things.size
   claim if succeeds { is_next(old self, batch, self) }
   claim if succeeds { @schedule.is_for(@plan.things) }
 
@@ -315,7 +316,8 @@ fn Progress.add_day(edit self, batch: [Update]) {
       @plan.things[id].has_nothing_promised(),
     ),
   )
-  remember_shown(edit @last_shown, @plan.things, next)
+  @memories.grow_to(@plan.things.size, Memory {})
+  @memories = List.filled_by(@plan.things.size, id => @memories[id].next(id, @plan.things, next))
   @timelines.grow_to(@plan.things.size, Timeline {})
   spec before = @timelines
   spec moved = shifts.map(shift => shift is :moved)
@@ -325,7 +327,7 @@ fn Progress.add_day(edit self, batch: [Update]) {
       and every later in id..before.size { @timelines[later] == before[later] }
     invariant every done in 0..id {
       any range: Range? {
-        is_gone_by(range, @plan.things[done], next.forecasts[done], @last_shown)
+        is_gone_by(range, @plan.things[done], next.forecasts[done], @memories[done])
           and is_extended(before[done], @timelines[done], batch[0].published, range)
       }
     }
@@ -334,7 +336,7 @@ fn Progress.add_day(edit self, batch: [Update]) {
       names_causes(before[done], @timelines[done], Scene {
         thing: @plan.things[done],
         stays_done: stays_done(done, @schedule, next),
-        ready: counted_with(next.forecasts[done], next, @last_shown),
+        ready: counted_with(next.forecasts[done], next, @memories[done]),
         moved,
       })
     }
@@ -344,7 +346,7 @@ fn Progress.add_day(edit self, batch: [Update]) {
       day: batch[0].published,
       said: said.get(id) else [],
       range: forecast.range,
-      working_range: forecast.working_range(thing, @last_shown),
+      working_range: forecast.working_range(thing, @memories[id].last_shown),
       is_done: forecast.is_done,
     }
 
@@ -353,29 +355,13 @@ fn Progress.add_day(edit self, batch: [Update]) {
     edit added = @timelines[id].entries.get(count) else continue
     added.causes = if added.is_delay() {
       was_done = @schedule.forecasts.get(id)?.is_done else false
-      blamed(added, id, thing, was_done, next, @last_shown, shifts)
+      blamed(added, id, thing, was_done, next, @memories[id], shifts)
     } else {
       followed(added, id, forecast, shifts)
     }
   }
 
   @schedule = next
-}
-
-// A parcel that's back to having nothing promised starts afresh. What waits for it has stopped
-// going by its old range, so bringing that back would make up a delay.
-fn remember_shown(edit last_shown: List<Range?>, things: [Thing], schedule: Schedule) {
-  proved require last_shown.size <= things.size
-  claim last_shown.size == things.size and every id, thing in things {
-    last_shown[id]
-      == remembered(thing, schedule.forecasts[id], forecasts.range_in(old last_shown, id))
-  }
-
-  last_shown.grow_to(things.size, none)
-  for id, thing in things {
-    range = schedule.forecasts[id].range else last_shown[id]
-    last_shown[id] = if thing.has_nothing_promised() { none } else { range }
-  }
 }
 
 // `had_nothing` is none for a thing that hadn't been mentioned before.
@@ -393,7 +379,7 @@ fn blamed(
   thing: Thing,
   was_done: Bool,
   schedule: Schedule,
-  last_shown: [Range?],
+  memory: Memory,
   shifts: [Shift],
 ) -> List<Id> {
   proved require id < schedule.forecasts.size
@@ -406,7 +392,7 @@ fn blamed(
   spec scene = Scene {
     thing,
     stays_done: was_done and schedule.forecasts[id].is_done,
-    ready: counted_with(schedule.forecasts[id], schedule, last_shown),
+    ready: counted_with(schedule.forecasts[id], schedule, memory),
     moved: shifts.map(shift => shift is :moved),
   }
 
@@ -415,7 +401,7 @@ fn blamed(
   forecast = schedule.forecasts[id]
   before = delay.before else panic("a delay has a range before it")
   at_fault = forecast.waits.filter(wait => {
-    range = forecast.counted_range(wait, thing, last_shown) else return false
+    range = forecast.counted_range(wait, thing, memory.last_shown) else return false
 
     // What hasn't moved isn't at fault for a new promise to follow it. Nor is it for correcting the
     // day on which the thing was done, if it could have been ready by the old one.

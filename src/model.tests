@@ -283,7 +283,8 @@ pub fn has_only_bare_afters(steps: [Step], subject: Subject) -> Bool {
 
 pub fn known_on(day: Int, steps: [Step]) -> List<Step> { steps.filter(step => step.day <= day) }
 
-// Returns the last span that the subject showed while the waiter waited for it, with no break since.
+// Returns the last span that the subject showed while the waiter waited for it, with no break
+// since.
 pub fn last_shown(steps: [Step], subject: Subject, waiter: Subject) -> Span? {
   var span: Span? = none
   for day in 10..=14 {

@@ -51,16 +51,16 @@ pub proof fn shown_range_narrows(things: [Thing], id: Id, last: Range) {
 pub proof fn working_range_narrows(
   forecast: Forecast,
   thing: Thing,
-  last_shown: [Range?],
+  last_shown: Map<Id, Range>,
   last: Range,
 ) {
-  require forecast.has_working_range, thing.has_time(), narrows(thing, last_shown, last)
+  require forecast.has_working_range, thing.has_time(), narrows(thing, listed(last_shown), last)
 
   claim if forecast.working_range(thing, last_shown) returns now {
     now is some(range) and range.is_within(last)
   }
 
-  stays_inside(thing, last_shown, last)
+  stays_inside(thing, listed(last_shown), last)
 }
 
 // What a thing already waited for never stands in the way of a date inside the range that it had.

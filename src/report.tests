@@ -859,8 +859,8 @@ test "a bundle that was emptied doesn't bring back the range that it had" {
 
 test "a working range that passes the year 9999 has no deadline, and stops no report" {
   milestone = [each("10 a: 9999", "10 a: 9999-12-31"), "11 a: TBD"]
-  expect box_heading(milestone + ["11 box: May", "12 box: May", "12 box: 1 day after a"])
-    == "1 delay"
+  box = ["10 box: May", "10 box: after a", "12 box: May", "12 box: 1 day after a"]
+  expect box_heading(milestone[..] + box) == "1 delay"
 }
 
 test "the heading of a parcel with an undated item matches the model" (
