@@ -197,3 +197,43 @@ test "a range that an item loses on the day that it's listed doesn't count" {
   lines = ["10 a: December", "10 box: June", "11 a: TBD", "11 box: contains a"]
   expect box_delays(lines).is_empty()
 }
+
+test "swapping a reward for an undated one counts its slip once" {
+  lines: List<Str> = [
+    "2026-01-10 box: contains lamp",
+    "2026-01-10 box: March",
+    "2026-01-10 lamp: March",
+    "2026-02-10 lamp: June",
+    "2026-03-10 box: contains lamp v2",
+    "2026-03-10 lamp v2: TBD",
+    "2026-03-20 lamp: December",
+    "2026-04-10 lamp v2: mid June",
+  ]
+  expect report_of(lines, "2026-05-15") == """
+    As of 2026-05-15
+
+    Deliveries
+      box      2026-06-11 to 2026-06-20  held up by lamp v2
+      lamp     2026-12-01 to 2026-12-31
+      lamp v2  2026-06-11 to 2026-06-20  ships in box
+
+    History
+      box: 1 delay, 81 days later than first promised
+        2026-01-10  2026-03-01 to 2026-03-31  first date          "contains lamp"; "March"
+        2026-02-10  2026-06-01 to 2026-06-30  DELAYED by 91 days  because of lamp
+        2026-03-10  no date                   undated             "contains lamp v2"
+        2026-04-10  2026-06-11 to 2026-06-20  narrowed            follows lamp v2
+      lamp: 2 delays, 275 days later than first promised
+        2026-01-10  2026-03-01 to 2026-03-31  first date           "March"
+        2026-02-10  2026-06-01 to 2026-06-30  DELAYED by 91 days   "June"
+        2026-03-20  2026-12-01 to 2026-12-31  DELAYED by 184 days  "December"
+      lamp v2: no delays
+        2026-03-10  no date                   undated     "TBD"
+        2026-04-10  2026-06-11 to 2026-06-20  first date  "mid June"
+
+    Contradictions
+      box: "March" (said 2026-01-10) means 2026-03-01 to 2026-03-31,
+        but its item lamp v2 is expected 2026-06-11 to 2026-06-20
+
+    """
+}
