@@ -300,6 +300,32 @@ pub fn last_shown(steps: [Step], subject: Subject, waiter: Subject) -> Span? {
   span
 }
 
+// Returns the span that the items which have been dropped from a parcel count with.
+fn dropped(steps: [Step], parcel: Subject) -> Span? {
+  for day in reverse 11..=14 {
+    if not steps.any(step => step.day == day) { continue }
+    (was, now) = (known_on(day - 1, steps), known_on(day, steps))
+    is_promised = steps.any(step => (step.day, step.subject) == (day, parcel) and not is_list(step))
+    if is_promised or expected(now, parcel) is not none { return none }
+
+    gone = items_of(was, parcel).filter(item => not items_of(now, parcel).has(item))
+    if gone.is_empty() { continue }
+    spans = gone.map(item => last_shown(was, item, parcel)) + [dropped(was, parcel)]
+    all = try latest(spans.filter_map(span => span))
+
+    // They never cause a delay.
+    had = try last_compared(steps, parcel, day - 1)
+    return if all.last > had.last { had } else { all }
+  }
+
+  none
+}
+
+fn last_compared(steps: [Step], subject: Subject, day: Int) -> Span? {
+  if day < 10 { return none }
+  compared(known_on(day, steps), subject) else last_compared(steps, subject, day - 1)
+}
+
 // Returns the span that the subject's history goes by, which is the shown or the working one.
 pub fn compared(steps: [Step], subject: Subject) -> Span? {
   if expected(steps, subject) is some(shown) { return shown }
@@ -311,6 +337,7 @@ pub fn compared(steps: [Step], subject: Subject) -> Span? {
     spans.push(promised)
   }
 
+  if dropped(steps, subject) is some(span) { spans.push(span) }
   latest(spans)
 }
 
@@ -385,6 +412,34 @@ pub fn shipping_story(seed: u64) -> List<Step> {
       finish = if rng.chance(0.3) { Finish.today } else { draw(edit rng, Finish.all) }
       steps.push(Step { day, subject, act: :done(finish) })
     }
+  }
+
+  steps
+}
+
+// Returns a story of a box whose list keeps changing, while its items and its milestone gain, move
+// and lose their dates. It's seldom given a new promise.
+pub fn swapping_story(seed: u64) -> List<Step> {
+  var rng = random.new(seed), steps = List<Step>()
+  for day in 10..=14 {
+    for subject in order[..3] {
+      if day > 10 and rng.chance(0.5) { continue }
+      act: Act = if rng.chance(0.4) { :tbd } else { :due(draw(edit rng, Dates.all)) }
+      steps.push(Step { day, subject, act })
+    }
+
+    for item in order[..3] {
+      if rng.chance(0.35) { steps.push(Step { day, subject: :box, act: :contains(item) }) }
+    }
+
+    if day > 10 and rng.chance(0.9) { continue }
+    act: Act = match rng.below(8) {
+      0..=2 => :some_time_after(Lag { length: :a_day, is_within: false }, :tooling)
+      3 => :done(:today)
+      else => :due(draw(edit rng, Dates.all))
+    }
+
+    steps.push(Step { day, subject: :box, act })
   }
 
   steps

@@ -2,6 +2,7 @@
 
 import ./helpers { day, replayed }
 import ./model { Dates, Subject }
+import ./model_report
 import ./ranges { day_text }
 import ./report
 import ./updates
@@ -236,4 +237,28 @@ test "swapping a reward for an undated one counts its slip once" {
         but its item lamp v2 is expected 2026-06-11 to 2026-06-20
 
     """
+}
+
+test "swapping a parcel's items for undated ones, and then giving its old range, is no delay" (
+  seed: u64,
+  is_swapped_twice: Bool,
+) {
+  steps = model.swapping_story(seed)
+  before = replayed(steps)
+  box = before.things.find_where(thing => thing.name == "box") else panic("there's a box")
+  was = before.schedule.forecasts[box]
+  had = was.range else before.working_range(box) else return
+  last = had.last else return
+
+  var lines = "2026-01-20 box: contains bulb\n2026-01-20 bulb: TBD\n2026-01-20 wire: TBD\n"
+  for old_item in ["lamp", "shade"] { lines.add("2026-01-21 {old_item}: {each("2025", "2027")}\n") }
+  if is_swapped_twice { lines.add("2026-01-22 box: contains wire\n") }
+  for item in ["bulb", "wire"] { lines.add("2026-01-23 {item}: {day_text(last)}\n") }
+  expect replayed(steps, lines).timelines[box].delay_count() == before.timelines[box].delay_count()
+}
+
+test "the history matches the model as a parcel's items are swapped" (seed: u64) {
+  steps = model.swapping_story(seed)
+  expect helpers.section_of(report_of([model.file_of(steps)], "2026-02-01"), "History")
+    == model_report.histories(steps)
 }
