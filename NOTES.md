@@ -146,6 +146,12 @@ README.md says what a thing's working range is.
 - An undated item or milestone counts only with a range that it showed while the thing was waiting for
   it, with no break since. So one that's lost on the day that the waiting begins doesn't count. A new
   list or promise that still names it is no break, even if it turns a milestone into an item, or back.
+- When a new list leaves a parcel with no date, the items that it drops go on counting as they did on the
+  day before, beside any that were dropped earlier. Their later moves don't count, unless they're listed
+  again. They stop counting from the day that the parcel shows a date or is given a new promise, even if
+  that's the list's own day.
+- Dropped items never cause a delay. They may end later than the parcel's last range, if it was done or
+  had no range on the day before, and then they count as that range. If it never had one, they don't count.
 - If a length of time after an undated milestone's last range would pass the year 9999, the working
   range has no deadline, and nothing is refused.
 

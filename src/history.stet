@@ -156,15 +156,23 @@ pub spec fn is_next(was: Progress, batch: [Update], now: Progress) -> Bool {
     and now.timelines.size == things.size
     and every id, thing in things {
       forecast = now.schedule.forecasts[id]
+      memory = now.memories[id]
       memories.is_next(
         was.memories.get(id) else Memory {},
-        now.memories[id],
+        memory.last_shown,
         id,
         things,
         now.schedule,
       )
+        and memories.may_count(
+          memory.dropped,
+          batch[0].published,
+          thing,
+          forecast.range,
+          was.timelines.get(id)?.last_range,
+        )
         and any range: Range? {
-          is_gone_by(range, thing, forecast, now.memories[id])
+          is_gone_by(range, thing, forecast, memory)
             and is_extended(
               was.timelines.get(id) else Timeline {},
               now.timelines[id],
@@ -247,7 +255,7 @@ pub spec fn have_moved(was: Progress, things: [Thing], now: Schedule) -> [Bool] 
 // Whether this is the thing's working range, or if it has none, the one that it shows.
 pub spec fn is_gone_by(range: Range?, thing: Thing, forecast: Forecast, memory: Memory) -> Bool {
   if forecast.has_working_range {
-    forecasts.is_slowest_of(range, forecasts.parts(thing, forecasts.listed(memory.last_shown)))
+    forecasts.is_slowest_of(range, memory.parts(thing))
   } else {
     range == forecast.range
   }
@@ -317,8 +325,18 @@ fn Progress.add_day(edit self, batch: [Update]) {
     ),
   )
   @memories.grow_to(@plan.things.size, Memory {})
-  @memories = List.filled_by(@plan.things.size, id => @memories[id].next(id, @plan.things, next))
   @timelines.grow_to(@plan.things.size, Timeline {})
+  @memories = List.filled_by(@plan.things.size, id => Memory {
+    last_shown: @memories[id].last_shown_after(id, @plan.things, next),
+    dropped: @memories[id].dropped_after(
+      batch[0].published,
+      @plan.things[id],
+      next.forecasts[id].range,
+      @schedule.forecasts.get(id)?.waits else [],
+      @timelines[id].last_range,
+    ),
+  })
+
   spec before = @timelines
   spec moved = shifts.map(shift => shift is :moved)
   prove moved == have_moved(old self, @plan.things, next)
@@ -346,7 +364,7 @@ fn Progress.add_day(edit self, batch: [Update]) {
       day: batch[0].published,
       said: said.get(id) else [],
       range: forecast.range,
-      working_range: forecast.working_range(thing, @memories[id].last_shown),
+      working_range: @memories[id].working_range(forecast, thing),
       is_done: forecast.is_done,
     }
 

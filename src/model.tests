@@ -429,7 +429,9 @@ pub fn swapping_story(seed: u64) -> List<Step> {
     }
 
     for item in order[..3] {
-      if rng.chance(0.35) { steps.push(Step { day, subject: :box, act: :contains(item) }) }
+      if rng.chance(0.35) {
+        steps.push(Step { day, subject: :box, act: :contains(item) })
+      }
     }
 
     if day > 10 and rng.chance(0.9) { continue }

@@ -251,6 +251,9 @@ test "swapping a parcel's items for undated ones, and then giving its old range,
   last = had.last else return
 
   var lines = "2026-01-20 box: contains bulb\n2026-01-20 bulb: TBD\n2026-01-20 wire: TBD\n"
+
+  // A report of being done that the old items ruled out is now believed, so the box shows a date.
+  if not was.is_done and replayed(steps, lines).schedule.forecasts[box].is_done { return }
   for old_item in ["lamp", "shade"] { lines.add("2026-01-21 {old_item}: {each("2025", "2027")}\n") }
   if is_swapped_twice { lines.add("2026-01-22 box: contains wire\n") }
   for item in ["bulb", "wire"] { lines.add("2026-01-23 {item}: {day_text(last)}\n") }
@@ -261,4 +264,27 @@ test "the history matches the model as a parcel's items are swapped" (seed: u64)
   steps = model.swapping_story(seed)
   expect helpers.section_of(report_of([model.file_of(steps)], "2026-02-01"), "History")
     == model_report.histories(steps)
+}
+
+test "a swap that lets a report of being done be believed drops its items for good" {
+  box = ["10 box: contains a", "10 box: done", "10 a: June", "10 b: TBD", "11 box: contains b"]
+  expect box_delays(box[..] + ["14 b: June"]) == [14]
+}
+
+test "dropped items stop counting once the parcel shows a date or is given a promise" {
+  box = ["10 box: contains a", "10 box: March", "10 a: June", "10 b: TBD", "11 box: contains b"]
+  expect box_delays(box[..] + ["14 b: June"]).is_empty()
+  expect box_delays(box[..] + ["14 b: July"]) == [14]
+  expect box_delays(box[..] + [each("11 box: March", "12 box: March"), "14 b: June"]) == [14]
+  expect box_delays(box[..] + ["12 b: March", "13 b: TBD", "14 b: June"]) == [14]
+}
+
+test "an item that slipped while its parcel had no range causes no delay once it's dropped" {
+  box = ["10 box: contains a", "10 box: a day after c", "10 a: June", "10 b: TBD", "11 c: TBD"]
+  swap = ["12 a: December", "13 box: contains b", "14 c: March"]
+  expect box_delays(box[..] + ["10 c: March"] + swap + ["15 b: June"]).is_empty()
+  expect box_delays(box[..] + ["10 c: March"] + swap + ["15 b: July"]) == [15]
+
+  // Nor does it hide one, for a parcel that never went by it.
+  expect box_delays(box[..] + swap + ["15 c: April"]) == [15]
 }
