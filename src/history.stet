@@ -437,7 +437,12 @@ fn blamed(
       == scene.blames_link(link, before, delay.day)
   }
 
-  Set.of(at_fault.map(wait => wait.on)).keys()
+  causes = Set.of(at_fault.map(wait => wait.on)).keys()
+  prove every other: Id {
+    causes.has(other) == any wait in forecast.waits { wait.on == other and at_fault.has(wait) }
+  }
+
+  causes
 }
 
 // Returns the causes of an entry that's no delay. A thing's own update is reason enough for one
