@@ -79,6 +79,12 @@ pub spec fn may_count(
       and thing.promises.first()?.published != day)
 }
 
+pub spec fn allows_for(dropped: Range?, item: Range?) -> Bool {
+  if item is some(range) {
+    dropped is some(slowest) and slowest.is_no_sooner_than(range)
+  }
+}
+
 // `old_waits` and `last_range` are the parcel's on the day before.
 pub fn Memory.dropped_after(
   self,
@@ -90,11 +96,25 @@ pub fn Memory.dropped_after(
 ) -> Range? {
   claim may_count(result, day, thing, shown, last_range)
 
+  // Otherwise they all count, or else the last range does.
+  claim if shown is none and thing.promises.first()?.published != day and last_range is not none {
+    result == last_range
+      or (allows_for(result, @dropped) and every wait in old_waits {
+        if thing.packed_on == day and wait.link is none and not thing.items.has(wait.on) {
+          allows_for(result, @last_shown.get(wait.on))
+        }
+      })
+  }
+
   if shown is not none or thing.promises.first()?.published == day { return none }
   var slowest = @dropped
   if thing.packed_on == day {
     kept = Set.of(thing.items)
-    for wait in old_waits {
+    for at, wait in old_waits {
+      invariant allows_for(slowest, @dropped) and every done in old_waits[..at] {
+        done.link is not none or kept.has(done.on) or allows_for(slowest, @last_shown.get(done.on))
+      }
+
       if wait.link is not none or kept.has(wait.on) { continue }
       range = @last_shown.get(wait.on) else continue
       slowest = ranges.slower(slowest else range, range)
