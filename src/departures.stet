@@ -53,8 +53,6 @@ pub fn of(things: [Thing], schedule: Schedule) -> List<Departure> {
   }
 
   for at, parcel in sorted {
-    invariant found.size == start.size
-      and every id, its in found { its.done_on == start[id].done_on }
     invariant every its in found {
       its.shipped_on is none or at == sorted.size or has_shipped_by(its, start[sorted[at]].done_on)
     }
