@@ -6,6 +6,10 @@
   the box's range, so rule 13 says that it's no delay. But the box would then come before its lamp,
   which rule 3 forbids, and an old case has it reopen and slip. So we keep rule 3. The alternative is to
   leave the box done in January, and only list the contradiction.
+- **Should a parcel look inside an undated bundle?** Say that a March box has a bundle that's `TBD`, whose
+  lamp slips to August. The bundle has no date, so the box has no delay yet, which strains rule 2. We leave
+  it so, as the owner did for other undated bundles. The alternative is to count the lamp in the box's
+  working range.
 
 ## Rules that must always hold
 1. A promise that narrows the range I had is never called a delay, also across a spell with no date.
@@ -24,7 +28,8 @@
     than the report does.
 11. Apart from its first line, spacing and `none`, a report with `--since` prints only lines that the
     full report has, in the same order.
-12. By itself, a shipped reward's "done" with no date never puts it after its parcel.
+12. By itself, a shipped reward's "done" with no date never puts it after its parcel. A later
+    reward inside it still can, by rule 3.
 13. Reporting again that a thing is done never delays it, if the report shares a day with the range that
     it showed. Rule 3 outranks this, where the report ends before one of a parcel's items can be ready.
 14. A date that a reward lost before a parcel listed it never changes that parcel's history.
@@ -67,7 +72,7 @@
   length of time is. So "after 30 February", "after Sept", "after 3.4.2026", "after two weeks" and
   "after a few years" are refused, while "after batch 2", "after launch day" and "after spring" name
   milestones. So does anything before an ending, as in "after H1 ships" or "after two weeks are
-  complete".
+  complete", and a date or a length of time with other words in it, as in "after about six weeks".
 - One ending is dropped from a milestone's name: "finishes", "completes", "ships", or a word for done
   after "is", "are", "has", "have", "has been" or "have been". So "after cargo ships" follows
   "cargo", and "after cargo ships are done" follows "cargo ships". "after the ships" follows "ships".
@@ -131,8 +136,8 @@ This is about a thing that has no promise and no items. It shows no date itself.
   its slowest item, even while something else leaves the parcel with no date.
 - From its first promise on, even `TBD`, it counts as any other does. If that changes a range, the
   history names it as the cause.
-- `contains nothing` puts a parcel that has had no promise back in this state. It then forgets its
-  last range, which no longer counts in any working range.
+- `contains nothing` puts a parcel that has had no promise back in this state. Its last range then no
+  longer counts in any working range, though its own next promise is still compared with it.
 
 ### Working ranges
 README.md says what a thing's working range is.

@@ -112,13 +112,25 @@ Two things are easy to get wrong:
 
 - **A period that has ended needs its year.** Said in April, `March` and `not before March` both mean
   next year's. Write `not before March 2026` for the one that has just gone.
-- **Any other wording after `after` names a milestone.** Unless it's a date or a length of time, it's
-  taken as a name, less one ending such as `is finished`, `has been completed` or `ships`. So `after
-  tooling wraps up` waits for a new thing called "tooling wraps up". Check what `add` says it waits for.
+- **Any other wording after `after` names a milestone.** Unless it's a date or a length of time in one
+  of the forms above, it's usually taken as a name, less one ending such as `is finished`, `has been
+  completed` or `ships`. So `after tooling wraps up` waits for a new thing called "tooling wraps up".
+  `after Friday 5 June 2026` and `after about six weeks` name milestones too, so the delay that they
+  announce is missed. Check what `add` says it waits for.
 
-No name can have a comma or the word "and", so write `salt & pepper`. Saying `done` again on a later
-day keeps the date that the thing was done on, and `done 10 June` corrects it. Beside a `done`
-with a date, a bare one from the same day adds nothing.
+No name can have a comma or the word "and", so write `salt & pepper`. A parcel whose only promise is
+`TBD` has no date, whatever its items show, until its next promise.
+
+A report of being done goes by what the thing showed on the day before:
+
+- **If it had shipped in a parcel,** a bare `done` or `delivered` means the range that the parcel was
+  done on, at any depth. Of several, it takes the one that ends first, and then starts first. A date is
+  taken as it's written, so `done 14 May` still contradicts a box that shipped on 10 May, and reopens it.
+- **If it was done,** a bare `done` keeps its range, and a date means just the days that it shares with
+  that range. After `done in May`, said on 15 May, `done mid May` is 11 to 15 May. A date that shares no
+  day corrects the range.
+
+Beside a `done` with a date, a bare one from the same day adds nothing.
 
 ## What the history says
 
@@ -136,20 +148,57 @@ that take the thing past the old deadline, even if they slipped on an earlier da
 A thing can have a date of its own, such as "June", or "six weeks after tooling" once tooling has a
 date, and still show no date because an item or a milestone has none. Unless it's part of a circle,
 its history then goes by its *working range*. That's the range it would have if each undated item or
-milestone counted with the last range that it showed, or not at all if it never showed one. A working
-range is never printed, but its delays are, and the heading counts them:
+milestone counted with the last range that it showed while the thing was waiting for it, with no break
+since, or not at all if there's none. A working range is never printed, but its delays are, and the
+heading counts them:
 
     box: 1 delay, 91 days later than first promised
       2026-01-10  no date                   undated             "contains lamp, shade"; "March"
       2026-03-02  no date                   DELAYED by 91 days  "June"
       2026-04-01  2026-06-01 to 2026-06-30  unchanged           follows shade
 
-There are two limits:
+When a new list leaves a parcel with no date, the items that it drops go on counting in its working
+range, as they did on the day before. Their later moves don't count, and they never cause a delay. They
+stop counting from the day that the parcel shows a date or is given a new promise, even a repeated one.
 
-- An undated thing with no date of its own has no working range. It keeps its last range for
-  comparing, so a delay to it only shows once it has a range again.
-- "June or later" is still a range, so "July or later" narrows it and is no delay, even where the
-  open end comes from an item.
+## Limits
+
+**Delays that can be missed**
+- An undated thing with no date of its own, such as a `TBD` parcel, has no working range. It keeps its
+  last range for comparing, so a delay to it only shows once it has a range again.
+- A parcel doesn't look inside an undated bundle. A reward can slip in there with no delay or
+  contradiction for the parcel, or be "shipped in" it before its own date. List the rewards directly.
+- "June or later" is still a range, so any later date narrows it and is no delay. A parcel with such an
+  item, as with a bare `after tooling`, has no deadline to miss. Nothing without one is overdue, and
+  only an undated thing is then chased.
+- `--since` leaves out a thing that's `TBD` on both days, even if it was delayed in between.
+
+**Delays that can be made up**
+- `not before May` has no deadline, so it's a slip even after "Q2".
+- A month with no year ignores the year that was promised. After "Q2 2027", "May" said in March 2026 is
+  "earlier", and mending that is a delay.
+
+**Parcels**
+- A parcel isn't done until you say so. It becomes overdue even if all of its items have arrived.
+- A report that a parcel is done isn't believed while an item can only be later. So a narrower report
+  can reopen a parcel and delay it, and so can `done` for an undated bundle that holds a later reward.
+  The other way round, `TBD` for the late item has the report believed, and the item "shipped in".
+- The report can say that a parcel is "held up by" a reward that has shipped in another parcel, or that
+  a thing "waits for" one. The outlook doesn't.
+- A name that's slightly off, as with a curly apostrophe, is another thing, and its dates don't reach the
+  parcel. A `# comment` after a list becomes part of the last name.
+
+**Wording**
+- `done`, `complete`, `shipped` and `delivered` are always about the past. Said in April, `delivered in
+  May` means last May. Write just `May`.
+- The order around `or` can matter. On 15 April, `March or April` is two months and `April or March` is
+  twelve, and `Q4 or 2027` is just 2027. Write both years.
+- `add` takes an update with a future date without a word, and today's report leaves it out.
+
+**Milestones**
+- A contradiction can go unlisted while a milestone has no date.
+- A new date replaces a promise to follow a milestone. If that milestone then slips past the date, the
+  report lists a contradiction, but the outlook has no note of it.
 
 ## What's proved
 
@@ -157,21 +206,24 @@ These gaps apply throughout, and are only tested:
 - Reading the file, and wording the answer. Apart from saving, the proofs cover the steps in between.
 - That a file is only refused for a good reason. Most of the proofs are about runs that succeed.
 - Which promises still stand, beyond what "Promises" says. The other rules take those as given.
-- Finding the *circles*, which are things that wait for each other, and what has shipped in a parcel.
+- Finding the *circles*, which are things that wait for each other, and what to mark as "shipped in".
 
 A thing's *last range* is the latest one that it had, shown or working, which may not be the last one
-that was promised. `TBD` can leave a parcel with its items' range, and a date inside its old promise
-can then be called a delay.
+that was promised. A working range can move earlier with no line, and a date inside the range that was
+last printed can then be called a delay.
 
 **Promises**
 - Every update is applied once, in the order of their days, and changes no other thing's promises.
 - A date that's entered becomes one of its thing's dates, and a milestone one of its milestones. That
-  one day's promises all stand together and replace older ones, and what `TBD` does, are only tested.
+  one day's promises all stand together and replace older ones, even if they're `TBD`, is only tested.
 - A listed item stays in its parcel until a list from another day. That the new list drops the old
   items is only tested.
-- A `done` with no date keeps the range that the thing showed as done on the day before. If there was
-  none, it means the update's day. Beside a dated `done` from the same day, it gives way. That saying
-  `done` again moves nothing is only tested.
+- A `done` with no date keeps the range that the thing showed as done on the day before. For a reward
+  that had shipped, it means a range that ends no later than any done parcel that it was in, at any
+  depth. Otherwise it means the update's day. Beside a dated `done` from the same day, it gives way.
+  That the range is exactly its soonest parcel's, and that the parcel stays done, are only tested.
+- A dated `done` that shares days with the range that the thing showed as done means just those days.
+  That saying `done` again, with a date or without, delays nothing is only tested.
 
 **Narrowing**
 - A range that lies inside the last one is never counted as a delay.
@@ -195,7 +247,13 @@ can then be called a delay.
 
 **Ranges**
 - If a thing that isn't done shows a range, that's exactly the slowest of its dates, its milestones and
-  its items, at both ends. So is a working range, going by the ranges that those last showed.
+  its items, at both ends. So is a working range, where any dropped items count too.
+- In a working range, an item or a milestone counts with the last range that it showed while the thing
+  was waiting for it, with no break since, and with no other. That a date which it lost before then
+  changes nothing else in the history is only tested.
+- Dropped items never count past a parcel's last deadline, nor on a day when it shows a date or is given
+  a promise. That they count until then, with exactly their ranges from the day before, is only tested.
+- A parcel shows no date while `TBD` is all that stands of its promises.
 - Several dates from one day give the days that they share, leaving out any date that ends before
   another starts.
 - A length of time never leads to a sooner range, and months after a whole month are a whole month.
