@@ -11,6 +11,15 @@ pub spec fn has_shipped_by(item: Departure?, range: Range?) -> Bool {
   }
 }
 
+// Whether a parcel that lists the item was done or shipped on this range.
+pub spec fn is_handed_down(item: Id, range: Range?, things: [Thing], all: [Departure]) -> Bool {
+  any id, thing in things {
+    thing.items.has(item)
+      and id < all.size
+      and (all[id].done_on == range or all[id].shipped_on == range)
+  }
+}
+
 // Returns an item for each thing. The schedule has to be theirs.
 pub fn of(things: [Thing], schedule: Schedule) -> List<Departure> {
   claim result.size == schedule.forecasts.size and every id, forecast in schedule.forecasts {
@@ -23,6 +32,10 @@ pub fn of(things: [Thing], schedule: Schedule) -> List<Departure> {
       has_shipped_by(result.get(item), result.get(id)?.done_on)
         and has_shipped_by(result.get(item), result.get(id)?.shipped_on)
     }
+  }
+
+  claim every id, its in result {
+    its.shipped_on is none or is_handed_down(id, its.shipped_on, things, result)
   }
 
   var found = schedule.forecasts.map(forecast => Departure {
@@ -65,6 +78,10 @@ pub fn of(things: [Thing], schedule: Schedule) -> List<Departure> {
       every item in thing.items { has_shipped_by(found.get(item), found[id].shipped_on) }
     }
 
+    invariant every id, its in found {
+      its.shipped_on is none or is_handed_down(id, its.shipped_on, things, found)
+    }
+
     range = found[parcel].done_on
     var pending = copy things[parcel].items
     while pending.pop() is some(item) {
@@ -85,6 +102,12 @@ pub fn of(things: [Thing], schedule: Schedule) -> List<Departure> {
             or (found[id].shipped_on == range and pending.has(inner))
         }
       }
+
+      invariant every id, its in found {
+        its.shipped_on is none or is_handed_down(id, its.shipped_on, things, found)
+      }
+
+      invariant every inner in pending { is_handed_down(inner, range, things, found) }
 
       if found[item].shipped_on is not none { continue }
       found[item].shipped_on = range
