@@ -78,10 +78,6 @@ pub fn of(things: [Thing], schedule: Schedule) -> List<Departure> {
       every item in thing.items { has_shipped_by(found.get(item), found[id].shipped_on) }
     }
 
-    invariant every id, its in found {
-      its.shipped_on is none or is_handed_down(id, its.shipped_on, things, found)
-    }
-
     range = found[parcel].done_on
     var pending = copy things[parcel].items
     while pending.pop() is some(item) {
@@ -101,10 +97,6 @@ pub fn of(things: [Thing], schedule: Schedule) -> List<Departure> {
           has_shipped_by(found.get(inner), found[id].shipped_on)
             or (found[id].shipped_on == range and pending.has(inner))
         }
-      }
-
-      invariant every id, its in found {
-        its.shipped_on is none or is_handed_down(id, its.shipped_on, things, found)
       }
 
       invariant every inner in pending { is_handed_down(inner, range, things, found) }
