@@ -368,6 +368,8 @@ fn Progress.add_day(edit self, batch: [Update]) {
       is_done: forecast.is_done,
     }
 
+    // This is the range that the invariant asks for, which the prover is slow to find by itself.
+    prove is_gone_by(today.now(), thing, forecast, @memories[id])
     count = @timelines[id].entries.size
     @timelines[id].add_day(today, shifts[id])
     edit added = @timelines[id].entries.get(count) else continue
