@@ -1,45 +1,33 @@
 # Notes
 
-## Open questions
-- **Should a second report that a parcel is done be believed, if it ends before an item can be ready?**
-  A box is "done in January", and its lamp is "late January to March". "done 5 January" shares a day with
-  the box's range, so rule 13 says that it's no delay. But the box would then come before its lamp,
-  which rule 3 forbids, and an old case has it reopen and slip. So we keep rule 3. The alternative is to
-  leave the box done in January, and only list the contradiction.
-- **Should a parcel look inside an undated bundle?** Say that a March box has a bundle that's `TBD`, whose
-  lamp slips to August. The bundle has no date, so the box has no delay yet, which strains rule 2. We leave
-  it so, as the owner did for other undated bundles. The alternative is to count the lamp in the box's
-  working range.
-
 ## Rules that must always hold
 1. A promise that narrows the range I had is never called a delay, also across a spell with no date.
    Rule 3 outranks this, where detail shows that a parcel can't have been done.
-2. When the date that I was given moves later, I'm told so, even if something that it waits for has
-   had no promise yet. An item or milestone with no date never hides a delay to a thing that has a
-   date of its own.
+2. When the date that I was given moves later, I'm told so. An item or milestone that has no date, or
+   has had no promise yet, never hides a delay to a thing that has a date of its own. But a parcel
+   doesn't look inside an undated bundle, so a slip in there only reaches it once the bundle has a date.
 3. A parcel is never expected before any item that has a date, in the report or in the outlook.
 4. The report or the outlook for a past day uses only the updates published by that day.
 5. A month stays a whole month, and a date that doesn't exist is refused.
 6. Entering a promise never loses or spoils the ones that I entered before.
 7. A parcel waits for the same items, whether I list them with commas or with "and".
 8. A parcel's delay names every item that takes it past its old deadline, and no other item.
-9. Saying "done" again, with no date, never moves a thing that's done, or what follows it.
+9. Reporting again that a thing is done never delays it, if the report has no date or shares a day with
+   the range that it showed. One with no date moves neither the thing nor what follows it. Rule 3
+   outranks a second report that ends before one of a parcel's items can be ready.
 10. The outlook never expects anything that's still to come before its day, or sooner at either end
     than the report does.
 11. Apart from its first line, spacing and `none`, a report with `--since` prints only lines that the
     full report has, in the same order.
 12. By itself, a shipped reward's "done" with no date never puts it after its parcel. A later
     reward inside it still can, by rule 3.
-13. Reporting again that a thing is done never delays it, if the report shares a day with the range that
-    it showed. Rule 3 outranks this, where the report ends before one of a parcel's items can be ready.
-14. A date that a reward lost before a parcel listed it never changes that parcel's history.
+13. A date that a reward lost before a parcel listed it never changes that parcel's history.
 
 ## Other rules
 
 ### Reading a promise
 - A promise with no year means the first such period that hasn't ended on the update's day. After
-  `done`, it means the last one that has begun. So "March" and "not before March", said in April, are
-  next year's.
+  `done`, it means the last one that has begun.
 - A length of time counts from the last such period instead, if that's nearer than the next and the
   time hasn't run out. So "two weeks after 10 March", said on 15 March, is this year's.
 - An end of a span that has no year takes the nearest one to the other end, so "29 February to March
@@ -47,14 +35,6 @@
 - `or` covers both of its periods, and the days between. It's read as a span, or with each period by
   itself, sharing any year that's written, whichever leaves them nearer. So "June or May" is two
   months, and so is "December or January".
-- A word for done with no date, for a thing that showed as done on the day before, means the range
-  that it showed then. For one that showed as "shipped in", it means the range that its done parcel
-  showed then, at any depth. Of several such parcels, even one inside another, it takes the one that
-  ends first, and then starts first. Otherwise it means the update's day, also after a report that
-  wasn't believed.
-- A period after `done` is cut off at the update's day, and one that hasn't begun is refused. If the
-  thing showed as done on the day before, and the period shares days with that range, it means just those
-  days. One that shares none corrects the range. "shipped in" doesn't count as done for this.
 - `by June` and `before the end of June` run from the update's day to June's last. `after the start
   of June` runs from its first.
 - Early, mid and late in a month are days 1 to 10, 11 to 20 and the rest. In a quarter, a half or a
@@ -64,15 +44,14 @@
   is all of March.
 - Years are written from 1000 to 9999, so "March 27" is a day. An update that leads past 9999 is
   refused. Seasons and dates such as 3/4/2026 are refused, as they differ by country.
-- Names ignore case, a leading "the" and a final full stop, and can't have a colon, a comma or the
-  word "and". So two milestones take two promises. "salt & pepper" and "rock-and-roll" are names.
+- Names ignore case, a leading "the" and a final full stop, and can't have a colon. Two milestones take
+  two promises, since no name has the word "and". "rock-and-roll" is a name.
 - In a list of items, "and" parts two of them as a comma does, and ", and" is one parting. Each
   parting needs an item on both sides.
-- After `after`, whatever isn't a period is a milestone's name, unless it's written as a date or a
-  length of time is. So "after 30 February", "after Sept", "after 3.4.2026", "after two weeks" and
-  "after a few years" are refused, while "after batch 2", "after launch day" and "after spring" name
-  milestones. So does anything before an ending, as in "after H1 ships" or "after two weeks are
-  complete", and a date or a length of time with other words in it, as in "after about six weeks".
+- After `after`, what's written as a date or a length of time is never a milestone's name. So "after 30
+  February", "after Sept", "after 3.4.2026", "after two weeks" and "after a few years" are refused, while
+  "after batch 2", "after launch day" and "after spring" name milestones. So does anything before an
+  ending, as in "after H1 ships" or "after two weeks are complete".
 - One ending is dropped from a milestone's name: "finishes", "completes", "ships", or a word for done
   after "is", "are", "has", "have", "has been" or "have been". So "after cargo ships" follows
   "cargo", and "after cargo ships are done" follows "cargo ships". "after the ships" follows "ships".
@@ -89,31 +68,34 @@
 - One day's dates for a thing narrow each other. If two share no day, the slower is believed, and
   the rest still narrow it. So "April", "June" and "2026" together mean June. `TBD` beside another
   promise of that day adds nothing.
-- Nor does a "done" with no date, beside a "done" with one from the same day, in either order. The
-  history still quotes it. Beside any other promise, it counts as a date.
 - A thing has *a date of its own* if its standing promises include a date, or a length of time after
   a milestone that shows a date. A bare "after" isn't one.
 - A thing is expected with the slowest of its own dates, its milestones and its items. It has no
   date while it's part of a circle, or while any of those milestones or items has none, except as
   "Nothing promised yet" says below.
-- A parcel whose only standing promise is `TBD` has no date, whatever its items show, until its next
-  promise. A new list of items is no promise.
+- A new list of items is no promise, so it doesn't give a `TBD` parcel its date back.
 - Beside a date, or a length of time after a milestone, a bare "after tooling" adds no time of its
   own. The thing is expected with the slowest of those promises and tooling's own range, and tooling
   is only blamed for a delay if that range goes past the old deadline. With no such promise beside
   it, "after tooling" has no deadline. Nor does it ever set one in a contradiction.
 - A promise is compared with the range that it replaces, even across a spell with no date. After
   "Q2" and then "April", "June" is a delay, though it's inside Q2.
-- A thing that's reported done isn't believed while one of its items, or another promise from that
-  day, can only be later. So later detail about an item, or a narrower report, can reopen a parcel
-  and delay it. The delay names the item. A report that an item ruled out is believed once that item
-  has no date.
-- Only a parcel's own dated items can rule out its being done. A reward inside an undated bundle can't.
 - Passing time moves no range. What's past its deadline is marked overdue, unless it's done or in a
   parcel that is, at any depth.
 - A parcel's slowest item is the unfinished one with the latest deadline, and then the latest
   start. One with no date is slowest of all. It's said to hold the parcel up unless the parcel has
   a later deadline for another reason.
+
+### Reports of being done
+- A report goes by what the thing showed on the day before, so one that wasn't believed doesn't count as
+  an earlier report.
+- A period after `done` is cut off at the update's day, and one that hasn't begun is refused. It isn't
+  narrowed by a parcel that the thing has shipped in, so "done 14 May" reopens a box that shipped on 10 May.
+- A reward may have shipped in several done parcels, at any depth, even one inside another. Its bare
+  "done" takes the one that ends first, and then starts first.
+- Beside a promise from the same day that isn't a dated "done", a bare one counts as a date.
+- A report isn't believed while another promise from that day can only be later. Of a parcel's items,
+  only its own dated ones can rule it out, and the delay then names them.
 
 ### Causes in the history
 - A delay is "because of" every item and milestone that the thing counts and that goes past the old
@@ -123,7 +105,7 @@
 - For a thing that was done and still is, what didn't move that day is only named if it can't have
   been ready by the old deadline. So if a box was done on 10 May, and "done 20 May" corrects that, a
   lamp that still says "Q2" isn't named.
-- `add` names a delay's causes right after its verdict. It doesn't say what another change follows.
+- `add` names the causes of a delay alone, right after its verdict.
 - Any other change "follows" those that moved on that day. They aren't named beside a thing's own
   update, unless that line goes from one range to another.
 
@@ -140,7 +122,7 @@ This is about a thing that has no promise and no items. It shows no date itself.
   longer counts in any working range, though its own next promise is still compared with it.
 
 ### Working ranges
-README.md says what a thing's working range is.
+- A thing that has a date of its own but shows none has a working range, unless it's part of a circle.
 - It's compared with the thing's last range, working or shown, and becomes what the next is compared
   with, even on a day that has no line. So it can be the first range or the present one for "later
   than first promised".
@@ -149,14 +131,13 @@ README.md says what a thing's working range is.
   that's there anyway says "undated".
 - Deliveries, contradictions and the things that wait for it never go by it.
 - An undated item or milestone counts only with a range that it showed while the thing was waiting for
-  it, with no break since. So one that's lost on the day that the waiting begins doesn't count. A new
-  list or promise that still names it is no break, even if it turns a milestone into an item, or back.
-- When a new list leaves a parcel with no date, the items that it drops go on counting as they did on the
-  day before, beside any that were dropped earlier. Their later moves don't count, unless they're listed
-  again. They stop counting from the day that the parcel shows a date or is given a new promise, even if
-  that's the list's own day.
-- Dropped items never cause a delay. They may end later than the parcel's last range, if it was done or
-  had no range on the day before, and then they count as that range. If it never had one, they don't count.
+  it, with no break since, or else not at all. So one that's lost on the day that the waiting begins
+  doesn't count. A new list or promise that still names it is no break, even if it turns a milestone
+  into an item, or back.
+- Dropped items count beside any that were dropped earlier. Their later moves don't count, unless they're
+  listed again. A new promise stops them counting even if it's a repeated one, or is from the list's own day.
+- Dropped items may end later than the parcel's last range, if it was done or had no range on the day
+  before, and then they count as that range. If it never had one, they don't count.
 - If a length of time after an undated milestone's last range would pass the year 9999, the working
   range has no deadline, and nothing is refused.
 
@@ -173,18 +154,14 @@ contradiction of it. These are listed as they stand on the report's day:
 - Things that wait for each other in a circle.
 
 ### A report with `--since`
-- It leaves out each thing that *stands where it stood*. That's one that the report for the `--since`
-  day lists, and that has on both days the same range, or no date, and the same one of the marks
-  "done", "shipped in" and "overdue by", or none of them. More days overdue, another parcel and its
-  other notes make no difference. Nor does a move that was undone between the two days.
+- A thing that the report for the `--since` day doesn't list is always new. More days overdue, another
+  parcel and a thing's other notes make no difference. Nor does a move that was undone between the two days.
 - For rule 2's sake, an undated thing stays in if its history has a delay after the `--since` day,
   unless it has the same working range on both days, or has one on neither.
-- What remains has its usual line in Deliveries, whose notes may name things that are left out. Its
-  history has only the lines dated after the `--since` day, under the usual heading, which counts them
-  all. With no such line, it has no heading.
-- Contradictions are listed in full, however old.
+- The notes in Deliveries may name things that are left out. A thing with no history line after the
+  `--since` day has no heading.
 - The `--since` day may be the report's own, or come before the first update. A later one than the
-  report's is a wrong command line, whatever the file holds. `outlook` doesn't take the option.
+  report's is a wrong command line, whatever the file holds.
 
 ### The outlook
 - It fails wherever the report for its day does. It's also refused if one of its ranges or soonest
