@@ -1,9 +1,8 @@
 import ./helpers { plan_of }
 
-// Each line starts with a day of January 2026. Returns the clashes of the first thing.
+// Returns the clashes of the first thing.
 fn clashes_of(lines: [Str]) -> List<Text> {
-  dated = lines.map(line => "2026-01-{line}")
-  things = plan_of(dated.map(line => line[..])).things
+  things = plan_of(lines).things
   find(0, things[0], forecasts.schedule(things))
     .map(clash => "{name_of(clash.sooner, things)} < {name_of(clash.later, things)}")
 }

@@ -1,15 +1,9 @@
 // What a report of being done means, for a thing that had already shipped or was already done.
 
-import ./helpers { day, replayed }
+import ./helpers { replayed, report_of }
 import ./model { Step, Subject }
 import ./model_report
 import ./ranges { Day, day_text }
-import ./report
-import ./updates
-
-fn report_of(lines: [Str], today: Str) -> Text {
-  report.on(day(today), updates.read_all(lines.join("\n")))
-}
 
 test "noting that a reward arrived leaves its parcel done" {
   lines: List<Str> = [

@@ -1,12 +1,9 @@
 import ./helpers { plan_of }
 
-// These take promises that were all published on one day, and describe the first thing.
-fn schedule_of(promises: [Str]) -> Schedule {
-  lines = promises.map(promise => "2026-01-10 {promise}")
-  schedule(plan_of(lines.map(line => line[..])).things)
-}
+fn schedule_of(lines: [Str]) -> Schedule { schedule(plan_of(lines).things) }
 
-fn expected(promises: [Str]) -> Text? { schedule_of(promises).forecasts[0].range?.text() }
+// Returns the first thing's range.
+fn expected(lines: [Str]) -> Text? { schedule_of(lines).forecasts[0].range?.text() }
 
 fn slowest_of(promises: [Str]) -> List<Id> {
   schedule_of(["box: contains a, b"] + promises).slowest_items([1, 2])

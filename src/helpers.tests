@@ -1,24 +1,60 @@
+// What the tests share. The helpers that take lines read them as `dated` does.
+
 import time
 import ./history { History, Known }
 import ./model { Step }
 import ./plans { Plan }
 import ./ranges { Day }
+import ./report
 import ./updates
 
 pub fn day(text: Str) -> Day {
   (time.Date.parse(text) else panic("not a date")).day_number()
 }
 
+// Returns a file of the lines, which may leave out the start of their dates. "12 box: May" is from
+// 12 January 2026, and "box: May" is from the 10th.
+pub fn dated(lines: [Str]) -> Text {
+  var file = ""
+  for line in lines.join("\n").lines() {
+    if line.is_blank() { continue }
+    start = match line.bytes.find_where(byte => not byte.is_digit()) {
+      some(0) => "2026-01-10 "
+      some(2) => "2026-01-"
+      else => ""
+    }
+
+    file.add("{start}{line}\n")
+  }
+
+  file
+}
+
+expect dated(["a: May", "12 b: May\n2027-02-01 c: May\n"])
+  == "2026-01-10 a: May\n2026-01-12 b: May\n2027-02-01 c: May\n"
+
 // The lines have to be oldest first. A "done" with no date is taken as said for the first time.
 pub fn plan_of(lines: [Str]) -> Plan {
   var plan = Plan.new()
-  for update in updates.read_all(lines.join("\n")) { _ = plan.apply(update, departures: []) }
+  for update in updates.read_all(dated(lines)) { _ = plan.apply(update, departures: []) }
   plan
+}
+
+pub fn history_of(lines: [Str], on: Str = "2030-01-01") -> History {
+  history.replay(Known.on(day(on), updates.read_all(dated(lines))))
 }
 
 // Returns the history of the steps, with any more lines after them.
 pub fn replayed(steps: [Step], more: Str = "") -> History {
-  history.replay(Known.on(day("2030-01-01"), updates.read_all(model.file_of(steps) + more)))
+  history_of([model.file_of(steps), more])
+}
+
+pub fn report_of(lines: [Str], today: Str = "2026-02-01", since: Str? = none) -> Text {
+  report.on(day(today), updates.read_all(dated(lines)), since.map(day))
+}
+
+pub fn outlook_of(lines: [Str], today: Str) -> Text {
+  report.outlook_on(day(today), updates.read_all(dated(lines), needed_until: day(today)))
 }
 
 // Returns the lines under one of a report's headings, with one space between their columns.

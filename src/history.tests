@@ -1,9 +1,5 @@
-import ./helpers { day, replayed }
+import ./helpers { day, history_of, replayed }
 import ./model { Act, Dates, Published, Span, Step, Subject }
-
-fn history_of(lines: [Str], on: Str = "2030-01-01") -> History {
-  replay(Known.on(day(on), updates.read_all(lines.join("\n"))))
-}
 
 fn changes_of(lines: [Str]) -> List<Change?> {
   history_of(lines).timelines[0].entries.map(entry => entry.change())

@@ -69,7 +69,7 @@ pub fn wording(act: Act) -> Text {
   }
 }
 
-pub fn line_of(step: Step) -> Text {
+fn line_of(step: Step) -> Text {
   "2026-01-{step.day} {step.subject.name}: {wording(step.act)}\n"
 }
 

@@ -1,14 +1,8 @@
-import ./helpers { day }
+import ./helpers { report_of }
 import ./model { Dates, Published, Step }
 import ./model_news { Looks }
 import ./model_report
-import ./ranges { Day }
-import ./report
-import ./updates
-
-fn report_of(file: Str, today: Str, since: Str) -> Text {
-  report.on(day(today), updates.read_all(file), day(since))
-}
+import ./ranges { Day, day_text }
 
 const campaign = """
   2026-01-10 box: contains game, minis, playmat
@@ -27,7 +21,7 @@ const campaign = """
   """
 
 test "only what has moved is listed, with its new lines under its usual heading" {
-  expect report_of(campaign, "2026-06-15", since: "2026-05-01") == """
+  expect report_of([campaign], "2026-06-15", since: "2026-05-01") == """
     As of 2026-06-15, since 2026-05-01
 
     Deliveries
@@ -50,7 +44,7 @@ test "only what has moved is listed, with its new lines under its usual heading"
 }
 
 test "falling overdue is news, though it adds nothing to the history" {
-  expect report_of(campaign, "2026-06-25", since: "2026-06-15") == """
+  expect report_of([campaign], "2026-06-25", since: "2026-06-15") == """
     As of 2026-06-25, since 2026-06-15
 
     Deliveries
@@ -66,7 +60,7 @@ test "falling overdue is news, though it adds nothing to the history" {
 }
 
 test "more days overdue are no news" {
-  expect report_of(campaign, "2026-07-05", since: "2026-06-25") == """
+  expect report_of([campaign], "2026-07-05", since: "2026-06-25") == """
     As of 2026-07-05, since 2026-06-25
 
     Deliveries
@@ -98,7 +92,7 @@ test "a new mark, a lost date and a new thing are all news" {
     2026-06-01 lamp: TBD
     2026-06-01 poster: 10 days after artwork
     """
-  expect report_of(file, "2026-06-15", since: "2026-04-30") == """
+  expect report_of([file], "2026-06-15", since: "2026-04-30") == """
     As of 2026-06-15, since 2026-04-30
 
     Deliveries
@@ -132,7 +126,7 @@ test "nothing is new since the report's own day, but contradictions are still li
     2026-01-10 box: March
     2026-02-01 lamp: May
     """
-  expect report_of(file, "2026-02-01", since: "2026-02-01") == """
+  expect report_of([file], "2026-02-01", since: "2026-02-01") == """
     As of 2026-02-01, since 2026-02-01
 
     Deliveries
@@ -150,7 +144,7 @@ test "nothing is new since the report's own day, but contradictions are still li
 
 test "everything is new since a day before the first update" {
   file = "2026-01-10 lamp: March\n2026-03-02 lamp: Q2\n"
-  expect report_of(file, "2026-04-10", since: "2025-12-31") == """
+  expect report_of([file], "2026-04-10", since: "2025-12-31") == """
     As of 2026-04-10, since 2025-12-31
 
     Deliveries
@@ -169,7 +163,7 @@ test "everything is new since a day before the first update" {
 
 // Returns the deliveries that are new on 1 April, for a backer who last looked on 1 February.
 fn new_deliveries(lines: [Str]) -> List<Text> {
-  helpers.section_of(report_of(lines.join("\n"), "2026-04-01", since: "2026-02-01"), "Deliveries")
+  helpers.section_of(report_of(lines, "2026-04-01", since: "2026-02-01"), "Deliveries")
 }
 
 test "a move that was undone is no news" {
@@ -213,8 +207,7 @@ const undated_box: List<Str> = [
 ]
 
 test "an undated item doesn't hide a delay to its parcel" {
-  file = (undated_box + ["2026-03-02 box: June"]).join("\n")
-  expect report_of(file, "2026-04-01", since: "2026-02-01") == """
+  expect report_of(undated_box + ["2026-03-02 box: June"], "2026-04-01", since: "2026-02-01") == """
     As of 2026-04-01, since 2026-02-01
 
     Deliveries
@@ -254,9 +247,10 @@ test "any other thing with no date on both days is left out" {
 
 // Returns the report without --since, and then with it.
 fn reports_of(looks: Looks) -> (Text, Text) {
-  all = updates.read_all(looks.steps.map(model.line_of).join(""))
-  today = Day(model_news.day_number(looks.today))
-  (report.on(today, all), report.on(today, all, Day(model_news.day_number(looks.since))))
+  file = model.file_of(looks.steps)
+  today = day_text(Day(model_news.day_number(looks.today)))
+  since = day_text(Day(model_news.day_number(looks.since)))
+  (report_of([file], today), report_of([file], today, since))
 }
 
 // Returns the lines after the first, with one space between their columns, apart from any "none".

@@ -1,19 +1,10 @@
-import ./helpers { day }
+import ./helpers { day, outlook_of }
 import ./model { Published, Step }
 import ./model_outlook { View }
-import ./report
-import ./updates
 
-fn outlook_of(file: Str, today: Str) -> Text {
-  report.outlook_on(day(today), updates.read_all(file, needed_until: day(today)))
+fn to_come(lines: [Str], today: Str = "2026-06-15") -> List<Text> {
+  helpers.section_of(outlook_of(lines, today), "Still to come")
 }
-
-// These take promises that were all published on 10 January 2026.
-fn to_come(promises: [Str], today: Str = "2026-06-15") -> List<Text> {
-  helpers.section_of(outlook_of(file_of(promises), today), "Still to come")
-}
-
-fn file_of(promises: [Str]) -> Text { promises.map(promise => "2026-01-10 {promise}\n").join("") }
 
 test "nothing is expected before the outlook's day" {
   expect to_come(["a: 14 June", "b: 15 June", "c: June", "d: July", "e: not before March"]) == [
@@ -44,7 +35,7 @@ test "an outlook range past the year 9999 is refused" {
   expect to_come(lamp, "9999-12-02") fails forecasts.TooLate { name: "lamp" }
 
   // What has shipped keeps its range, so that can't be what passes it.
-  shipped = file_of(lamp + ["box: contains lamp"]) + "2026-05-01 box: done"
+  shipped = lamp[..] + ["box: contains lamp", "2026-05-01 box: done"]
   expect not outlook_of(shipped, "9999-12-02").contains("lamp")
 }
 
@@ -62,8 +53,8 @@ test "a soonest day doesn't count a milestone that the report passes over" {
 }
 
 test "a last range plays no part in a soonest day" {
-  file = file_of(["box: contains a", "box: March", "a: December"]) + "2026-02-01 a: TBD"
-  expect not outlook_of(file, "2026-06-15").contains("not before")
+  lines = ["box: contains a", "box: March", "a: December", "2026-02-01 a: TBD"]
+  expect not outlook_of(lines, "2026-06-15").contains("not before")
 }
 
 test "a soonest day past the year 9999 is refused, but no deadline is worked out for it" {
@@ -110,7 +101,7 @@ const campaign = """
   """
 
 test "an overdue milestone makes its whole chain late, and is chased first" {
-  expect outlook_of(campaign, "2026-09-20") == """
+  expect outlook_of([campaign], "2026-09-20") == """
     As of 2026-09-20, if nothing slips further
 
     Still to come
@@ -129,7 +120,7 @@ test "an overdue milestone makes its whole chain late, and is chased first" {
 
 test "a past day's outlook ignores later lines, even one that can't be read" {
   file = "{campaign}2026-08-11 tooling: done 1 July\n2026-08-12 box: whenever\n"
-  expect outlook_of(file, "2026-08-10") == """
+  expect outlook_of([file], "2026-08-10") == """
     As of 2026-08-10, if nothing slips further
 
     Still to come
@@ -147,7 +138,7 @@ test "a past day's outlook ignores later lines, even one that can't be read" {
 }
 
 test "on a deadline's own day, nothing is late yet" {
-  expect outlook_of(campaign, "2026-06-20") == """
+  expect outlook_of([campaign], "2026-06-20") == """
     As of 2026-06-20, if nothing slips further
 
     Still to come
@@ -175,7 +166,7 @@ test "what has no date is chased, unless it's had no promise and holds nothing u
     2026-02-01 stand: after tooling
     2026-02-01 poster: 10 days after artwork
     """
-  expect outlook_of(file, "2026-06-15") == """
+  expect outlook_of([file], "2026-06-15") == """
     As of 2026-06-15, if nothing slips further
 
     Still to come
@@ -209,7 +200,7 @@ test "what has shipped holds nothing up, with a date or without" {
     2026-01-10 pin: after manual
     2026-05-10 wave 1: done
     """
-  expect outlook_of(file, "2026-06-15") == """
+  expect outlook_of([file], "2026-06-15") == """
     As of 2026-06-15, if nothing slips further
 
     Still to come
@@ -236,7 +227,7 @@ test "a circle's members are chased, and ties keep the report's order" {
     2026-01-10 pin: February
     2026-01-10 patch: 14 June
     """
-  expect outlook_of(file, "2026-06-15") == """
+  expect outlook_of([file], "2026-06-15") == """
     As of 2026-06-15, if nothing slips further
 
     Still to come
@@ -259,14 +250,14 @@ test "a circle's members are chased, and ties keep the report's order" {
 
 test "a past day's outlook is the one that she'd have got then" (seed: u64, past: Published) {
   steps = model.story(seed)
-  expect outlook_of(steps.map(model.line_of).join(""), "2026-01-{past}")
-    == outlook_of(model.known_on(past, steps).map(model.line_of).join(""), "2026-01-{past}")
+  expect outlook_of([model.file_of(steps)], "2026-01-{past}")
+    == outlook_of([model.file_of(model.known_on(past, steps))], "2026-01-{past}")
 }
 
 fn expect_as_in_model(steps: [Step], days_later: u8) {
   if steps.is_empty() { return }
   view = View { steps, today: day("2026-01-14") + days_later }
-  text = outlook_of(steps.map(model.line_of).join(""), ranges.day_text(view.today))
+  text = outlook_of([model.file_of(steps)], ranges.day_text(view.today))
   expect helpers.section_of(text, "Still to come") == view.still_to_come()
   expect helpers.section_of(text, "Chase") == view.chase()
 }

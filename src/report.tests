@@ -1,15 +1,10 @@
-import ./helpers { day }
+import ./helpers { day, report_of }
 import ./model { Dates, Published, Step }
 import ./model_report
 
-fn report_of(lines: [Str], today: Str = "2026-02-01") -> Text {
-  on(day(today), updates.read_all(lines.join("\n")))
-}
-
 // Returns what the report's first delivery says after its range.
-fn first_notes(promises: [Str], today: Str = "2026-02-01") -> Text {
-  lines = promises.map(promise => "2026-01-10 {promise}")
-  row = report_of(lines.map(line => line[..]), today).lines()[3]
+fn first_notes(lines: [Str], today: Str = "2026-02-01") -> Text {
+  row = report_of(lines, today).lines()[3]
   (row.split_text("  ").last() else row).trim()
 }
 
@@ -103,8 +98,8 @@ test "a past day's report is the one that she'd have got then" (
   past: Published,
 ) {
   then = steps.filter(step => step.day <= past)
-  expect report_of([steps.map(model.line_of).join("")], "2026-01-{past}")
-    == report_of([then.map(model.line_of).join("")], "2026-01-{past}")
+  expect report_of([model.file_of(steps)], "2026-01-{past}")
+    == report_of([model.file_of(then)], "2026-01-{past}")
 }
 
 test "a later update that leads past the year 9999 doesn't stop a past day's report" {
@@ -806,7 +801,7 @@ test "beside a dated done, a bare one gives the report that TBD would" (
   is_first: Bool,
 ) {
   // The word that's tried is one that the story doesn't have.
-  story = model.story(seed).map(model.line_of).join("")
+  story = model.file_of(model.story(seed))
   said = "2026-01-{published} {subject.name}:"
   dated = "{said} done 5 January\n"
   lines = story + if is_first { "{said} WORD\n{dated}" } else { "{dated}{said} WORD\n" }
@@ -814,11 +809,8 @@ test "beside a dated done, a bare one gives the report that TBD would" (
     == report_of([lines.replace("WORD", "unknown")])
 }
 
-// Each line starts with a day of January 2026. Returns the heading of the box's history.
-fn box_heading(lines: [Str]) -> Text? {
-  report = report_of([lines.map(line => "2026-01-{line}").join("\n")])
-  (try report.cut_text("\n  box: ").1).cut('\n').0
-}
+// Returns the heading of the box's history.
+fn box_heading(lines: [Str]) -> Text? { (try report_of(lines).cut_text("\n  box: ").1).cut('\n').0 }
 
 test "a working range that has no line still serves as the first, the last or the present one" {
   box = ["10 box: contains a, b", "10 box: 1 day after c", "10 b: TBD"]
@@ -870,11 +862,11 @@ test "the heading of a parcel with an undated item matches the model" (
 ) {
   steps = model.with_undated_lamp(more, dates, undated_on)
   heading = model_report.heading(steps, :box)
-  expect report_of([steps.map(model.line_of).join("")]).contains("\n  {heading}\n")
+  expect report_of([model.file_of(steps)]).contains("\n  {heading}\n")
 }
 
 fn section_of(steps: [Step], title: Str, today: Str = "2026-02-01") -> List<Text> {
-  helpers.section_of(report_of([steps.map(model.line_of).join("")], today), title)
+  helpers.section_of(report_of([model.file_of(steps)], today), title)
 }
 
 // A failing list is shrunk to a small example, and a story reaches more of the rules.

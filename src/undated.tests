@@ -1,19 +1,9 @@
 // What a thing shows, and what its history goes by, across a spell with no date.
 
-import ./helpers { day, replayed }
+import ./helpers { day, history_of, outlook_of, replayed, report_of }
 import ./model { Dates, Subject }
 import ./model_report
 import ./ranges { day_text }
-import ./report
-import ./updates
-
-fn report_of(lines: [Str], today: Str) -> Text {
-  report.on(day(today), updates.read_all(lines.join("\n")))
-}
-
-fn outlook_of(lines: [Str], today: Str) -> Text {
-  report.outlook_on(day(today), updates.read_all(lines.join("\n")))
-}
 
 test "TBD leaves a parcel undated, and a date inside its old promise narrows it" {
   lines: List<Str> = [
@@ -176,9 +166,9 @@ test "a date that a thing lost before anything waited for it changes no other hi
   }
 }
 
-// Each line starts with a day of January 2026. Returns the day of each delay to the box.
+// Returns the day in January of each delay to the box.
 fn box_delays(lines: [Str]) -> List<Int> {
-  history = replayed([], lines.map(line => "2026-01-{line}\n").join(""))
+  history = history_of(lines)
   box = history.things.find_where(thing => thing.name == "box") else panic("there's a box")
   delays = history.timelines[box].entries.filter(entry => entry.is_delay())
   delays.map(entry => entry.day - day("2025-12-31"))
