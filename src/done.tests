@@ -4,6 +4,7 @@ import ./helpers { replayed, report_of }
 import ./model { Step, Subject }
 import ./model_report
 import ./ranges { Day, day_text }
+import ./stories
 
 test "noting that a reward arrived leaves its parcel done" {
   lines: List<Str> = [
@@ -79,7 +80,7 @@ test "a reward that is done on a later date still contradicts its parcel" {
 }
 
 test "a shipped reward's bare done never puts it after a parcel that it's in" (seed: u64) {
-  steps = model.shipping_story(seed)
+  steps = stories.shipping_story(seed)
   before = replayed(steps)
   for id, thing in before.things {
     subject = Subject.from_name(thing.name) else panic("the steps name nothing else")
@@ -103,7 +104,7 @@ test "a shipped reward's bare done never puts it after a parcel that it's in" (s
 }
 
 test "the report matches the model as parcels and rewards are reported done" (seed: u64) {
-  steps = model.shipping_story(seed)
+  steps = stories.shipping_story(seed)
   text = report_of([model.file_of(steps)], "2026-02-01")
   expect helpers.section_of(text, "History") == model_report.histories(steps)
   expect helpers.section_of(text, "Contradictions") == model_report.contradictions(steps)
@@ -128,7 +129,7 @@ test "of several done parcels, a reward takes the one that ends first, and then 
     == "lamp 2026-05-02 to 2026-05-12 done"
 }
 
-test "a bare done only goes by a parcel that had shipped by the day before, and gives way to its own" {
+test "a bare done keeps a thing's own range, and ignores a parcel that ships that day" {
   box = ["2026-01-10 box: contains lamp"]
   expect lamp_after(box + ["2026-06-01 box: shipped 10 May"], "done") == "lamp 2026-06-01 done"
   expect lamp_after(box + ["2026-05-10 box: shipped", "2026-05-14 lamp: done 3 May"], "done")
@@ -182,7 +183,8 @@ test "a report that shares a day with a done thing's range only narrows it" (
   days_before: u8,
   days_after: u8,
 ) {
-  steps = model.shipping_story(seed) + model.story(seed).filter(model_report.is_link).first_items(2)
+  steps =
+    stories.shipping_story(seed) + stories.story(seed).filter(model_report.is_link).first_items(2)
   before = replayed(steps)
   for id, was in before.schedule.forecasts {
     if not was.is_done { continue }
@@ -209,7 +211,7 @@ test "repeating a report of being done, word for word, moves nothing" (
   subject: Subject,
   finish: model.Finish,
 ) {
-  others = model.story(seed).filter(step => step.subject != subject or step.day < 14)
+  others = stories.story(seed).filter(step => step.subject != subject or step.day < 14)
   steps = others + [Step { day: 14, subject, act: :done(finish) }]
   if not model.is_done(steps, subject) { return }
   after = replayed(steps, "2026-02-10 {subject.name}: {finish.text}")

@@ -1,5 +1,6 @@
 import ./helpers { day, history_of, replayed }
 import ./model { Act, Dates, Published, Span, Step, Subject }
+import ./stories
 
 fn changes_of(lines: [Str]) -> List<Change?> {
   history_of(lines).timelines[0].entries.map(entry => entry.change())
@@ -156,14 +157,16 @@ test "the ranges and the delays match a simple model" (steps: List<Step>) {
   expect_as_in_model(steps)
 }
 
-test "they match it on a busy story" (seed: u64) { expect_as_in_model(model.story(seed)) }
+test "the ranges and the delays match the model on a busy story" (seed: u64) {
+  expect_as_in_model(stories.story(seed))
+}
 
-test "they match it for a parcel with an undated item" (
+test "the ranges and the delays match the model for a parcel with an undated item" (
   steps: List<Step>,
   dates: Dates,
   undated_on: Published,
 ) {
-  expect_as_in_model(model.with_undated_lamp(steps, dates, undated_on))
+  expect_as_in_model(stories.with_undated_lamp(steps, dates, undated_on))
 }
 
 test "narrowing one promise delays nothing that depends on it" (
@@ -206,7 +209,7 @@ test "any promise inside the last range narrows it, whatever stands beside it" (
   length: u8,
   beside: List<Beside>,
 ) {
-  steps = model.story(seed)
+  steps = stories.story(seed)
   before = replayed(steps)
   id = before.things.find_where(thing => thing.name == subject.name) else return
   was = before.schedule.forecasts[id]
@@ -336,7 +339,7 @@ test "a first promise that changes another thing's range is named as the cause" 
 }
 
 test "a delay that nobody announced names its causes" (seed: u64) {
-  steps = model.story(seed)
+  steps = stories.story(seed)
   history = replayed(steps)
   for id, timeline in history.timelines {
     subject = Subject.from_name(history.things[id].name) else panic("the steps name nothing else")
@@ -375,7 +378,7 @@ test "saying done again, with no date, moves nothing" (
   subject: Subject,
   finish: model.Finish,
 ) {
-  steps = model.story(seed) + [Step { day: 14, subject, act: :done(finish) }]
+  steps = stories.story(seed) + [Step { day: 14, subject, act: :done(finish) }]
   before = replayed(steps)
   word = each("done", "Shipped.")
   for id, thing in before.things {

@@ -3,6 +3,7 @@ import ./model { Dates, Published, Step }
 import ./model_news { Looks }
 import ./model_report
 import ./ranges { Day, day_text }
+import ./stories
 
 const campaign = """
   2026-01-10 box: contains game, minis, playmat
@@ -206,7 +207,7 @@ const undated_box: List<Str> = [
   "2026-01-10 lamp: TBD",
 ]
 
-test "an undated item doesn't hide a delay to its parcel" {
+test "an undated item doesn't hide its parcel's delay from --since" {
   expect report_of(undated_box + ["2026-03-02 box: June"], "2026-04-01", since: "2026-02-01") == """
     As of 2026-04-01, since 2026-02-01
 
@@ -223,7 +224,7 @@ test "an undated item doesn't hide a delay to its parcel" {
     """
 }
 
-test "nor does an undated milestone, even if the delay comes from something else" {
+test "an undated milestone doesn't hide a delay from --since, even one from something else" {
   expect new_deliveries([
     "2026-01-10 a: a week after b",
     "2026-01-10 a: after c",
@@ -233,7 +234,7 @@ test "nor does an undated milestone, even if the delay comes from something else
   ]) == ["a no date waits for b; waits for c", "b 2026-06-01 to 2026-06-30"]
 }
 
-test "any other thing with no date on both days is left out" {
+test "a thing with no date on both days is no news, unless a delay left it a new working range" {
   later = each<List<Str>>(
     ["2026-03-01 box: late May"],
     ["2026-03-01 box: April"],
@@ -283,12 +284,12 @@ test "what's new matches the model, and has only lines of the full report" (
   expect_as_in_model(Looks { steps, since, today: Int(since) + days_later })
 }
 
-test "so it does between any two days of a busy story" (
+test "what's new matches the model between any two days of a busy story" (
   seed: u64,
   first: Published,
   last: Published,
 ) {
-  steps = model.story(seed)
+  steps = stories.story(seed)
   expect_as_in_model(Looks { steps, since: min(first, last), today: max(first, last) })
   expect_as_in_model(Looks { steps, since: first - 1, today: 32 })
 }
@@ -299,7 +300,7 @@ test "a deadline that's later than when she last looked is always shown as a del
   undated_on: Published,
   since: Published,
 ) {
-  steps = model.with_undated_lamp(model.story(seed), dates, undated_on)
+  steps = stories.with_undated_lamp(stories.story(seed), dates, undated_on)
   looks = Looks { steps, since, today: 14 }
   expect_as_in_model(looks)
 

@@ -1,6 +1,7 @@
 import ./helpers { day, outlook_of }
 import ./model { Published, Step }
 import ./model_outlook { View }
+import ./stories
 
 fn to_come(lines: [Str], today: Str = "2026-06-15") -> List<Text> {
   helpers.section_of(outlook_of(lines, today), "Still to come")
@@ -249,7 +250,7 @@ test "a circle's members are chased, and ties keep the report's order" {
 }
 
 test "a past day's outlook is the one that she'd have got then" (seed: u64, past: Published) {
-  steps = model.story(seed)
+  steps = stories.story(seed)
   expect outlook_of([model.file_of(steps)], "2026-01-{past}")
     == outlook_of([model.file_of(model.known_on(past, steps))], "2026-01-{past}")
 }
@@ -266,8 +267,8 @@ test "the outlook matches the model" (steps: List<Step>, days_later: u8) {
   expect_as_in_model(steps, days_later)
 }
 
-test "it matches it on each day of a busy story" (seed: u64, days_later: u8) {
+test "the outlook matches the model on each day of a busy story" (seed: u64, days_later: u8) {
   for last in 10..=14 {
-    expect_as_in_model(model.known_on(last, model.story(seed)), days_later)
+    expect_as_in_model(model.known_on(last, stories.story(seed)), days_later)
   }
 }

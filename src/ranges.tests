@@ -1,6 +1,6 @@
 fn days(first: Day, last: Day?) -> Range { Range { first, last } }
 
-test "each kind of change" {
+test "comparing two ranges tells each kind of change" {
   before = days(10, 20)
   expect compare(before, days(10, 20)) == :unchanged
   expect compare(before, each(days(10, 19), days(11, 20), days(20, 20))) == :narrowed

@@ -1,6 +1,7 @@
 import ./helpers { day, report_of }
 import ./model { Dates, Published, Step }
 import ./model_report
+import ./stories
 
 // Returns what the report's first delivery says after its range.
 fn first_notes(lines: [Str], today: Str = "2026-02-01") -> Text {
@@ -801,7 +802,7 @@ test "beside a dated done, a bare one gives the report that TBD would" (
   is_first: Bool,
 ) {
   // The word that's tried is one that the story doesn't have.
-  story = model.file_of(model.story(seed))
+  story = model.file_of(stories.story(seed))
   said = "2026-01-{published} {subject.name}:"
   dated = "{said} done 5 January\n"
   lines = story + if is_first { "{said} WORD\n{dated}" } else { "{dated}{said} WORD\n" }
@@ -860,7 +861,7 @@ test "the heading of a parcel with an undated item matches the model" (
   dates: Dates,
   undated_on: Published,
 ) {
-  steps = model.with_undated_lamp(more, dates, undated_on)
+  steps = stories.with_undated_lamp(more, dates, undated_on)
   heading = model_report.heading(steps, :box)
   expect report_of([model.file_of(steps)]).contains("\n  {heading}\n")
 }
@@ -871,7 +872,7 @@ fn section_of(steps: [Step], title: Str, today: Str = "2026-02-01") -> List<Text
 
 // A failing list is shrunk to a small example, and a story reaches more of the rules.
 fn samples(steps: [Step], seed: u64) -> List<List<Step>> {
-  [copy steps, model.story(seed)].filter(sample => not sample.is_empty())
+  [copy steps, stories.story(seed)].filter(sample => not sample.is_empty())
 }
 
 test "the contradictions match the model" (steps: List<Step>, seed: u64) {
@@ -891,21 +892,21 @@ test "the deliveries, and what holds them up, match the model" (
   }
 }
 
-test "the deliveries match it once the box has shipped" (seed: u64) {
+test "the deliveries match the model once the box has shipped" (seed: u64) {
   // Dates in January are those that let the report of it be believed.
-  steps = model.story(seed).filter(step => step.day < 14).map(step => {
+  steps = stories.story(seed).filter(step => step.day < 14).map(step => {
     if step.act is :due(_) | :due_in(_) { Step { ..step, act: :due(:january) } } else { step }
   }) + [Step { day: 14, subject: :box, act: :done(:today) }]
 
   expect section_of(steps, "Deliveries") == model_report.deliveries(steps, day("2026-02-01"))
 }
 
-test "the report matches it when a thing is said to be done two days running" (
+test "the report matches the model when a thing is said to be done two days running" (
   seed: u64,
   subject: model.Subject,
 ) {
   again = Step { day: 14, subject, act: :done(:today) }
-  steps = model.story(seed) + [Step { ..again, day: 13 }, again]
+  steps = stories.story(seed) + [Step { ..again, day: 13 }, again]
   expect section_of(steps, "History") == model_report.histories(steps)
   expect section_of(steps, "Contradictions") == model_report.contradictions(steps)
 }

@@ -4,6 +4,7 @@ import ./helpers { day, history_of, outlook_of, replayed, report_of }
 import ./model { Dates, Subject }
 import ./model_report
 import ./ranges { day_text }
+import ./stories
 
 test "TBD leaves a parcel undated, and a date inside its old promise narrows it" {
   lines: List<Str> = [
@@ -91,7 +92,7 @@ test "TBD takes any thing's date until its next promise, and that can still narr
   seed: u64,
   skipped: u8,
 ) {
-  steps = model.story(seed)
+  steps = stories.story(seed)
   before = replayed(steps)
   for id, thing in before.things {
     was = before.schedule.forecasts[id]
@@ -155,7 +156,7 @@ test "a date that a thing lost before anything waited for it changes no other hi
   seed: u64,
   dates: Dates,
 ) {
-  steps = model.story(seed)
+  steps = stories.story(seed)
   for subject in Subject.all {
     withdrawn = "2026-01-06 {subject.name}: TBD\n"
     never_dated = replayed(steps, withdrawn)
@@ -233,7 +234,7 @@ test "swapping a parcel's items for undated ones, and then giving its old range,
   seed: u64,
   is_swapped_twice: Bool,
 ) {
-  steps = model.swapping_story(seed)
+  steps = stories.swapping_story(seed)
   before = replayed(steps)
   box = before.things.find_where(thing => thing.name == "box") else panic("there's a box")
   was = before.schedule.forecasts[box]
@@ -251,7 +252,7 @@ test "swapping a parcel's items for undated ones, and then giving its old range,
 }
 
 test "the history matches the model as a parcel's items are swapped" (seed: u64) {
-  steps = model.swapping_story(seed)
+  steps = stories.swapping_story(seed)
   expect helpers.section_of(report_of([model.file_of(steps)], "2026-02-01"), "History")
     == model_report.histories(steps)
 }

@@ -41,7 +41,7 @@ test "a parcel lists its items" {
   expect said("contains nothing") == :contains([])
 }
 
-test "mistakes are refused" {
+test "a mistake in an update is refused with its reason" {
   expect said(
     each("", "soon", "30 February", "by", "6 weeks", "some time after tooling")
   ) fails :bad_promise
@@ -103,7 +103,7 @@ test "a date that doesn't exist is refused in each form of promise" {
   for form in forms { expect said_in(form, date) fails :bad_promise }
 }
 
-test "each form takes a month's last day, and refuses the next" (month: time.YearMonth) {
+test "each form of promise takes a month's last day, and refuses the next" (month: time.YearMonth) {
   year = month.year.clamp(1001, 8999)
   last = time.YearMonth { ..month, year }.last_day().day
   name = time.month_names[month.month - 1]
@@ -326,7 +326,10 @@ fn endings_with(word: DoneWord) -> List<Text> {
   verbs.map(verb => "{verb} {word.name}") + ["finishes", "completes", "ships"]
 }
 
-test "any one ending leaves the name that comes before it" (word: DoneWord, is_loud: Bool) {
+test "an ending such as \"is finished\" leaves the milestone's name that comes before it" (
+  word: DoneWord,
+  is_loud: Bool,
+) {
   // Some of these would be dates, or lose an ending, if they stood alone.
   names = ["Tooling", "H1", "has", "been", "ships", "cargo ships"].map(name => Text(name))
     + endings_with(word).map(ending => "Tooling {ending}")
@@ -465,7 +468,10 @@ const vocabulary: List<Text> = [
   "late", "mid-", "q4", "february", "29", "1000", "9999", "0", "4294967295", "months", "weeks", "x",
 ]
 
-test "any mix of the words is read or refused, without a panic" (picks: List<u8>, late: Bool) {
+test "any mix of a promise's words is read or refused, without a panic" (
+  picks: List<u8>,
+  late: Bool,
+) {
   promise = picks.map(pick => vocabulary[Int(pick) % vocabulary.size]).join(" ")
   _ = read_line("{if late { "9999-12-31" } else { "1000-01-01" }} lamp: {promise}") catch _ {
     return
