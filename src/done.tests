@@ -129,6 +129,51 @@ test "of several done parcels, a reward takes the one that ends first, and then 
     == "lamp 2026-05-02 to 2026-05-12 done"
 }
 
+test "each reward that's delivered takes its own soonest parcel, at any depth" {
+  lines: List<Str> = [
+    "2026-01-10 crate: contains bag",
+    "2026-01-10 bag: contains lamp",
+    "2026-01-10 box: contains lamp, shade",
+    "2026-01-10 lamp: May",
+    "2026-01-10 shade: May",
+    "2026-05-25 box: shipped 2 May to 20 May",
+    "2026-05-25 crate: shipped 5 May to 12 May",
+    "2026-06-01 lamp: delivered",
+    "2026-06-01 shade: delivered",
+  ]
+  expect report_of(lines, "2026-06-15") == """
+    As of 2026-06-15
+
+    Deliveries
+      crate  2026-05-05 to 2026-05-12  done
+      bag    2026-05-05 to 2026-05-12  shipped in crate
+      lamp   2026-05-05 to 2026-05-12  done
+      box    2026-05-02 to 2026-05-20  done
+      shade  2026-05-02 to 2026-05-20  done
+
+    History
+      crate: no delays
+        2026-01-10  2026-05-01 to 2026-05-31  first date      "contains bag"
+        2026-05-25  2026-05-05 to 2026-05-12  done, narrowed  "shipped 5 May to 12 May"
+      bag: no delays
+        2026-01-10  2026-05-01 to 2026-05-31  first date  "contains lamp"
+        2026-06-01  2026-05-05 to 2026-05-12  narrowed    follows lamp
+      lamp: no delays
+        2026-01-10  2026-05-01 to 2026-05-31  first date      "May"
+        2026-06-01  2026-05-05 to 2026-05-12  done, narrowed  "delivered"
+      box: no delays
+        2026-01-10  2026-05-01 to 2026-05-31  first date      "contains lamp, shade"
+        2026-05-25  2026-05-02 to 2026-05-20  done, narrowed  "shipped 2 May to 20 May"
+      shade: no delays
+        2026-01-10  2026-05-01 to 2026-05-31  first date      "May"
+        2026-06-01  2026-05-02 to 2026-05-20  done, narrowed  "delivered"
+
+    Contradictions
+      none
+
+    """
+}
+
 test "a bare done keeps a thing's own range, and ignores a parcel that ships that day" {
   box = ["2026-01-10 box: contains lamp"]
   expect lamp_after(box + ["2026-06-01 box: shipped 10 May"], "done") == "lamp 2026-06-01 done"

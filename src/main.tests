@@ -24,6 +24,63 @@ test "the spec's story" with scenarios {
   })
 }
 
+test "a pasted file is read with its comment, its blank line and each form of promise"
+    with scenarios {
+  file = """
+    # Pasted from the campaign page
+    2027-11-20 a: February
+    2027-11-20 b: by the end of Q1
+    2027-11-20 c: before March
+    2027-11-20 d: in 4-6 weeks
+
+    2027-11-20 e: June or May
+    2027-11-20 f: mid-2028
+    2027-11-20 g: a month after the A is finished.
+    2027-11-20 h: two weeks after 10 November
+    2027-11-20 i: within two months of g
+    """
+  with_tool(() => {
+    write_file("mine", file)
+    expect run_command("report mine --on 2027-11-20") == printed("""
+      As of 2027-11-20
+
+      Deliveries
+        a  2028-02-01 to 2028-02-29
+        b  2027-11-20 to 2028-03-31
+        c  2027-11-20 to 2028-02-29
+        d  2027-12-18 to 2028-01-01
+        e  2028-05-01 to 2028-06-30
+        f  2028-05-01 to 2028-08-31
+        g  2028-03-01 to 2028-03-31  waits for a
+        h  2027-11-24
+        i  2028-03-01 to 2028-05-31  waits for g
+
+      History
+        a: no delays
+          2027-11-20  2028-02-01 to 2028-02-29  first date  "February"
+        b: no delays
+          2027-11-20  2027-11-20 to 2028-03-31  first date  "by the end of Q1"
+        c: no delays
+          2027-11-20  2027-11-20 to 2028-02-29  first date  "before March"
+        d: no delays
+          2027-11-20  2027-12-18 to 2028-01-01  first date  "in 4-6 weeks"
+        e: no delays
+          2027-11-20  2028-05-01 to 2028-06-30  first date  "June or May"
+        f: no delays
+          2027-11-20  2028-05-01 to 2028-08-31  first date  "mid-2028"
+        g: no delays
+          2027-11-20  2028-03-01 to 2028-03-31  first date  "a month after the A is finished."
+        h: no delays
+          2027-11-20  2027-11-24  first date  "two weeks after 10 November"
+        i: no delays
+          2027-11-20  2028-03-01 to 2028-05-31  first date  "within two months of g"
+
+      Contradictions
+        none
+      """)
+  })
+}
+
 test "a report that can't be made says why" with scenarios {
   with_tool(() => {
     expect run_command("report x") == refusal(2, "\"x\": no such file or folder")
@@ -196,6 +253,16 @@ test "each promise that's entered is saved and read back to the backer" with sce
 
     expect read_file("new")
       == "2026-01-10 lamp: March\n2026-03-02 Lamp: the second quarter\n2026-02-01 lamp: late March\n"
+  })
+}
+
+test "a promise that's entered late is saved at the end, without its \"The\"" with scenarios {
+  with_tool(() => {
+    file = "2026-01-10 lamp: March\n2026-03-02 lamp: Q2\n"
+    write_file("mine", file)
+    expect run_command("add mine 2026-02-01 'The Lamp' 'late March'")
+      == printed("lamp: 2026-03-21 to 2026-03-31 (narrowed)")
+    expect read_file("mine") == "{file}2026-02-01 Lamp: late March\n"
   })
 }
 

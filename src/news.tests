@@ -234,6 +234,35 @@ test "an undated milestone doesn't hide a delay from --since, even one from some
   ]) == ["a no date waits for b; waits for c", "b 2026-06-01 to 2026-06-30"]
 }
 
+test "of two undated parcels, only the one that was delayed is news" {
+  lines: List<Str> = [
+    "2026-01-10 box: contains lamp",
+    "2026-01-10 box: May",
+    "2026-01-10 bag: contains lamp",
+    "2026-01-10 bag: May",
+    "2026-01-10 lamp: TBD",
+    "2026-01-10 pin: May",
+    "2026-02-10 pin: July",
+    "2026-03-02 pin: May",
+    "2026-03-02 box: June",
+    "2026-03-02 bag: late May",
+  ]
+  expect report_of(lines, "2026-04-01", since: "2026-02-01") == """
+    As of 2026-04-01, since 2026-02-01
+
+    Deliveries
+      box  no date  held up by lamp
+
+    History
+      box: 1 delay, 30 days later than first promised
+        2026-03-02  no date  DELAYED by 30 days  "June"
+
+    Contradictions
+      none
+
+    """
+}
+
 test "a thing with no date on both days is no news, unless a delay left it a new working range" {
   later = each<List<Str>>(
     ["2026-03-01 box: late May"],

@@ -65,6 +65,37 @@ test "each kind of change has its own words" {
     """)
 }
 
+test "a history has each change by its day, under the name that was published first" {
+  lines: List<Str> = [
+    "2026-03-01 lamp: not before March",
+    "2026-01-10 Lamp: June",
+    "2026-01-20 the lamp: Q2",
+    "2026-02-01 lamp: March to April",
+    "2026-02-10 lamp: late April to May",
+    "2026-03-10 lamp: July",
+    "2026-03-16 lamp: December",
+  ]
+  expect report_of(lines, "2026-03-15") == """
+    As of 2026-03-15
+
+    Deliveries
+      Lamp  2026-07-01 to 2026-07-31
+
+    History
+      Lamp: 2 delays, 31 days later than first promised
+        2026-01-10  2026-06-01 to 2026-06-30  first date                 "June"
+        2026-01-20  2026-04-01 to 2026-06-30  widened                    "Q2"
+        2026-02-01  2026-03-01 to 2026-04-30  earlier                    "March to April"
+        2026-02-10  2026-04-21 to 2026-05-31  SLIPPED by 31 days         "late April to May"
+        2026-03-01  2026-03-01 or later       SLIPPED, with no deadline  "not before March"
+        2026-03-10  2026-07-01 to 2026-07-31  narrowed                   "July"
+
+    Contradictions
+      none
+
+    """
+}
+
 test "contradictions quote both sides, and name circles" {
   expect report_of([
     "2026-01-10 a: after b",
@@ -80,6 +111,63 @@ test "contradictions quote both sides, and name circles" {
         c, d: these wait for each other
 
       """)
+}
+
+test "a report lists clashing dates, a date before an old milestone, a reopening and circles" {
+  lines: List<Str> = [
+    "2026-01-10 pin: April",
+    "2026-01-10 pin: June",
+    "2026-01-10 pin: 2026",
+    "2026-01-10 lamp: six weeks after tooling",
+    "2026-01-10 tooling: June",
+    "2026-02-01 lamp: May",
+    "2026-02-01 manual: done",
+    "2026-03-01 manual: April",
+    "2026-03-01 box: contains shade",
+    "2026-03-01 shade: after box",
+    "2026-03-01 bulb: after bulb",
+  ]
+  expect report_of(lines, "2026-03-15") == """
+    As of 2026-03-15
+
+    Deliveries
+      pin      2026-06-01 to 2026-06-30
+      lamp     2026-05-01 to 2026-05-31
+      tooling  2026-06-01 to 2026-06-30
+      manual   2026-04-01 to 2026-04-30
+      box      no date                   held up by shade
+      shade    no date                   waits for box; ships in box
+      bulb     no date                   waits for bulb
+
+    History
+      pin: no delays
+        2026-01-10  2026-06-01 to 2026-06-30  first date  "April"; "June"; "2026"
+      lamp: no delays
+        2026-01-10  2026-07-13 to 2026-08-11  first date  "six weeks after tooling"
+        2026-02-01  2026-05-01 to 2026-05-31  earlier     "May"
+      tooling: no delays
+        2026-01-10  2026-06-01 to 2026-06-30  first date  "June"
+      manual: 1 delay, 88 days later than first promised
+        2026-02-01  2026-02-01                done, first date    "done"
+        2026-03-01  2026-04-01 to 2026-04-30  DELAYED by 88 days  "April"
+      box: no delays
+        2026-03-01  no date  undated  "contains shade"
+      shade: no delays
+        2026-03-01  no date  undated  "after box"
+      bulb: no delays
+        2026-03-01  no date  undated  "after bulb"
+
+    Contradictions
+      pin: "April" (said 2026-01-10) means 2026-04-01 to 2026-04-30,
+        but "June" (said 2026-01-10) means 2026-06-01 to 2026-06-30
+      lamp: "May" (said 2026-02-01) means 2026-05-01 to 2026-05-31,
+        but "six weeks after tooling" (said 2026-01-10) puts it after tooling, so 2026-06-01 or later
+      manual: "done" (said 2026-02-01) means 2026-02-01,
+        but "April" (said 2026-03-01) means 2026-04-01 to 2026-04-30
+      box, shade: these wait for each other
+      bulb: it waits for itself
+
+    """
 }
 
 test "a circle hides no other contradiction, and no cause" {

@@ -230,6 +230,53 @@ test "swapping a reward for an undated one counts its slip once" {
     """
 }
 
+test "repeating a parcel's promise stops its dropped items counting" {
+  lines: List<Str> = [
+    "2026-01-10 box: contains lamp",
+    "2026-01-10 box: March",
+    "2026-01-10 bag: contains lamp",
+    "2026-01-10 bag: March",
+    "2026-01-10 lamp: June",
+    "2026-02-01 shade: TBD",
+    "2026-02-01 box: contains shade",
+    "2026-02-01 bag: contains shade",
+    "2026-02-15 bag: March",
+    "2026-04-10 shade: June",
+  ]
+  expect report_of(lines, "2026-05-15") == """
+    As of 2026-05-15
+
+    Deliveries
+      box    2026-06-01 to 2026-06-30  held up by shade
+      lamp   2026-06-01 to 2026-06-30
+      bag    2026-06-01 to 2026-06-30  held up by shade
+      shade  2026-06-01 to 2026-06-30  ships in box, bag
+
+    History
+      box: no delays
+        2026-01-10  2026-06-01 to 2026-06-30  first date  "contains lamp"; "March"
+        2026-02-01  no date                   undated     "contains shade"
+        2026-04-10  2026-06-01 to 2026-06-30  unchanged   follows shade
+      lamp: no delays
+        2026-01-10  2026-06-01 to 2026-06-30  first date  "June"
+      bag: 1 delay
+        2026-01-10  2026-06-01 to 2026-06-30  first date          "contains lamp"; "March"
+        2026-02-01  no date                   undated             "contains shade"
+        2026-02-15  no date                   undated             "March"
+        2026-04-10  2026-06-01 to 2026-06-30  DELAYED by 91 days  because of shade
+      shade: no delays
+        2026-02-01  no date                   undated     "TBD"
+        2026-04-10  2026-06-01 to 2026-06-30  first date  "June"
+
+    Contradictions
+      box: "March" (said 2026-01-10) means 2026-03-01 to 2026-03-31,
+        but its item shade is expected 2026-06-01 to 2026-06-30
+      bag: "March" (said 2026-02-15) means 2026-03-01 to 2026-03-31,
+        but its item shade is expected 2026-06-01 to 2026-06-30
+
+    """
+}
+
 test "swapping a parcel's items for undated ones, and then giving its old range, is no delay" (
   seed: u64,
   is_swapped_twice: Bool,
@@ -278,4 +325,44 @@ test "an item that slipped while its parcel had no range causes no delay once it
 
   // Nor does it hide one, for a parcel that never went by it.
   expect box_delays(box[..] + swap + ["15 c: April"]) == [15]
+}
+
+test "a slip inside a TBD bundle only reaches its parcel with the bundle's next promise" {
+  lines: List<Str> = [
+    "2026-01-10 box: contains extras",
+    "2026-01-10 box: March",
+    "2026-01-10 extras: contains lamp",
+    "2026-01-10 lamp: March",
+    "2026-02-01 extras: TBD",
+    "2026-02-10 lamp: August",
+    "2026-03-10 extras: July",
+  ]
+  expect report_of(lines, "2026-04-01") == """
+    As of 2026-04-01
+
+    Deliveries
+      box     2026-08-01 to 2026-08-31  held up by extras
+      extras  2026-08-01 to 2026-08-31  held up by lamp; ships in box
+      lamp    2026-08-01 to 2026-08-31  ships in extras
+
+    History
+      box: 1 delay, 153 days later than first promised
+        2026-01-10  2026-03-01 to 2026-03-31  first date           "contains extras"; "March"
+        2026-02-01  no date                   undated              follows extras
+        2026-03-10  2026-08-01 to 2026-08-31  DELAYED by 153 days  because of extras
+      extras: 1 delay, 153 days later than first promised
+        2026-01-10  2026-03-01 to 2026-03-31  first date           "contains lamp"
+        2026-02-01  no date                   undated              "TBD"
+        2026-03-10  2026-08-01 to 2026-08-31  DELAYED by 153 days  "July"; because of lamp
+      lamp: 1 delay, 153 days later than first promised
+        2026-01-10  2026-03-01 to 2026-03-31  first date           "March"
+        2026-02-10  2026-08-01 to 2026-08-31  DELAYED by 153 days  "August"
+
+    Contradictions
+      box: "March" (said 2026-01-10) means 2026-03-01 to 2026-03-31,
+        but its item extras is expected 2026-08-01 to 2026-08-31
+      extras: "July" (said 2026-03-10) means 2026-07-01 to 2026-07-31,
+        but its item lamp is expected 2026-08-01 to 2026-08-31
+
+    """
 }
