@@ -66,13 +66,6 @@ pub spec fn range_in(ready: [Range?], id: Id) -> Range? {
   if id < ready.size { ready[id] } else { none }
 }
 
-// The same ranges, each at its id.
-pub spec fn listed(by_id: Map<Id, Range>) -> [Range?] {
-  claim every id: Id { range_in(result, id) == by_id.get(id) }
-
-  range_list(0, (by_id.keys().max() else 0) + 1).map(id => by_id.get(id))
-}
-
 // When a thing's dates, each of its milestones and each of its items allow it to happen, if `ready`
 // has the range of every thing.
 pub spec fn parts(thing: Thing, ready: [Range?]) -> [Range?] {
@@ -391,69 +384,6 @@ fn forecast_of(thing: Thing, things: [Thing], found: [Forecast?]) -> Forecast {
   range = if thing.is_withdrawn() { none } else { slowest(promised, waits) }
   has_working_range = range is none and has_own_date(thing, found)
   Forecast { range, is_done: false, has_own_range, has_working_range, waits }
-}
-
-// Returns the range that a thing's history goes by while it shows no date, though it has one of its
-// own. `last_shown` has the range that each of its items and milestones counts with.
-pub fn Forecast.working_range(self, thing: Thing, last_shown: Map<Id, Range>) -> Range? {
-  claim if not @has_working_range { result is none }
-  claim if @has_working_range and promised_range(thing.dates) is some(promised) {
-    result is some(range) and range.is_no_sooner_than(promised)
-  }
-
-  claim every item in thing.items {
-    if @has_working_range and last_shown.get(item) is some(ready) {
-      result is some(range) and range.is_no_sooner_than(ready)
-    }
-  }
-
-  claim every link in thing.links {
-    if @has_working_range and last_shown.get(link.milestone) is not none { result is not none }
-  }
-
-  // It's no later than it need be. `schedule` only gives one to a thing that has a time.
-  claim if @has_working_range and thing.has_time() {
-    is_slowest_of(result, parts(thing, listed(last_shown)))
-  }
-
-  if not @has_working_range { return none }
-  var latest = promised_range(thing.dates)
-  spec all = parts(thing, listed(last_shown))
-  for at, link in thing.links {
-    invariant if thing.has_time() { is_slowest_of(latest, all[..1 + at]) }
-    invariant every done in thing.links[..at] {
-      last_shown.get(done.milestone) is none or latest is not none
-    }
-
-    ready = after_last_shown(link, last_shown) else continue
-    latest = ranges.slower(latest else ready, ready)
-  }
-
-  for at, item in thing.items {
-    invariant if thing.has_time() { is_slowest_of(latest, all[..1 + thing.links.size + at]) }
-
-    if last_shown.get(item) is some(ready) { latest = ranges.slower(latest else ready, ready) }
-  }
-
-  latest
-}
-
-// Returns the range that one of its waits counts with, in the range that its history goes by.
-pub fn Forecast.counted_range(
-  self,
-  wait: Wait,
-  thing: Thing,
-  last_shown: Map<Id, Range>,
-) -> Range? {
-  if not @has_working_range { return wait.range }
-  at = wait.link else return last_shown.get(wait.on)
-  after_last_shown(thing.links[at], last_shown)
-}
-
-// A thing that has a working range has a date of its own, so a bare "after" adds no time.
-fn after_last_shown(link: Link, last_shown: Map<Id, Range>) -> Range? {
-  start = try last_shown.get(link.milestone)
-  if link.lag.is_bare() { start } else { link.lag.after_or_open(start) }
 }
 
 // A milestone in the thing's own circle may not have been found yet, and will have no date.

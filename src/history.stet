@@ -2,10 +2,10 @@
 
 import ./departures
 import ./forecasts { Forecast, Schedule }
-import ./memories { Memory }
 import ./plans { Id, Link, Plan, Thing }
 import ./ranges { Change, Day, Range }
 import ./updates { Update }
+import ./working_ranges { Memory }
 
 // What the backer could know on one day. A history can't be made from anything else.
 pub type Known { pub readonly day: Day, pub readonly updates: List<Update> }
@@ -114,12 +114,12 @@ pub fn Timeline.entries_after(self, day: Day?) -> [Entry] {
   @entries[(@entries.find_where(entry => entry.day > since) else @entries.size)..]
 }
 
-// There's a timeline for each thing. The schedule is that of the last day.
-pub data History { things: List<Thing>, schedule: Schedule, timelines: List<Timeline> }
-
-// Returns the working range that a thing has on the last day, if it has one.
-pub fn History.working_range(self, id: Id) -> Range? {
-  if @schedule.forecasts[id].has_working_range { @timelines[id].last_range } else { none }
+// Each list has an item for each thing. The schedule and the memories are those of the last day.
+pub data History {
+  things: List<Thing>,
+  schedule: Schedule,
+  memories: List<Memory>,
+  timelines: List<Timeline>,
 }
 
 // What one day's updates did to a thing, as seen by those that wait for it.
@@ -157,14 +157,14 @@ pub spec fn is_next(was: Progress, batch: [Update], now: Progress) -> Bool {
     and every id, thing in things {
       forecast = now.schedule.forecasts[id]
       memory = now.memories[id]
-      memories.is_next(
+      working_ranges.is_next(
         was.memories.get(id) else Memory {},
         memory.last_shown,
         id,
         things,
         now.schedule,
       )
-        and memories.may_count(
+        and working_ranges.may_count(
           memory.dropped,
           batch[0].published,
           thing,
@@ -236,7 +236,7 @@ pub spec fn stays_done(id: Id, was: Schedule, now: Schedule) -> Bool {
 // The range of each thing, as it counts for the one that has this forecast.
 pub spec fn counted_with(forecast: Forecast, schedule: Schedule, memory: Memory) -> [Range?] {
   if forecast.has_working_range {
-    forecasts.listed(memory.last_shown)
+    working_ranges.listed(memory.last_shown)
   } else {
     schedule.forecasts.map(its => its.range)
   }
@@ -270,6 +270,7 @@ pub spec fn Run.leads_to(self, days: [[Update]], history: History) -> Bool {
     and (every at, batch in days { is_next(@states[at], batch, @states[at + 1]) })
     and history.things == @states[days.size].plan.things
     and history.schedule == @states[days.size].schedule
+    and history.memories == @states[days.size].memories
     and history.timelines == @states[days.size].timelines
 }
 
@@ -300,6 +301,7 @@ pub fn replay(known: Known) -> History {
   history = History {
     things: state.plan.things,
     schedule: state.schedule,
+    memories: state.memories,
     timelines: state.timelines,
   }
 
@@ -421,7 +423,7 @@ fn blamed(
   forecast = schedule.forecasts[id]
   before = delay.before else panic("a delay has a range before it")
   at_fault = forecast.waits.filter(wait => {
-    range = forecast.counted_range(wait, thing, memory.last_shown) else return false
+    range = memory.counted_range(forecast, thing, wait) else return false
 
     // What hasn't moved isn't at fault for a new promise to follow it. Nor is it for correcting the
     // day on which the thing was done, if it could have been ready by the old one.

@@ -48,21 +48,6 @@ pub proof fn shown_range_narrows(things: [Thing], id: Id, last: Range) {
   }
 }
 
-pub proof fn working_range_narrows(
-  forecast: Forecast,
-  thing: Thing,
-  last_shown: Map<Id, Range>,
-  last: Range,
-) {
-  require forecast.has_working_range, thing.has_time(), narrows(thing, listed(last_shown), last)
-
-  claim if forecast.working_range(thing, last_shown) returns now {
-    now is some(range) and range.is_within(last)
-  }
-
-  stays_inside(thing, listed(last_shown), last)
-}
-
 // What a thing already waited for never stands in the way of a date inside the range that it had.
 pub proof fn old_waits_allow_it(before: Thing, thing: Thing, ready: [Range?], last: Range) {
   require is_slowest_of(last, parts(before, ready))
@@ -76,7 +61,7 @@ pub proof fn old_waits_allow_it(before: Thing, thing: Thing, ready: [Range?], la
   claim narrows(thing, ready, last)
 }
 
-proof fn stays_inside(thing: Thing, ready: [Range?], last: Range) {
+pub proof fn stays_inside(thing: Thing, ready: [Range?], last: Range) {
   claim if narrows(thing, ready, last) and promised_range(thing.dates) is some(promised) {
     promised.is_within(last)
   }
@@ -84,6 +69,17 @@ proof fn stays_inside(thing: Thing, ready: [Range?], last: Range) {
   claim every now: Range? {
     if narrows(thing, ready, last) and is_slowest_of(now, parts(thing, ready)) {
       now is some(range) and range.is_within(last)
+    }
+  }
+
+  // The same goes with one more part, such as the items that a parcel has dropped.
+  claim every now: Range? {
+    every more: Range? {
+      if narrows(thing, ready, last)
+          and not goes_past(more, last)
+          and is_slowest_of(now, parts(thing, ready) + [more]) {
+        now is some(range) and range.is_within(last)
+      }
     }
   }
 

@@ -77,7 +77,8 @@ fn things_to_list(known: Known, story: History, since: Day?) -> List<Id> {
           and then.schedule.forecasts[id].range == story.schedule.forecasts[id].range
           and then.schedule.forecasts[id].is_done == story.schedule.forecasts[id].is_done
           and if news.has_delay_after(story.timelines[id], looked) {
-            then.working_range(id) == story.working_range(id)
+            then.memories[id].working_range(then.schedule.forecasts[id], then.things[id])
+              == story.memories[id].working_range(story.schedule.forecasts[id], story.things[id])
           })
     }
   }
@@ -143,7 +144,7 @@ fn positions(story: History, today: Day) -> List<Position> {
   List.filled_by(story.things.size, id => Position {
     range: story.schedule.forecasts[id].range,
     mark: mark_of(story, packing, id, today),
-    working_range: story.working_range(id),
+    working_range: story.memories[id].working_range(story.schedule.forecasts[id], story.things[id]),
   })
 }
 

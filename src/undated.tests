@@ -285,7 +285,7 @@ test "swapping a parcel's items for undated ones, and then giving its old range,
   before = replayed(steps)
   box = before.things.find_where(thing => thing.name == "box") else panic("there's a box")
   was = before.schedule.forecasts[box]
-  had = was.range else before.working_range(box) else return
+  had = was.range else before.memories[box].working_range(was, before.things[box]) else return
   last = had.last else return
 
   var lines = "2026-01-20 box: contains bulb\n2026-01-20 bulb: TBD\n2026-01-20 wire: TBD\n"

@@ -1,7 +1,8 @@
-// What each thing's working range keeps from earlier days.
+// Works out the range that a thing's history goes by while it shows no date, though it has one of
+// its own. That's its working range, and a Memory has what it keeps from earlier days.
 
 import ./forecasts { Forecast, Schedule, Wait }
-import ./plans { Id, Thing }
+import ./plans { Id, Link, Thing }
 import ./ranges { Day, Range }
 
 pub data Memory {
@@ -12,6 +13,76 @@ pub data Memory {
   // The slowest of the items that a parcel has dropped, since it last showed a date or was given a
   // promise.
   dropped: Range? = none,
+}
+
+// The same ranges, each at its id.
+pub spec fn listed(by_id: Map<Id, Range>) -> [Range?] {
+  claim every id: Id { forecasts.range_in(result, id) == by_id.get(id) }
+
+  range_list(0, (by_id.keys().max() else 0) + 1).map(id => by_id.get(id))
+}
+
+// All that a thing's working range is the slowest of.
+pub spec fn Memory.parts(self, thing: Thing) -> [Range?] {
+  forecasts.parts(thing, listed(@last_shown)) + [@dropped]
+}
+
+// Returns none unless the forecast says that the thing has one.
+pub fn Memory.working_range(self, forecast: Forecast, thing: Thing) -> Range? {
+  claim if not forecast.has_working_range { result is none }
+
+  // `schedule` only gives a working range to a thing that has a time.
+  claim if forecast.has_working_range and thing.has_time() {
+    forecasts.is_slowest_of(result, @parts(thing))
+  }
+
+  if not forecast.has_working_range { return none }
+  var latest = forecasts.promised_range(thing.dates)
+  spec all = @parts(thing)
+  for at, link in thing.links {
+    invariant if thing.has_time() { forecasts.is_slowest_of(latest, all[..1 + at]) }
+
+    ready = @after_last_shown(link) else continue
+    latest = ranges.slower(latest else ready, ready)
+  }
+
+  for at, item in thing.items {
+    invariant if thing.has_time() {
+      forecasts.is_slowest_of(latest, all[..1 + thing.links.size + at])
+    }
+
+    if @last_shown.get(item) is some(ready) { latest = ranges.slower(latest else ready, ready) }
+  }
+
+  if @dropped is some(ready) { latest = ranges.slower(latest else ready, ready) }
+  latest
+}
+
+// A promise inside the last range gives a working range inside it. Dropped items are no obstacle,
+// since `dropped_after` never lets them go past that range.
+pub proof fn working_range_narrows(memory: Memory, forecast: Forecast, thing: Thing, last: Range) {
+  require forecast.has_working_range, thing.has_time()
+  require forecasts.narrows(thing, listed(memory.last_shown), last)
+  require not forecasts.goes_past(memory.dropped, last)
+
+  claim if memory.working_range(forecast, thing) returns now {
+    now is some(range) and range.is_within(last)
+  }
+
+  forecasts.stays_inside(thing, listed(memory.last_shown), last)
+}
+
+// Returns the range that one of a thing's waits counts with, in the range that its history goes by.
+pub fn Memory.counted_range(self, forecast: Forecast, thing: Thing, wait: Wait) -> Range? {
+  if not forecast.has_working_range { return wait.range }
+  at = wait.link else return @last_shown.get(wait.on)
+  @after_last_shown(thing.links[at])
+}
+
+// A thing that has a working range has a date of its own, so a bare "after" adds no time.
+fn Memory.after_last_shown(self, link: Link) -> Range? {
+  start = try @last_shown.get(link.milestone)
+  if link.lag.is_bare() { start } else { link.lag.after_or_open(start) }
 }
 
 // The range that another thing counts with, for the one that has this id.
@@ -124,21 +195,4 @@ pub fn Memory.dropped_after(
   // They can end later than the last range if the parcel was done, or had no range, the day before.
   last = try last_range
   if (try slowest).ends_later_than(last) { last } else { slowest }
-}
-
-// Returns none unless the forecast says that the thing has one.
-pub fn Memory.working_range(self, forecast: Forecast, thing: Thing) -> Range? {
-  claim if not forecast.has_working_range { result is none }
-  claim if forecast.has_working_range and thing.has_time() {
-    forecasts.is_slowest_of(result, @parts(thing))
-  }
-
-  if not forecast.has_working_range { return none }
-  range = forecast.working_range(thing, @last_shown) else return @dropped
-  ranges.slower(range, @dropped else range)
-}
-
-// All that a thing's working range is the slowest of.
-pub spec fn Memory.parts(self, thing: Thing) -> [Range?] {
-  forecasts.parts(thing, forecasts.listed(@last_shown)) + [@dropped]
 }
