@@ -49,6 +49,14 @@ pub fn replayed(steps: [Step], more: Str = "") -> History {
   history_of([model.file_of(steps), more])
 }
 
+// Returns the day in January of each delay to the box.
+pub fn box_delays(lines: [Str]) -> List<Int> {
+  history = history_of(lines)
+  box = history.things.find_where(thing => thing.name == "box") else panic("there's a box")
+  delays = history.timelines[box].entries.filter(entry => entry.is_delay())
+  delays.map(entry => entry.day - day("2025-12-31"))
+}
+
 pub fn report_of(lines: [Str], today: Str = "2026-02-01", since: Str? = none) -> Text {
   report.on(day(today), updates.read_all(dated(lines)), since.map(day))
 }

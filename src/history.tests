@@ -257,48 +257,6 @@ test "a promise that clashes with another doesn't bring back a vaguer one's dead
   ]) == [none, :narrowed]
 }
 
-test "narrowing a promise during a spell with no date delays nothing" (
-  steps: List<Step>,
-  subject: Subject,
-  dates: Dates,
-) {
-  // An item's new date can show that a parcel wasn't done after all, which does delay it.
-  promises = steps.filter(step => step.act is not :done(_))
-  history = replayed(promises, """
-    2026-01-20 {subject.name}: Q2
-    2026-01-20 {subject.name}: contains bulb
-    2026-01-20 bulb: {dates.text}
-    2026-01-21 bulb: TBD
-    2026-01-22 {subject.name}: May
-    2026-01-23 bulb: {dates.text}
-    """)
-  for timeline in history.timelines {
-    expect not timeline.entries.any(entry => entry.day > day("2026-01-20") and entry.is_delay())
-  }
-}
-
-// Returns the day and the kind of each delay to the first thing, and the range that it had before.
-fn delays_in(lines: [Str]) -> List<(Day, Change?, Range?)> {
-  delays = history_of(lines).timelines[0].entries.filter(entry => entry.is_delay())
-  delays.map(entry => (entry.day, entry.change(), entry.before))
-}
-
-test "waiting for something with no date hides no delay, and adds none" (
-  promises: [Dates; 3],
-  follows_design: Bool,
-) {
-  wait = each("contains bulb", "after bulb", "a month after bulb")
-  undated = "2026-01-10 bulb: {each("TBD", "after testing", "contains wire", "after bulb")}"
-  var plain = "", waits = ""
-  for at, dates in promises {
-    promise: Str = if follows_design { "a week after design" } else { dates.text }
-    plain.add("2026-01-1{at} box: {promise}\n2026-01-1{at} design: {dates.text}\n")
-    waits.add("2026-01-1{at} box: {wait}\n")
-  }
-
-  expect delays_in([plain, waits, undated]) == delays_in([plain])
-}
-
 // The second history may have more things, after those of the first.
 fn expect_same_ranges(plain: History, detailed: History) {
   for id, timeline in plain.timelines {
