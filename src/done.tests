@@ -1,7 +1,7 @@
-// What a report of being done means, for a thing that had already shipped or was already done.
+// What a report of being done means, once a thing has shipped or if it's said again.
 
-import ./helpers { replayed, report_of }
-import ./model { Step, Subject }
+import ./helpers { changes_of, replayed, report_of }
+import ./model { Published, Step, Subject }
 import ./model_report
 import ./ranges { Day, day_text }
 import ./stories
@@ -103,11 +103,14 @@ test "a shipped reward's bare done never puts it after a parcel that it's in" (s
   }
 }
 
-test "the report matches the model as parcels and rewards are reported done" (seed: u64) {
-  steps = stories.shipping_story(seed)
+fn expect_as_in_model(steps: [Step]) {
   text = report_of([model.file_of(steps)], "2026-02-01")
   expect helpers.section_of(text, "History") == model_report.histories(steps)
   expect helpers.section_of(text, "Contradictions") == model_report.contradictions(steps)
+}
+
+test "the report matches the model as parcels and rewards are reported done" (seed: u64) {
+  expect_as_in_model(stories.shipping_story(seed))
 }
 
 // Returns the lamp's line in Deliveries, once it has been said to be done on 1 June.
@@ -179,6 +182,74 @@ test "a bare done keeps a thing's own range, and ignores a parcel that ships tha
   expect lamp_after(box + ["2026-06-01 box: shipped 10 May"], "done") == "lamp 2026-06-01 done"
   expect lamp_after(box + ["2026-05-10 box: shipped", "2026-05-14 lamp: done 3 May"], "done")
     == "lamp 2026-05-03 done"
+}
+
+test "done again is unchanged, unless the first report wasn't believed" {
+  lines: List<Str> = [
+    "2026-01-10 lamp: two weeks after tooling",
+    "2026-01-10 tooling: May",
+    "2026-01-10 box: contains shade",
+    "2026-01-10 shade: June",
+    "2026-05-10 tooling: done",
+    "2026-05-10 box: done",
+    "2026-06-10 tooling: finished",
+    "2026-06-10 box: done",
+  ]
+  expect report_of(lines, "2026-06-15") == """
+    As of 2026-06-15
+
+    Deliveries
+      lamp     2026-05-24                overdue by 22 days
+      tooling  2026-05-10                done
+      box      2026-06-10                done
+      shade    2026-06-01 to 2026-06-30  shipped in box
+
+    History
+      lamp: no delays
+        2026-01-10  2026-05-15 to 2026-06-14  first date  "two weeks after tooling"
+        2026-05-10  2026-05-24                narrowed    follows tooling
+      tooling: no delays
+        2026-01-10  2026-05-01 to 2026-05-31  first date       "May"
+        2026-05-10  2026-05-10                done, narrowed   "done"
+        2026-06-10  2026-05-10                done, unchanged  "finished"
+      box: no delays
+        2026-01-10  2026-06-01 to 2026-06-30  first date      "contains shade"
+        2026-05-10  2026-06-01 to 2026-06-30  unchanged       "done"
+        2026-06-10  2026-06-10                done, narrowed  "done"
+      shade: no delays
+        2026-01-10  2026-06-01 to 2026-06-30  first date  "June"
+
+    Contradictions
+      none
+
+    """
+}
+
+test "saying done again, with no date, moves nothing" (
+  seed: u64,
+  subject: Subject,
+  finish: model.Finish,
+) {
+  steps = stories.story(seed) + [Step { day: 14, subject, act: :done(finish) }]
+  before = replayed(steps)
+  word = each("done", "Shipped.")
+  for id, thing in before.things {
+    if not before.schedule.forecasts[id].is_done { continue }
+    after = replayed(steps, "2026-02-10 {thing.name}: {word}\n2027-03-10 {thing.name}: {word}")
+    for other, was in before.schedule.forecasts {
+      now = after.schedule.forecasts[other]
+      expect (now.range, now.is_done) == (was.range, was.is_done)
+      expect after.timelines[other].delay_count() == before.timelines[other].delay_count()
+    }
+  }
+}
+
+test "a date still corrects a report of being done, and a new promise ends it" {
+  done = "2026-05-10 lamp: done"
+  expect changes_of([done, "2026-06-10 lamp: done 10 June", "2026-07-10 lamp: done"])
+    == [none, :delayed, :unchanged]
+  expect changes_of([done, "2026-06-10 lamp: TBD", "2026-07-10 lamp: done"])
+    == [none, none, :delayed]
 }
 
 test "a dated report of being done means the days that it shares with the last" {
@@ -271,4 +342,58 @@ test "repeating a report of being done, word for word, moves nothing" (
 test "a dated report isn't narrowed by the parcel that the thing shipped in" {
   expect lamp_after(["2026-01-10 box: contains lamp", "2026-05-10 box: shipped"], "done in May")
     == "lamp 2026-05-01 to 2026-05-31 done"
+}
+
+test "a bare done adds nothing beside a dated one from the same day, in either order" {
+  lines: List<Str> = [
+    "2026-01-10 lamp: May",
+    "2026-01-10 shade: May",
+    "2026-06-01 lamp: done 28 May",
+    "2026-06-01 lamp: done",
+    "2026-06-01 shade: shipped",
+    "2026-06-01 shade: shipped 20 May",
+  ]
+  expect report_of(lines, "2026-06-15") == """
+    As of 2026-06-15
+
+    Deliveries
+      lamp   2026-05-28  done
+      shade  2026-05-20  done
+
+    History
+      lamp: no delays
+        2026-01-10  2026-05-01 to 2026-05-31  first date      "May"
+        2026-06-01  2026-05-28                done, narrowed  "done 28 May"; "done"
+      shade: no delays
+        2026-01-10  2026-05-01 to 2026-05-31  first date      "May"
+        2026-06-01  2026-05-20                done, narrowed  "shipped"; "shipped 20 May"
+
+    Contradictions
+      none
+
+    """
+}
+
+test "beside a dated done, a bare one gives the report that TBD would" (
+  seed: u64,
+  subject: Subject,
+  published: Published,
+  is_first: Bool,
+) {
+  // The word that's tried is one that the story doesn't have.
+  story = model.file_of(stories.story(seed))
+  said = "2026-01-{published} {subject.name}:"
+  dated = "{said} done 5 January\n"
+  lines = story + if is_first { "{said} WORD\n{dated}" } else { "{dated}{said} WORD\n" }
+  expect report_of([lines.replace("WORD", "shipped")]).replace("\"shipped\"", "\"unknown\"")
+    == report_of([lines.replace("WORD", "unknown")])
+}
+
+test "the report matches the model when a thing is said to be done two days running" (
+  seed: u64,
+  subject: Subject,
+) {
+  again = Step { day: 14, subject, act: :done(:today) }
+  steps = stories.story(seed) + [Step { ..again, day: 13 }, again]
+  expect_as_in_model(steps)
 }

@@ -4,7 +4,7 @@ import time
 import ./history { History, Known }
 import ./model { Step }
 import ./plans { Plan }
-import ./ranges { Day }
+import ./ranges { Change, Day }
 import ./report
 import ./updates
 
@@ -47,6 +47,11 @@ pub fn history_of(lines: [Str], on: Str = "2030-01-01") -> History {
 // Returns the history of the steps, with any more lines after them.
 pub fn replayed(steps: [Step], more: Str = "") -> History {
   history_of([model.file_of(steps), more])
+}
+
+// Returns the change that each entry makes to the first thing.
+pub fn changes_of(lines: [Str]) -> List<Change?> {
+  history_of(lines).timelines[0].entries.map(entry => entry.change())
 }
 
 // Returns the day in January of each delay to the box.

@@ -1,10 +1,6 @@
-import ./helpers { day, history_of, replayed }
+import ./helpers { changes_of, day, history_of, replayed }
 import ./model { Act, Dates, Published, Span, Step, Subject }
 import ./stories
-
-fn changes_of(lines: [Str]) -> List<Change?> {
-  history_of(lines).timelines[0].entries.map(entry => entry.change())
-}
 
 test "added detail is told from a delay" {
   expect changes_of([
@@ -329,31 +325,4 @@ test "naming a milestone that's no later than a promise changes no history" (
   milestones = "2026-01-20 design: {dates.text}\n2026-01-20 testing: {each(dates.text, "2025")}"
   promise = "{milestones}\n{said} {each(dates.text, "a week after design")}"
   expect_same_ranges(replayed(steps, promise), replayed(steps, "{promise}\n{said} after testing"))
-}
-
-test "saying done again, with no date, moves nothing" (
-  seed: u64,
-  subject: Subject,
-  finish: model.Finish,
-) {
-  steps = stories.story(seed) + [Step { day: 14, subject, act: :done(finish) }]
-  before = replayed(steps)
-  word = each("done", "Shipped.")
-  for id, thing in before.things {
-    if not before.schedule.forecasts[id].is_done { continue }
-    after = replayed(steps, "2026-02-10 {thing.name}: {word}\n2027-03-10 {thing.name}: {word}")
-    for other, was in before.schedule.forecasts {
-      now = after.schedule.forecasts[other]
-      expect (now.range, now.is_done) == (was.range, was.is_done)
-      expect after.timelines[other].delay_count() == before.timelines[other].delay_count()
-    }
-  }
-}
-
-test "a date still corrects a report of being done, and a new promise ends it" {
-  done = "2026-05-10 lamp: done"
-  expect changes_of([done, "2026-06-10 lamp: done 10 June", "2026-07-10 lamp: done"])
-    == [none, :delayed, :unchanged]
-  expect changes_of([done, "2026-06-10 lamp: TBD", "2026-07-10 lamp: done"])
-    == [none, none, :delayed]
 }

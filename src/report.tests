@@ -671,92 +671,6 @@ test "a parcel waits for each item in its list, and they for their milestones" {
     """
 }
 
-test "done again is unchanged, unless the first report wasn't believed" {
-  lines: List<Str> = [
-    "2026-01-10 lamp: two weeks after tooling",
-    "2026-01-10 tooling: May",
-    "2026-01-10 box: contains shade",
-    "2026-01-10 shade: June",
-    "2026-05-10 tooling: done",
-    "2026-05-10 box: done",
-    "2026-06-10 tooling: finished",
-    "2026-06-10 box: done",
-  ]
-  expect report_of(lines, "2026-06-15") == """
-    As of 2026-06-15
-
-    Deliveries
-      lamp     2026-05-24                overdue by 22 days
-      tooling  2026-05-10                done
-      box      2026-06-10                done
-      shade    2026-06-01 to 2026-06-30  shipped in box
-
-    History
-      lamp: no delays
-        2026-01-10  2026-05-15 to 2026-06-14  first date  "two weeks after tooling"
-        2026-05-10  2026-05-24                narrowed    follows tooling
-      tooling: no delays
-        2026-01-10  2026-05-01 to 2026-05-31  first date       "May"
-        2026-05-10  2026-05-10                done, narrowed   "done"
-        2026-06-10  2026-05-10                done, unchanged  "finished"
-      box: no delays
-        2026-01-10  2026-06-01 to 2026-06-30  first date      "contains shade"
-        2026-05-10  2026-06-01 to 2026-06-30  unchanged       "done"
-        2026-06-10  2026-06-10                done, narrowed  "done"
-      shade: no delays
-        2026-01-10  2026-06-01 to 2026-06-30  first date  "June"
-
-    Contradictions
-      none
-
-    """
-}
-
-test "a bare done adds nothing beside a dated one from the same day, in either order" {
-  lines: List<Str> = [
-    "2026-01-10 lamp: May",
-    "2026-01-10 shade: May",
-    "2026-06-01 lamp: done 28 May",
-    "2026-06-01 lamp: done",
-    "2026-06-01 shade: shipped",
-    "2026-06-01 shade: shipped 20 May",
-  ]
-  expect report_of(lines, "2026-06-15") == """
-    As of 2026-06-15
-
-    Deliveries
-      lamp   2026-05-28  done
-      shade  2026-05-20  done
-
-    History
-      lamp: no delays
-        2026-01-10  2026-05-01 to 2026-05-31  first date      "May"
-        2026-06-01  2026-05-28                done, narrowed  "done 28 May"; "done"
-      shade: no delays
-        2026-01-10  2026-05-01 to 2026-05-31  first date      "May"
-        2026-06-01  2026-05-20                done, narrowed  "shipped"; "shipped 20 May"
-
-    Contradictions
-      none
-
-    """
-}
-
-test "beside a dated done, a bare one gives the report that TBD would" (
-  seed: u64,
-  subject: model.Subject,
-  published: Published,
-  is_first: Bool,
-) {
-  // The word that's tried is one that the story doesn't have.
-  story = model.file_of(stories.story(seed))
-  said = "2026-01-{published} {subject.name}:"
-  dated = "{said} done 5 January\n"
-  lines = story + if is_first { "{said} WORD\n{dated}" } else { "{dated}{said} WORD\n" }
-  expect report_of([lines.replace("WORD", "shipped")]).replace("\"shipped\"", "\"unknown\"")
-    == report_of([lines.replace("WORD", "unknown")])
-}
-
 fn section_of(steps: [Step], title: Str, today: Str = "2026-02-01") -> List<Text> {
   helpers.section_of(report_of([model.file_of(steps)], today), title)
 }
@@ -790,16 +704,6 @@ test "the deliveries match the model once the box has shipped" (seed: u64) {
   }) + [Step { day: 14, subject: :box, act: :done(:today) }]
 
   expect section_of(steps, "Deliveries") == model_report.deliveries(steps, day("2026-02-01"))
-}
-
-test "the report matches the model when a thing is said to be done two days running" (
-  seed: u64,
-  subject: model.Subject,
-) {
-  again = Step { day: 14, subject, act: :done(:today) }
-  steps = stories.story(seed) + [Step { ..again, day: 13 }, again]
-  expect section_of(steps, "History") == model_report.histories(steps)
-  expect section_of(steps, "Contradictions") == model_report.contradictions(steps)
 }
 
 test "the history, and the causes that it names, match the model" (steps: List<Step>, seed: u64) {
