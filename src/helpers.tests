@@ -54,6 +54,14 @@ pub fn changes_of(lines: [Str]) -> List<Change?> {
   history_of(lines).timelines[0].entries.map(entry => entry.change())
 }
 
+// The second history may have more things, after those of the first.
+pub fn expect_same_ranges(plain: History, detailed: History) {
+  for id, timeline in plain.timelines {
+    expect detailed.timelines[id].entries.map(entry => (entry.range, entry.change()))
+      == timeline.entries.map(entry => (entry.range, entry.change()))
+  }
+}
+
 // Returns the day in January of each delay to the box.
 pub fn box_delays(lines: [Str]) -> List<Int> {
   history = history_of(lines)

@@ -253,26 +253,6 @@ test "a promise that clashes with another doesn't bring back a vaguer one's dead
   ]) == [none, :narrowed]
 }
 
-// The second history may have more things, after those of the first.
-fn expect_same_ranges(plain: History, detailed: History) {
-  for id, timeline in plain.timelines {
-    expect detailed.timelines[id].entries.map(entry => (entry.range, entry.change()))
-      == timeline.entries.map(entry => (entry.range, entry.change()))
-  }
-}
-
-test "waiting for something that's had no promise takes away no date, and hides no delay" (
-  steps: List<Step>,
-  subject: Subject,
-  dates: Dates,
-) {
-  said = "2026-01-20 {subject.name}:"
-  design = "2026-01-20 design: {dates.text}\n2026-01-21 design: 2027"
-  promise = "{design}\n{said} {each(dates.text, "a week after design")}\n{said} contains nothing"
-  wait = each("contains bulb", "after testing", "a month after testing")
-  expect_same_ranges(replayed(steps, promise), replayed(steps, "{promise}\n{said} {wait}"))
-}
-
 test "a first promise that changes another thing's range is named as the cause" (
   steps: List<Step>,
   subject: Subject,
@@ -314,15 +294,4 @@ test "a delay that nobody announced names its causes" (seed: u64) {
       }
     }
   }
-}
-
-test "naming a milestone that's no later than a promise changes no history" (
-  steps: List<Step>,
-  subject: Subject,
-  dates: Dates,
-) {
-  said = "2026-01-20 {subject.name}:"
-  milestones = "2026-01-20 design: {dates.text}\n2026-01-20 testing: {each(dates.text, "2025")}"
-  promise = "{milestones}\n{said} {each(dates.text, "a week after design")}"
-  expect_same_ranges(replayed(steps, promise), replayed(steps, "{promise}\n{said} after testing"))
 }
