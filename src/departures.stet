@@ -1,4 +1,4 @@
-// Finds when each thing was done, or shipped in a parcel, for a later report of it to go by.
+// Finds which things are done or have shipped in a parcel, and when.
 
 import ./forecasts { Schedule }
 import ./plans { Departure, Id, Thing }
@@ -18,6 +18,11 @@ pub spec fn is_handed_down(item: Id, range: Range?, things: [Thing], all: [Depar
       and id < all.size
       and (all[id].done_on == range or all[id].shipped_on == range)
   }
+}
+
+// Returns whether each thing is done, or is inside a parcel that is, at any depth.
+pub fn have_left(things: [Thing], schedule: Schedule) -> List<Bool> {
+  of(things, schedule).map(its => its.done_on is not none or its.shipped_on is not none)
 }
 
 // Returns an item for each thing. The schedule has to be theirs.

@@ -1,9 +1,9 @@
 // Words the report: what's expected now, how it got there, and what doesn't add up. It words the
 // outlook too, which is laid out likewise.
 
-import graph { Graph }
 import unicode
 import ./clashes { Side }
+import ./departures
 import ./forecasts
 import ./history { Entry, History, Known, Timeline }
 import ./news { Mark, Position }
@@ -91,7 +91,8 @@ fn things_to_list(known: Known, story: History, since: Day?) -> List<Id> {
 fn outlook_text(known: Known) -> Text {
   if known.updates.is_empty() { return nothing_promised(known.day) }
   story = history.replay(known)
-  prospects = outlook.on(known.day, story.things, story.schedule, Packing.of(story).has_left)
+  has_left = departures.have_left(story.things, story.schedule)
+  prospects = outlook.on(known.day, story.things, story.schedule, has_left)
   [
     "As of {day_text(known.day)}, if nothing slips further\n",
     section("Still to come", still_to_come(story, prospects, known.day)),
@@ -131,12 +132,7 @@ fn Packing.of(story: History) -> Packing {
     for item in thing.items { parcels[item].push(id) }
   }
 
-  contents = Graph.of(story.things, (edit edges, thing) => {
-    for item in thing.items { edges.add(item) }
-  })
-
-  is_done = story.schedule.forecasts.map(forecast => forecast.is_done)
-  Packing { parcels, has_left: contents.descendants(is_done) }
+  Packing { parcels, has_left: departures.have_left(story.things, story.schedule) }
 }
 
 fn positions(story: History, today: Day) -> List<Position> {
