@@ -3,10 +3,10 @@
 
 import unicode
 import ./clashes { Side }
+import ./deliveries { Delivery }
 import ./departures
-import ./forecasts
 import ./history { Entry, History, Known, Timeline }
-import ./news { Mark, Position }
+import ./news
 import ./outlook { Chase, Prospect }
 import ./plans { Id, Source }
 import ./ranges { Day, Range, day_text }
@@ -40,52 +40,28 @@ pub fn receipt(update: Update, all: [Update]) -> Text {
   id = story.things.find_where(thing => thing.key == update.subject.key)
     else panic("the update is one of them")
   entry = story.timelines[id].entries.last() else panic("each update leaves an entry")
-  packing = Packing.of(story)
-  notes = if entry.is_done { List<Text>() } else { notes_on(story, packing, id, update.published) }
   var remarks: List<Text> = [verdict(entry)]
   if entry.is_delay() and causes_text(story, entry) is some(causes) { remarks.push(causes) }
-  remarks.extend(notes)
+  if not entry.is_done {
+    remarks.extend(
+      notes_on(story, deliveries.on(update.published, story.things, story.schedule), id)
+    )
+  }
+
   "{story.things[id].name}: {range_text(entry.range)} ({remarks.join("; ")})\n"
 }
 
 fn text_of(known: Known, since: Day?) -> Text {
   if known.updates.is_empty() { return nothing_promised(known.day) }
   story = history.replay(known)
-  listed = things_to_list(known, story, since)
+  listed = news.things_to_list(known, story, since)
   period: Text = if since is some(day) { ", since {day_text(day)}" } else { "" }
   [
     "As of {day_text(known.day)}{period}\n",
-    section("Deliveries", deliveries(story, listed, known.day)),
+    section("Deliveries", delivery_rows(story, listed, known.day)),
     section("History", histories(story, listed, since)),
     section("Contradictions", contradictions(story)),
   ].join("\n")
-}
-
-// `story` is the history of what's known.
-fn things_to_list(known: Known, story: History, since: Day?) -> List<Id> {
-  claim if succeeds { news.is_in_order(result, story.things.size) }
-  claim if succeeds and since is none { result.size == story.things.size }
-
-  // The backer misses nothing by a thing that's left out: it was there when she last looked, it has
-  // the same range, it's no more or less done, and no delay has left it with another working range.
-  claim if succeeds
-      and since is some(looked)
-      and history.replay(Known.on(looked, known.updates)) returns then {
-    every id in 0..story.things.size {
-      result.has(id)
-        or (id < then.things.size
-          and then.schedule.forecasts[id].range == story.schedule.forecasts[id].range
-          and then.schedule.forecasts[id].is_done == story.schedule.forecasts[id].is_done
-          and if news.has_delay_after(story.timelines[id], looked) {
-            then.memories[id].working_range(then.schedule.forecasts[id], then.things[id])
-              == story.memories[id].working_range(story.schedule.forecasts[id], story.things[id])
-          })
-    }
-  }
-
-  day = since else return List<Id>.filled_by(story.things.size, id => id)
-  earlier = history.replay(Known.on(day, known.updates))
-  news.changed(day, positions(earlier, day), positions(story, known.day), story.timelines)
 }
 
 fn outlook_text(known: Known) -> Text {
@@ -120,85 +96,40 @@ fn names_of(story: History, ids: [Id]) -> Text { ids.map(id => story.things[id].
 
 fn days(count: Int) -> Text { count.with_noun("day", "days") }
 
-// Each list has an item for each thing.
-data Packing {
-  parcels: List<List<Id>>,  // those that it ships in
-  has_left: List<Bool>,     // it's done, or is inside a parcel that is, at any depth
-}
-
-fn Packing.of(story: History) -> Packing {
-  var parcels = List.filled(story.things.size, List<Id>())
-  for id, thing in story.things {
-    for item in thing.items { parcels[item].push(id) }
-  }
-
-  Packing { parcels, has_left: departures.have_left(story.things, story.schedule) }
-}
-
-fn positions(story: History, today: Day) -> List<Position> {
-  packing = Packing.of(story)
-  List.filled_by(story.things.size, id => Position {
-    range: story.schedule.forecasts[id].range,
-    mark: mark_of(story, packing, id, today),
-    working_range: story.memories[id].working_range(story.schedule.forecasts[id], story.things[id]),
-  })
-}
-
-// Returns the mark that the thing's notes begin with, if they have one.
-fn mark_of(story: History, packing: Packing, id: Id, today: Day) -> Mark? {
-  if story.schedule.forecasts[id].is_done { return :done }
-  if packing.has_left[id] { return :shipped }
-  if days_overdue(story, packing, id, today) is none { none } else { :overdue }
-}
-
-fn deliveries(story: History, listed: [Id], today: Day) -> List<Text> {
-  packing = Packing.of(story)
+fn delivery_rows(story: History, listed: [Id], today: Day) -> List<Text> {
+  all = deliveries.on(today, story.things, story.schedule)
   aligned(listed.map(id => {
-    var notes = notes_on(story, packing, id, today)
-    if not packing.has_left[id] and not packing.parcels[id].is_empty() {
-      notes.push("ships in {names_of(story, packing.parcels[id])}")
+    var notes = notes_on(story, all, id)
+    if not all[id].ships_in.is_empty() {
+      notes.push("ships in {names_of(story, all[id].ships_in)}")
     }
 
     [story.things[id].name, range_text(story.schedule.forecasts[id].range), notes.join("; ")]
   }))
 }
 
-fn notes_on(story: History, packing: Packing, id: Id, today: Day) -> List<Text> {
-  if story.schedule.forecasts[id].is_done { return ["done"] }
-  sent = packing.parcels[id].filter(parcel => packing.has_left[parcel])
-  if not sent.is_empty() { return ["shipped in {names_of(story, sent)}"] }
+fn notes_on(story: History, all: [Delivery], id: Id) -> List<Text> {
+  var notes = List<Text>()
+  match all[id].mark {
+    some(:done) => return ["done"]
+    some(:shipped_in(parcels)) => return ["shipped in {names_of(story, parcels)}"]
+    some(:overdue(count)) => notes.push("overdue by {days(count)}")
+    none => {}
+  }
 
   thing = story.things[id]
-  var notes = List<Text>()
-  if days_overdue(story, packing, id, today) is some(late) { notes.push("overdue by {days(late)}") }
   if thing.has_nothing_promised() { notes.push("nothing promised yet") }
-  for milestone in Set.of(thing.links.map(link => link.milestone)) {
-    if story.schedule.forecasts[milestone].is_done { continue }
-    is_overdue = days_overdue(story, packing, milestone, today) is not none
-    remark = if is_overdue { ", which is overdue" } else { "" }
+  for milestone in deliveries.awaited_milestones(thing, story.schedule) {
+    remark = if all[milestone].mark is some(:overdue(_)) { ", which is overdue" } else { "" }
     notes.push("waits for {story.things[milestone].name}{remark}")
   }
 
-  if hold_up(story, id) is some(note) { notes.push(note) }
+  if deliveries.slowest_in(id, story.things, story.schedule) is some(slowest) {
+    label = if slowest.is_holding_up { "held up by" } else { "slowest item:" }
+    notes.push("{label} {names_of(story, slowest.items)}")
+  }
+
   notes
-}
-
-// Returns none unless the thing is past its deadline, and still to come.
-fn days_overdue(story: History, packing: Packing, id: Id, today: Day) -> Int? {
-  deadline = try story.schedule.forecasts[id].range?.last
-  if deadline < today and not packing.has_left[id] { today - deadline } else { none }
-}
-
-// The slowest items don't hold a parcel up if it has a later deadline for some other reason.
-fn hold_up(story: History, parcel: Id) -> Text? {
-  forecast = story.schedule.forecasts[parcel]
-  items = story.things[parcel].items.filter(
-    item => not forecasts.is_passed_over(story.things[item], forecast.has_own_range)
-  )
-  slowest = story.schedule.slowest_items(items)
-  ready = story.schedule.forecasts[try slowest.first()].range
-  has_slack = ready is some(range) and (forecast.range?.ends_later_than(range) else true)
-  "{if has_slack { "slowest item:" } else { "held up by" }} {names_of(story, slowest)}"
 }
 
 fn histories(story: History, listed: [Id], since: Day?) -> List<Text> {
