@@ -11,15 +11,15 @@ pub type Mark =
   | shipped_in(parcels: List<Id>)  // those that list it, and are done or have shipped themselves
   | overdue(days: Int)
 
-pub data Delivery {
+pub data Status {
   mark: Mark?,
   ships_in: List<Id> = [],  // the parcels that list it, while it's still to come
 }
 
 // Returns an item for each thing. The schedule has to be theirs.
-pub fn on(today: Day, things: [Thing], schedule: Schedule) -> List<Delivery> {
-  claim result.size == things.size and every id, delivery in result {
-    (delivery.mark is some(:done)) == schedule.forecasts[id].is_done
+pub fn on(today: Day, things: [Thing], schedule: Schedule) -> List<Status> {
+  claim result.size == things.size and every id, status in result {
+    (status.mark is some(:done)) == schedule.forecasts[id].is_done
   }
 
   has_left = departures.have_left(things, schedule)
@@ -27,13 +27,13 @@ pub fn on(today: Day, things: [Thing], schedule: Schedule) -> List<Delivery> {
   List.filled_by(things.size, id => {
     forecast = schedule.forecasts[id]
     if forecast.is_done {
-      Delivery { mark: :done }
+      Status { mark: :done }
     } else if has_left[id] {
-      Delivery { mark: :shipped_in(parcels[id].filter(parcel => has_left[parcel])) }
+      Status { mark: :shipped_in(parcels[id].filter(parcel => has_left[parcel])) }
     } else if forecast.range?.last is some(deadline) and deadline < today {
-      Delivery { mark: :overdue(today - deadline), ships_in: parcels[id] }
+      Status { mark: :overdue(today - deadline), ships_in: parcels[id] }
     } else {
-      Delivery { mark: none, ships_in: parcels[id] }
+      Status { mark: none, ships_in: parcels[id] }
     }
   })
 }

@@ -3,6 +3,7 @@
 import time
 import ./history { History, Known }
 import ./model { Step }
+import ./outlook_report
 import ./plans { Plan }
 import ./ranges { Change, Day }
 import ./report
@@ -75,7 +76,7 @@ pub fn report_of(lines: [Str], today: Str = "2026-02-01", since: Str? = none) ->
 }
 
 pub fn outlook_of(lines: [Str], today: Str) -> Text {
-  report.outlook_on(day(today), updates.read_all(dated(lines), needed_until: day(today)))
+  outlook_report.on(day(today), updates.read_all(dated(lines), needed_until: day(today)))
 }
 
 // Returns the lines under one of a report's headings, with one space between their columns.

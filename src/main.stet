@@ -10,6 +10,7 @@ import time
 import zone
 import ./forecasts
 import ./history
+import ./outlook_report
 import ./ranges { Day }
 import ./report
 import ./updates { Update }
@@ -80,7 +81,7 @@ fn print_report(path: Path, options: Report) {
 
 fn print_outlook(path: Path, options: Outlook) {
   day = (options.on else today()).day_number()
-  io.write_stdout(report.outlook_on(day, read_updates(path, day)))
+  io.write_stdout(outlook_report.on(day, read_updates(path, day)))
 }
 
 fn read_updates(path: Path, needed_until: Day) -> List<Update> {

@@ -45,10 +45,10 @@ table kind_of(mark: Mark) -> MarkKind {
 data Position { range: Range?, mark: MarkKind?, working_range: Range? }
 
 fn positions(story: History, today: Day) -> List<Position> {
-  all = deliveries.on(today, story.things, story.schedule)
+  statuses = deliveries.on(today, story.things, story.schedule)
   List.filled_by(story.things.size, id => Position {
     range: story.schedule.forecasts[id].range,
-    mark: all[id].mark.map(kind_of),
+    mark: statuses[id].mark.map(kind_of),
     working_range: story.memories[id].working_range(story.schedule.forecasts[id], story.things[id]),
   })
 }
