@@ -1,9 +1,10 @@
 // Picks out the things that don't stand where they stood when the backer last looked.
 
 import ./deliveries { Mark }
-import ./history { History, Known, Timeline }
+import ./history { History, Known }
 import ./plans { Id }
 import ./ranges { Day, Range }
+import ./timelines { Timeline }
 
 // `story` is the history of what's known. With no `since`, it returns every thing.
 pub fn things_to_list(known: Known, story: History, since: Day?) -> List<Id> {

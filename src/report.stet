@@ -2,11 +2,12 @@
 
 import ./clashes { Side }
 import ./deliveries { Status }
-import ./history { Entry, History, Known, Timeline }
+import ./history { History, Known }
 import ./layout { aligned, days, names_of, nothing_promised, range_text, section }
 import ./news
 import ./plans { Id, Source }
 import ./ranges { Day, day_text }
+import ./timelines { Entry, Timeline }
 import ./updates { Update }
 
 // With `since`, which is no later than the day, it leaves out what stands where it stood then.
@@ -114,12 +115,8 @@ fn summary(timeline: Timeline) -> Text {
   count = timeline.delay_count()
   if count == 0 { return "no delays" }
   delays = count.with_noun("delay", "delays")
-  if (timeline.first_deadline, timeline.present_deadline) is (some(promised), some(now))
-      and now > promised {
-    return "{delays}, {days(now - promised)} later than first promised"
-  }
-
-  delays
+  lost = timeline.days_lost() else return delays
+  "{delays}, {days(lost)} later than first promised"
 }
 
 fn verdict(entry: Entry) -> Text {
