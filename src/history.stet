@@ -1,8 +1,9 @@
 // Replays the updates a day at a time, and records how each thing's range changed.
 
+import ./causes { Scene, Turn }
 import ./departures
 import ./forecasts { Forecast, Schedule }
-import ./plans { Id, Link, Plan, Thing }
+import ./plans { Id, Plan, Thing }
 import ./ranges { Day, Range }
 import ./timelines { Entry, Timeline, is_extended }
 import ./updates { Update }
@@ -28,12 +29,6 @@ pub data History {
   memories: List<Memory>,
   timelines: List<Timeline>,
 }
-
-// What one day's updates did to a thing, as seen by those that wait for it.
-type Shift =
-  | still
-  | moved          // its range changed, or it's back to having nothing promised
-  | first_undated  // it had its first promise, which gives it no date
 
 // What's carried from one day to the next. Each list has an item for each thing.
 pub data Progress {
@@ -91,72 +86,16 @@ pub spec fn is_next(was: Progress, batch: [Update], now: Progress) -> Bool {
     and every id, thing in things {
       names_causes(was.timelines.get(id) else Timeline {}, now.timelines[id], Scene {
         thing,
-        stays_done: stays_done(id, was.schedule, now.schedule),
-        ready: counted_with(now.schedule.forecasts[id], now.schedule, now.memories[id]),
-        moved: have_moved(was, things, now.schedule),
+        stays_done: causes.stays_done(id, was.schedule, now.schedule),
+        ready: causes.counted_with(now.schedule.forecasts[id], now.schedule, now.memories[id]),
+        moved: causes.have_moved(was.plan.things, was.schedule, things, now.schedule),
       })
     }
 }
 
-// What the causes of a delay to one thing go by. Each list has an item for each thing.
-pub spec data Scene { thing: Thing, stays_done: Bool, ready: List<Range?>, moved: List<Bool> }
-
 // If the timeline has gained a delay, whether that names just those who are to blame for it.
 pub spec fn names_causes(was: Timeline, now: Timeline, scene: Scene) -> Bool {
   if now.entries.get(was.entries.size) is some(entry) { scene.is_named_by(entry) }
-}
-
-pub spec fn Scene.is_named_by(self, entry: Entry) -> Bool {
-  if entry.is_delay() and entry.before is some(before) {
-    every other: Id {
-      entry.causes.has(other)
-        == ((@thing.items.has(other) and @blames_item(other, before)) or any link in @thing.links {
-          link.milestone == other and @blames_link(link, before, entry.day)
-        })
-    }
-  }
-}
-
-pub spec fn Scene.blames_item(self, item: Id, before: Range) -> Bool {
-  @takes_past(item, forecasts.range_in(@ready, item), before)
-}
-
-// A promise from the delay's own day isn't its milestone's fault, unless that moved too.
-pub spec fn Scene.blames_link(self, link: Link, before: Range, day: Day) -> Bool {
-  range = forecasts.linked_range(@thing, link, forecasts.range_in(@ready, link.milestone))
-  @takes_past(link.milestone, range, before)
-    and (link.source.published != day or @moved.get(link.milestone) == true)
-}
-
-// A thing that stays done is let off the deadlines of what hasn't moved, but not their first days.
-pub spec fn Scene.takes_past(self, other: Id, range: Range?, before: Range) -> Bool {
-  forecasts.goes_past(range, before)
-    and if @stays_done and @moved.get(other) != true {
-      range is some(known) and before.ends_before(known.first)
-    }
-}
-
-pub spec fn stays_done(id: Id, was: Schedule, now: Schedule) -> Bool {
-  was.forecasts.get(id)?.is_done == true and now.forecasts.get(id)?.is_done == true
-}
-
-// The range of each thing, as it counts for the one that has this forecast.
-pub spec fn counted_with(forecast: Forecast, schedule: Schedule, memory: Memory) -> [Range?] {
-  if forecast.has_working_range {
-    working_ranges.listed(memory.last_shown)
-  } else {
-    schedule.forecasts.map(its => its.range)
-  }
-}
-
-// For each thing, whether its range changed, or it's back to having nothing promised.
-pub spec fn have_moved(was: Progress, things: [Thing], now: Schedule) -> [Bool] {
-  range_list(0, things.size).map(id => {
-    now.forecasts.get(id)?.range != was.schedule.forecasts.get(id)?.range
-      or (id < was.plan.things.size
-        and not forecasts.is_blank(was.plan.things[id])
-        and forecasts.is_blank(things[id]))
-  })
 }
 
 // Whether this is the thing's working range, or if it has none, the one that it shows.
@@ -222,152 +161,79 @@ fn Progress.add_day(edit self, batch: [Update]) {
   claim if succeeds { is_next(old self, batch, self) }
   claim if succeeds { @schedule.is_for(@plan.things) }
 
+  day = batch[0].published
   had_nothing = @plan.things.map(thing => thing.has_nothing_promised())
   said = @plan.apply_all(batch, departures.of(@plan.things, @schedule))
   next = forecasts.schedule(@plan.things)
-  shifts = List.filled_by(
-    @plan.things.size,
-    id => shift_of(
-      next.forecasts[id].range != @schedule.forecasts.get(id)?.range,
-      had_nothing.get(id),
-      @plan.things[id].has_nothing_promised(),
-    ),
-  )
+  turn = Turn.of(day, @plan.things, had_nothing, @schedule, next)
+  prove turn.shifts.map(shift => shift is :moved)
+    == causes.have_moved((old @plan).things, @schedule, @plan.things, next)
+
   @memories.grow_to(@plan.things.size, Memory {})
   @timelines.grow_to(@plan.things.size, Timeline {})
-  @memories = List.filled_by(@plan.things.size, id => Memory {
-    last_shown: @memories[id].last_shown_after(id, @plan.things, next),
-    dropped: @memories[id].dropped_after(
-      batch[0].published,
-      @plan.things[id],
-      next.forecasts[id].range,
-      @schedule.forecasts.get(id)?.waits else [],
-      @timelines[id].last_range,
-    ),
-  })
-
-  spec before = @timelines
-  spec moved = shifts.map(shift => shift is :moved)
-  prove moved == have_moved(old self, @plan.things, next)
-  for id, forecast in next.forecasts {
-    invariant @timelines.size == before.size
-      and every later in id..before.size { @timelines[later] == before[later] }
-    invariant every done in 0..id {
-      any range: Range? {
-        is_gone_by(range, @plan.things[done], next.forecasts[done], @memories[done])
-          and is_extended(before[done], @timelines[done], batch[0].published, range)
-      }
-    }
-
-    invariant every done in 0..id {
-      names_causes(before[done], @timelines[done], Scene {
-        thing: @plan.things[done],
-        stays_done: stays_done(done, @schedule, next),
-        ready: counted_with(next.forecasts[done], next, @memories[done]),
-        moved,
-      })
-    }
-
-    thing = @plan.things[id]
-    today = Entry {
-      day: batch[0].published,
-      said: said.get(id) else [],
-      range: forecast.range,
-      working_range: @memories[id].working_range(forecast, thing),
-      is_done: forecast.is_done,
-    }
-
-    // This is the range that the invariant asks for, which the prover is slow to find by itself.
-    prove is_gone_by(today.now(), thing, forecast, @memories[id])
-    count = @timelines[id].entries.size
-    @timelines[id].add_day(today, shifts[id] is not :still)
-    edit added = @timelines[id].entries.get(count) else continue
-    added.causes = if added.is_delay() {
-      was_done = @schedule.forecasts.get(id)?.is_done else false
-      blamed(added, id, thing, was_done, next, @memories[id], shifts)
-    } else {
-      followed(added, id, forecast, shifts)
-    }
-  }
-
+  @memories = List.filled_by(
+    @plan.things.size,
+    id => renewed(@memories[id], id, turn, @timelines[id].last_range),
+  )
+  extend_all(edit @timelines, turn, @memories, said)
   @schedule = next
 }
 
-// `had_nothing` is none for a thing that hadn't been mentioned before.
-table shift_of(has_new_range: Bool, had_nothing: Bool?, has_nothing: Bool) -> Shift {
-  true  | _           | _     => :moved
-  false | some(false) | true  => :moved
-  false | some(true)  | false => :first_undated
-  _     | _           | _     => :still
+// `last_range` is the thing's from before the day.
+fn renewed(memory: Memory, id: Id, turn: Turn, last_range: Range?) -> Memory {
+  Memory {
+    last_shown: memory.last_shown_after(id, turn.things, turn.now),
+    dropped: memory.dropped_after(
+      turn.day,
+      turn.things[id],
+      turn.now.forecasts[id].range,
+      turn.was.forecasts.get(id)?.waits else [],
+      last_range,
+    ),
+  }
 }
 
-// A delay is blamed on all that takes the thing past its old deadline, on whatever day that moved.
-fn blamed(
-  delay: Entry,
-  id: Id,
-  thing: Thing,
-  was_done: Bool,
-  schedule: Schedule,
-  memory: Memory,
-  shifts: [Shift],
-) -> List<Id> {
-  proved require id < schedule.forecasts.size
-  proved require forecasts.has_each_wait(
-    schedule.forecasts[id].waits,
-    thing,
-    schedule.forecasts.map(its => its.range),
-  )
-  proved require if schedule.forecasts[id].has_working_range { thing.has_time() }
-  spec scene = Scene {
-    thing,
-    stays_done: was_done and schedule.forecasts[id].is_done,
-    ready: counted_with(schedule.forecasts[id], schedule, memory),
-    moved: shifts.map(shift => shift is :moved),
+// Whether a thing's timeline has taken in the range that it now goes by, with any delay's causes.
+spec fn has_taken_in(was: Timeline, now: Timeline, id: Id, turn: Turn, memory: Memory) -> Bool {
+  turn.is_scheduled(id) and names_causes(was, now, turn.scene(id, memory)) and any range: Range? {
+    is_gone_by(range, turn.things[id], turn.now.forecasts[id], memory)
+      and is_extended(was, now, turn.day, range)
   }
-
-  claim scene.is_named_by(Entry { ..delay, causes: result })
-
-  forecast = schedule.forecasts[id]
-  before = delay.before else panic("a delay has a range before it")
-  at_fault = forecast.waits.filter(wait => {
-    range = memory.counted_range(forecast, thing, wait) else return false
-
-    // What hasn't moved isn't at fault for a new promise to follow it. Nor is it for correcting the
-    // day on which the thing was done, if it could have been ready by the old one.
-    is_excused = (wait.link is some(at) and thing.links[at].source.published == delay.day)
-      or (was_done and forecast.is_done and not before.ends_before(range.first))
-    range.ends_later_than(before) and (shifts[wait.on] is :moved or not is_excused)
-  })
-
-  prove every at, item in thing.items {
-    at_fault.has(forecast.waits[at]) == scene.blames_item(item, before)
-  }
-
-  prove every at, link in thing.links {
-    at_fault.has(forecast.waits[thing.items.size + at])
-      == scene.blames_link(link, before, delay.day)
-  }
-
-  causes = Set.of(at_fault.map(wait => wait.on)).keys()
-  prove every other: Id {
-    causes.has(other) == any wait in forecast.waits { wait.on == other and at_fault.has(wait) }
-  }
-
-  causes
 }
 
-// Returns the causes of an entry that's no delay. A thing's own update is reason enough for one
-// that isn't a move from one range to another, unless that update gave it a range which something's
-// first promise took away.
-fn followed(entry: Entry, id: Id, forecast: Forecast, shifts: [Shift]) -> List<Id> {
-  var waits = forecast.waits.filter(wait => shifts[wait.on] is :moved)
-  if not entry.said.is_empty() and entry.change() is none | some(:unchanged) { waits.clear() }
+// `said` has the wording of the day's updates, under the things that they're about.
+fn extend_all(edit all: [Timeline], turn: Turn, memories: [Memory], said: Map<Id, List<Text>>) {
+  proved require memories.size == all.size and every id in 0..all.size { turn.is_scheduled(id) }
+  claim every id, now in all { has_taken_in((old all)[id], now, id, turn, memories[id]) }
 
-  moved = Set.of(waits.map(wait => wait.on))
-  has_lost_date = shifts[id] is :moved and entry.range is none
-  needs_cause = entry.said.is_empty() or (has_lost_date and forecast.has_own_range)
-  if not needs_cause { return moved.keys() }
+  for id in 0..all.size {
+    invariant every later in id..all.size { all[later] == (old all)[later] }
+    invariant every done in 0..id {
+      has_taken_in((old all)[done], all[done], done, turn, memories[done])
+    }
 
-  awaited = forecast.waits.map(wait => wait.on)
-  Set.of(awaited.filter(other => moved.has(other) or shifts[other] is :first_undated)).keys()
+    extend(edit all[id], id, turn, memories[id], said.get(id) else [])
+  }
+}
+
+fn extend(edit timeline: Timeline, id: Id, turn: Turn, memory: Memory, take said: List<Text>) {
+  proved require turn.is_scheduled(id)
+  claim has_taken_in(old timeline, timeline, id, turn, memory)
+
+  forecast = turn.now.forecasts[id]
+  today = Entry {
+    day: turn.day,
+    said,
+    range: forecast.range,
+    working_range: memory.working_range(forecast, turn.things[id]),
+    is_done: forecast.is_done,
+  }
+
+  // This is the range that the claim asks for, which the prover is slow to find by itself.
+  prove is_gone_by(today.now(), turn.things[id], forecast, memory)
+  count = timeline.entries.size
+  timeline.add_day(today, turn.shifts[id] is not :still)
+  if edit timeline.entries.get(count) is some(added) {
+    added.causes = turn.causes(id, added, memory)
+  }
 }

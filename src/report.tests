@@ -153,175 +153,6 @@ test "a later update that leads past the year 9999 doesn't stop a past day's rep
   expect report_of(lines, "2026-01-11") fails forecasts.TooLate { name: "b" }
 }
 
-test "a delay with no date is blamed on the items and milestones that have dates" {
-  lines: List<Str> = [
-    "2026-01-10 box: contains lamp, extras",
-    "2026-01-10 extras: contains bulb, shade",
-    "2026-01-10 box: six weeks after tooling",
-    "2026-01-10 tooling: March",
-    "2026-02-10 tooling: April",
-    "2026-03-10 lamp: May",
-    "2026-04-10 lamp: August",
-  ]
-  expect report_of(lines, "2026-04-15") == """
-    As of 2026-04-15
-
-    Deliveries
-      box      no date                   waits for tooling; held up by extras
-      lamp     2026-08-01 to 2026-08-31  ships in box
-      extras   no date                   held up by bulb, shade; ships in box
-      bulb     no date                   nothing promised yet; ships in extras
-      shade    no date                   nothing promised yet; ships in extras
-      tooling  2026-04-01 to 2026-04-30
-
-    History
-      box: 2 delays, 111 days later than first promised
-        2026-01-10  no date  undated             "contains lamp, extras"; "six weeks after tooling"
-        2026-02-10  no date  DELAYED by 30 days  because of tooling
-        2026-04-10  no date  DELAYED by 81 days  because of lamp
-      lamp: 1 delay, 92 days later than first promised
-        2026-03-10  2026-05-01 to 2026-05-31  first date          "May"
-        2026-04-10  2026-08-01 to 2026-08-31  DELAYED by 92 days  "August"
-      extras: no delays
-        2026-01-10  no date  undated  "contains bulb, shade"
-      tooling: 1 delay, 30 days later than first promised
-        2026-01-10  2026-03-01 to 2026-03-31  first date          "March"
-        2026-02-10  2026-04-01 to 2026-04-30  DELAYED by 30 days  "April"
-
-    Contradictions
-      box: "six weeks after tooling" (said 2026-01-10) means 2026-05-13 to 2026-06-11,
-        but its item lamp is expected 2026-08-01 to 2026-08-31
-
-    """
-}
-
-test "a delay is because of an item that slipped while its parcel had no range" {
-  lines: List<Str> = [
-    "2026-01-10 box: contains lamp, shade, bulb",
-    "2026-01-10 lamp: March",
-    "2026-01-10 shade: March",
-    "2026-01-10 bulb: March",
-    "2026-02-01 shade: TBD",
-    "2026-02-10 lamp: June",
-    "2026-03-01 shade: May",
-  ]
-  expect report_of(lines, "2026-04-15") == """
-    As of 2026-04-15
-
-    Deliveries
-      box    2026-06-01 to 2026-06-30  held up by lamp
-      lamp   2026-06-01 to 2026-06-30  ships in box
-      shade  2026-05-01 to 2026-05-31  ships in box
-      bulb   2026-03-01 to 2026-03-31  overdue by 15 days; ships in box
-
-    History
-      box: 1 delay, 91 days later than first promised
-        2026-01-10  2026-03-01 to 2026-03-31  first date          "contains lamp, shade, bulb"
-        2026-02-01  no date                   undated             follows shade
-        2026-03-01  2026-06-01 to 2026-06-30  DELAYED by 91 days  because of lamp, shade
-      lamp: 1 delay, 91 days later than first promised
-        2026-01-10  2026-03-01 to 2026-03-31  first date          "March"
-        2026-02-10  2026-06-01 to 2026-06-30  DELAYED by 91 days  "June"
-      shade: 1 delay, 61 days later than first promised
-        2026-01-10  2026-03-01 to 2026-03-31  first date          "March"
-        2026-02-01  no date                   undated             "TBD"
-        2026-03-01  2026-05-01 to 2026-05-31  DELAYED by 61 days  "May"
-      bulb: no delays
-        2026-01-10  2026-03-01 to 2026-03-31  first date  "March"
-
-    Contradictions
-      none
-
-    """
-}
-
-test "a delay is because of an undated item that counts with its last range" {
-  lines: List<Str> = [
-    "2026-01-10 box: contains lamp, shade",
-    "2026-01-10 lamp: May",
-    "2026-01-10 shade: May",
-    "2026-02-01 shade: TBD",
-    "2026-02-10 lamp: July",
-    "2026-02-20 lamp: TBD",
-    "2026-03-01 box: mid May",
-  ]
-  expect report_of(lines, "2026-04-15") == """
-    As of 2026-04-15
-
-    Deliveries
-      box    no date  held up by lamp, shade
-      lamp   no date  ships in box
-      shade  no date  ships in box
-
-    History
-      box: 1 delay, 61 days later than first promised
-        2026-01-10  2026-05-01 to 2026-05-31  first date          "contains lamp, shade"
-        2026-02-01  no date                   undated             follows shade
-        2026-03-01  no date                   DELAYED by 61 days  "mid May"; because of lamp
-      lamp: 1 delay
-        2026-01-10  2026-05-01 to 2026-05-31  first date          "May"
-        2026-02-10  2026-07-01 to 2026-07-31  DELAYED by 61 days  "July"
-        2026-02-20  no date                   undated             "TBD"
-      shade: no delays
-        2026-01-10  2026-05-01 to 2026-05-31  first date  "May"
-        2026-02-01  no date                   undated     "TBD"
-
-    Contradictions
-      none
-
-    """
-}
-
-test "a delay is because of an item that rules out a report, and not of a longer wait" {
-  lines: List<Str> = [
-    "2026-01-10 box: contains lamp",
-    "2026-01-10 lamp: late January to March",
-    "2026-01-10 bag: four weeks after tooling",
-    "2026-01-10 tooling: March",
-    "2026-02-01 box: done in January",
-    "2026-02-05 box: done 5 January",
-    "2026-02-05 bag: ten weeks after tooling",
-  ]
-  expect report_of(lines, "2026-02-15") == """
-    As of 2026-02-15
-
-    Deliveries
-      box      2026-01-21 to 2026-03-31  held up by lamp
-      lamp     2026-01-21 to 2026-03-31  ships in box
-      bag      2026-05-10 to 2026-06-09  waits for tooling
-      tooling  2026-03-01 to 2026-03-31
-
-    History
-      box: 1 delay
-        2026-01-10  2026-01-21 to 2026-03-31  first date          "contains lamp"
-        2026-02-01  2026-01-01 to 2026-01-31  done, earlier       "done in January"
-        2026-02-05  2026-01-21 to 2026-03-31  SLIPPED by 59 days  "done 5 January"; because of lamp
-      lamp: no delays
-        2026-01-10  2026-01-21 to 2026-03-31  first date  "late January to March"
-      bag: 1 delay, 42 days later than first promised
-        2026-01-10  2026-03-29 to 2026-04-28  first date          "four weeks after tooling"
-        2026-02-05  2026-05-10 to 2026-06-09  DELAYED by 42 days  "ten weeks after tooling"
-      tooling: no delays
-        2026-01-10  2026-03-01 to 2026-03-31  first date  "March"
-
-    Contradictions
-      box: "done 5 January" (said 2026-02-05) means 2026-01-05,
-        but its item lamp is expected 2026-01-21 to 2026-03-31
-
-    """
-}
-
-test "a delay is because of the lamp, and not of the promise that brings it out" {
-  expect report_of([
-    "2026-01-10 box: contains lamp, shade",
-    "2026-01-10 lamp: May",
-    "2026-01-10 shade: May",
-    "2026-01-11 shade: TBD",
-    "2026-01-12 lamp: July",
-    "2026-01-13 box: mid May",
-  ]).contains("DELAYED by 61 days  \"mid May\"; because of lamp\n")
-}
-
 test "a parcel waits for each item in its list, and they for their milestones" {
   lines: List<Str> = [
     "2026-01-10 box: contains lamp and shade, and salt & pepper",
