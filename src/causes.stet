@@ -107,7 +107,7 @@ fn Turn.followed(self, id: Id, entry: Entry) -> List<Id> {
     // An item or a milestone is no longer passed over once it has a promise, even TBD. So a June
     // box loses its date on the day that its lamp is first said to be TBD. If that day also repeats
     // "June", the box's own update doesn't explain the loss, so the lamp is still named.
-    :first_undated => not is_spoken_of or (has_lost_date and forecast.has_own_range)
+    :first_undated => not is_spoken_of or (has_lost_date and forecast.promise_gives_range)
   })
 
   Set.of(named.map(wait => wait.on)).keys()
@@ -121,7 +121,7 @@ pub spec fn Turn.is_scheduled(self, id: Id) -> Bool {
     and id < @now.forecasts.size
     and forecasts.has_each_wait(@now.forecasts[id].waits, @things[id], @now.ranges())
     and if @now.forecasts[id].has_working_range {
-      @now.forecasts[id].range is none and @things[id].has_time()
+      @now.forecasts[id].range is none and @things[id].states_date_or_length()
     }
 }
 
@@ -163,7 +163,7 @@ pub spec fn Scene.blames_link(self, link: Link, before: Range, day: Day) -> Bool
 
 // A thing that stays done is let off the deadlines of what hasn't moved, but not their first days.
 pub spec fn Scene.takes_past(self, other: Id, range: Range?, before: Range) -> Bool {
-  forecasts.goes_past(range, before)
+  ranges.goes_past(range, before)
     and if @stays_done and @moved.get(other) != true {
       range is some(known) and before.ends_before(known.first)
     }

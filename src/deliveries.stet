@@ -61,7 +61,7 @@ pub data Slowest { items: List<Id>, is_holding_up: Bool }
 pub fn slowest_in(parcel: Id, things: [Thing], schedule: Schedule) -> Slowest? {
   forecast = schedule.forecasts[parcel]
   counted = things[parcel].items.filter(
-    item => not forecasts.is_passed_over(things[item], forecast.has_own_range)
+    item => not forecasts.is_passed_over(things[item], forecast.promise_gives_range)
   )
   items = schedule.slowest_items(counted)
   ready = schedule.forecasts[try items.first()].range

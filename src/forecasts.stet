@@ -18,7 +18,7 @@ pub data Wait {
 pub data Forecast {
   range: Range?,  // none if the thing has no date
   is_done: Bool,
-  has_own_range: Bool,  // whether one of its promises gives a range, whatever else it waits for
+  promise_gives_range: Bool,        // one of its own promises does, whatever else it waits for
   has_working_range: Bool = false,  // it shows no date, but has one of its own and is in no circle
   waits: List<Wait>,
 }
@@ -143,9 +143,8 @@ pub spec fn Schedule.is_for(self, things: [Thing]) -> Bool {
 
 pub fn schedule(things: [Thing]) -> Schedule {
   claim if succeeds {
-    result.forecasts.size == things.size and every id, thing in things {
-      is_expected(result.forecasts[id], thing, result.forecasts.map(forecast => forecast.range))
-    }
+    result.forecasts.size == things.size
+      and every id, thing in things { is_expected(result.forecasts[id], thing, result.ranges()) }
   }
 
   claim if succeeds {
@@ -163,7 +162,7 @@ pub fn schedule(things: [Thing]) -> Schedule {
   claim if succeeds {
     result.forecasts.size == things.size and every id, thing in things {
       if result.forecasts[id].has_working_range {
-        result.forecasts[id].range is none and thing.has_time()
+        result.forecasts[id].range is none and thing.states_date_or_length()
       }
     }
   }
@@ -171,7 +170,7 @@ pub fn schedule(things: [Thing]) -> Schedule {
   // Outside a circle, a thing that has been given a date always has a range for its history.
   claim if succeeds {
     result.forecasts.size == things.size and every id, thing in things {
-      if has_date_in(thing, result.forecasts.map(forecast => forecast.range)) {
+      if has_date_in(thing, result.ranges()) {
         result.forecasts[id].range is not none
           or result.forecasts[id].has_working_range
           or any circle in result.circles { circle.has(id) }
@@ -181,11 +180,7 @@ pub fn schedule(things: [Thing]) -> Schedule {
 
   claim if succeeds {
     result.forecasts.size == things.size and every id, thing in things {
-      has_each_wait(
-        result.forecasts[id].waits,
-        thing,
-        result.forecasts.map(forecast => forecast.range),
-      )
+      has_each_wait(result.forecasts[id].waits, thing, result.ranges())
     }
   }
 
@@ -210,7 +205,9 @@ pub fn schedule(things: [Thing]) -> Schedule {
 
     invariant every at, thing in things { is_settled(found[at], thing, found) }
     invariant every at, thing in things {
-      if found[at] is some(its) and its.has_working_range { its.range is none and thing.has_time() }
+      if found[at] is some(its) and its.has_working_range {
+        its.range is none and thing.states_date_or_length()
+      }
     }
 
     invariant every at, thing in things {
@@ -236,8 +233,8 @@ pub fn schedule(things: [Thing]) -> Schedule {
     spec before = found
     if needs.is_on_cycle(groups, id) {
       circles.get_or_insert(groups.labels[id], []).push(id)
-      has_own_range = is_given_range(things[id], found)
-      found[id] = Forecast { range: none, is_done: false, has_own_range, waits: [] }
+      promise_gives_range = promise_gives_range(things[id], found)
+      found[id] = Forecast { range: none, is_done: false, promise_gives_range, waits: [] }
     } else {
       found[id] = forecast_of(things[id], things, found)
     }
@@ -374,26 +371,30 @@ fn forecast_of(thing: Thing, things: [Thing], found: [Forecast?]) -> Forecast {
     result.has_working_range == (result.range is none and is_dated_itself(thing, found))
   }
 
-  has_own_range = is_given_range(thing, found)
+  promise_gives_range = promise_gives_range(thing, found)
   waits = waits_of(thing, things, found)
   promised = promised_range(thing.dates)
   if promised is some(range) and is_done(thing.dates, range, waits) {
-    return Forecast { range, is_done: true, has_own_range, waits }
+    return Forecast { range, is_done: true, promise_gives_range, waits }
   }
 
   range = if thing.is_withdrawn() { none } else { slowest(promised, waits) }
   has_working_range = range is none and has_own_date(thing, found)
-  Forecast { range, is_done: false, has_own_range, has_working_range, waits }
+  Forecast { range, is_done: false, promise_gives_range, has_working_range, waits }
 }
 
+// Whether it has a date, or follows a milestone that shows one, even by a bare "after".
 // A milestone in the thing's own circle may not have been found yet, and will have no date.
-fn is_given_range(thing: Thing, found: [Forecast?]) -> Bool {
+fn promise_gives_range(thing: Thing, found: [Forecast?]) -> Bool {
   not thing.dates.is_empty() or thing.links.any(link => found[link.milestone]?.range is not none)
 }
 
+// Whether it has a date, or a length of time after a milestone that shows one.
 fn has_own_date(thing: Thing, found: [Forecast?]) -> Bool {
   not thing.dates.is_empty()
-    or thing.links.any(link => not link.lag.is_bare() and found[link.milestone]?.range is not none)
+    or thing.links.any(
+      link => not link.lag.is_order_only() and found[link.milestone]?.range is not none
+    )
 }
 
 // A thing that's dated without it doesn't wait for a first promise about a milestone or an item.
@@ -404,13 +405,13 @@ pub fn is_passed_over(awaited: Thing, is_dated_without: Bool) -> Bool {
 fn waits_of(thing: Thing, things: [Thing], found: [Forecast?]) -> List<Wait> {
   claim if succeeds { has_settled_waits(result, thing, found) }
 
-  has_own_range = is_given_range(thing, found)
+  is_dated_without = promise_gives_range(thing, found)
   thing.items.map(item => Wait {
     on: item,
     link: none,
     range: range_of(item, found),
     meaning: range_of(item, found),
-    is_passed_over: is_passed_over(things[item], has_own_range),
+    is_passed_over: is_passed_over(things[item], is_dated_without),
   }) + milestone_waits(thing, things, found)
 }
 
@@ -438,7 +439,7 @@ fn milestone_waits(thing: Thing, things: [Thing], found: [Forecast?]) -> List<Wa
     }
   }
 
-  has_time = thing.has_time()
+  states_date_or_length = thing.states_date_or_length()
   has_date = has_own_date(thing, found)
   var waits = List<Wait>()
   for at, link in thing.links {
@@ -451,7 +452,7 @@ fn milestone_waits(thing: Thing, things: [Thing], found: [Forecast?]) -> List<Wa
     waits.push(Wait {
       on: link.milestone,
       link: at,
-      range: if has_time and link.lag.is_bare() { ready } else { meaning },
+      range: if states_date_or_length and link.lag.is_order_only() { ready } else { meaning },
       meaning,
       is_passed_over: is_passed_over(things[link.milestone], has_date),
     })

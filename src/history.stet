@@ -59,7 +59,7 @@ pub spec fn is_next(was: Progress, batch: [Update], now: Progress) -> Bool {
     and every id, thing in things {
       forecast = now.schedule.forecasts[id]
       memory = now.memories[id]
-      working_ranges.is_next(
+      working_ranges.is_renewed(
         was.memories.get(id) else Memory {},
         memory.last_shown,
         id,

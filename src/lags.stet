@@ -11,7 +11,7 @@ pub data Lag { least: u32, most: u32?, unit: Unit } where least <= (most else le
 pub const any_time = Lag { least: 0, most: none, unit: :days }
 
 // Whether it only gives an order, as "after tooling" does.
-pub fn Lag.is_bare(self) -> Bool { @most is none }
+pub fn Lag.is_order_only(self) -> Bool { @most is none }
 
 // Returns none if the words aren't a length of time. They have to be in lower case.
 pub fn read(words: [Text]) -> Lag? {

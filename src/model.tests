@@ -285,9 +285,9 @@ fn outcome(steps: [Step], subject: Subject) -> (Span, Bool)? {
 // Whether it has a bare "after", with no date or length of time beside it.
 pub fn has_only_bare_afters(steps: [Step], subject: Subject) -> Bool {
   own = standing(steps, subject)
-  has_time =
+  states_date_or_length =
     own.any(step => own_span(steps, step) is not none or step.act is :some_time_after(_, _))
-  own.any(step => step.act is :after(_)) and not has_time
+  own.any(step => step.act is :after(_)) and not states_date_or_length
 }
 
 pub fn known_on(day: Int, steps: [Step]) -> List<Step> { steps.filter(step => step.day <= day) }

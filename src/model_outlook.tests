@@ -13,7 +13,7 @@ fn View.counted(self, subject: Subject) -> List<Step> {
   (own.filter(model.is_list) + own.filter(model_report.is_link)).filter(step => {
     other = needs(step) else return false
     is_dated = if model.is_list(step) {
-      model_report.has_own_range(@steps, subject)
+      model_report.promise_gives_range(@steps, subject)
     } else {
       model.has_own_date(@steps, subject)
     }

@@ -36,7 +36,7 @@ fn meaning(steps: [Step], step: Step) -> Span? {
   if step.act is :after(_) { Span { ..span, last: endless } } else { span }
 }
 
-pub fn has_own_range(steps: [Step], subject: Subject) -> Bool {
+pub fn promise_gives_range(steps: [Step], subject: Subject) -> Bool {
   standing(steps, subject).any(
     step => model.own_span(steps, step) is not none
       or (is_link(step) and meaning(steps, step) is not none)
@@ -44,7 +44,7 @@ pub fn has_own_range(steps: [Step], subject: Subject) -> Bool {
 }
 
 fn hold_up(steps: [Step], parcel: Subject) -> Text? {
-  is_dated = has_own_range(steps, parcel)
+  is_dated = promise_gives_range(steps, parcel)
   pending = items_of(steps, parcel).filter(
     item => not is_done(steps, item) and not (is_dated and model.has_nothing_promised(steps, item))
   )
@@ -131,14 +131,14 @@ fn Turn.waits(self, subject: Subject) -> List<Step> {
 
 // Returns what takes the subject past its old deadline.
 fn Turn.blamed(self, subject: Subject, deadline: Int) -> List<Subject> {
-  has_time = standing(@now, subject)
+  states_date_or_length = standing(@now, subject)
     .any(step => model.own_span(@now, step) is not none or step.act is :some_time_after(_, _))
   stays_done = is_done(@was, subject) and is_done(@now, subject)
   is_working = expected(@now, subject) is none
   @waits(subject).filter_map(step => {
     other = try needs(step)
     span = if is_working { model.last_shown(@now, other, subject) } else { expected(@now, other) }
-    ready = if has_time { model.ready(step, span) } else { meaning(@now, step) }
+    ready = if states_date_or_length { model.ready(step, span) } else { meaning(@now, step) }
     if (try ready).last <= deadline { return none }
     if @has_moved(other) { return other }
     if is_link(step) and not @was.has(step) { return none }
@@ -150,7 +150,7 @@ fn Turn.blamed(self, subject: Subject, deadline: Int) -> List<Subject> {
 fn Turn.followed(self, subject: Subject, is_spoken_of: Bool, has_new_span: Bool) -> List<Subject> {
   names_moves = has_new_span or not is_spoken_of
   has_lost_date = expected(@was, subject) is not none and expected(@now, subject) is none
-  names_firsts = not is_spoken_of or (has_lost_date and has_own_range(@now, subject))
+  names_firsts = not is_spoken_of or (has_lost_date and promise_gives_range(@now, subject))
   @waits(subject)
     .filter_map(needs)
     .filter(

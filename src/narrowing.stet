@@ -18,34 +18,26 @@ pub spec fn narrows(thing: Thing, ready: [Range?], last: Range) -> Bool {
 
   has_promise_inside
     and (every link in thing.links {
-      not goes_past(linked_range(thing, link, range_in(ready, link.milestone)), last)
+      not ranges.goes_past(linked_range(thing, link, range_in(ready, link.milestone)), last)
     })
-    and every item in thing.items { not goes_past(range_in(ready, item), last) }
+    and every item in thing.items { not ranges.goes_past(range_in(ready, item), last) }
 }
 
 // Another date only counts against this one if it both contradicts it and goes past the deadline.
 pub spec fn holds_inside(date: Range, all: [Dated], last: Range) -> Bool {
   date.is_within(last) and every other in all {
-    not (date.ends_before(other.range.first) and goes_past(other.range, last))
+    not (date.ends_before(other.range.first) and ranges.goes_past(other.range, last))
   }
-}
-
-pub spec fn goes_past(range: Range?, last: Range) -> Bool {
-  range is some(known) and known.ends_later_than(last)
 }
 
 pub proof fn shown_range_narrows(things: [Thing], id: Id, last: Range) {
   require id < things.size
 
   claim if schedule(things) returns found and found.forecasts[id].range is some(now) {
-    if narrows(things[id], found.forecasts.map(forecast => forecast.range), last) {
-      now.is_within(last)
-    }
+    if narrows(things[id], found.ranges(), last) { now.is_within(last) }
   }
 
-  if schedule(things) returns found {
-    stays_inside(things[id], found.forecasts.map(forecast => forecast.range), last)
-  }
+  if schedule(things) returns found { stays_inside(things[id], found.ranges(), last) }
 }
 
 // What a thing already waited for never stands in the way of a date inside the range that it had.
@@ -76,7 +68,7 @@ pub proof fn stays_inside(thing: Thing, ready: [Range?], last: Range) {
   claim every now: Range? {
     every more: Range? {
       if narrows(thing, ready, last)
-          and not goes_past(more, last)
+          and not ranges.goes_past(more, last)
           and is_slowest_of(now, parts(thing, ready) + [more]) {
         now is some(range) and range.is_within(last)
       }

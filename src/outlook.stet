@@ -209,7 +209,7 @@ fn dated(day: Day, thing: Thing, reported: Range, waits: [Wait], found: [Prospec
     result.range is not none and is_settled(result, day, thing, found)
   }
 
-  has_time = thing.has_time()
+  states_date_or_length = thing.states_date_or_length()
   var range = own_range(day, thing), past_deadline = Set<Id>()
   spec own = own_range(day, thing)
   spec all = waits.map(wait => ready_for(wait, thing, ranges_found(found)))
@@ -218,7 +218,7 @@ fn dated(day: Day, thing: Thing, reported: Range, waits: [Wait], found: [Prospec
     invariant every done in waits[..at] { done.on < found.size and found[done.on] is not none }
 
     start = awaited(wait, found).range else continue
-    ready = allowed_by(wait, start, thing, has_time)
+    ready = allowed_by(wait, start, thing, states_date_or_length)
     range = ranges.slower(range, ready)
     if ready.ends_later_than(reported) { past_deadline.add(wait.on) }
   }
@@ -245,14 +245,14 @@ fn in_trouble(waits: [Wait], found: [Prospect?]) -> List<Id> {
 fn soonest_day(day: Day, thing: Thing, waits: [Wait], found: [Prospect?]) -> Day {
   claim if succeeds { result >= day }
 
-  has_time = thing.has_time()
+  states_date_or_length = thing.states_date_or_length()
   var soonest = own_range(day, thing).first
   for wait in waits {
     if wait.is_passed_over { continue }
 
     // The start has no deadline, since one that passed the year 9999 would be no reason to refuse.
     start = Range { first: awaited(wait, found).first_day() else continue, last: none }
-    soonest = max(soonest, allowed_by(wait, start, thing, has_time).first)
+    soonest = max(soonest, allowed_by(wait, start, thing, states_date_or_length).first)
   }
 
   soonest
@@ -269,10 +269,10 @@ fn own_range(day: Day, thing: Thing) -> Range {
 }
 
 // Returns when an item or a milestone that happens in `start` allows the thing to happen.
-fn allowed_by(wait: Wait, start: Range, thing: Thing, has_time: Bool) -> Range {
+fn allowed_by(wait: Wait, start: Range, thing: Thing, states_date_or_length: Bool) -> Range {
   at = wait.link else return start
   lag = thing.links[at].lag
-  if has_time and lag.is_bare() { return start }
+  if states_date_or_length and lag.is_order_only() { return start }
   lag.after(start) else fail TooLate { name: thing.name }
 }
 

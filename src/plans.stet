@@ -13,7 +13,7 @@ pub data Dated {
   source: Source,
   range: Range,
   is_done: Bool,
-  is_bare: Bool = false,  // it's a "done" that gives no date
+  is_dateless_done: Bool = false,  // it's a bare "done", so its range wasn't written
 }
 
 pub data Link { source: Source, milestone: Id, lag: Lag }
@@ -67,9 +67,9 @@ pub fn Thing.is_withdrawn(self) -> Bool {
   not @promises.is_empty() and @dates.is_empty() and @links.is_empty()
 }
 
-// Whether its promises have a date, or a length of time after a milestone.
-pub fn Thing.has_time(self) -> Bool {
-  not @dates.is_empty() or @links.any(link => not link.lag.is_bare())
+// This goes by the words of its promises alone, whatever their milestones show.
+pub fn Thing.states_date_or_length(self) -> Bool {
+  not @dates.is_empty() or @links.any(link => not link.lag.is_order_only())
 }
 
 // The things are in the order in which they were first mentioned.
@@ -138,12 +138,12 @@ pub fn Plan.apply(edit self, update: Update, departures: [Departure]) -> Id {
       source: Source { published: update.published, wording: update.wording },
       range,
       is_done: update.statement is :done(_),
-      is_bare: update.statement is :done(none),
+      is_dateless_done: update.statement is :done(none),
     }
 
     @things[result].dates == match update.statement {
-      :done(some(_)) => kept.filter(dated => not dated.is_bare) + [added]
-      :done(none) if kept.any(dated => dated.is_done and not dated.is_bare) => kept
+      :done(some(_)) => kept.filter(dated => not dated.is_dateless_done) + [added]
+      :done(none) if kept.any(dated => dated.is_done and not dated.is_dateless_done) => kept
       else => kept + [added]
     }
   }
@@ -180,7 +180,13 @@ pub fn Plan.apply(edit self, update: Update, departures: [Departure]) -> Id {
     :due(range) => @things[id].dates.push(Dated { source, range, is_done: false })
     :done(written) => {
       range = (departures.get(id) else Departure {}).reported(written, update.published)
-      @things[id].add_done(Dated { source, range, is_done: true, is_bare: written is none })
+      @things[id].add_done(Dated {
+        source,
+        range,
+        is_done: true,
+        is_dateless_done: written is none,
+      })
+
       @things[id].former_links.clear()
       @things[id].former_done.clear()
     }
@@ -238,9 +244,9 @@ fn Thing.add_promise(edit self, source: Source) {
 
 // A bare "done" adds nothing beside a dated one from the same day, whichever comes first.
 fn Thing.add_done(edit self, report: Dated) {
-  if not report.is_bare {
-    @dates.retain(dated => not dated.is_bare)
-  } else if @dates.any(dated => dated.is_done and not dated.is_bare) {
+  if not report.is_dateless_done {
+    @dates.retain(dated => not dated.is_dateless_done)
+  } else if @dates.any(dated => dated.is_done and not dated.is_dateless_done) {
     return
   }
 

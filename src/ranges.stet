@@ -37,6 +37,11 @@ pub fn Range.ends_later_than(self, other: Range) -> Bool {
   other.last is some(deadline) and (@last is none or (@last is some(last) and last > deadline))
 }
 
+// Whether there's a range, and it ends after the other's deadline.
+pub spec fn goes_past(range: Range?, last: Range) -> Bool {
+  range is some(known) and known.ends_later_than(last)
+}
+
 // Returns when the later of two things happens.
 pub fn slower(a: Range, b: Range) -> Range {
   claim result.is_no_sooner_than(a) and result.is_no_sooner_than(b)

@@ -31,8 +31,8 @@ pub spec fn Memory.parts(self, thing: Thing) -> [Range?] {
 pub fn Memory.working_range(self, forecast: Forecast, thing: Thing) -> Range? {
   claim if not forecast.has_working_range { result is none }
 
-  // `schedule` only gives a working range to a thing that has a time.
-  claim if forecast.has_working_range and thing.has_time() {
+  // `schedule` only gives a working range to a thing that states a date or a length of time.
+  claim if forecast.has_working_range and thing.states_date_or_length() {
     forecasts.is_slowest_of(result, @parts(thing))
   }
 
@@ -40,14 +40,14 @@ pub fn Memory.working_range(self, forecast: Forecast, thing: Thing) -> Range? {
   var latest = forecasts.promised_range(thing.dates)
   spec all = @parts(thing)
   for at, link in thing.links {
-    invariant if thing.has_time() { forecasts.is_slowest_of(latest, all[..1 + at]) }
+    invariant if thing.states_date_or_length() { forecasts.is_slowest_of(latest, all[..1 + at]) }
 
     ready = @after_last_shown(link) else continue
     latest = ranges.slower(latest else ready, ready)
   }
 
   for at, item in thing.items {
-    invariant if thing.has_time() {
+    invariant if thing.states_date_or_length() {
       forecasts.is_slowest_of(latest, all[..1 + thing.links.size + at])
     }
 
@@ -61,9 +61,9 @@ pub fn Memory.working_range(self, forecast: Forecast, thing: Thing) -> Range? {
 // A promise inside the last range gives a working range inside it. Dropped items are no obstacle,
 // since `dropped_after` never lets them go past that range.
 pub proof fn working_range_narrows(memory: Memory, forecast: Forecast, thing: Thing, last: Range) {
-  require forecast.has_working_range, thing.has_time()
+  require forecast.has_working_range, thing.states_date_or_length()
   require forecasts.narrows(thing, listed(memory.last_shown), last)
-  require not forecasts.goes_past(memory.dropped, last)
+  require not ranges.goes_past(memory.dropped, last)
 
   claim if memory.working_range(forecast, thing) returns now {
     now is some(range) and range.is_within(last)
@@ -82,7 +82,7 @@ pub fn Memory.counted_range(self, forecast: Forecast, thing: Thing, wait: Wait) 
 // A thing that has a working range has a date of its own, so a bare "after" adds no time.
 fn Memory.after_last_shown(self, link: Link) -> Range? {
   start = try @last_shown.get(link.milestone)
-  if link.lag.is_bare() { start } else { link.lag.after_or_open(start) }
+  if link.lag.is_order_only() { start } else { link.lag.after_or_open(start) }
 }
 
 // The range that another thing counts with, for the one that has this id.
@@ -102,7 +102,7 @@ pub spec fn remembered(
 }
 
 // Whether a thing's last ranges have taken in a day that ended with these things and this schedule.
-pub spec fn is_next(
+pub spec fn is_renewed(
   was: Memory,
   now: Map<Id, Range>,
   id: Id,
@@ -122,7 +122,7 @@ pub fn Memory.last_shown_after(
   things: [Thing],
   schedule: Schedule,
 ) -> Map<Id, Range> {
-  claim is_next(self, result, id, things, schedule)
+  claim is_renewed(self, result, id, things, schedule)
 
   var last_shown = Map<Id, Range>()
   for wait in schedule.forecasts[id].waits {
@@ -145,12 +145,13 @@ pub spec fn may_count(
 ) -> Bool {
   dropped is none
     or (last_range is some(last)
-      and not forecasts.goes_past(dropped, last)
+      and not ranges.goes_past(dropped, last)
       and shown is none
       and thing.promises.first()?.published != day)
 }
 
-pub spec fn allows_for(dropped: Range?, item: Range?) -> Bool {
+// Whether the range of the dropped items is no sooner than this one of them.
+pub spec fn counts_item(dropped: Range?, item: Range?) -> Bool {
   if item is some(range) {
     dropped is some(slowest) and slowest.is_no_sooner_than(range)
   }
@@ -170,9 +171,9 @@ pub fn Memory.dropped_after(
   // Otherwise they all count, or else the last range does.
   claim if shown is none and thing.promises.first()?.published != day and last_range is not none {
     result == last_range
-      or (allows_for(result, @dropped) and every wait in old_waits {
+      or (counts_item(result, @dropped) and every wait in old_waits {
         if thing.packed_on == day and wait.link is none and not thing.items.has(wait.on) {
-          allows_for(result, @last_shown.get(wait.on))
+          counts_item(result, @last_shown.get(wait.on))
         }
       })
   }
@@ -182,8 +183,8 @@ pub fn Memory.dropped_after(
   if thing.packed_on == day {
     kept = Set.of(thing.items)
     for at, wait in old_waits {
-      invariant allows_for(slowest, @dropped) and every done in old_waits[..at] {
-        done.link is not none or kept.has(done.on) or allows_for(slowest, @last_shown.get(done.on))
+      invariant counts_item(slowest, @dropped) and every done in old_waits[..at] {
+        done.link is not none or kept.has(done.on) or counts_item(slowest, @last_shown.get(done.on))
       }
 
       if wait.link is not none or kept.has(wait.on) { continue }
