@@ -452,7 +452,7 @@ fn milestone_waits(thing: Thing, things: [Thing], found: [Forecast?]) -> List<Wa
     waits.push(Wait {
       on: link.milestone,
       link: at,
-      range: if states_date_or_length and link.lag.is_order_only() { ready } else { meaning },
+      range: if link.lag.adds_time(states_date_or_length) { meaning } else { ready },
       meaning,
       is_passed_over: is_passed_over(things[link.milestone], has_date),
     })

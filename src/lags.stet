@@ -13,6 +13,12 @@ pub const any_time = Lag { least: 0, most: none, unit: :days }
 // Whether it only gives an order, as "after tooling" does.
 pub fn Lag.is_order_only(self) -> Bool { @most is none }
 
+// Beside a date or a length of time, a bare "after" adds no time to its milestone's range. Without
+// one, it could take any time. The argument is about the thing whose promise this is.
+pub fn Lag.adds_time(self, states_date_or_length: Bool) -> Bool {
+  not (states_date_or_length and @is_order_only())
+}
+
 // Returns none if the words aren't a length of time. They have to be in lower case.
 pub fn read(words: [Text]) -> Lag? {
   unit = try unit_named(try words.last())

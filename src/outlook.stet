@@ -272,7 +272,7 @@ fn own_range(day: Day, thing: Thing) -> Range {
 fn allowed_by(wait: Wait, start: Range, thing: Thing, states_date_or_length: Bool) -> Range {
   at = wait.link else return start
   lag = thing.links[at].lag
-  if states_date_or_length and lag.is_order_only() { return start }
+  if not lag.adds_time(states_date_or_length) { return start }
   lag.after(start) else fail TooLate { name: thing.name }
 }
 

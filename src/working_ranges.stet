@@ -79,10 +79,14 @@ pub fn Memory.counted_range(self, forecast: Forecast, thing: Thing, wait: Wait) 
   @after_last_shown(thing.links[at])
 }
 
-// A thing that has a working range has a date of its own, so a bare "after" adds no time.
+// Only a thing that states a date or a length of time has a working range.
 fn Memory.after_last_shown(self, link: Link) -> Range? {
   start = try @last_shown.get(link.milestone)
-  if link.lag.is_order_only() { start } else { link.lag.after_or_open(start) }
+  if link.lag.adds_time(states_date_or_length: true) {
+    link.lag.after_or_open(start)
+  } else {
+    start
+  }
 }
 
 // The range that another thing counts with, for the one that has this id.
