@@ -58,7 +58,8 @@
 - A line that can't be read stops `add`, and every report except for days before its own date. A file
   that isn't UTF-8 stops them all.
 - Lines end with LF or CR LF. A CR by itself doesn't end one, even in a comment.
-- Entering a line that the file already has changes nothing.
+- Entering a line that the file already has changes nothing. When a line is added, a stray CR at the very
+  end of the file becomes part of a line ending.
 
 ### Which promises stand
 - Updates count by the day they were published, and not by their order in the file.
@@ -90,7 +91,8 @@
 - A report goes by what the thing showed on the day before, so one that wasn't believed doesn't count as
   an earlier report.
 - A period after `done` is cut off at the update's day, and one that hasn't begun is refused. It isn't
-  narrowed by a parcel that the thing has shipped in, so "done 14 May" reopens a box that shipped on 10 May.
+  narrowed by a parcel that the thing has shipped in, so a reward's "done 14 May" contradicts a box that
+  shipped on 10 May, and reopens it.
 - A reward may have shipped in several done parcels, at any depth, even one inside another. Its bare
   "done" takes the one that ends first, and then starts first.
 - Beside a promise from the same day that isn't a dated "done", a bare one counts as a date.
