@@ -207,11 +207,6 @@ fn extend_all(edit all: [Timeline], turn: Turn, memories: [Memory], said: Map<Id
   claim every id, now in all { has_taken_in((old all)[id], now, id, turn, memories[id]) }
 
   for id in 0..all.size {
-    invariant every later in id..all.size { all[later] == (old all)[later] }
-    invariant every done in 0..id {
-      has_taken_in((old all)[done], all[done], done, turn, memories[done])
-    }
-
     extend(edit all[id], id, turn, memories[id], said.get(id) else [])
   }
 }
